@@ -1,0 +1,90 @@
+// One tank's readings, and how much new water they show.
+import json { Json }
+import time { Date }
+import ./units { Day, Liters, Volume }
+
+pub data Reading {
+  date: Date,
+  found: Volume,     // What was in the tank when the volunteer came.
+  left: Volume,      // What was in it when they went away.
+  overflowed: Bool,  // Whether they marked it as overflowing.
+  capacity: Volume,  // Kept here, so that a new tank doesn't change what old readings mean.
+}
+
+pub fn Reading.day(self) -> Day { @date.day_number() }
+
+pub fn Reading.is_full(self) -> Bool { @overflowed or @found >= @capacity }
+
+// Whether the volunteer wrote the same in both.
+pub fn Reading.agrees_with(self, other: Reading) -> Bool {
+  @found == other.found and @left == other.left and @overflowed == other.overflowed
+}
+
+// The water that's new since the reading before. A level that fell shows none.
+pub fn Reading.gain(self, left_before: Volume) -> Volume {
+  if @found >= left_before { @found - left_before } else { 0 }
+}
+
+pub type Tank { pub readonly readings: List<Reading> = [] }
+  // The readings are in order, and no day has two.
+  claim every at in 1..@readings.size { @readings[at - 1].day() < @readings[at].day() }
+
+pub Tank is Json
+
+pub fn Tank.new() -> Tank { Tank {} }
+
+pub type Recorded = added | repeated | conflict(Reading)
+
+// Adds a reading, unless its day has one already.
+pub fn Tank.record(edit self, reading: Reading) -> Recorded {
+  claim (result is :added) == not (old @readings).any(known => known.day() == reading.day())
+  claim if result is :added {
+    is_permutation(@readings, old @readings + [reading])
+  } else {
+    @readings == old @readings
+  }
+
+  at = @readings.partition_point(known => known.day() < reading.day())
+  if @readings.get(at) is some(known) and known.day() == reading.day() {
+    return if known.agrees_with(reading) { :repeated } else { :conflict(known) }
+  }
+
+  @readings.insert(at, reading)
+  :added
+}
+
+// Removes a day's reading. Returns false if there's none.
+pub fn Tank.forget(edit self, date: Date) -> Bool {
+  at = @readings.find_where(reading => reading.date == date) else return false
+  _ = @readings.remove(at)
+  true
+}
+
+// Water that was left in the tank, and was gone by the next reading.
+spec fn vanished(readings: [Reading]) -> Int {
+  if readings.size < 2 { return 0 }
+  last = readings.size - 1
+  vanished(readings[..last]) + max(readings[last - 1].left.units - readings[last].found.units, 0)
+}
+
+// All the water that the readings show.
+pub fn Tank.total(self) -> Liters {
+  // Each liter was taken out, or vanished, or is still in the tank, and so it's counted once.
+  spec taken_out = @readings.sum(reading => reading.found.units - reading.left.units)
+  spec still_there = if @readings.last() is some(last) { last.left.units } else { 0 }
+  claim result.units == taken_out + vanished(@readings) + still_there
+
+  var total: Liters = 0, level: Volume = 0
+  for at, reading in @readings {
+    invariant level.units == if at == 0 { 0 } else { @readings[at - 1].left.units }
+    invariant total.units
+      == level.units
+        + vanished(@readings[..at])
+        + @readings[..at].sum(each => each.found.units - each.left.units)
+
+    total += reading.gain(level)
+    level = reading.left
+  }
+
+  total
+}
