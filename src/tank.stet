@@ -25,6 +25,10 @@ pub fn Reading.gain(self, left_before: Volume) -> Volume {
   if @found >= left_before { @found - left_before } else { 0 }
 }
 
+// Whether the net may have caught more than the gain: water spilled over, or it leaked or was taken
+// without anyone writing it down.
+pub fn Reading.is_minimum(self, left_before: Volume) -> Bool { @is_full() or @found < left_before }
+
 pub type Tank { pub readonly readings: List<Reading> = [] }
   // The readings are in order, and no day has two.
   claim every at in 1..@readings.size { @readings[at - 1].day() < @readings[at].day() }
@@ -58,6 +62,22 @@ pub fn Tank.forget(edit self, date: Date) -> Bool {
   at = @readings.find_where(reading => reading.date == date) else return false
   _ = @readings.remove(at)
   true
+}
+
+// What was in the tank after the reading before this one. It starts out empty.
+pub fn Tank.left_before(self, at: Size) -> Volume {
+  require at <= @readings.size
+
+  if at == 0 { 0 } else { @readings[at - 1].left }
+}
+
+pub fn Tank.minimum_count(self) -> Int {
+  var count = 0
+  for at, reading in @readings {
+    if reading.is_minimum(@left_before(at)) { count += 1 }
+  }
+
+  count
 }
 
 // Water that was left in the tank, and was gone by the next reading.
