@@ -1,0 +1,93 @@
+// Learns how much one net usually catches for each liter that one of its neighbors does.
+import ./gauge { Catch }
+import ./units { Liters }
+
+// A net's catch, in millionths of its neighbor's.
+pub type Ratio = Int where it >= 0
+
+const million = 1_000_000
+const lessons_needed = 3
+
+// Whether a neighbor's readings match a period well enough to learn from. The margin has to stay
+// below what counts as a shortfall, or reading days alone could open a case.
+pub fn is_matched(neighbor: Catch) -> Bool {
+  neighbor.most is some(most) and most * 3 <= neighbor.likely * 4
+}
+
+pub fn ratio(own: Liters, neighbor: Liters) -> Ratio {
+  require own >= 0 and neighbor > 0
+  claim result == own.units * million / neighbor.units
+
+  own.units.mul_div(million, neighbor.units, :floor) else panic("volumes are limited")
+}
+
+fn scaled(liters: Liters, by_ratio: Ratio) -> Liters {
+  claim result.units * million <= liters.units * by_ratio
+
+  liters.mul_div(by_ratio, million, :floor) else panic("volumes and dates are limited")
+}
+
+pub type Baseline {
+  lessons: List<Ratio> = [],  // From the lowest to the highest.
+  pub readonly usual: Ratio? = none,
+}
+  claim if @usual is some(usual) { @lessons.has(usual) }
+
+  // Nothing lowers it, so not even a fault that nobody has noticed can become the new normal.
+  claim every method {
+    if old @usual is some(before) { @usual is some(now) and now >= before }
+  }
+
+pub fn Baseline.new() -> Baseline { Baseline {} }
+
+// The usual ratio is the highest that the median of the lessons has been.
+pub fn Baseline.learn(edit self, lesson: Ratio) {
+  @lessons.insert(@lessons.partition_point(known => known <= lesson), lesson)
+  if @lessons.size < lessons_needed { return }
+
+  median = @lessons[(@lessons.size - 1) / 2]
+  @usual = max(median, @usual else median)
+}
+
+// What the net should have caught, going by this neighbor. It's none while still learning.
+pub fn Baseline.expected(self, neighbor: Catch) -> Catch? {
+  usual = try @usual
+  Catch {
+    least: scaled(neighbor.least, usual),
+    likely: scaled(neighbor.likely, usual),
+    most: neighbor.most.map(most => scaled(most, usual)),
+  }
+}
+
+// Take two sound nets, which catch `own_size` and `other_size` for each unit of fog. Whatever fog
+// there was when their ratio was learned, and whatever there is later, the least that's expected of
+// the net is at most a third more than it catches.
+pub proof fn sound_net_is_barely_overrated(
+  own_size: Size,
+  other_size: Size,
+  fog_then: Size,
+  own_then: Liters,
+  other_then: Catch,
+  learned: Ratio,
+  fog_later: Size,
+  other_later: Catch,
+) {
+  require own_then.units == own_size * fog_then and other_then.likely > 0
+  require other_then.most is some(most) and most.units >= other_size * fog_then
+  require 0 <= other_later.least.units <= other_size * fog_later
+  require learned == own_then.units * million / other_then.likely.units
+
+  claim if is_matched(other_then) {
+    scaled(other_later.least, learned).units * 3 <= own_size * fog_later * 4
+  }
+
+  if not is_matched(other_then) { return }
+  likely = other_then.likely.units
+  prove learned * likely <= own_size * fog_then * million
+  prove other_size * fog_then * 3 <= likely * 4
+  prove learned * likely * other_size <= own_size * fog_then * million * other_size
+  prove other_size * fog_then * 3 * own_size <= likely * 4 * own_size
+  prove learned * other_size * 3 <= own_size * million * 4
+  prove learned * other_size * 3 * fog_later <= own_size * million * 4 * fog_later
+  prove other_later.least.units * learned <= other_size * fog_later * learned
+}

@@ -1,0 +1,29 @@
+// What's expected for 100 liters of the neighbor's, after lessons in which the neighbor caught 100.
+fn expected_after(catches: [Liters]) -> Liters? {
+  var baseline = Baseline()
+  for own in catches { baseline.learn(ratio(own, 100)) }
+  baseline.expected(Catch { least: 100, likely: 100, most: 100 })?.likely
+}
+
+test "it takes three lessons" {
+  expect expected_after([200, 210]) is none
+  expect expected_after([200, 210, 190]) == 200
+}
+
+test "one odd lesson doesn't set the baseline" {
+  expect expected_after([200, each(2, 2000), 200, 200]) == 200
+}
+
+test "a slow decline doesn't drag the baseline down" {
+  expect expected_after([200, 200, 200, 190, 180, 170, 160, 150, 150, 150, 150]) == 200
+}
+
+test "a net that was torn at first comes to be held to its mended yield" {
+  expect expected_after([90, 90, 90, 200, 200, 200, 200]) == 200
+}
+
+test "a period matches if little of the neighbor's water could be from outside it" {
+  expect is_matched(Catch { least: 0, likely: 300, most: 400 })
+  expect not is_matched(Catch { least: 0, likely: 300, most: 401 })
+  expect not is_matched(Catch { least: 300, likely: 300, most: none })
+}
