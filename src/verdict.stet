@@ -1,0 +1,108 @@
+// Judges what a net caught against what its neighbors say that it should have.
+import ./gauge { Catch }
+import ./units { Liters, Span }
+
+const short_percent = 70
+const usual_percent = 85
+
+pub table Verdict | is_measured: Bool | description: Str {
+  learning        | false             | "still learning"
+  no_neighbor     | false             | "no neighbor to compare with"
+  dry             | false             | "too little fog to tell"
+  minimum         | false             | "only a minimum is known"
+  short           | true              | "short"
+  below           | true              | "a little low"
+  usual           | true              | "usual"
+}
+
+// How much a net catches on an ordinary foggy day.
+pub type Climate { liters: Liters = 0, days: Int = 0 }
+
+pub fn Climate.new() -> Climate { Climate {} }
+
+pub fn Climate.add(edit self, liters: Liters, span: Span) {
+  if liters < @dry_limit(span) { return }
+  @liters += liters
+  @days += span.days()
+}
+
+// Less than this is clear weather: a third of the ordinary catch, and at least a liter a day. Thin
+// fog reaches nets too unevenly to compare them.
+pub fn Climate.dry_limit(self, span: Span) -> Liters {
+  daily: Liters = if @days == 0 { 1 } else { max(@liters.div(3 * @days, :floor), 1) }
+  daily * span.days()
+}
+
+fn median(amounts: [Liters]) -> Liters {
+  require amounts.size > 0
+  claim amounts.any(amount => amount >= result)
+
+  sorted = amounts.sorted()
+  (sorted[(sorted.size - 1) / 2] + sorted[sorted.size / 2]).div(2, :floor)
+}
+
+// Combines what each neighbor expects, so that one odd neighbor is outvoted.
+pub fn consensus(opinions: [Catch]) -> Catch {
+  require opinions.size > 0
+  claim opinions.any(opinion => opinion.least >= result.least)
+
+  least = median(opinions.map(opinion => opinion.least))
+  likely = median(opinions.map(opinion => opinion.likely))
+  exact = opinions.filter(opinion => opinion.most is not none)
+  if exact.is_empty() { return Catch { least, likely, most: none } }
+
+  // Neighbors that overflowed can raise the estimate, but not lower it. If they raise it past all
+  // that the others allow, the upper end is unknown.
+  most = median(exact.filter_map(opinion => opinion.most))
+  Catch {
+    least,
+    likely: max(likely, median(exact.map(opinion => opinion.likely))),
+    most: if likely <= most { most } else { none },
+  }
+}
+
+pub fn grade(caught: Liters, expected: Liters) -> Verdict {
+  if caught * 100 < expected * short_percent { return :short }
+  if caught * 100 < expected * usual_percent { :below } else { :usual }
+}
+
+// The likeliest verdict. It can be wrong when neighbors were read on other days.
+pub fn judge(own: Catch, expected: Catch, dry_limit: Liters) -> Verdict {
+  claim if expected.likely < dry_limit { not result.is_measured }
+  claim if own.most is none { result is not :short and result is not :below }
+  claim (result is :short)
+    == (own.most is not none
+      and expected.likely >= dry_limit
+      and own.likely.units * 10 < expected.likely.units * 7)
+  claim if result is :usual { own.likely.units * 100 >= expected.likely.units * 85 }
+
+  if expected.likely < dry_limit {
+    return if expected.most is none { :minimum } else { :dry }
+  }
+
+  graded = grade(own.likely, expected.likely)
+  if own.most is none and graded is not :usual { return :minimum }
+  if expected.most is none and graded is not :short { return :minimum }
+  graded
+}
+
+// Whether the net was short in real fog, whichever days that fog came on.
+pub fn is_surely_short(own: Catch, expected: Catch, dry_limit: Liters) -> Bool {
+  claim if own.most is none or expected.least < dry_limit { not result }
+
+  expected.least >= dry_limit and own.most is some(most) and grade(most, expected.least) is :short
+}
+
+// Whether the net wasn't short, whichever days the fog came on.
+pub fn is_surely_sound(own: Catch, expected: Catch) -> Bool {
+  expected.most is some(most) and grade(own.least, most) is not :short
+}
+
+// The requirement is what `baseline.sound_net_is_barely_overrated` shows of each neighbor.
+pub proof fn weather_never_convicts(own: Catch, opinions: [Catch], dry_limit: Liters, truth: Size) {
+  require opinions.size > 0
+  require every opinion in opinions { opinion.least.units * 3 <= truth * 4 }
+  require if own.most is some(most) { truth <= most.units }
+
+  claim not is_surely_short(own, consensus(opinions), dry_limit)
+}
