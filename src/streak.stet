@@ -1,0 +1,74 @@
+// Tells a lasting change in a net's yield from an odd reading.
+import ./units { Day, Liters, Span }
+import ./verdict { Verdict }
+
+// The verdict on the period between two of a net's readings.
+pub data Check {
+  span: Span,
+  caught: Liters,
+  is_minimum: Bool = false,
+  expected: Liters? = none,
+  verdict: Verdict,
+
+  // For a short or usual period, the latest day from which the readings up to this one bear the
+  // verdict out, whichever days the fog came on.
+  sure_since: Day? = none,
+}
+
+// The sum of the checks that could be measured.
+pub data Tally { checks: Int = 0, days: Int = 0, caught: Liters = 0, expected: Liters = 0 }
+
+pub fn Tally.add(edit self, check: Check) {
+  if not check.verdict.is_measured { return }
+  @checks += 1
+  @days += check.span.days()
+  @caught += check.caught
+  @expected += (check.expected else panic("a measured check has an expected yield"))
+}
+
+pub fn Tally.grade(self) -> Verdict { verdict.grade(@caught, @expected) }
+
+// What it takes to establish each trend.
+pub table Trend | verdict: Verdict | readings: Int | days: Int {
+  shortfall     | :short           | 3             | 7
+  recovery      | :usual           | 2             | 0
+}
+
+// Checks in a row which, taken together, show a trend. `readings` of them show it by themselves.
+pub data Run { since: Day, readings: Int = 0, tally: Tally = Tally {} }
+
+pub data Streak { trend: Trend, run: Run? = none }
+
+// Adds the net's next check. Returns the run if this check establishes the trend.
+pub fn Streak.add(edit self, check: Check) -> Run? {
+  // A dry or overflowing period neither establishes a trend nor counts toward one.
+  claim if not check.verdict.is_measured { result is none and self == old self }
+
+  // A shortfall takes two earlier readings, a week, and certainty.
+  claim if @trend is :shortfall and result is some(established) {
+    check.verdict is :short
+      and old @run is some(earlier)
+      and earlier.readings >= 2
+      and check.span.end - established.since >= 7
+      and check.sure_since is some(day)
+      and day >= established.since
+  }
+
+  claim if @run is some(now) { now.readings <= ((old @run)?.readings else 0) + 1 }
+
+  if not check.verdict.is_measured { return none }
+
+  var run = @run else Run { since: check.span.start }
+  run.tally.add(check)
+  is_sure = check.sure_since is some(sure) and sure >= run.since
+  if check.verdict != @trend.verdict {
+    // A verdict that isn't sure may only come from mismatched days, so the run can outweigh it.
+    @run = if is_sure or run.tally.grade() != @trend.verdict { none } else { run }
+    return none
+  }
+
+  run.readings += 1
+  @run = run
+  is_long_enough = run.readings >= @trend.readings and check.span.end - run.since >= @trend.days
+  if is_long_enough and is_sure { run } else { none }
+}

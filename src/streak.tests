@@ -1,0 +1,42 @@
+// Each letter is a check: s for short, b for below, u for usual, d for dry and m for minimum, in
+// capitals if it's sure. Returns how many it takes to establish the trend.
+fn established_after(trend: Trend, letters: Str, days_each: Int = 3) -> Int? {
+  var streak = Streak { trend }
+  for at, letter in letters.char_list() {
+    span = Span { start: at * days_each, end: (at + 1) * days_each }
+    sure_since: Day? = if letter is 'A'..='Z' { span.start } else { none }
+    usual = Check { span, caught: 100, expected: 100, verdict: :usual, sure_since }
+    check = match letter.lower_ascii() {
+      's' => Check { ..usual, caught: 45, verdict: :short }
+      'b' => Check { ..usual, caught: 75, verdict: :below }
+      'd' => Check { ..usual, caught: 0, verdict: :dry }
+      'm' => Check { ..usual, caught: 10, verdict: :minimum }
+      else => usual
+    }
+
+    if streak.add(check) is not none { return at + 1 }
+  }
+
+  none
+}
+
+test "a shortfall takes three readings, a week and certainty" {
+  expect established_after(:shortfall, "USSS") == 4
+  expect established_after(:shortfall, "SS", days_each: 30) is none
+  expect established_after(:shortfall, "SSSSSSSS", days_each: 1) == 7
+  expect established_after(:shortfall, "ssssS") == 5
+}
+
+test "dry and overflowing periods are passed over" {
+  expect established_after(:shortfall, "SSdddmmm") is none
+  expect established_after(:shortfall, "SddSmS") == 6
+  expect established_after(:recovery, "UdmU") == 4
+}
+
+test "a good reading ends a run if it's sure, or if it outweighs the run" {
+  expect established_after(:shortfall, "SSUSSUSS") is none
+  expect established_after(:shortfall, "suSS") is none
+  expect established_after(:shortfall, "ssuS") == 4
+  expect established_after(:shortfall, "SbSS") == 4
+  expect established_after(:recovery, "USUSUU") == 6
+}
