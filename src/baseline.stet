@@ -1,12 +1,13 @@
 // Learns how much one net usually catches for each liter that one of its neighbors does.
 import ./gauge { Catch }
 import ./units { Liters }
+import ./verdict { short_percent }
 
 // A net's catch, in millionths of its neighbor's.
 pub type Ratio = Int where it >= 0
 
 const million = 1_000_000
-const lessons_needed = 3
+const lessons_needed = 4
 
 // Whether a neighbor's readings match a period well enough to learn from. The margin has to stay
 // below what counts as a shortfall, or reading days alone could open a case.
@@ -40,13 +41,18 @@ pub type Baseline {
 
 pub fn Baseline.new() -> Baseline { Baseline {} }
 
-// The usual ratio is the highest that the median of the lessons has been.
+// The usual ratio is the highest that two thirds of the lessons have ever reached. With the median
+// in its place, a lucky start would set the bar too high for good.
 pub fn Baseline.learn(edit self, lesson: Ratio) {
-  @lessons.insert(@lessons.partition_point(known => known <= lesson), lesson)
+  // A net can tear before it's being judged. A shortfall beside every earlier lesson isn't
+  // believed.
+  is_short = @lessons.size >= 2 and lesson * 100 < @lessons[0] * short_percent
+  believed = if is_short { @lessons[0] } else { lesson }
+  @lessons.insert(@lessons.partition_point(known => known <= believed), believed)
   if @lessons.size < lessons_needed { return }
 
-  median = @lessons[(@lessons.size - 1) / 2]
-  @usual = max(median, @usual else median)
+  reached = @lessons[(@lessons.size - 1) / 3]
+  @usual = max(reached, @usual else reached)
 }
 
 // What the net should have caught, going by this neighbor. It's none while still learning.

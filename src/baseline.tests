@@ -5,13 +5,17 @@ fn expected_after(catches: [Liters]) -> Liters? {
   baseline.expected(Catch { least: 100, likely: 100, most: 100 })?.likely
 }
 
-test "it takes three lessons" {
-  expect expected_after([200, 210]) is none
-  expect expected_after([200, 210, 190]) == 200
+test "it takes four lessons" {
+  expect expected_after([200, 210, 190]) is none
+  expect expected_after([200, 210, 190, 205]) == 200
 }
 
 test "one odd lesson doesn't set the baseline" {
   expect expected_after([200, each(2, 2000), 200, 200]) == 200
+}
+
+test "a tear after the second lesson doesn't set the baseline" {
+  expect expected_after([200, 200, 90, 90, 90]) == 200
 }
 
 test "a slow decline doesn't drag the baseline down" {
@@ -19,7 +23,7 @@ test "a slow decline doesn't drag the baseline down" {
 }
 
 test "a net that was torn at first comes to be held to its mended yield" {
-  expect expected_after([90, 90, 90, 200, 200, 200, 200]) == 200
+  expect expected_after(List.filled(4, Liters(90)) + List.filled(9, Liters(200))) == 200
 }
 
 test "a period matches if little of the neighbor's water could be from outside it" {

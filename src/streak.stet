@@ -28,14 +28,29 @@ pub fn Tally.add(edit self, check: Check) {
 
 pub fn Tally.grade(self) -> Verdict { verdict.grade(@caught, @expected) }
 
-// What it takes to establish each trend.
-pub table Trend | verdict: Verdict | readings: Int | days: Int {
-  shortfall     | :short           | 3             | 7
-  recovery      | :usual           | 2             | 0
+pub table Trend | verdict: Verdict {
+  shortfall     | :short
+  recovery      | :usual
 }
 
-// Checks in a row which, taken together, show a trend. `readings` of them show it by themselves.
-pub data Run { since: Day, readings: Int = 0, tally: Tally = Tally {} }
+// Checks in a row which, taken together, show a trend.
+pub data Run {
+  since: Day,
+  tally: Tally = Tally {},
+  readings: Int = 0,    // How many of the checks show the trend by themselves.
+  sure_spans: Int = 0,  // How many spans that don't overlap surely show it.
+  sure_until: Day,      // Where the last of those ends.
+}
+
+// One bad reading can make a long span surely short, but it can't be in two. Where reading days
+// never line up, a second span could take months, so four weeks will do instead.
+fn Run.establishes(self, trend: Trend, today: Day) -> Bool {
+  days = today - @since
+  match trend {
+    :shortfall => @readings >= 3 and days >= 7 and (@sure_spans >= 2 or days >= 28)
+    :recovery => @readings >= 2
+  }
+}
 
 pub data Streak { trend: Trend, run: Run? = none }
 
@@ -58,7 +73,7 @@ pub fn Streak.add(edit self, check: Check) -> Run? {
 
   if not check.verdict.is_measured { return none }
 
-  var run = @run else Run { since: check.span.start }
+  var run = @run else Run { since: check.span.start, sure_until: check.span.start }
   run.tally.add(check)
   is_sure = check.sure_since is some(sure) and sure >= run.since
   if check.verdict != @trend.verdict {
@@ -68,7 +83,11 @@ pub fn Streak.add(edit self, check: Check) -> Run? {
   }
 
   run.readings += 1
+  if check.sure_since is some(start) and start >= run.sure_until {
+    run.sure_spans += 1
+    run.sure_until = check.span.end
+  }
+
   @run = run
-  is_long_enough = run.readings >= @trend.readings and check.span.end - run.since >= @trend.days
-  if is_long_enough and is_sure { run } else { none }
+  if is_sure and run.establishes(@trend, check.span.end) { run } else { none }
 }

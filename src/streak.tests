@@ -24,7 +24,8 @@ test "a shortfall takes three readings, a week and certainty" {
   expect established_after(:shortfall, "USSS") == 4
   expect established_after(:shortfall, "SS", days_each: 30) is none
   expect established_after(:shortfall, "SSSSSSSS", days_each: 1) == 7
-  expect established_after(:shortfall, "ssssS") == 5
+  expect established_after(:shortfall, "ssssSsS") == 7
+  expect established_after(:shortfall, "sssS", days_each: 7) == 4
 }
 
 test "dry and overflowing periods are passed over" {
@@ -36,7 +37,7 @@ test "dry and overflowing periods are passed over" {
 test "a good reading ends a run if it's sure, or if it outweighs the run" {
   expect established_after(:shortfall, "SSUSSUSS") is none
   expect established_after(:shortfall, "suSS") is none
-  expect established_after(:shortfall, "ssuS") == 4
+  expect established_after(:shortfall, "sSuS") == 4
   expect established_after(:shortfall, "SbSS") == 4
   expect established_after(:recovery, "USUSUU") == 6
 }

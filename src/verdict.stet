@@ -2,7 +2,7 @@
 import ./gauge { Catch }
 import ./units { Liters, Span }
 
-const short_percent = 70
+pub const short_percent = 70
 const usual_percent = 85
 
 pub table Verdict | is_measured: Bool | description: Str {

@@ -1,0 +1,52 @@
+// A simulated hillside for other tests, where the truth about each net is known.
+import random
+import time { Date }
+import ./history { Entry, History, Meters, Name, Setup }
+import ./tank { Reading }
+import ./units { Liters, Volume }
+
+pub type Schedule =
+  | together   // All nets are read every third day.
+  | in_turns   // Each net is read weekly, on a day of its own.
+  | irregular  // Each net is read after 2 to 6 days, by chance.
+  | lopsided   // The first net is read daily, and the others weekly.
+
+pub data Hillside {
+  pipes: List<Name?> = ["north", "north", "north", "south", "south", none],
+  days: Int = 150,
+  schedule: Schedule = :together,
+  capacity: Volume = 100_000,
+  noise: Int = 0,  // How many percent a net's daily catch may stray by.
+  seed: u8 = 0,
+}
+
+// The nets are named A, B and so on. `percent` says how much of its due a net catches on a day.
+pub fn Hillside.history(self, percent: fn(Int, Int) -> Int) -> History {
+  var known = History(), rng = random.new(@seed)
+  fog = List.filled_by(@days + 1, _ => if rng.below(4) == 0 { 0 } else { 1 + rng.below(20) })
+  for net, pipe in @pipes {
+    name = "ABCDEFGHIJ"[net..net + 1]
+    known.set_up([Setup { name, x: Meters.units(net * 2000), y: 0, capacity: @capacity, pipe }])
+
+    var level: Liters = 0, next_visit = if @schedule is :in_turns { net } else { 0 }
+    for day, thickness in fog {
+      luck = 100 - @noise + rng.below(2 * @noise + 1)
+      level += Liters.units((8 + net) * thickness * percent(net, day) * luck / 100)
+      if day < next_visit { continue }
+
+      date = Date.from_day_number(day)
+      found = min(level, @capacity)
+      reading = Reading { date, found, left: 0, overflowed: false, capacity: @capacity }
+      _ = known.add([Entry { net, reading }])
+      level = 0
+      next_visit += match @schedule {
+        :together => 3
+        :in_turns => 7
+        :irregular => 2 + rng.below(5)
+        :lopsided => if net == 0 { 1 } else { 7 }
+      }
+    }
+  }
+
+  known
+}

@@ -1,0 +1,179 @@
+// Goes through the history day by day, judging each reading and then learning from it.
+import ./baseline { Baseline }
+import ./gauge { Catch, Gauge }
+import ./history { History, NetId }
+import ./neighbors
+import ./streak { Check }
+import ./track { Track }
+import ./units { Day, Span }
+import ./verdict { Climate, Verdict }
+
+const max_witnesses = 5
+
+// A net learns from more neighbors than it's judged by, so that there are some to spare.
+const max_teachers = 8
+
+// How far back to look for readings that make a verdict sure.
+const look_back_days = 180
+
+// Returns each net's track, in the order of `known.nets`.
+pub fn of(known: History) -> List<Track> {
+  var watches = List.filled_by(known.nets.size, id => Watch(known, id))
+  for periods in all_periods(watches).chunks_by(period => period.end) {
+    // A day's readings are all judged before any takes effect, so their order doesn't matter.
+    checks = periods.map(period => check(watches, period))
+    for at, period in periods { watches[period.net].add(checks[at]) }
+    for period in periods { learn(edit watches, period) }
+  }
+
+  watches.map(watch => watch.track)
+}
+
+// A net's baseline against one neighbor. The next lesson starts at the net's reading
+// `lesson_start`.
+type Pairing { other: NetId, is_connected: Bool, baseline: Baseline, lesson_start: Size = 0 }
+
+type Watch { gauge: Gauge, pairings: List<Pairing>, climate: Climate, track: Track }
+
+fn Watch.new(known: History, id: NetId) -> Watch {
+  near = neighbors.of(known.nets, id)
+  Watch {
+    gauge: Gauge(known.nets[id].tank),
+    pairings: pair_with(near.independent, false) + pair_with(near.connected, true),
+    climate: Climate(),
+    track: Track(),
+  }
+}
+
+fn pair_with(others: [NetId], is_connected: Bool) -> List<Pairing> {
+  others.map(other => Pairing { other, is_connected, baseline: Baseline() })
+}
+
+fn Watch.add(edit self, latest: Check) {
+  @track.add(latest)
+  if @track.is_sound_since(latest.span.start) { @climate.add(latest.caught, latest.span) }
+}
+
+fn Watch.caught(self, span: Span) -> Catch {
+  @gauge.during(span) else panic("the span is between the net's own readings")
+}
+
+// The period that ends with one of a net's readings. Its first reading ends none.
+type Period { net: NetId, reading: Size, end: Day }
+
+fn all_periods(watches: [Watch]) -> List<Period> {
+  var periods = List<Period>()
+  for net, watch in watches {
+    for reading in 1..watch.gauge.marks.size {
+      periods.push(Period { net, reading, end: watch.gauge.marks[reading].day })
+    }
+  }
+
+  periods.sort_by_int(period => period.end)
+  periods
+}
+
+fn check(watches: [Watch], period: Period) -> Check {
+  watch = watches[period.net]
+  span = watch.gauge.span(period.reading - 1, period.reading)
+  own = watch.caught(span)
+  unjudged = Check { span, caught: own.least, is_minimum: own.most is none, verdict: :learning }
+  expected = expected_of(watches, watch, span) else {
+    has_learned = watch.pairings.any(pairing => pairing.baseline.usual is not none)
+    return if has_learned { Check { ..unjudged, verdict: :no_neighbor } } else { unjudged }
+  }
+
+  judged = verdict.judge(own, expected, watch.climate.dry_limit(span))
+  sure_since = find_sure_since(watches, period, judged)
+  Check { ..unjudged, expected: expected.likely, verdict: judged, sure_since }
+}
+
+// Nets on the same pipe are only asked if no others can say.
+fn expected_of(watches: [Watch], watch: Watch, span: Span) -> Catch? {
+  for is_connected in [false, true] {
+    var opinions = List<Catch>()
+    for pairing in watch.pairings {
+      if pairing.is_connected != is_connected or pairing.baseline.usual is none { continue }
+      witness = watches[pairing.other]
+      if witness.track.is_faulty() { continue }
+      caught = witness.gauge.during(span) else continue
+      opinions.push(pairing.baseline.expected(caught) else panic("the baseline has been learned"))
+      if opinions.size == max_witnesses { break }
+    }
+
+    if not opinions.is_empty() { return verdict.consensus(opinions) }
+  }
+
+  none
+}
+
+// The longer a span is, the less it matters that its ends fall between the neighbors' readings.
+fn find_sure_since(watches: [Watch], period: Period, judged: Verdict) -> Day? {
+  if judged is not :short and judged is not :usual { return none }
+
+  watch = watches[period.net]
+  for first in reverse 0..period.reading {
+    span = watch.gauge.span(first, period.reading)
+    own = watch.caught(span)
+    expected = try expected_of(watches, watch, span)
+    if judged is :short {
+      if verdict.is_surely_short(own, expected, watch.climate.dry_limit(span)) { return span.start }
+      if own.most is none { break }
+    } else {
+      if verdict.is_surely_sound(own, expected) { return span.start }
+      if expected.most is none { break }
+    }
+
+    if span.days() >= look_back_days { break }
+  }
+
+  none
+}
+
+fn learn(edit watches: List<Watch>, period: Period) {
+  for is_connected in [false, true] {
+    var teachers = 0
+    for at in 0..watches[period.net].pairings.size {
+      if watches[period.net].pairings[at].is_connected != is_connected { continue }
+      if learn_from(edit watches, period, at) { teachers += 1 }
+      if teachers == max_teachers { break }
+    }
+  }
+}
+
+// A lesson starts at each of the net's readings, and lasts until the neighbor's readings match it.
+// Of those that end together, the shortest is learned. Returns false if the neighbor is absent.
+fn learn_from(edit watches: List<Watch>, period: Period, at: Size) -> Bool {
+  var shortest = Lesson.unmatched
+  while watches[period.net].pairings[at].lesson_start < period.reading {
+    lesson = lesson_from(watches, period, watches[period.net].pairings[at])
+    if lesson is :unmatched { break }
+    shortest = lesson
+    watches[period.net].pairings[at].lesson_start += 1
+  }
+
+  if shortest is :ready(ratio) { watches[period.net].pairings[at].baseline.learn(ratio) }
+  shortest is not :absent
+}
+
+type Lesson =
+  | ready(baseline.Ratio)
+  | unmatched  // The reading days don't line up well enough yet, so the lesson goes on.
+  | spoiled    // One of the nets was dry, overflowed or looked faulty.
+  | absent     // The neighbor has no readings for this time.
+
+fn lesson_from(watches: [Watch], period: Period, pairing: Pairing) -> Lesson {
+  watch = watches[period.net]
+  teacher = watches[pairing.other]
+  span = watch.gauge.span(pairing.lesson_start, period.reading)
+  other = teacher.gauge.during(span) else return :absent
+  own = watch.caught(span)
+
+  if own.most is none or other.most is none { return :spoiled }
+  if not watch.track.is_sound_since(span.start) { return :spoiled }
+  if not teacher.track.is_sound_since(span.start) { return :spoiled }
+  if not baseline.is_matched(other) { return :unmatched }
+  if own.likely < watch.climate.dry_limit(span) { return :spoiled }
+  if other.likely < teacher.climate.dry_limit(span) { return :spoiled }
+  :ready(baseline.ratio(own.likely, other.likely))
+}

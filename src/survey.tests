@@ -1,0 +1,91 @@
+import ./hillside { Hillside, Schedule }
+import ./tank
+
+// Has a net's name once for each fault that it has had.
+fn faulty_nets(known: History) -> Text {
+  var names = ""
+  for id, followed in of(known) {
+    names.add(known.nets[id].setup.name.repeat(followed.faults.size))
+  }
+
+  names
+}
+
+type Percent = Int where 0 <= it <= 100
+
+expect of(History()).is_empty()
+
+test "no weather, reading days or tank size opens a fault on sound nets" (
+  schedule: Schedule,
+  seed: u8,
+  weekly_fog: [Percent; 22],
+  has_small_tanks: Bool,
+) {
+  site = Hillside { schedule, seed, capacity: if has_small_tanks { 400 } else { 100_000 } }
+  expect faulty_nets(site.history((_, day) => weekly_fog[day / 7])) == ""
+}
+
+test "nor does a dry spell in which some nets still catch a little" {
+  site = Hillside { schedule: each(Schedule.all), seed: each(1, 2, 3), noise: 15, days: 300 }
+  known = site.history((net, day) => if day < 100 { 100 } else if net == 0 { 0 } else { 12 })
+  expect faulty_nets(known) == ""
+}
+
+test "a torn net is found, and its neighbors aren't blamed" {
+  site = Hillside { schedule: each(Schedule.all), seed: u8(each(0..10)), noise: 15 }
+  known = site.history((net, day) => if net == 0 and day > 100 { 45 } else { 100 })
+  expect faulty_nets(known) == "A"
+  expect 107 <= of(known)[0].faults[0].opened <= 135
+}
+
+test "a torn net is found when all its neighbors overflow" {
+  known = Hillside { capacity: 600 }.history((net, day) => {
+    if day < 60 or net == 0 { 100 } else { 1000 }
+  })
+
+  expect faulty_nets(known) == "A"
+}
+
+test "a broken pipe isn't taken for a dry spell, even if it has most of the nets" {
+  site = Hillside { pipes: ["main", "main", "main", "main", none], schedule: each(Schedule.all) }
+  known = site.history((net, day) => if net < 4 and day > 100 { 0 } else { 100 })
+  expect faulty_nets(known) == "ABCD"
+}
+
+test "nets that all share one pipe are compared with each other" {
+  site = Hillside { pipes: ["main", "main", "main"] }
+  expect faulty_nets(site.history((net, day) => if net == 1 and day > 60 { 50 } else { 100 }))
+    == "B"
+}
+
+test "a net that's alone is never judged" {
+  known = Hillside { pipes: [none] }.history((_, day) => if day > 60 { 10 } else { 100 })
+  expect of(known)[0].checks.all(checked => checked.verdict is :learning)
+}
+
+test "a fault doesn't lower what's expected, however slowly it comes or long it lasts" {
+  site = Hillside { days: 400 }
+  days_per_percent = each(1, 5)
+  sound = site.history((_, _) => 100)
+  worn = site.history((net, day) => {
+    if net == 0 and day > 30 { max(100 - (day - 30) / days_per_percent, 40) } else { 100 }
+  })
+
+  expect faulty_nets(worn) == "A"
+  expect of(worn)[0].is_faulty()
+  expect of(worn)[0].checks.map(checked => checked.expected)
+    == of(sound)[0].checks.map(checked => checked.expected)
+}
+
+// The first net's tank is found empty once, as if someone had drawn its water.
+fn with_one_empty_tank(schedule: Schedule, seed: u8) -> History {
+  var known = Hillside { schedule, seed }.history((_, _) => 100)
+  real = known.nets[0].tank.readings.first_where(reading => reading.day() > 110)
+    else panic("there are readings until the end")
+  _ = known.add([history.Entry { net: 0, reading: tank.Reading { ..real, found: 0 } }], true)
+  known
+}
+
+test "one bad reading doesn't open a fault" {
+  expect faulty_nets(with_one_empty_tank(each(Schedule.all), u8(each(0..256)))) == ""
+}
