@@ -3,10 +3,12 @@ import cli
 import io
 import system
 import time { Date }
-import ./history { Added, Entry, Refused }
+import ./history { Added, Entry, History, Refused }
 import ./report
 import ./sheets
 import ./storage
+import ./survey
+import ./track { Track }
 
 // Compares each fog net with its neighbors, and keeps a list of what to repair.
 data Options {
@@ -17,6 +19,8 @@ data Options {
 type Command =
   | nets(file: cli.File)    // add or update nets, from a CSV of net,x,y,tank[,pipe,retired]
   | add(files: Files, Add)  // add readings, from CSVs of date,net,liters[,left,overflow]
+  | cases                   // list all cases, open and closed
+  | show(net: Text)         // print the verdict on each of a net's readings
   | totals                  // print the liters that each net has collected
   | forget(Mistake)         // remove something that was recorded by mistake
 
@@ -57,12 +61,20 @@ fn add_readings(path: Path, files: Files, replace: Bool, today: Date) -> Text {
   report.added(added)
 }
 
+fn surveyed<E>(known: History, word: fn(History, [Track]) -> Text fails E) -> Text {
+  word(known, survey.of(known))
+}
+
 fn run(options: Options) -> Text {
   path: Path = if options.history is some(file) { file.path() } else { "fogwatch.json" }
   today = time.date(Clock.now())
   match options.command {
     :nets(file) => set_up_nets(path, file)
     :add(files, add) => add_readings(path, files, add.replace, today)
+    :cases => surveyed(storage.load(path), report.case_list)
+    :show(net) => {
+      surveyed(storage.load(path), (known, tracks) => report.periods(tracks[known.id_of(net)]))
+    }
     :totals => report.totals(storage.load(path))
     :forget(mistake) => {
       _ = storage.change(path, (edit known) => match mistake {

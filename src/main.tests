@@ -85,3 +85,62 @@ test "two volunteers can add sheets at once" with scenarios {
 test "whatever fails, a sheet is added whole or not at all" with scenarios {
   with_site(() => check_all_or_nothing("add one.csv", reads: ["totals"]))
 }
+
+// Each week is what A, B and C caught by a Monday, counting from week 0 on 2020-06-01.
+fn add_weeks(first_week: Int, weeks: [[Int; 3]]) -> Text {
+  var sheet = copy header
+  for at, liters in weeks {
+    date = Date { year: 2020, month: 6, day: 1 }.plus_days(7 * (first_week + at))
+      else panic("the date is in range")
+    sheet.add("{date},A,{liters[0]},,\n{date},B,{liters[1]},,\n{date},C,{liters[2]},,\n")
+  }
+
+  write_file("weeks.csv", sheet)
+  output_of("add weeks.csv")
+}
+
+const sound = [400, 200, 300]
+const torn = [160, 200, 300]
+const blocked = [100, 40, 300]
+const dry = [0, 3, 8]
+
+// Starts with five weeks of sound readings, the last on 2020-06-29.
+fn with_learned_site(scene: fn()) {
+  with_site(() => {
+    _ = add_weeks(0, [sound, sound, sound, sound, sound])
+    scene()
+  })
+}
+
+test "a tear is followed through a dry week and an overflow" with scenarios {
+  with_learned_site(() => {
+    _ = add_weeks(5, [torn, dry, [500, 450, 490], torn])
+    expect output_of("cases") == "No case has been opened.\n"
+    _ = add_weeks(9, [torn])
+    expect output_of("cases") == """
+      Suspect    Net  Since       Opened      Yield  Lost L  State
+      mesh of A  A    2020-06-29  2020-08-03    40%     720  open
+
+      """
+    expect output_of("show a").lines()[4..9] == [
+      "2020-06-22  2020-06-29     400                   still learning",
+      "2020-06-29  2020-07-06     160       400    40%  short",
+      "2020-07-06  2020-07-13       0        11         too little fog to tell",
+      "2020-07-13  2020-07-20   >=500       653         only a minimum is known",
+      "2020-07-20  2020-07-27     160       400    40%  short",
+    ]
+    expect run_command("show Z") == refusal("there's no net called Z")
+  })
+}
+
+test "a pipe's case lists its nets, and closes when they recover" with scenarios {
+  with_learned_site(() => {
+    _ = add_weeks(5, [blocked, blocked, blocked, sound, sound])
+    expect output_of("cases") == """
+      Suspect     Net  Since       Opened      Yield  Lost L  State
+      pipe north  A    2020-06-29  2020-07-20    25%     900  recovered 2020-08-03
+                  B    2020-06-29  2020-07-20    20%     480  recovered 2020-08-03
+
+      """
+  })
+}

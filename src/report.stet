@@ -1,9 +1,21 @@
 // Words what the commands print.
+import time { Date }
 import unicode
+import ./cases { Suspect }
 import ./history { Added, History }
-import ./units { Liters }
+import ./streak { Tally }
+import ./track { Fault, Track }
+import ./units { Day, Liters }
 
 fn exact(liters: Liters) -> Text { liters.text().without_trailing_zeros() }
+
+fn rounded(liters: Liters) -> Text { "{liters.to_int(:half_up)}" }
+
+fn date(day: Day) -> Text { "{Date.from_day_number(day)}" }
+
+fn percent(caught: Liters, expected: Liters) -> Text { "{caught.units * 100 / expected.units}%" }
+
+fn level(tally: Tally) -> Text { percent(tally.caught, tally.expected) }
 
 pub fn nets(known: History) -> Text {
   "Watching {known.nets.count(net => not net.setup.is_retired).with_noun("net")}.\n"
@@ -39,4 +51,66 @@ fn total_row(name: Str, readings: Int, liters: Liters, minimums: Int) -> List<Te
   }
 
   row
+}
+
+pub fn case_list(known: History, tracks: [Track]) -> Text {
+  all = cases.of(known, tracks)
+  if all.is_empty() { return "No case has been opened.\n" }
+
+  var rows: List<List<Text>> = [["Suspect", "Net", "Since", "Opened", "Yield", "Lost L", "State"]]
+  for case in all {
+    for at, member in case.members {
+      setup = known.nets[member.net].setup
+      tally = tracks[member.net].during(member.fault)
+      rows.push([
+        if at == 0 { suspect_name(case.suspect(known)) } else { "" },
+        setup.name,
+        date(member.fault.since),
+        date(member.fault.opened),
+        level(tally),
+        rounded(tally.lost()),
+        fault_state(member.fault, setup.is_retired),
+      ])
+    }
+  }
+
+  unicode.format_table(rows, [:left, :left, :left, :left, :right, :right])
+}
+
+fn suspect_name(suspect: Suspect) -> Text {
+  match suspect {
+    :mesh(net) => "mesh of {net}"
+    :pipe(pipe) => "pipe {pipe}"
+  }
+}
+
+fn fault_state(fault: Fault, is_retired: Bool) -> Text {
+  match fault.ending {
+    none => if is_retired { "net retired" } else { "open" }
+    some(:recovered(_, on)) => "recovered {date(on)}"
+  }
+}
+
+pub fn periods(followed: Track) -> Text {
+  if followed.checks.is_empty() { return "It takes two readings to measure a period.\n" }
+
+  var rows: List<List<Text>> = [["From", "To", "Liters", "Expected", "Yield", "Verdict"]]
+  for check in followed.checks {
+    at_least = if check.is_minimum { ">=" } else { "" }
+    is_unsure = check.verdict is :short | :usual and check.sure_since is none
+    rows.push([
+      date(check.span.start),
+      date(check.span.end),
+      at_least + exact(check.caught),
+      check.expected.map(expected => rounded(expected)) else "",
+      if check.verdict.is_measured and check.expected is some(expected) {
+        at_least + percent(check.caught, expected)
+      } else {
+        ""
+      },
+      check.verdict.description + if is_unsure { "?" } else { "" },
+    ])
+  }
+
+  unicode.format_table(rows, [:left, :left, :right, :right, :right])
 }

@@ -26,6 +26,8 @@ pub fn Tally.add(edit self, check: Check) {
   @expected += (check.expected else panic("a measured check has an expected yield"))
 }
 
+pub fn Tally.lost(self) -> Liters { max(@expected - @caught, 0) }
+
 pub fn Tally.grade(self) -> Verdict { verdict.grade(@caught, @expected) }
 
 pub table Trend | verdict: Verdict {
