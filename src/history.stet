@@ -36,7 +36,17 @@ pub data Net { setup: Setup, tank: Tank }
 // A net's position in `History.nets`. Nets are never removed, so it stays valid.
 pub type NetId = Size
 
-pub data History { nets: List<Net> }
+// `place` is a net or a pipe, and `nets` are those that it served when the repair was recorded.
+pub data Repair { place: Name, date: Date, nets: List<Name>, note: Text }
+
+pub fn Repair.covers(self, net: Net) -> Bool {
+  @nets.any(name => is_same_name(name, net.setup.name))
+}
+
+pub data History {
+  nets: List<Net>,
+  repairs: List<Repair> = [],  // In order of date.
+}
 
 pub History is Json { is_saved = true }
 
@@ -132,4 +142,37 @@ pub fn History.add(edit self, entries: [Entry], replace: Bool = false) -> Added 
 pub fn History.forget_reading(edit self, name: Str, date: Date) {
   id = @id_of(name)
   if not @nets[id].tank.forget(date) { fail Refused { reason: "{name} has no reading for {date}" } }
+}
+
+// Recording the same repair again only replaces its note.
+pub fn History.add_repair(edit self, typed_place: Str, date: Date, note: Str) {
+  if @find_repair(typed_place, date) is some(at) {
+    @repairs[at].note = note
+    return
+  }
+
+  var place: Name? = none, nets = List<Name>()
+  for net in @nets {
+    is_on_pipe = net.setup.is_on(typed_place) and not net.setup.is_retired
+    if not is_on_pipe and not is_same_name(net.setup.name, typed_place) { continue }
+    place = if is_on_pipe { net.setup.pipe } else { net.setup.name }
+    nets.push(net.setup.name)
+  }
+
+  found = place else fail Refused { reason: "there's no net or pipe called {typed_place}" }
+  @repairs.push(Repair { place: found, date, nets, note })
+  @repairs.sort_by(repair => repair.date)
+}
+
+fn History.find_repair(self, place: Str, date: Date) -> Size? {
+  @repairs.find_where(repair => repair.date == date and is_same_name(repair.place, place))
+}
+
+pub fn History.forget_repair(edit self, place: Str, date: Date) {
+  at = @find_repair(place, date) else fail Refused { reason: "{place} has no repair on {date}" }
+  _ = @repairs.remove(at)
+}
+
+pub fn History.repairs_of(self, net: NetId) -> List<Repair> {
+  @repairs.filter(repair => repair.covers(@nets[net]))
 }

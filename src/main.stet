@@ -17,20 +17,27 @@ data Options {
 }
 
 type Command =
-  | nets(file: cli.File)    // add or update nets, from a CSV of net,x,y,tank[,pipe,retired]
+  | nets(file: cli.File)  // add or update nets, from a CSV of net,x,y,tank[,pipe,retired]
   | add(files: Files, Add)  // add readings, from CSVs of date,net,liters[,left,overflow]
-  | cases                   // list all cases, open and closed
-  | show(net: Text)         // print the verdict on each of a net's readings
-  | totals                  // print the liters that each net has collected
-  | forget(Mistake)         // remove something that was recorded by mistake
+  | cases  // list all cases, open and closed
+  | repair(net_or_pipe: Text, date: Date, Repair)  // record a repair
+  | repairs  // say whether each repair restored the usual yield
+  | show(net: Text)  // print the verdict on each of a net's readings
+  | totals  // print the liters that each net has collected
+  | forget(Mistake)  // remove something that was recorded by mistake
 
 type Mistake =
-  | reading(net: Text, date: Date)  // remove a reading
+  | reading(net: Text, date: Date)         // remove a reading
+  | repair(net_or_pipe: Text, date: Date)  // remove a repair
 
 type Files = List<cli.File> where it.size > 0
 
 data Add {
   replace: Bool,  // let these readings correct ones that were added before
+}
+
+data Repair {
+  note: Text?,  // what was done
 }
 
 Options is cli.Cli { history as "--history FILE", command as "COMMAND" }
@@ -75,10 +82,17 @@ fn run(options: Options) -> Text {
     :show(net) => {
       surveyed(storage.load(path), (known, tracks) => report.periods(tracks[known.id_of(net)]))
     }
+    :repair(place, date, repair) => {
+      history.check_date(date, today)
+      _ = storage.change(path, (edit known) => known.add_repair(place, date, repair.note else ""))
+      "Recorded. After more readings, `fogwatch repairs` will say whether it worked.\n"
+    }
+    :repairs => surveyed(storage.load(path), report.repair_list)
     :totals => report.totals(storage.load(path))
     :forget(mistake) => {
       _ = storage.change(path, (edit known) => match mistake {
         :reading(net, date) => known.forget_reading(net, date)
+        :repair(place, date) => known.forget_repair(place, date)
       })
 
       "Removed.\n"

@@ -144,3 +144,22 @@ test "a pipe's case lists its nets, and closes when they recover" with scenarios
       """
   })
 }
+
+test "a pipe's repair is judged for each of its nets" with scenarios {
+  with_learned_site(() => {
+    _ = add_weeks(5, [blocked, blocked, blocked])
+    _ = output_of("repair North 2020-07-20")
+    _ = output_of("repair north 2020-07-20 --note flushed")
+    _ = add_weeks(8, [[390, 150, 300], [390, 150, 300], [390, 150, 300]])
+    expect output_of("repairs") == """
+      Date        Repaired  Net  Result                            Note
+      2020-07-20  north     A    restored, at 97% of usual         flushed
+      2020-07-20  north     B    partly restored, at 75% of usual  flushed
+
+      """
+    _ = output_of("forget repair north 2020-07-20")
+    expect output_of("repairs") == "No repair has been recorded.\n"
+    expect run_command("repair south 2020-07-20") == refusal("there's no net or pipe called south")
+    expect run_command("repair A 2200-07-20") == refusal("2200-07-20 is in the future")
+  })
+}

@@ -3,6 +3,7 @@ import time { Date }
 import unicode
 import ./cases { Suspect }
 import ./history { Added, History }
+import ./repairs { Outcome }
 import ./streak { Tally }
 import ./track { Fault, Track }
 import ./units { Day, Liters }
@@ -113,4 +114,30 @@ pub fn periods(followed: Track) -> Text {
   }
 
   unicode.format_table(rows, [:left, :left, :right, :right, :right])
+}
+
+pub fn repair_list(known: History, tracks: [Track]) -> Text {
+  if known.repairs.is_empty() { return "No repair has been recorded.\n" }
+
+  var rows: List<List<Text>> = [["Date", "Repaired", "Net", "Result", "Note"]]
+  for repair in known.repairs {
+    for id, net in known.nets {
+      if not repair.covers(net) { continue }
+      outcome = outcome_text(repairs.outcome(known, repair, id, tracks[id]))
+      rows.push(["{repair.date}", repair.place, net.setup.name, outcome, repair.note])
+    }
+  }
+
+  unicode.format_table(rows, [])
+}
+
+fn outcome_text(outcome: Outcome) -> Text {
+  match outcome {
+    :restored(tally) => "restored, at {level(tally)} of usual"
+    :partly_restored(tally) => "partly restored, at {level(tally)} of usual"
+    :not_restored(tally) => "not restored, at {level(tally)} of usual"
+    :waiting => "waiting for readings that can be compared"
+    :superseded => "unknown: repaired again too soon to tell"
+    :no_baseline => "unknown: usual yield not learned yet"
+  }
 }

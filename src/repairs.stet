@@ -1,0 +1,47 @@
+// Says whether a repair brought back a net's usual yield.
+import ./history { History, NetId, Repair }
+import ./streak { Check, Streak, Tally }
+import ./track { Track }
+
+pub type Outcome =
+  | restored(Tally)
+  | partly_restored(Tally)
+  | not_restored(Tally)
+  | waiting
+  | superseded   // The net was repaired again before the readings could tell.
+  | no_baseline  // Its usual yield wasn't known.
+
+pub fn outcome(known: History, repair: Repair, net: NetId, followed: Track) -> Outcome {
+  next = known.repairs_of(net).first_where(later => later.date > repair.date)
+
+  // The period that a repair falls in is part before and part after, so it's left out.
+  found = outcome_of(followed.checks.filter(check => {
+    check.span.start >= repair.date.day_number()
+      and not (next is some(again) and check.span.end > again.date.day_number())
+  }))
+
+  if found is :waiting and next is not none { :superseded } else { found }
+}
+
+// The first trend to be established decides, so a later tear doesn't count against the repair.
+fn outcome_of(checks: [Check]) -> Outcome {
+  // Dry weather or full tanks never decide it.
+  claim if checks.all(check => not check.verdict.is_measured) { result is :waiting | :no_baseline }
+  claim if result is :restored(_) { checks.any(check => check.verdict is :usual) }
+
+  var recovery = Streak { trend: :recovery }, shortfall = Streak { trend: :shortfall }
+  var tally = Tally {}
+  for at, check in checks {
+    invariant recovery.trend is :recovery
+    invariant tally.checks == 0 or checks[..at].any(earlier => earlier.verdict.is_measured)
+
+    if check.verdict is :learning { return :no_baseline }
+    if recovery.add(check) is some(run) { return :restored(run.tally) }
+    if shortfall.add(check) is some(run) { return :not_restored(run.tally) }
+    tally.add(check)
+  }
+
+  // A yield near a limit may never establish a trend, and mustn't keep the net off the round.
+  if tally.checks < 3 or tally.days < 14 or tally.grade() is :usual { return :waiting }
+  if tally.grade() is :short { :not_restored(tally) } else { :partly_restored(tally) }
+}
