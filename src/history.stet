@@ -6,7 +6,7 @@ import json { Json }
 import time { Date }
 import unicode
 import ./tank { Reading, Tank }
-import ./units { Volume }
+import ./units { Day, Volume }
 
 pub type Name = Text where is_name(it), "has to be a name that can be printed"
 
@@ -31,7 +31,11 @@ pub data Setup {
 
 pub fn Setup.is_on(self, pipe: Str) -> Bool { @pipe is some(own) and is_same_name(own, pipe) }
 
-pub data Net { setup: Setup, tank: Tank }
+pub data Net {
+  setup: Setup,
+  tank: Tank,
+  relearn_dates: List<Date> = [],  // Its usual yield is learned afresh from each of these.
+}
 
 // A net's position in `History.nets`. Nets are never removed, so it stays valid.
 pub type NetId = Size
@@ -69,6 +73,11 @@ pub fn History.find(self, name: Str) -> NetId? {
 
 pub fn History.id_of(self, name: Str) -> NetId {
   @find(name) else fail Refused { reason: "there's no net called {name}" }
+}
+
+// The day of the latest reading.
+pub fn History.latest_day(self) -> Day? {
+  @nets.filter_map(net => net.tank.readings.last()?.day()).max()
 }
 
 // Adds new nets and updates known ones. Those that aren't named stay as they are.
@@ -175,4 +184,16 @@ pub fn History.forget_repair(edit self, place: Str, date: Date) {
 
 pub fn History.repairs_of(self, net: NetId) -> List<Repair> {
   @repairs.filter(repair => repair.covers(@nets[net]))
+}
+
+pub fn History.relearn(edit self, name: Str, date: Date) {
+  id = @id_of(name)
+  _ = @nets[id].relearn_dates.push_unique(date)
+}
+
+pub fn History.forget_relearn(edit self, name: Str, date: Date) {
+  id = @id_of(name)
+  edit dates = @nets[id].relearn_dates
+  at = dates.find(date) else fail Refused { reason: "{name} wasn't relearned from {date}" }
+  _ = dates.remove(at)
 }

@@ -19,21 +19,32 @@ data Options {
 type Command =
   | nets(file: cli.File)  // add or update nets, from a CSV of net,x,y,tank[,pipe,retired]
   | add(files: Files, Add)  // add readings, from CSVs of date,net,liters[,left,overflow]
+  | round(Round)  // print the inspection round
   | cases  // list all cases, open and closed
   | repair(net_or_pipe: Text, date: Date, Repair)  // record a repair
   | repairs  // say whether each repair restored the usual yield
   | show(net: Text)  // print the verdict on each of a net's readings
   | totals  // print the liters that each net has collected
+  | relearn(net: Text, date: Date)  // learn a rebuilt or moved net afresh from this date
   | forget(Mistake)  // remove something that was recorded by mistake
 
 type Mistake =
   | reading(net: Text, date: Date)         // remove a reading
   | repair(net_or_pipe: Text, date: Date)  // remove a repair
+  | relearn(net: Text, date: Date)         // go back to what was learned before
 
 type Files = List<cli.File> where it.size > 0
 
 data Add {
   replace: Bool,  // let these readings correct ones that were added before
+}
+
+const default_stops = 5
+
+type Stops = Size where it >= 1
+
+data Round {
+  stops: Stops = default_stops,  // the most stops to list
 }
 
 data Repair {
@@ -56,7 +67,7 @@ fn set_up_nets(path: Path, file: cli.File) -> Text {
 fn add_readings(path: Path, files: Files, replace: Bool, today: Date) -> Text {
   texts = files.map(file => read_sheet(file))
   var added = Added {}
-  _ = storage.change(path, (edit known) => {
+  saved = storage.change(path, (edit known) => {
     var entries = List<Entry>()
     for at, text in texts {
       entries += sheets.read_readings(text, known, today) catch why { fail in_file(files[at], why) }
@@ -65,7 +76,7 @@ fn add_readings(path: Path, files: Files, replace: Bool, today: Date) -> Text {
     added = known.add(entries, replace)
   })
 
-  report.added(added)
+  report.added(added) + "\n" + report.round(saved, survey.of(saved), default_stops)
 }
 
 fn surveyed<E>(known: History, word: fn(History, [Track]) -> Text fails E) -> Text {
@@ -78,6 +89,9 @@ fn run(options: Options) -> Text {
   match options.command {
     :nets(file) => set_up_nets(path, file)
     :add(files, add) => add_readings(path, files, add.replace, today)
+    :round(round) => {
+      surveyed(storage.load(path), (known, tracks) => report.round(known, tracks, round.stops))
+    }
     :cases => surveyed(storage.load(path), report.case_list)
     :show(net) => {
       surveyed(storage.load(path), (known, tracks) => report.periods(tracks[known.id_of(net)]))
@@ -89,10 +103,16 @@ fn run(options: Options) -> Text {
     }
     :repairs => surveyed(storage.load(path), report.repair_list)
     :totals => report.totals(storage.load(path))
+    :relearn(net, date) => {
+      history.check_date(date, today)
+      _ = storage.change(path, (edit known) => known.relearn(net, date))
+      "Its usual yield will be learned from readings after {date}.\n"
+    }
     :forget(mistake) => {
       _ = storage.change(path, (edit known) => match mistake {
         :reading(net, date) => known.forget_reading(net, date)
         :repair(place, date) => known.forget_repair(place, date)
+        :relearn(net, date) => known.forget_relearn(net, date)
       })
 
       "Removed.\n"

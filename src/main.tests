@@ -163,3 +163,91 @@ test "a pipe's repair is judged for each of its nets" with scenarios {
     expect run_command("repair A 2200-07-20") == refusal("2200-07-20 is in the future")
   })
 }
+
+// The lines of the round, below its title.
+fn round_lines(options: Str = "") -> List<Text> {
+  output = output_of("round {options}")
+  output.lines()[1..].map(line => copy line)
+}
+
+test "the round follows a pipe case until its last net is mended" with scenarios {
+  with_learned_site(() => {
+    expect add_weeks(5, [blocked, blocked, blocked]) == """
+      Added 9 readings.
+
+      Inspection round, from readings up to 2020-07-20
+      1. Check pipe north, and then its nets: about 66 L lost per foggy day
+         A is at 25% of usual since 2020-06-29
+         B is at 20% of usual since 2020-06-29
+      No neighbor to compare with: C
+
+      """
+
+    _ = output_of("repair north 2020-07-20")
+    expect round_lines() == [
+      "Nothing to inspect.",
+      "Repaired, and waiting for readings: A, B",
+      "No neighbor to compare with: C",
+    ]
+
+    _ = add_weeks(8, [torn, torn, torn])
+    expect round_lines() == [
+      "1. Check the mesh and gutter of A: about 34 L lost per foggy day",
+      "   A is still at 40% of usual after the repair of 2020-07-20",
+    ]
+
+    _ = output_of("repair A 2020-08-10")
+    _ = add_weeks(11, [sound, sound])
+    expect round_lines() == ["Nothing to inspect."]
+  })
+}
+
+test "the round is kept short, and leaves out retired nets" with scenarios {
+  with_learned_site(() => {
+    _ = add_weeks(5, [torn, torn, torn, blocked, blocked, blocked])
+    expect round_lines("--stops 1")[2] == "Left for a later round: 1 smaller case"
+    write_file("nets.csv", "net,x,y,tank,pipe,retired\nA,0,0,500,north,yes\n")
+    expect output_of("nets nets.csv") == "Watching 2 nets.\n"
+    expect round_lines("--stops 1") == [
+      "1. Check the mesh and gutter of B: about 23 L lost per foggy day",
+      "   B is at 20% of usual since 2020-07-20",
+      "No neighbor to compare with: C",
+    ]
+  })
+}
+
+test "the round says which nets it can't vouch for" with scenarios {
+  with_site(() => {
+    expect output_of("round") == "There are no readings yet.\n"
+    _ = output_of("add one.csv")
+    expect round_lines() == [
+      "Nothing to inspect.",
+      "Not read in the last two weeks: C",
+      "Overflowed, so empty more often: B",
+      "Still learning: A",
+    ]
+  })
+}
+
+test "clear weather isn't a tear" with scenarios {
+  with_learned_site(() => {
+    _ = add_weeks(5, [dry, dry, dry, dry])
+    expect round_lines() == ["Nothing to inspect.", "Too little fog to judge: A, B, C"]
+    _ = add_weeks(9, [torn])
+    expect round_lines()[1..] == ["Short, but not yet for long enough to open a case: A"]
+  })
+}
+
+test "relearning closes a case, but doesn't pass for a repair" with scenarios {
+  with_learned_site(() => {
+    _ = add_weeks(5, [torn, torn, torn])
+    _ = output_of("repair A 2020-07-21")
+    _ = output_of("relearn A 2020-07-22")
+    expect output_of("cases").ends_with("relearned 2020-07-22\n")
+    _ = add_weeks(8, List.filled(8, torn))
+    expect round_lines() == ["Nothing to inspect."]
+    expect output_of("repairs").contains("unknown: usual yield not learned yet")
+    _ = output_of("forget relearn A 2020-07-22")
+    expect output_of("cases").ends_with("open\n")
+  })
+}

@@ -12,15 +12,21 @@ pub type Outcome =
   | no_baseline  // Its usual yield wasn't known.
 
 pub fn outcome(known: History, repair: Repair, net: NetId, followed: Track) -> Outcome {
-  next = known.repairs_of(net).first_where(later => later.date > repair.date)
+  next = known.repairs_of(net).first_where(later => later.date > repair.date)?.date
 
   // The period that a repair falls in is part before and part after, so it's left out.
   found = outcome_of(followed.checks.filter(check => {
     check.span.start >= repair.date.day_number()
-      and not (next is some(again) and check.span.end > again.date.day_number())
+      and not (next is some(again) and check.span.end > again.day_number())
   }))
 
   if found is :waiting and next is not none { :superseded } else { found }
+}
+
+// Whether the net's latest repair has yet to be judged.
+pub fn is_waiting(known: History, net: NetId, followed: Track) -> Bool {
+  tried = known.repairs_of(net)
+  tried.last() is some(latest) and outcome(known, latest, net, followed) is :waiting
 }
 
 // The first trend to be established decides, so a later tear doesn't count against the repair.

@@ -2,7 +2,8 @@
 import time { Date }
 import unicode
 import ./cases { Suspect }
-import ./history { Added, History }
+import ./history { Added, History, NetId }
+import ./inspection { Notice, Stop }
 import ./repairs { Outcome }
 import ./streak { Tally }
 import ./track { Fault, Track }
@@ -89,6 +90,7 @@ fn fault_state(fault: Fault, is_retired: Bool) -> Text {
   match fault.ending {
     none => if is_retired { "net retired" } else { "open" }
     some(:recovered(_, on)) => "recovered {date(on)}"
+    some(:relearned(on)) => "relearned {date(on)}"
   }
 }
 
@@ -140,4 +142,65 @@ fn outcome_text(outcome: Outcome) -> Text {
     :superseded => "unknown: repaired again too soon to tell"
     :no_baseline => "unknown: usual yield not learned yet"
   }
+}
+
+pub fn round(known: History, tracks: [Track], max_stops: Size) -> Text {
+  latest_day = known.latest_day() else return "There are no readings yet.\n"
+  var text = "Inspection round, from readings up to {date(latest_day)}\n"
+
+  stops = inspection.stops(known, tracks)
+  for at, stop in inspection.walking_order(known, stops.first_items(max_stops)) {
+    text.add("{at + 1}. {stop_text(known, stop)}")
+  }
+
+  if stops.is_empty() { text.add("Nothing to inspect.\n") }
+  if stops.size > max_stops {
+    text.add("Left for a later round: {(stops.size - max_stops).with_noun("smaller case")}\n")
+  }
+
+  text.add(
+    net_list(
+      "Repaired, and waiting for readings",
+      known,
+      id => repairs.is_waiting(known, id, tracks[id]),
+    )
+  )
+  for notice in Notice.all {
+    text.add(net_list(notice.heading, known, id => {
+      inspection.notice(known.nets[id], tracks[id], latest_day) == notice
+    }))
+  }
+
+  text
+}
+
+fn stop_text(known: History, stop: Stop) -> Text {
+  task = match stop.suspect {
+    :mesh(net) => "Check the mesh and gutter of {net}"
+    :pipe(pipe) => "Check pipe {pipe}, and then its nets"
+  }
+
+  var text = "{task}: about {rounded(stop.daily_loss())} L lost per foggy day\n"
+  for job in stop.jobs {
+    name = known.nets[job.net].setup.name
+    text.add(
+      if job.failed_repair is some(repaired) {
+        "   {name} is still at {level(job.tally)} of usual after the repair of {repaired}\n"
+      } else {
+        "   {name} is at {level(job.tally)} of usual since {date(job.since)}\n"
+      }
+    )
+  }
+
+  text
+}
+
+// A line that names the chosen nets that are in use, or nothing if there are none.
+fn net_list(heading: Str, known: History, is_chosen: fn(NetId) -> Bool) -> Text {
+  var names = List<Text>()
+  for id, net in known.nets {
+    if not net.setup.is_retired and is_chosen(id) { names.push(net.setup.name) }
+  }
+
+  if names.is_empty() { "" } else { "{heading}: {names.join(", ")}\n" }
 }

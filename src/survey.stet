@@ -19,14 +19,45 @@ const look_back_days = 180
 // Returns each net's track, in the order of `known.nets`.
 pub fn of(known: History) -> List<Track> {
   var watches = List.filled_by(known.nets.size, id => Watch(known, id))
+  var pending = all_restarts(known)
   for periods in all_periods(watches).chunks_by(period => period.end) {
+    restart_before(edit watches, edit pending, periods[0].end)
+
     // A day's readings are all judged before any takes effect, so their order doesn't matter.
     checks = periods.map(period => check(watches, period))
     for at, period in periods { watches[period.net].add(checks[at]) }
     for period in periods { learn(edit watches, period) }
   }
 
+  restart_before(edit watches, edit pending, Int.max_value())
   watches.map(watch => watch.track)
+}
+
+type Restart { net: NetId, day: Day }
+
+// The earliest comes last.
+fn all_restarts(known: History) -> List<Restart> {
+  var restarts = List<Restart>()
+  for id, net in known.nets {
+    for date in net.relearn_dates { restarts.push(Restart { net: id, day: date.day_number() }) }
+  }
+
+  restarts.sorted_by(restart => -restart.day)
+}
+
+// Drops what was learned about each net that's due, and what others learned from it.
+fn restart_before(edit watches: List<Watch>, edit pending: List<Restart>, day: Int) {
+  while pending.last() is some(restart) and restart.day < day {
+    watches[restart.net].track.restart(restart.day)
+    watches[restart.net].climate = Climate()
+    for id, edit watch in watches {
+      for edit pairing in watch.pairings {
+        if id == restart.net or pairing.other == restart.net { pairing.baseline = Baseline() }
+      }
+    }
+
+    _ = pending.pop()
+  }
 }
 
 // A net's baseline against one neighbor. The next lesson starts at the net's reading
@@ -95,7 +126,7 @@ fn expected_of(watches: [Watch], watch: Watch, span: Span) -> Catch? {
     for pairing in watch.pairings {
       if pairing.is_connected != is_connected or pairing.baseline.usual is none { continue }
       witness = watches[pairing.other]
-      if witness.track.is_faulty() { continue }
+      if not witness.track.is_reliable() { continue }
       caught = witness.gauge.during(span) else continue
       opinions.push(pairing.baseline.expected(caught) else panic("the baseline has been learned"))
       if opinions.size == max_witnesses { break }

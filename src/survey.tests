@@ -1,3 +1,4 @@
+import time
 import ./hillside { Hillside, Schedule }
 import ./tank
 
@@ -88,4 +89,16 @@ fn with_one_empty_tank(schedule: Schedule, seed: u8) -> History {
 
 test "one bad reading doesn't open a fault" {
   expect faulty_nets(with_one_empty_tank(each(Schedule.all), u8(each(0..256)))) == ""
+}
+
+test "a net that's rebuilt smaller or larger is relearned, and then watched again" {
+  site = Hillside { pipes: [none, none], schedule: each(Schedule.all), days: 330 }
+  size = each(50, 300)
+  var known = site.history((net, day) => {
+    if net != 0 or day <= 100 { 100 } else if day <= 260 { size } else { size / 3 }
+  })
+
+  known.relearn("A", time.Date.from_day_number(100))
+  expect faulty_nets(known) == "A"
+  expect of(known)[0].faults[0].opened > 260
 }

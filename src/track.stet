@@ -3,7 +3,7 @@ import ./streak { Check, Streak, Tally }
 import ./units { Day }
 
 // `since` is when the net was first back to its usual yield, and `on` is when that was established.
-pub type Ending = recovered(since: Day, on: Day)
+pub type Ending = recovered(since: Day, on: Day) | relearned(on: Day)
 
 pub data Fault {
   since: Day,   // When its first short period began.
@@ -21,6 +21,12 @@ pub type Track {
 pub fn Track.new() -> Track { Track {} }
 
 pub fn Track.is_faulty(self) -> Bool { @faults.last() is some(fault) and fault.ending is none }
+
+// Whether other nets can be judged by this one. A shortfall rules that out even before it's a
+// fault.
+pub fn Track.is_reliable(self) -> Bool {
+  not @is_faulty() and not (@streak.run is some(run) and run.sure_spans > 0)
+}
 
 // Whether nothing has looked wrong with the net after this day.
 pub fn Track.is_sound_since(self, day: Day) -> Bool { (@last_doubted else day) <= day }
@@ -47,6 +53,12 @@ pub fn Track.add(edit self, check: Check) {
   if @is_faulty() or @streak.run is not none { @last_doubted = check.span.end }
 }
 
+// Forgets any suspicion, since the net is about to get a new usual yield.
+pub fn Track.restart(edit self, day: Day) {
+  @end_fault(:relearned(on: day))
+  @last_doubted = day
+}
+
 fn Track.end_fault(edit self, ending: Ending) {
   if @is_faulty() { @faults[@faults.size - 1].ending = ending }
   @streak = Streak { trend: :shortfall }
@@ -56,7 +68,10 @@ fn Track.end_fault(edit self, ending: Ending) {
 pub fn Track.during(self, fault: Fault) -> Tally {
   var tally = Tally {}
   for check in @checks {
-    if fault.ending is some(:recovered(until, _)) and check.span.end > until { break }
+    if fault.ending is some(:recovered(until, _) | :relearned(until)) and check.span.end > until {
+      break
+    }
+
     if check.span.start >= fault.since { tally.add(check) }
   }
 

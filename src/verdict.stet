@@ -77,7 +77,10 @@ pub fn judge(own: Catch, expected: Catch, dry_limit: Liters) -> Verdict {
   claim if result is :usual { own.likely.units * 100 >= expected.likely.units * 85 }
 
   if expected.likely < dry_limit {
-    return if expected.most is none { :minimum } else { :dry }
+    if expected.most is none { return :minimum }
+
+    // If the net did see fog, it's the neighbors that can't be relied on.
+    return if own.likely < dry_limit { :dry } else { :no_neighbor }
   }
 
   graded = grade(own.likely, expected.likely)

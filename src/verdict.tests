@@ -7,6 +7,7 @@ test "the limits are 70% and 85%" {
   expect judge(exactly(84.99), exactly(100), 10) == :below
   expect judge(exactly(85), exactly(100), 10) == :usual
   expect judge(exactly(0), exactly(9), 10) == :dry
+  expect judge(exactly(100), exactly(9), 10) == :no_neighbor
 }
 
 test "an overflow is evidence in one direction only" {

@@ -1,0 +1,101 @@
+// Plans the inspection round.
+import time { Date }
+import ./cases { Case, Member, Suspect }
+import ./history { History, Net, NetId }
+import ./neighbors
+import ./repairs
+import ./streak { Tally }
+import ./track { Track }
+import ./units { Day, Liters }
+
+// A net with an open fault, which isn't waiting for a repair to be judged.
+pub data Job { net: NetId, since: Day, tally: Tally, failed_repair: Date? = none }
+
+pub data Stop { suspect: Suspect, jobs: List<Job> } where jobs.size > 0
+
+pub fn Stop.daily_loss(self) -> Liters {
+  @jobs.sum(job => job.tally.lost().div(job.tally.days, :half_up))
+}
+
+// All that needs a visit, starting with what loses the most water.
+pub fn stops(known: History, tracks: [Track]) -> List<Stop> {
+  var found = List<Stop>()
+  for case in cases.of(known, tracks) {
+    open = case.members.filter(member => {
+      member.fault.ending is none and not known.nets[member.net].setup.is_retired
+    })
+
+    // Once the others on its pipe have recovered, the suspicion falls on the net that's left.
+    jobs = open.filter_map(member => job_for(known, member, tracks[member.net]))
+    if jobs.size > 0 {
+      found.push(Stop { suspect: Case { members: open }.suspect(known), jobs })
+    }
+  }
+
+  found.sorted_by(stop => -stop.daily_loss().units)
+}
+
+fn job_for(known: History, member: Member, followed: Track) -> Job? {
+  job = Job { net: member.net, since: member.fault.since, tally: followed.during(member.fault) }
+  tried = known.repairs_of(member.net).filter(repair => repair.date.day_number() >= job.since)
+  latest = tried.last() else return job
+  match repairs.outcome(known, latest, member.net, followed) {
+    :waiting => none
+    :not_restored(tally) | :partly_restored(tally) => Job {
+      ..job,
+      tally,
+      failed_repair: latest.date,
+    }
+    :restored(_) | :superseded | :no_baseline => job
+  }
+}
+
+// Starts at the first stop, and always walks on to the nearest.
+pub fn walking_order(known: History, chosen: [Stop]) -> List<Stop> {
+  claim is_permutation(result, chosen)
+
+  var route = copy chosen
+  for next in 1..chosen.size {
+    invariant is_permutation(route, chosen)
+
+    here = known.nets[route[next - 1].jobs[0].net].setup
+    nearest = route[next..].find_min_by(stop => {
+      neighbors.distance(here, known.nets[stop.jobs[0].net].setup)
+    })
+
+    route.swap(next, next + (nearest else panic("there's a stop left")))
+  }
+
+  route
+}
+
+const overdue_days = 14
+
+// Why a net that has no case may still not be known to be fine.
+pub table Notice | heading: Str {
+  overdue        | "Not read in the last two weeks"
+  overflowed     | "Overflowed, so empty more often"
+  short          | "Short, but not yet for long enough to open a case"
+  dry            | "Too little fog to judge"
+  no_neighbor    | "No neighbor to compare with"
+  learning       | "Still learning"
+}
+
+pub fn notice(net: Net, followed: Track, latest_day: Day) -> Notice? {
+  reading = net.tank.readings.last() else return :overdue
+  if latest_day - reading.day() > overdue_days { return :overdue }
+  if reading.is_full() { return :overflowed }
+
+  latest = followed.checks.last() else return :learning
+  match latest.verdict {
+    :learning => :learning
+    :dry => :dry
+    :short if latest.sure_since is not none and not followed.is_faulty() => :short
+
+    // It's normal for one reading to be ahead of the neighbors'.
+    :no_neighbor if followed.checks.last_items(2).all(check => check.verdict is :no_neighbor) => {
+      :no_neighbor
+    }
+    :no_neighbor | :minimum | :short | :below | :usual => none
+  }
+}
