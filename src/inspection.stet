@@ -85,12 +85,12 @@ pub fn notice(net: Net, followed: Track, latest_day: Day) -> Notice? {
   reading = net.tank.readings.last() else return :overdue
   if latest_day - reading.day() > overdue_days { return :overdue }
   if reading.is_full() { return :overflowed }
+  if not followed.is_reliable() and not followed.is_faulty() { return :short }
 
   latest = followed.checks.last() else return :learning
   match latest.verdict {
     :learning => :learning
     :dry => :dry
-    :short if latest.sure_since is not none and not followed.is_faulty() => :short
 
     // It's normal for one reading to be ahead of the neighbors'.
     :no_neighbor if followed.checks.last_items(2).all(check => check.verdict is :no_neighbor) => {

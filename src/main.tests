@@ -235,6 +235,10 @@ test "clear weather isn't a tear" with scenarios {
     expect round_lines() == ["Nothing to inspect.", "Too little fog to judge: A, B, C"]
     _ = add_weeks(9, [torn])
     expect round_lines()[1..] == ["Short, but not yet for long enough to open a case: A"]
+
+    // A reading that's ahead of the neighbors' doesn't hide that.
+    write_file("ahead.csv", header + "2020-08-05,A,40,,\n")
+    expect output_of("add ahead.csv").ends_with("to open a case: A\n")
   })
 }
 
