@@ -58,9 +58,11 @@ fn interpolate(from: Mark, to: Mark, day: Day) -> Liters {
 
 // Whichever days the fog came on, what a net really caught is within the range that `during` gives.
 // `caught_by` is its true running total on each day, in hundredths of a liter.
-pub proof fn range_holds_the_truth(gauge: Gauge, span: Span, caught_by: fn(Int) -> Int) {
-  require every early: Int, late: Int {
-    if early <= late { caught_by(early) <= caught_by(late) }
+pub proof fn range_holds_the_truth(gauge: Gauge, span: Span, caught_by: [Int]) {
+  require 0 <= span.start and span.end < caught_by.size
+  require every mark in gauge.marks { 0 <= mark.day < caught_by.size }
+  require every late in 0..caught_by.size {
+    every early in 0..late { caught_by[early] <= caught_by[late] }
   }
 
   // The tank shows no more than was caught, and all of it unless a reading gave only a minimum.
@@ -69,13 +71,13 @@ pub proof fn range_holds_the_truth(gauge: Gauge, span: Span, caught_by: fn(Int) 
       from = gauge.marks[first]
       to = gauge.marks[last]
       shown = to.liters.units - from.liters.units
-      caught = caught_by(to.day) - caught_by(from.day)
+      caught = caught_by[to.day] - caught_by[from.day]
       shown <= caught and (from.minimums != to.minimums or shown == caught)
     }
   }
 
   claim if gauge.during(span) is some(range) {
-    truth = caught_by(span.end) - caught_by(span.start)
+    truth = caught_by[span.end] - caught_by[span.start]
     range.least.units <= truth and if range.most is some(most) { truth <= most.units }
   }
 }

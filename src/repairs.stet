@@ -31,7 +31,7 @@ pub fn is_waiting(known: History, net: NetId, followed: Track) -> Bool {
 
 // The first trend to be established decides, so a later tear doesn't count against the repair.
 fn outcome_of(checks: [Check]) -> Outcome {
-  // Dry weather or full tanks never decide it.
+  // Periods that can't be measured, such as dry ones, never decide it.
   claim if checks.all(check => not check.verdict.is_measured) { result is :waiting | :no_baseline }
   claim if result is :restored(_) { checks.any(check => check.verdict is :usual) }
 

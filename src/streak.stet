@@ -58,7 +58,7 @@ pub data Streak { trend: Trend, run: Run? = none }
 
 // Adds the net's next check. Returns the run if this check establishes the trend.
 pub fn Streak.add(edit self, check: Check) -> Run? {
-  // A dry or overflowing period neither establishes a trend nor counts toward one.
+  // A period that can't be measured neither establishes a trend nor counts toward one.
   claim if not check.verdict.is_measured { result is none and self == old self }
 
   // A shortfall takes two earlier readings, a week, and certainty.
