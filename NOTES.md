@@ -4,6 +4,7 @@
 - **Does each net have its own tank?** Assumed so, since a shared tank can't say which net fell short. A net is on at most one shared pipe.
 - **What does a volunteer write down?** Assumed: the liters found in the tank, and the liters left in it if it wasn't emptied, at most once a day.
 - **How large and how long is a "persistent shortfall", and how many nets are "several"?** Assumed: under 70% of the usual yield, at three readings over at least a week, and two nets. None of these was tried on real readings.
+- **May a net's usual yield ever fall?** Assumed not, short of `relearn`, since slow wear can't be told from a new normal. The price is that a lucky first few readings can set the bar too high.
 
 ## Rules that must always hold
 1. A dry spell over the whole hillside never opens a case, whichever days the tanks are read on.
@@ -13,3 +14,17 @@
 5. One bad reading never opens a case, and a shortfall that persists does.
 6. A repair is only called a success when readings taken after it show the usual yield.
 7. A command that is refused or interrupted never leaves the history half changed.
+
+## Other rules
+- A tank's first reading counts toward the totals, but isn't judged, since nobody knows when its period began.
+- A tank that's filled to its capacity counts as overflowing, even if nobody marked it. A reading keeps the capacity that its tank had when it was first added.
+- A level below what was last left in the tank adds no liters, and gives only a minimum.
+- One bad row refuses the whole command. So does an unknown column, a reading above the tank's capacity, a tank of over 100,000 liters, or a date before 1970 or after tomorrow in UTC.
+- Names are compared without regard to case, and a net and a pipe can't share one.
+- A period is too dry to judge if the neighbors predict under a third of the net's ordinary catch, or under a liter a day. It neither adds to a run of short readings nor ends one.
+- To open a case, a shortfall has to be certain over two separate spans, or else have lasted four weeks.
+- A net with an open case or a certain shortfall isn't used to judge others.
+- Nets on one pipe dropped together if each began to fall short before the other's case opened. When only one of them is still short, the round suspects its mesh.
+- A repair is judged by the periods that start on or after its date, and end by the net's next repair. Until then the net is off the round. A case closes when the yield returns, with or without a repair.
+- Cases are worked out afresh at each run, from the present positions and pipes, so a late reading or a changed layout can revise them. Reports are as of the latest reading, not today.
+- A retired net keeps its totals and cases, but is left off the round.
