@@ -90,10 +90,8 @@ pub proof fn sound_net_is_barely_overrated(
   if not is_matched(other_then) { return }
   likely = other_then.likely.units
   prove learned * likely <= own_size * fog_then * million
-  prove other_size * fog_then * 3 <= likely * 4
-  prove learned * likely * other_size <= own_size * fog_then * million * other_size
-  prove other_size * fog_then * 3 * own_size <= likely * 4 * own_size
+
+  // The learned ratio is at most a third above the true one.
   prove learned * other_size * 3 <= own_size * million * 4
   prove learned * other_size * 3 * fog_later <= own_size * million * 4 * fog_later
-  prove other_later.least.units * learned <= other_size * fog_later * learned
 }

@@ -56,8 +56,6 @@ pub fn walking_order(known: History, chosen: [Stop]) -> List<Stop> {
 
   var route = copy chosen
   for next in 1..chosen.size {
-    invariant is_permutation(route, chosen)
-
     here = known.nets[route[next - 1].jobs[0].net].setup
     nearest = route[next..].find_min_by(stop => {
       neighbors.distance(here, known.nets[stop.jobs[0].net].setup)

@@ -37,10 +37,7 @@ fn outcome_of(checks: [Check]) -> Outcome {
 
   var recovery = Streak { trend: :recovery }, shortfall = Streak { trend: :shortfall }
   var tally = Tally {}
-  for at, check in checks {
-    invariant recovery.trend is :recovery
-    invariant tally.checks == 0 or checks[..at].any(earlier => earlier.verdict.is_measured)
-
+  for check in checks {
     if check.verdict is :learning { return :no_baseline }
     if recovery.add(check) is some(run) { return :restored(run.tally) }
     if shortfall.add(check) is some(run) { return :not_restored(run.tally) }

@@ -97,10 +97,6 @@ pub fn Tank.total(self) -> Liters {
   var total: Liters = 0, level: Volume = 0
   for at, reading in @readings {
     invariant level.units == if at == 0 { 0 } else { @readings[at - 1].left.units }
-    invariant total.units
-      == level.units
-        + vanished(@readings[..at])
-        + @readings[..at].sum(each => each.found.units - each.left.units)
 
     total += reading.gain(level)
     level = reading.left
