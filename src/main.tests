@@ -255,3 +255,49 @@ test "relearning closes a case, but doesn't pass for a repair" with scenarios {
     expect output_of("cases").ends_with("open\n")
   })
 }
+
+// Each row is what A to D found. They're four days apart, from `first_day` days after 2026-03-01.
+fn add_every_fourth_day(first_day: Int, rows: [[Int; 4]]) -> Text {
+  var sheet = copy header
+  for at, row in rows {
+    date = Date { year: 2026, month: 3, day: 1 }.plus_days(first_day + 4 * at)
+      else panic("the date is in range")
+    for net, liters in row { sheet.add("{date},{"ABCD"[net..net + 1]},{liters},,\n") }
+  }
+
+  write_file("days.csv", sheet)
+  output_of("add days.csv")
+}
+
+// Starts with four equal nets, whose history begins in the dry season. B has since torn.
+fn with_tear_after_dry_start(scene: fn()) {
+  scenarios.run(main, autostart: false, () => {
+    write_file("nets.csv", "net,x,y,tank\nA,0,0,5000\nB,20,0,5000\nC,40,0,5000\nD,60,0,5000\n")
+    expect output_of("nets nets.csv") == "Watching 4 nets.\n"
+
+    start = List.filled(1, [0; 4]) + List.filled(6, [16, 8, 8, 8]) + List.filled(12, [400; 4])
+    expect add_every_fourth_day(0, start) == """
+      Added 76 readings.
+
+      Inspection round, from readings up to 2026-05-12
+      Nothing to inspect.
+
+      """
+    expect add_every_fourth_day(76, List.filled(4, [400, 160, 400, 400])) == """
+      Added 16 readings.
+
+      Inspection round, from readings up to 2026-05-28
+      1. Check the mesh and gutter of B: about 60 L lost per foggy day
+         B is at 40% of usual since 2026-05-12
+
+      """
+    scene()
+  })
+}
+
+test "a dry start condemns no net, and a later tear is found" with scenarios {
+  with_tear_after_dry_start(() => {
+    expect output_of("cases").lines()[1..]
+      == ["mesh of B  B    2026-05-12  2026-05-24    40%     960  open"]
+  })
+}
