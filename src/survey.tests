@@ -32,6 +32,34 @@ test "nor does a dry spell in which some nets still catch a little" {
   expect faulty_nets(known) == ""
 }
 
+// What a net catches in a dry spell, and in real fog, as percentages for `Hillside.history`.
+type Trickle = Int where 0 <= it <= 60
+const real_fog = 3000
+
+test "a dry start sets nothing that's expected, however long or uneven it is" (
+  schedule: Schedule,
+  seed: u8,
+  dry_days: u8,
+  monthly_trickle: [[Trickle; 6]; 9],
+) {
+  fog_day = Int(dry_days) + 1
+  known = Hillside { schedule, seed, days: fog_day + 200 }.history((net, day) => {
+    if day < fog_day { return monthly_trickle[day / 30][net] }
+    if net == 1 and day > fog_day + 130 { real_fog / 4 } else { real_fog }
+  })
+
+  expect faulty_nets(known) == "B"
+  tracks = of(known)
+  expect tracks[1].faults[0].opened > fog_day + 130
+
+  // Tanks that are read together leave only rounding between what's expected and what's caught.
+  for checked in tracks[0].checks {
+    if schedule is :together and checked.expected is some(expected) {
+      expect (expected - checked.caught).abs() < 1
+    }
+  }
+}
+
 test "a torn net is found, and its neighbors aren't blamed" {
   site = Hillside { schedule: each(Schedule.all), seed: u8(each(0..10)), noise: 15 }
   known = site.history((net, day) => if net == 0 and day > 100 { 45 } else { 100 })
