@@ -1,27 +1,27 @@
 # Notes
 
 ## Open questions about the spec
-- **Does each net have its own tank?** Assumed so, since a shared tank can't say which net fell short. A net is on at most one shared pipe.
-- **What does a volunteer write down?** Assumed: the liters found in the tank, and the liters left in it if it wasn't emptied, at most once a day.
-- **How large and how long is a "persistent shortfall", and how many nets are "several"?** Assumed: under 70% of the usual yield, at three readings over at least a week, and two nets. None of these was tried on real readings.
-- **May a net's usual yield ever fall?** Assumed not, short of `relearn`, since slow wear can't be told from a new normal. The price is that a lucky first few readings can set the bar too high.
+- **Where does a dry start end?** Readings can't tell a trickle that's followed by fog from fog that's followed by a far wetter season, so rules 1 and 3 can clash. README.md gives the line that was chosen, a quarter of later lasting fog, and what it costs on each side. It wasn't tried on real readings.
 
 ## Rules that must always hold
-1. A dry spell over the whole hillside never opens a case, whichever days the tanks are read on.
+1. A dry spell over the whole hillside never opens a case, whichever days the tanks are read on, and even when the history begins with it. Once later readings show a dry start, it sets nothing that's expected of any net.
 2. An overflowing tank only tells us the least that its net caught, so it never counts against that net.
-3. A faulty period never lowers what we expect of a net.
+3. A faulty period never lowers what we expect of a net. A usual yield that was learned in real fog never falls, short of `relearn`, and one freak wet period erases no case.
 4. Each recorded liter enters the totals once, even if a sheet is added twice or water is left in the tank.
 5. One bad reading never opens a case, and a shortfall that persists does.
 6. A repair is only called a success when readings taken after it show the usual yield.
 7. A command that is refused or interrupted never leaves the history half changed.
 
 ## Other rules
+- A net is on at most one shared pipe, and two nets that drop together are enough to suspect it.
 - A tank's first reading counts toward the totals, but isn't judged, since nobody knows when its period began.
 - A tank that's filled to its capacity counts as overflowing, even if nobody marked it. A reading keeps the capacity that its tank had when it was first added.
 - A level below what was last left in the tank adds no liters, and gives only a minimum.
 - One bad row refuses the whole command. So does an unknown column, a reading above the tank's capacity, a tank of over 100,000 liters, or a date before 1970 or after tomorrow in UTC.
 - Names are compared without regard to case, and a net and a pipe can't share one.
 - A period is too dry to judge if the neighbors predict under a third of the net's ordinary catch, or under a liter a day. It neither adds to a run of short readings nor ends one.
+- The periods of a dry start show as "still learning", and a repair in it can't be judged. Afterwards, a net's ordinary catch starts from its first lasting fog.
+- Fog after a `relearn` says nothing about that net's earlier readings. Those readings, and a retired net's, can count toward a dry start but not against it.
 - To open a case, a shortfall has to be certain over two separate spans, or else have lasted four weeks.
 - A net with an open case or a certain shortfall isn't used to judge others.
 - Nets on one pipe dropped together if each began to fall short before the other's case opened. When only one of them is still short, the round suspects its mesh.

@@ -54,7 +54,14 @@ Nobody knows on which days between two readings the fog came, so those percentag
 | each after 2 to 6 days, by chance | 26 | 25 |
 | weekly, each on its own day | 56 | 33 |
 
-Comparison has limits:
+**A dry start teaches nothing.** A history begins dry for as long as most nets catch under a quarter, per day, of the best *lasting* fog that they have later. Lasting fog is a daily catch that a net reaches at three or more readings that cover at least twelve days, within four weeks, not counting periods of under a liter a day. So one freak wet period isn't enough. Nets are learned from the day that the dry start ends, and so is one that's put up or relearned in a later dry spell.
+
+The rule knows only proportions, and that's its limit:
+- Until lasting fog has come, a trickle of over a liter a day passes for fog, and can open a case. The fog then withdraws it.
+- A start that reaches a quarter of the later fog counts as fog. If it gives a net a false case, `relearn` the net.
+- If lasting fog ever brings more than four times the catch of *every* period before it, they all count as a dry start. Their cases go, and a net that's still torn is taken to be a small one.
+
+Comparison has other limits:
 - If most of a net's neighbors fail along with it, as when the whole site is on one pipe, that looks like clear weather.
 - A net that's torn from the start is taken to be a small one. Relearn it once it's mended.
 - A tank that always overflows is never learned.

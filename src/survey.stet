@@ -3,6 +3,7 @@ import ./baseline { Baseline }
 import ./gauge { Catch, Gauge }
 import ./history { History, NetId }
 import ./neighbors
+import ./onset { DryStart, Weather }
 import ./streak { Check }
 import ./track { Track }
 import ./units { Day, Span }
@@ -18,8 +19,11 @@ const look_back_days = 180
 
 // Returns each net's track, in the order of `known.nets`.
 pub fn of(known: History) -> List<Track> {
+  weather = Weather(known.nets)
   var watches = List.filled_by(known.nets.size, id => Watch(known, id))
-  var pending = all_restarts(known)
+  for id, edit watch in watches { watch.begin(weather.dry_start(known.nets[id], 0)) }
+
+  var pending = all_restarts(known, weather)
   for periods in all_periods(watches).chunks_by(period => period.end) {
     restart_before(edit watches, edit pending, periods[0].end)
 
@@ -33,13 +37,16 @@ pub fn of(known: History) -> List<Track> {
   watches.map(watch => watch.track)
 }
 
-type Restart { net: NetId, day: Day }
+type Restart { net: NetId, day: Day, dry_start: DryStart? }
 
 // The earliest comes last.
-fn all_restarts(known: History) -> List<Restart> {
+fn all_restarts(known: History, weather: Weather) -> List<Restart> {
   var restarts = List<Restart>()
   for id, net in known.nets {
-    for date in net.relearn_dates { restarts.push(Restart { net: id, day: date.day_number() }) }
+    for earlier, date in net.relearn_dates.sorted() {
+      dry_start = weather.dry_start(net, earlier + 1)
+      restarts.push(Restart { net: id, day: date.day_number(), dry_start })
+    }
   }
 
   restarts.sorted_by(restart => -restart.day)
@@ -49,7 +56,7 @@ fn all_restarts(known: History) -> List<Restart> {
 fn restart_before(edit watches: List<Watch>, edit pending: List<Restart>, day: Int) {
   while pending.last() is some(restart) and restart.day < day {
     watches[restart.net].track.restart(restart.day)
-    watches[restart.net].climate = Climate()
+    watches[restart.net].begin(restart.dry_start)
     for id, edit watch in watches {
       for edit pairing in watch.pairings {
         if id == restart.net or pairing.other == restart.net { pairing.baseline = Baseline() }
@@ -64,7 +71,13 @@ fn restart_before(edit watches: List<Watch>, edit pending: List<Restart>, day: I
 // `lesson_start`.
 type Pairing { other: NetId, is_connected: Bool, baseline: Baseline, lesson_start: Size = 0 }
 
-type Watch { gauge: Gauge, pairings: List<Pairing>, climate: Climate, track: Track }
+type Watch {
+  gauge: Gauge,
+  pairings: List<Pairing>,
+  climate: Climate,
+  track: Track,
+  dry_until: Day? = none,
+}
 
 fn Watch.new(known: History, id: NetId) -> Watch {
   near = neighbors.of(known.nets, id)
@@ -80,9 +93,19 @@ fn pair_with(others: [NetId], is_connected: Bool) -> List<Pairing> {
   others.map(other => Pairing { other, is_connected, baseline: Baseline() })
 }
 
+fn Watch.begin(edit self, dry_start: DryStart?) {
+  @dry_until = dry_start?.until
+  @climate = dry_start?.climate else Climate()
+}
+
+// Whether the time after this day shows how the net usually does.
+fn Watch.is_typical_since(self, day: Day) -> Bool {
+  (@dry_until else day) <= day and @track.is_sound_since(day)
+}
+
 fn Watch.add(edit self, latest: Check) {
   @track.add(latest)
-  if @track.is_sound_since(latest.span.start) { @climate.add(latest.caught, latest.span) }
+  if @is_typical_since(latest.span.start) { @climate.add(latest.caught, latest.span) }
 }
 
 fn Watch.caught(self, span: Span) -> Catch {
@@ -201,8 +224,8 @@ fn lesson_from(watches: [Watch], period: Period, pairing: Pairing) -> Lesson {
   own = watch.caught(span)
 
   if own.most is none or other.most is none { return :spoiled }
-  if not watch.track.is_sound_since(span.start) { return :spoiled }
-  if not teacher.track.is_sound_since(span.start) { return :spoiled }
+  if not watch.is_typical_since(span.start) { return :spoiled }
+  if not teacher.is_typical_since(span.start) { return :spoiled }
   if not baseline.is_matched(other) { return :unmatched }
   if own.likely < watch.climate.dry_limit(span) { return :spoiled }
   if other.likely < teacher.climate.dry_limit(span) { return :spoiled }

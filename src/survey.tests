@@ -60,6 +60,55 @@ test "a dry start sets nothing that's expected, however long or uneven it is" (
   }
 }
 
+// A and B are put up, or else relearned, in a dry spell in which A catches more than its share.
+test "nets that start out in a later dry spell aren't learned from it" {
+  site = Hillside { pipes: [none, none, none, none], schedule: each(Schedule.all), days: 300 }
+  var known = site.history((net, day) => {
+    if day < 80 or day > 200 { real_fog } else if net == 0 { 60 } else { 30 }
+  })
+
+  is_new = each(false, true)
+  for edit net in known.nets[..2] {
+    if is_new {
+      for day in 0..100 { _ = net.tank.forget(time.Date.from_day_number(day)) }
+    } else {
+      net.relearn_dates.push(time.Date.from_day_number(100))
+    }
+  }
+
+  expect faulty_nets(known) == ""
+}
+
+test "a freak wet period in or just after a dry start doesn't hide the real fog" {
+  site = Hillside { schedule: each(Schedule.all), seed: each(1, 2, 3), days: 260 }
+  freak_day = each(30, 60, 64)
+  known = site.history((net, day) => {
+    if freak_day <= day < freak_day + 3 { return real_fog * 10 }
+    if day < 60 {
+      return if net == 0 { 60 } else { 30 }
+    }
+
+    if net == 1 and day > 190 { real_fog / 4 } else { real_fog }
+  })
+
+  expect faulty_nets(known) == "B"
+}
+
+test "one freak wet period erases no case" {
+  site = Hillside { schedule: each(Schedule.all), seed: u8(each(0..10)), days: 200 }
+  freak_days = each(1, 4, 7)
+  tracks = [100, 1000].map(freak => {
+    known = site.history((net, day) => {
+      weather = if 170 <= day < 170 + freak_days { freak } else { 100 }
+      if net == 0 and day > 100 { weather * 2 / 5 } else { weather }
+    })
+
+    of(known)[0]
+  })
+
+  expect tracks[1].is_faulty() and tracks[1].faults == tracks[0].faults
+}
+
 test "a torn net is found, and its neighbors aren't blamed" {
   site = Hillside { schedule: each(Schedule.all), seed: u8(each(0..10)), noise: 15 }
   known = site.history((net, day) => if net == 0 and day > 100 { 45 } else { 100 })

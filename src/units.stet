@@ -13,3 +13,5 @@ pub type Day = time.DayNumber
 pub data Span { start: Day, end: Day } where start < end
 
 pub fn Span.days(self) -> Int { @end - @start }
+
+pub fn Span.per_day(self, liters: Liters) -> Liters { liters.div(@days(), :floor) }

@@ -4,6 +4,7 @@ import ./units { Liters, Span }
 
 pub const short_percent = 70
 const usual_percent = 85
+pub const least_daily_fog: Liters = 1
 
 pub table Verdict | is_measured: Bool | description: Str {
   learning        | false             | "still learning"
@@ -20,6 +21,8 @@ pub type Climate { liters: Liters = 0, days: Int = 0 }
 
 pub fn Climate.new() -> Climate { Climate {} }
 
+pub fn Climate.of(daily: Liters, days: Int) -> Climate { Climate { liters: daily * days, days } }
+
 pub fn Climate.add(edit self, liters: Liters, span: Span) {
   if liters < @dry_limit(span) { return }
   @liters += liters
@@ -29,8 +32,8 @@ pub fn Climate.add(edit self, liters: Liters, span: Span) {
 // Less than this is clear weather: a third of the ordinary catch, and at least a liter a day. Thin
 // fog reaches nets too unevenly to compare them.
 pub fn Climate.dry_limit(self, span: Span) -> Liters {
-  daily: Liters = if @days == 0 { 1 } else { max(@liters.div(3 * @days, :floor), 1) }
-  daily * span.days()
+  third: Liters = if @days == 0 { 0 } else { @liters.div(3 * @days, :floor) }
+  max(third, least_daily_fog) * span.days()
 }
 
 fn median(amounts: [Liters]) -> Liters {

@@ -1,0 +1,50 @@
+import time { Date }
+import ./history { Setup }
+import ./tank { Reading, Tank }
+import ./units { Volume }
+
+// A net that's first read on day 0, and finds these amounts at the readings that follow.
+fn net_of(catches: [Volume], days_each: Int = 4) -> Net {
+  var tank = Tank()
+  for at in 0..=catches.size {
+    date = Date.from_day_number(at * days_each)
+    found: Volume = if at == 0 { 0 } else { catches[at - 1] }
+    _ = tank.record(Reading { date, found, left: 0, overflowed: false, capacity: 5000 })
+  }
+
+  Net { setup: Setup { name: "A", x: 0, y: 0, capacity: 5000 }, tank }
+}
+
+// When the first net's dry start ends.
+fn dry_until(nets: [Net]) -> Day? { Weather(nets).dry_start(nets[0], 0)?.until }
+
+test "a dry start lasts until a reading reaches a quarter of later fog" {
+  expect dry_until([net_of([8, 99, 400, 400, 400])]) == 8
+  expect dry_until([net_of([8, 100, 8, 400, 400, 400])]) == 4
+  expect dry_until([net_of([100, 8, 400, 400, 400])]) is none
+  expect dry_until([net_of([0, 5, 30, 30, 30, 60, 120, 240, 400, 400, 400])]) == 24
+  expect dry_until([net_of([])]) is none
+}
+
+test "lasting fog takes three readings and twelve days, within four weeks" {
+  expect dry_until([net_of([8, 400, 400], days_each: 30)]) is none
+  expect dry_until([net_of([8, 400, 400, 400], days_each: 30)]) == 30
+  expect dry_until([net_of([8, 400, 400, 400], days_each: 3)]) is none
+  expect dry_until([net_of([8, 400, 8, 8, 400, 8, 8, 400])]) == 4
+  expect dry_until([net_of([8, 400, 8, 8, 400, 8, 8, 8, 400])]) is none
+  expect dry_until([net_of([8, 400, 0, 0, 400, 0, 0, 0, 400])]) == 4
+}
+
+test "most nets have to show the dry start" {
+  risen = net_of([8, 8, 400, 400, 400])
+  steady = net_of([8, 8, 8, 8, 8])
+  expect dry_until([risen, steady]) is none
+  expect dry_until([steady, risen, risen]) == 8
+  expect dry_until([risen, Net { ..steady, setup: Setup { ..steady.setup, is_retired: true } }])
+    == 8
+}
+
+test "a net that's rebuilt larger and relearned doesn't show one" {
+  rebuilt = Net { ..net_of([8, 8, 400, 400, 400]), relearn_dates: [Date.from_day_number(8)] }
+  expect dry_until([rebuilt]) is none
+}
