@@ -301,3 +301,18 @@ test "a dry start condemns no net, and a later tear is found" with scenarios {
       == ["mesh of B  B    2026-05-12  2026-05-24    40%     960  open"]
   })
 }
+
+test "a net that's read more often than the others gets no case from the first fog" with scenarios {
+  with_site(() => {
+    _ = add_weeks(0, List.filled(7, [28, 14, 14]))
+    for week in 7..14 {
+      thursday = Date { year: 2020, month: 6, day: 1 }.plus_days(7 * week - 4)
+        else panic("the date is in range")
+      write_file("thursday.csv", header + "{thursday},A,150,,\n")
+      expect output_of("add thursday.csv").contains("Nothing to inspect.")
+      expect add_weeks(week, [[200, 350, 350]]).contains("Nothing to inspect.")
+    }
+
+    expect round_lines() == ["Nothing to inspect."]
+  })
+}

@@ -2,6 +2,7 @@
 // pass for ordinary fog, so this looks ahead to the fog that came later.
 import ./gauge { Gauge }
 import ./history { Net }
+import ./streak { Check }
 import ./units { Day, Liters, Span }
 import ./verdict { Climate, least_daily_fog }
 
@@ -106,4 +107,26 @@ pub fn Weather.dry_start(self, net: Net, life: Size) -> DryStart? {
   }
 
   DryStart { until, climate: Climate() }
+}
+
+// Whether a shortfall came with fog that may yet show all before it to have been a dry start. A
+// shortfall can be established sooner than lasting fog, so it waits while that fog is under four
+// weeks old. `checks` are all of the net's since it was put up or relearned.
+pub fn may_be_first_fog(checks: [Check], shortfall: Span) -> Bool {
+  var wettest: Liters = 0, liters: Liters = 0, days = 0
+  for check in checks {
+    if check.verdict is :learning or shortfall.end - check.span.end > window_days {
+      due = check.expected else check.caught
+      wettest = max(wettest, check.span.per_day(due))
+      liters += due
+      days += check.span.days()
+    }
+  }
+
+  if days == 0 { return false }
+  average = liters.div(days, :floor)
+  fog = checks
+    .filter(check => check.span.start >= shortfall.start)
+    .filter_map(check => check.expected.map(expected => check.span.per_day(expected)))
+  fog.count(daily => daily > wettest and is_trickle(average, daily)) > 1
 }

@@ -60,6 +60,24 @@ test "a dry start sets nothing that's expected, however long or uneven it is" (
   }
 }
 
+type DryDays = Int where 0 <= it <= 100
+
+test "no round has a case while the first fog is coming in" (
+  schedule: Schedule,
+  seed: u8,
+  dry_days: DryDays,
+  trickle: [Trickle; 6],
+) {
+  var known = Hillside { schedule, seed, days: dry_days + 35 }.history((net, day) => {
+    if day <= dry_days { trickle[net] } else { real_fog }
+  })
+
+  for day in reverse dry_days..=dry_days + 35 {
+    expect faulty_nets(known) == ""
+    for edit net in known.nets { _ = net.tank.forget(time.Date.from_day_number(day)) }
+  }
+}
+
 // A and B are put up, or else relearned, in a dry spell in which A catches more than its share.
 test "nets that start out in a later dry spell aren't learned from it" {
   site = Hillside { pipes: [none, none, none, none], schedule: each(Schedule.all), days: 300 }

@@ -1,6 +1,7 @@
 // Follows one net's verdicts, and opens and closes its faults.
+import ./onset
 import ./streak { Check, Streak, Tally }
-import ./units { Day }
+import ./units { Day, Span }
 
 // `since` is when the net was first back to its usual yield, and `on` is when that was established.
 pub type Ending = recovered(since: Day, on: Day) | relearned(on: Day)
@@ -16,6 +17,7 @@ pub type Track {
   pub readonly faults: List<Fault> = [],
   streak: Streak = Streak { trend: :shortfall },
   last_doubted: Day? = none,
+  first_check: Size = 0,  // The first since the net was last relearned.
 }
 
 pub fn Track.new() -> Track { Track {} }
@@ -43,8 +45,11 @@ pub fn Track.add(edit self, check: Check) {
   if @streak.add(check) is some(run) {
     match @streak.trend {
       :shortfall => {
-        @faults.push(Fault { since: run.since, opened: check.span.end })
-        @streak = Streak { trend: :recovery }
+        shortfall = Span { start: run.since, end: check.span.end }
+        if not onset.may_be_first_fog(@checks[@first_check..], shortfall) {
+          @faults.push(Fault { since: run.since, opened: check.span.end })
+          @streak = Streak { trend: :recovery }
+        }
       }
       :recovery => @end_fault(:recovered(since: run.since, on: check.span.end))
     }
@@ -57,6 +62,7 @@ pub fn Track.add(edit self, check: Check) {
 pub fn Track.restart(edit self, day: Day) {
   @end_fault(:relearned(on: day))
   @last_doubted = day
+  @first_check = @checks.size
 }
 
 fn Track.end_fault(edit self, ending: Ending) {

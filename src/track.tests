@@ -1,15 +1,18 @@
 import ./units { Liters, Span }
 import ./verdict
 
+fn Track.add_weeks(edit self, catches: [Liters], expected: Liters) {
+  for caught in catches {
+    span = Span { start: @checks.size * 7, end: @checks.size * 7 + 7 }
+    graded = verdict.grade(caught, expected)
+    @add(Check { span, caught, expected, verdict: graded, sure_since: span.start })
+  }
+}
+
 // Weekly readings, with 100 liters expected at each.
 fn track_of(catches: [Liters]) -> Track {
   var track = Track()
-  for week, caught in catches {
-    span = Span { start: week * 7, end: week * 7 + 7 }
-    graded = verdict.grade(caught, 100)
-    track.add(Check { span, caught, expected: 100, verdict: graded, sure_since: span.start })
-  }
-
+  track.add_weeks(catches, 100)
   track
 }
 
@@ -28,4 +31,18 @@ test "a net is doubted from its first short reading" {
   expect not track.is_faulty()
   expect not track.is_sound_since(7)
   expect track.is_sound_since(14)
+}
+
+test "a shortfall in far more fog than ever before waits four weeks, and no longer" {
+  var track = track_of([100, 100, 100, 100])
+  track.add_weeks([50, 50, 50, 50, 50], 500)
+  expect not track.is_faulty()
+  track.add_weeks([50], 500)
+  expect track.faults == [Fault { since: 28, opened: 70 }]
+}
+
+test "one freak wet period doesn't make it wait" {
+  var track = track_of([100, 100, 100, 100, 40, 40])
+  track.add_weeks([400], 1000)
+  expect track.is_faulty()
 }
