@@ -316,3 +316,52 @@ test "a net that's read more often than the others gets no case from the first f
     expect round_lines() == ["Nothing to inspect."]
   })
 }
+
+test "a poor repair isn't restored by reading days, nor by a freak wet period" with scenarios {
+  with_tear_after_dry_start(() => {
+    expect output_of("repair B 2026-05-28")
+      == "Recorded. After more readings, `fogwatch repairs` will say whether it worked.\n"
+
+    write_file(
+      "soon.csv",
+      """
+        date,net,liters
+        2026-05-30,B,150
+        2026-06-01,B,150
+        2026-06-03,B,0
+        2026-06-03,A,400
+        2026-06-03,C,400
+        2026-06-03,D,400
+        """,
+    )
+    expect output_of("add soon.csv") == """
+      Added 6 readings.
+
+      Inspection round, from readings up to 2026-06-03
+      Nothing to inspect.
+      Repaired, and waiting for readings: B
+
+      """
+    expect add_every_fourth_day(98, List.filled(3, [400, 300, 400, 400])) == """
+      Added 12 readings.
+
+      Inspection round, from readings up to 2026-06-15
+      1. Check the mesh and gutter of B: about 22 L lost per foggy day
+         B is still at 75% of usual after the repair of 2026-05-28
+
+      """
+    expect output_of("repairs") == """
+      Date        Repaired  Net  Result                            Note
+      2026-05-28  B         B    partly restored, at 75% of usual
+
+      """
+    expect add_every_fourth_day(110, [[4000, 3000, 4000, 4000]]) == """
+      Added 4 readings.
+
+      Inspection round, from readings up to 2026-06-19
+      1. Check the mesh and gutter of B: about 64 L lost per foggy day
+         B is still at 75% of usual after the repair of 2026-05-28
+
+      """
+  })
+}
