@@ -15,6 +15,7 @@ pub data Hillside {
   pipes: List<Name?> = ["north", "north", "north", "south", "south", none],
   days: Int = 150,
   schedule: Schedule = :together,
+  schedule_from: Int = 0,  // Until this day, all nets are read daily.
   capacity: Volume = 100_000,
   noise: Int = 0,  // How many percent a net's daily catch may stray by.
   seed: u8 = 0,
@@ -28,17 +29,19 @@ pub fn Hillside.history(self, percent: fn(Int, Int) -> Int) -> History {
     name = "ABCDEFGHIJ"[net..net + 1]
     known.set_up([Setup { name, x: Meters.units(net * 2000), y: 0, capacity: @capacity, pipe }])
 
-    var level: Liters = 0, next_visit = if @schedule is :in_turns { net } else { 0 }
+    var level: Liters = 0
+    var next_visit = @schedule_from + if @schedule is :in_turns { net } else { 0 }
     for day, thickness in fog {
       luck = 100 - @noise + rng.below(2 * @noise + 1)
       level += Liters.units((8 + net) * thickness * percent(net, day) * luck / 100)
-      if day < next_visit { continue }
+      if @schedule_from <= day < next_visit { continue }
 
       date = Date.from_day_number(day)
       found = min(level, @capacity)
       reading = Reading { date, found, left: 0, overflowed: false, capacity: @capacity }
       _ = known.add([Entry { net, reading }])
       level = 0
+      if day < next_visit { continue }
       next_visit += match @schedule {
         :together => 3
         :in_turns => 7

@@ -1,7 +1,7 @@
 import time { Date }
 import ./hillside { Hillside, Schedule }
 import ./survey
-import ./units { Day }
+import ./units { Day, Volume }
 
 // Net A tears on day 100, and yields `after(day)` percent from day 150. The others yield `weather`.
 fn outcomes(repair_days: [Day], weather: Int = 100, after: fn(Int) -> Int) -> List<Outcome> {
@@ -38,4 +38,46 @@ test "a repair waits through a dry spell" {
 
 test "a repair can't be judged before the usual yield is known" {
   expect outcomes([1], _ => 100) == [:no_baseline]
+}
+
+// Net A tears on day 30, and yields `percent` from its repair on day 60. The tanks are read daily
+// until then, so the usual yield that's learned is the true one.
+fn after_repair(site: Hillside, percent: Int) -> (Outcome, Track) {
+  var known = Hillside { ..site, schedule_from: 60, days: 240 }.history((net, day) => {
+    if net != 0 or day <= 30 { 100 } else if day <= 60 { 40 } else { percent }
+  })
+
+  known.add_repair("A", Date.from_day_number(60), "")
+  followed = survey.of(known)[0]
+  (outcome(known, known.repairs[0], 0, followed), followed)
+}
+
+type PoorPercent = Int where 0 <= it < 85
+
+test "no reading days make a net that's under 85% restored or recovered" (
+  schedule: Schedule,
+  seed: u8,
+  percent: PoorPercent,
+  has_small_tanks: Bool,
+) {
+  site = Hillside { schedule, seed, capacity: if has_small_tanks { 600 } else { 100_000 } }
+  (found, followed) = after_repair(site, percent)
+  expect found is not :restored(_)
+  expect followed.faults.size == 1 and followed.is_faulty()
+}
+
+test "a good repair is confirmed, even if the tanks overflow now and then" {
+  schedule = each(Schedule.all)
+
+  // About one reading in ten fills a small tank.
+  small: Volume = match schedule {
+    :together => 400
+    :irregular => 600
+    :in_turns | :lopsided => 850
+  }
+
+  site = Hillside { schedule, seed: u8(each(0..10)), capacity: each(small, 100_000) }
+  (found, followed) = after_repair(site, 100)
+  expect found is :restored(_)
+  expect followed.faults.size == 1 and not followed.is_faulty()
 }
