@@ -9,7 +9,7 @@
 3. A faulty period never lowers what we expect of a net. A usual yield that was learned in real fog never falls, short of `relearn`, and one freak wet period erases no case.
 4. Each recorded liter enters the totals once, even if a sheet is added twice or water is left in the tank.
 5. One bad reading never opens a case, and a shortfall that persists does.
-6. A repair is only called a success when readings taken after it show the usual yield.
+6. A repair is only called a success when readings taken after it show at least 85% of the learned usual yield, whichever days between readings the fog came on. The same standard closes a case.
 7. A command that is refused or interrupted never leaves the history half changed.
 
 ## Other rules
@@ -23,6 +23,7 @@
 - The periods of a dry start show as "still learning", and a repair in it can't be judged. Afterwards, a net's ordinary catch starts from its first lasting fog.
 - Fog after a `relearn` says nothing about that net's earlier readings. Those readings, and a retired net's, can count toward a dry start but not against it.
 - To open a case, a shortfall has to be certain over two separate spans, or else have lasted four weeks.
+- A usual reading that certainly isn't short ends a run of short readings, and `show` gives it no `?`. That's less than it takes to close a case.
 - A net with an open case or a certain shortfall isn't used to judge others.
 - Nets on one pipe dropped together if each began to fall short before the other's case opened. When only one of them is still short, the round suspects its mesh.
 - A repair is judged by the periods that start on or after its date, and end by the net's next repair. Until then the net is off the round. A case closes when the yield returns, with or without a repair.

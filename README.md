@@ -44,15 +44,19 @@ Both are CSV, with commas, or with semicolons and decimal commas. Columns called
 ## How it decides
 A net's usual ratio to each neighbor is learned from foggy periods in which both look sound. Each reading is then set beside the median of what up to five near neighbors predict, from other pipes where possible. Under 70% is short, and 85% or more is usual.
 
-Nobody knows on which days between two readings the fog came, so those percentages are estimates. A case opens after three short readings over at least a week, and only if the net is also short against the water that its neighbors *certainly* caught in that time. Two usual readings, checked in the same way, close it.
+Nobody knows on which days between two readings the fog came, so those percentages are estimates. A case opens after three short readings over at least a week, and only if the net is also short against the water that its neighbors *certainly* caught in that time. It closes, and a repair is called restored, after two usual readings, and only if the net caught at least 85% of its usual share of all that its neighbors *can* have caught in that time.
 
 **Reading the tanks on the same days makes it much quicker.** These are medians from simulated seasons:
 
-| Tanks are read | Days to learn a net | Days to find that it has lost half its yield |
-|-|-|-|
-| together, every third day | 12 | 9 |
-| each after 2 to 6 days, by chance | 26 | 25 |
-| weekly, each on its own day | 56 | 33 |
+| Tanks are read | Days to learn a net | Days to find that it has lost half its yield | Days to confirm a repair to 100% | or to 90% |
+|-|-|-|-|-|
+| together, every third day | 12 | 9 | 6 | 6 |
+| each after 2 to 6 days, by chance | 26 | 25 | 18 | 24 |
+| weekly, each on its own day | 56 | 33 | 39 | 81 |
+
+An overflow at one reading in ten left the medians for a full repair as they are, and took the slowest of 100 weekly ones from 69 days to 90.
+
+**A repair can't always be told.** It takes a stretch of fog, of up to about 180 days, in which at least one neighbor never overflows, and which is long enough to outweigh the mismatched days at its ends. In steady fog, with no reading day in common, that's six readings for a full repair, and more for one near 85%. Water that the net's own tank spills doesn't count. Until there's such a stretch, the case stays open and the repair is waiting, or goes back on the round if the estimate is under 85%. To settle it, read the net and its neighbors together three times, before the tanks fill.
 
 **A dry start teaches nothing.** A history begins dry for as long as most nets catch under a quarter, per day, of the best *lasting* fog that they have later. Lasting fog is a daily catch that a net reaches at three or more readings that cover at least twelve days, within four weeks, not counting periods of under a liter a day. So one freak wet period isn't enough. Nets are learned from the day that the dry start ends, and so is one that's put up or relearned in a later dry spell.
 
@@ -66,6 +70,7 @@ The rule knows only proportions, and that's its limit:
 Comparison has other limits:
 - If most of a net's neighbors fail along with it, as when the whole site is on one pipe, that looks like clear weather.
 - A net that's torn from the start is taken to be a small one. Relearn it once it's mended.
+- A usual yield that's learned from mismatched reading days can be off by about a tenth, and repairs are held to the one that was learned. Of simulated repairs to 78%, one in 100 passed for that reason with tanks read after 2 to 6 days, and one in four where the net was read daily and its neighbors weekly.
 - A tank that always overflows is never learned.
 - Very erratic nets can get a false case. With tanks read together, simulated nets had none when their daily catch strayed by up to 20%, and one in seven years each at 40%.
 
@@ -75,5 +80,6 @@ Proved:
 - A period isn't judged short if the net's yield is only a minimum, or if its neighbors predict too little water. Only a short period opens a fault.
 - Further learning never lowers a net's usual ratio to a neighbor.
 - If nets catch fog in fixed proportions, no weather and no choice of reading days makes one certainly short. This is three lemmas, about the bounds on a catch, the learned ratio and the verdict.
+- A net that caught under 85% of its learned share never passes the check for a certain usual yield, as long as each neighbor's upper bound holds. A recovery takes that check, and two usual readings.
 
-The replay of the history, which feeds those parts and joins them, is only tested, on simulated hillsides. So are finding real faults, suspecting pipes, judging repairs, reading sheets, the reports, and saving through crashes and concurrent runs. Arithmetic overflow is checked at run time.
+The replay of the history, which feeds those parts and joins them, is only tested, on simulated hillsides. So are finding dry starts and real faults, suspecting pipes, judging repairs, reading sheets, the reports, and saving through crashes and concurrent runs. Arithmetic overflow is checked at run time.

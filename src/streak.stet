@@ -10,9 +10,13 @@ pub data Check {
   expected: Liters? = none,
   verdict: Verdict,
 
-  // For a short or usual period, the latest day from which the readings up to this one bear the
-  // verdict out, whichever days the fog came on.
+  // The latest day from which the readings up to this one show, whichever days the fog came on,
+  // that a net which looks short was short, or that one which looks usual wasn't.
   sure_since: Day? = none,
+
+  // Likewise, the latest from which they show its usual yield. It's only looked for if the net has
+  // a fault or has been repaired.
+  usual_since: Day? = none,
 }
 
 // The sum of the checks that could be measured.
@@ -35,22 +39,44 @@ pub table Trend | verdict: Verdict {
   recovery      | :usual
 }
 
+fn Check.shows_since(self, trend: Trend) -> Day? {
+  match trend {
+    :shortfall => if @verdict is :short { @sure_since } else { none }
+    :recovery => @usual_since
+  }
+}
+
 // Checks in a row which, taken together, show a trend.
 pub data Run {
   since: Day,
   tally: Tally = Tally {},
-  readings: Int = 0,    // How many of the checks show the trend by themselves.
-  sure_spans: Int = 0,  // How many spans that don't overlap surely show it.
-  sure_until: Day,      // Where the last of those ends.
+  readings: Int = 0,                      // How many of the checks show the trend by themselves.
+  sure_spans: Int = 0,                    // How many spans that don't overlap surely show it.
+  sure_until: Day,                        // Where the last of those ends.
+  last_two: (Day?, Day?) = (none, none),  // When the latest two of `readings` began.
+}
+
+fn Run.count(edit self, reading: Span, shown_since: Day?) {
+  @readings += 1
+  @last_two = (@last_two.1, reading.start)
+  if shown_since is some(start) and start >= @sure_until {
+    @sure_spans += 1
+    @sure_until = reading.end
+  }
 }
 
 // One bad reading can make a long span surely short, but it can't be in two. Where reading days
 // never line up, a second span could take months, so four weeks will do instead.
-fn Run.establishes(self, trend: Trend, today: Day) -> Bool {
+fn Run.establishes(self, trend: Trend, shown_since: Day, today: Day) -> Bool {
+  if shown_since < @since { return false }
+
   days = today - @since
   match trend {
     :shortfall => @readings >= 3 and days >= 7 and (@sure_spans >= 2 or days >= 28)
-    :recovery => @readings >= 2
+
+    // Two usual readings have to be borne out, either one by one or together.
+    :recovery =>
+      @readings >= 2 and (@sure_spans >= 2 or @last_two.0 is some(day) and shown_since <= day)
   }
 }
 
@@ -71,25 +97,32 @@ pub fn Streak.add(edit self, check: Check) -> Run? {
       and day >= established.since
   }
 
-  claim if @run is some(now) { now.readings <= ((old @run)?.readings else 0) + 1 }
+  // A recovery takes two usual readings, and certainty of the usual yield within the run.
+  claim if @trend is :recovery and result is some(established) {
+    established.readings >= 2 and check.usual_since is some(day) and day >= established.since
+  }
+
+  claim if @run is some(now) {
+    now.readings
+      <= ((old @run)?.readings else 0) + if check.verdict == @trend.verdict { 1 } else { 0 }
+  }
 
   if not check.verdict.is_measured { return none }
 
   var run = @run else Run { since: check.span.start, sure_until: check.span.start }
   run.tally.add(check)
-  is_sure = check.sure_since is some(sure) and sure >= run.since
-  if check.verdict != @trend.verdict {
+  if check.verdict == @trend.verdict {
+    run.count(check.span, check.shows_since(@trend))
+  } else {
     // A verdict that isn't sure may only come from mismatched days, so the run can outweigh it.
-    @run = if is_sure or run.tally.grade() != @trend.verdict { none } else { run }
-    return none
-  }
-
-  run.readings += 1
-  if check.sure_since is some(start) and start >= run.sure_until {
-    run.sure_spans += 1
-    run.sure_until = check.span.end
+    is_sure = check.sure_since is some(sure) and sure >= run.since
+    if is_sure or run.tally.grade() != @trend.verdict {
+      @run = none
+      return none
+    }
   }
 
   @run = run
-  if is_sure and run.establishes(@trend, check.span.end) { run } else { none }
+  shown_since = try check.shows_since(@trend)
+  if run.establishes(@trend, shown_since, check.span.end) { run } else { none }
 }

@@ -1,5 +1,6 @@
 // Each letter is a check: s for short, b for below, u for usual, d for dry and m for minimum, in
-// capitals if it's sure. Returns how many it takes to establish the trend.
+// capitals if it's sure. O looks usual, but is only sure not to be short, and c looks low, but
+// confirms the usual yield since day 0. Returns how many it takes to establish the trend.
 fn established_after(trend: Trend, letters: Str, days_each: Int = 3) -> Int? {
   var streak = Streak { trend }
   for at, letter in letters.char_list() {
@@ -11,7 +12,9 @@ fn established_after(trend: Trend, letters: Str, days_each: Int = 3) -> Int? {
       'b' => Check { ..usual, caught: 75, verdict: :below }
       'd' => Check { ..usual, caught: 0, verdict: :dry }
       'm' => Check { ..usual, caught: 10, verdict: :minimum }
-      else => usual
+      'o' => usual
+      'c' => Check { ..usual, caught: 75, verdict: :below, usual_since: 0 }
+      else => Check { ..usual, usual_since: sure_since }
     }
 
     if streak.add(check) is not none { return at + 1 }
@@ -40,4 +43,15 @@ test "a good reading ends a run if it's sure, or if it outweighs the run" {
   expect established_after(:shortfall, "sSuS") == 4
   expect established_after(:shortfall, "SbSS") == 4
   expect established_after(:recovery, "USUSUU") == 6
+}
+
+test "a recovery takes two usual readings that are borne out" {
+  expect established_after(:recovery, "uuOO") is none
+  expect established_after(:recovery, "uUU") == 3
+  expect established_after(:recovery, "uc") is none
+  expect established_after(:recovery, "uuc") == 3
+}
+
+test "a reading that surely isn't short ends a shortfall, though it mayn't be usual" {
+  expect established_after(:shortfall, "SSOS") is none
 }

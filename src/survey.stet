@@ -76,6 +76,7 @@ type Watch {
   pairings: List<Pairing>,
   climate: Climate,
   track: Track,
+  first_repair: Day?,
   dry_until: Day? = none,
 }
 
@@ -86,6 +87,7 @@ fn Watch.new(known: History, id: NetId) -> Watch {
     pairings: pair_with(near.independent, false) + pair_with(near.connected, true),
     climate: Climate(),
     track: Track(),
+    first_repair: known.repairs_of(id).first()?.date.day_number(),
   }
 }
 
@@ -139,7 +141,8 @@ fn check(watches: [Watch], period: Period) -> Check {
 
   judged = verdict.judge(own, expected, watch.climate.dry_limit(span))
   sure_since = find_sure_since(watches, period, judged)
-  Check { ..unjudged, expected: expected.likely, verdict: judged, sure_since }
+  usual_since = find_usual_since(watches, period, judged)
+  Check { ..unjudged, expected: expected.likely, verdict: judged, sure_since, usual_since }
 }
 
 // Nets on the same pipe are only asked if no others can say.
@@ -179,6 +182,25 @@ fn find_sure_since(watches: [Watch], period: Period, judged: Verdict) -> Day? {
     }
 
     if span.days() >= look_back_days { break }
+  }
+
+  none
+}
+
+fn find_usual_since(watches: [Watch], period: Period, judged: Verdict) -> Day? {
+  watch = watches[period.net]
+
+  // A low reading after a usual one can still complete the neighbors' period.
+  if judged is not :usual and watch.track.checks.last()?.verdict is not some(:usual) { return none }
+
+  for first in reverse 0..period.reading {
+    span = watch.gauge.span(first, period.reading)
+    is_repaired = watch.first_repair is some(day) and day <= span.start
+    if not is_repaired and not watch.track.is_faulty() { break }
+
+    expected = try expected_of(watches, watch, span)
+    if verdict.is_surely_usual(watch.caught(span), expected) { return span.start }
+    if expected.most is none or span.days() >= look_back_days { break }
   }
 
   none

@@ -5,7 +5,8 @@ fn Track.add_weeks(edit self, catches: [Liters], expected: Liters) {
   for caught in catches {
     span = Span { start: @checks.size * 7, end: @checks.size * 7 + 7 }
     graded = verdict.grade(caught, expected)
-    @add(Check { span, caught, expected, verdict: graded, sure_since: span.start })
+    usual_since: Day? = if graded is :usual { span.start } else { none }
+    @add(Check { span, caught, expected, verdict: graded, sure_since: span.start, usual_since })
   }
 }
 

@@ -39,6 +39,7 @@ pub fn Climate.dry_limit(self, span: Span) -> Liters {
 fn median(amounts: [Liters]) -> Liters {
   require amounts.size > 0
   claim amounts.any(amount => amount >= result)
+  claim amounts.any(amount => amount <= result)
 
   sorted = amounts.sorted()
   (sorted[(sorted.size - 1) / 2] + sorted[sorted.size / 2]).div(2, :floor)
@@ -48,6 +49,9 @@ fn median(amounts: [Liters]) -> Liters {
 pub fn consensus(opinions: [Catch]) -> Catch {
   require opinions.size > 0
   claim opinions.any(opinion => opinion.least >= result.least)
+  claim if result.most is some(agreed) {
+    opinions.any(opinion => opinion.most is some(limit) and limit <= agreed)
+  }
 
   least = median(opinions.map(opinion => opinion.least))
   likely = median(opinions.map(opinion => opinion.likely))
@@ -104,6 +108,11 @@ pub fn is_surely_sound(own: Catch, expected: Catch) -> Bool {
   expected.most is some(most) and grade(own.least, most) is not :short
 }
 
+// Whether the net had its usual yield, whichever days the fog came on.
+pub fn is_surely_usual(own: Catch, expected: Catch) -> Bool {
+  expected.most is some(most) and grade(own.least, most) is :usual
+}
+
 // The requirement is what `baseline.sound_net_is_barely_overrated` shows of each neighbor.
 pub proof fn weather_never_convicts(own: Catch, opinions: [Catch], dry_limit: Liters, truth: Size) {
   require opinions.size > 0
@@ -111,4 +120,15 @@ pub proof fn weather_never_convicts(own: Catch, opinions: [Catch], dry_limit: Li
   require if own.most is some(most) { truth <= most.units }
 
   claim not is_surely_short(own, consensus(opinions), dry_limit)
+}
+
+// `truth` is what the net really caught, and `due` is its usual yield for the fog that really came.
+// `gauge.range_holds_the_truth` is why the ranges hold them.
+pub proof fn reading_days_never_acquit(own: Catch, opinions: [Catch], truth: Size, due: Size) {
+  require opinions.size > 0 and own.least.units <= truth
+  require every opinion in opinions {
+    if opinion.most is some(most) { due <= most.units }
+  }
+
+  claim if is_surely_usual(own, consensus(opinions)) { truth * 100 >= due * 85 }
 }

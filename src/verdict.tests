@@ -31,6 +31,9 @@ test "a verdict is sure only if it holds across the whole range" {
   expect not is_surely_short(exactly(42), expected, 10)
   expect is_surely_sound(exactly(105), expected)
   expect not is_surely_sound(exactly(104), expected)
+  expect is_surely_usual(at_least(127.5), expected)
+  expect not is_surely_usual(exactly(127.49), expected)
+  expect not is_surely_usual(exactly(900), at_least(100))
 }
 
 test "a long dry season doesn't turn a trickle into ordinary fog" {
