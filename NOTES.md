@@ -24,7 +24,7 @@
 - Fog after a `relearn` says nothing about that net's earlier readings. Those readings, and a retired net's, can count toward a dry start but not against it.
 - To open a case, a shortfall has to be certain over two separate spans, or else have lasted four weeks.
 - A usual reading that certainly isn't short ends a run of short readings, and `show` gives it no `?`. That's less than it takes to close a case.
-- A net with an open case or a certain shortfall isn't used to judge others.
+- A net with an open case or a certain shortfall isn't used to judge others. Nor are its readings from that time used later to confirm another's recovery.
 - Nets on one pipe dropped together if each began to fall short before the other's case opened. When only one of them is still short, the round suspects its mesh.
 - A repair is judged by the periods that start on or after its date, and end by the net's next repair. Until then the net is off the round. A case closes when the yield returns, with or without a repair.
 - Cases are worked out afresh at each run, from the present positions and pipes, so a late reading or a changed layout can revise them. Reports are as of the latest reading, not today.

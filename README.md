@@ -69,6 +69,7 @@ The rule knows only proportions, and that's its limit:
 
 Comparison has other limits:
 - If most of a net's neighbors fail along with it, as when the whole site is on one pipe, that looks like clear weather.
+- With only one or two neighbors, one that has just failed makes a net look better than it is, until its own shortfall is certain.
 - A net that's torn from the start is taken to be a small one. Relearn it once it's mended.
 - A usual yield that's learned from mismatched reading days can be off by about a tenth, and repairs are held to the one that was learned. Of simulated repairs to 78%, one in 100 passed for that reason with tanks read after 2 to 6 days, and one in four where the net was read daily and its neighbors weekly.
 - A tank that always overflows is never learned.

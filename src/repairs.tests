@@ -81,3 +81,24 @@ test "a good repair is confirmed, even if the tanks overflow now and then" {
   expect found is :restored(_)
   expect followed.faults.size == 1 and not followed.is_faulty()
 }
+
+type Weeks = Int where 3 <= it <= 8
+
+test "a neighbor's passing fault doesn't make a poor repair look good" (
+  schedule: Schedule,
+  seed: u8,
+  weeks_blocked: Weeks,
+) {
+  site = Hillside { pipes: [none, none, none], schedule, seed, schedule_from: 60, days: 200 }
+  known = site.history((net, day) => {
+    if net == 1 and 100 < day <= 100 + 7 * weeks_blocked { return 0 }
+    if net != 0 or day <= 30 { 100 } else if day <= 114 { 20 } else { 84 }
+  })
+
+  // Once the neighbor has recovered it's asked again, but its faulty time mustn't count.
+  tracks = survey.of(known)
+  for fault in tracks[1].faults {
+    some(:recovered(_, day)) = fault.ending else continue
+    expect not (tracks[0].faults[0].ending is some(:recovered(_, on)) and on > day)
+  }
+}

@@ -145,14 +145,16 @@ fn check(watches: [Watch], period: Period) -> Check {
   Check { ..unjudged, expected: expected.likely, verdict: judged, sure_since, usual_since }
 }
 
-// Nets on the same pipe are only asked if no others can say.
-fn expected_of(watches: [Watch], watch: Watch, span: Span) -> Catch? {
+// Nets on the same pipe are only asked if no others can say. With `is_strict`, a neighbor has to
+// have been reliable all through the span, and not just now.
+fn expected_of(watches: [Watch], watch: Watch, span: Span, is_strict: Bool = false) -> Catch? {
   for is_connected in [false, true] {
     var opinions = List<Catch>()
     for pairing in watch.pairings {
       if pairing.is_connected != is_connected or pairing.baseline.usual is none { continue }
       witness = watches[pairing.other]
       if not witness.track.is_reliable() { continue }
+      if is_strict and not witness.track.is_reliable_since(span.start) { continue }
       caught = witness.gauge.during(span) else continue
       opinions.push(pairing.baseline.expected(caught) else panic("the baseline has been learned"))
       if opinions.size == max_witnesses { break }
@@ -198,7 +200,7 @@ fn find_usual_since(watches: [Watch], period: Period, judged: Verdict) -> Day? {
     is_repaired = watch.first_repair is some(day) and day <= span.start
     if not is_repaired and not watch.track.is_faulty() { break }
 
-    expected = try expected_of(watches, watch, span)
+    expected = try expected_of(watches, watch, span, is_strict: true)
     if verdict.is_surely_usual(watch.caught(span), expected) { return span.start }
     if expected.most is none or span.days() >= look_back_days { break }
   }

@@ -17,6 +17,7 @@ pub type Track {
   pub readonly faults: List<Fault> = [],
   streak: Streak = Streak { trend: :shortfall },
   last_doubted: Day? = none,
+  last_unreliable: Day? = none,
   first_check: Size = 0,  // The first since the net was last relearned.
 }
 
@@ -29,6 +30,9 @@ pub fn Track.is_faulty(self) -> Bool { @faults.last() is some(fault) and fault.e
 pub fn Track.is_reliable(self) -> Bool {
   not @is_faulty() and not (@streak.run is some(run) and run.sure_spans > 0)
 }
+
+// Whether it has been reliable for all of the time after this day.
+pub fn Track.is_reliable_since(self, day: Day) -> Bool { (@last_unreliable else day) <= day }
 
 // Whether nothing has looked wrong with the net after this day.
 pub fn Track.is_sound_since(self, day: Day) -> Bool { (@last_doubted else day) <= day }
@@ -56,12 +60,14 @@ pub fn Track.add(edit self, check: Check) {
   }
 
   if @is_faulty() or @streak.run is not none { @last_doubted = check.span.end }
+  if not @is_reliable() { @last_unreliable = check.span.end }
 }
 
 // Forgets any suspicion, since the net is about to get a new usual yield.
 pub fn Track.restart(edit self, day: Day) {
   @end_fault(:relearned(on: day))
   @last_doubted = day
+  @last_unreliable = day
   @first_check = @checks.size
 }
 
