@@ -60,7 +60,7 @@ An overflow at one reading in ten left the medians for a full repair as they are
 
 **A dry start teaches nothing.** A history begins dry for as long as most nets catch under a quarter, per day, of the best *lasting* fog that they have later. Lasting fog is a daily catch that a net reaches at three or more readings that cover at least twelve days, within four weeks, not counting periods of under a liter a day. So one freak wet period isn't enough. Nets are learned from the day that the dry start ends, and so is one that's put up or relearned in a later dry spell.
 
-While that's undecided, a new case waits for up to four weeks. That happens if two of its readings had more fog than any before, and over four times the average so far.
+While that's undecided, a new case waits until the new fog is four weeks old. That happens if two of its readings had more fog than any before, and over four times the average so far.
 
 The rule knows only proportions, and that's its limit:
 - Until lasting fog has come, a trickle of over a liter a day passes for fog, and can open a case. The fog then withdraws it.

@@ -115,7 +115,7 @@ pub fn Weather.dry_start(self, net: Net, life: Size) -> DryStart? {
 pub fn may_be_first_fog(checks: [Check], shortfall: Span) -> Bool {
   var wettest: Liters = 0, liters: Liters = 0, days = 0
   for check in checks {
-    if check.verdict is :learning or shortfall.end - check.span.end > window_days {
+    if check.verdict is :learning or shortfall.end - check.span.start > window_days {
       due = check.expected else check.caught
       wettest = max(wettest, check.span.per_day(due))
       liters += due

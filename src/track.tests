@@ -36,10 +36,10 @@ test "a net is doubted from its first short reading" {
 
 test "a shortfall in far more fog than ever before waits four weeks, and no longer" {
   var track = track_of([100, 100, 100, 100])
-  track.add_weeks([50, 50, 50, 50, 50], 500)
+  track.add_weeks([50, 50, 50, 50], 500)
   expect not track.is_faulty()
   track.add_weeks([50], 500)
-  expect track.faults == [Fault { since: 28, opened: 70 }]
+  expect track.faults == [Fault { since: 28, opened: 63 }]
 }
 
 test "one freak wet period doesn't make it wait" {
