@@ -23,9 +23,15 @@ pub fn ratio(own: Liters, neighbor: Liters) -> Ratio {
 }
 
 fn scaled(liters: Liters, by_ratio: Ratio) -> Liters {
-  claim result.units * million <= liters.units * by_ratio
+  claim result.units * million <= liters.units * by_ratio < (result.units + 1) * million
 
   liters.mul_div(by_ratio, million, :floor) else panic("volumes and dates are limited")
+}
+
+fn scaled_up(liters: Liters, by_ratio: Ratio) -> Liters {
+  claim (result.units - 1) * million < liters.units * by_ratio <= result.units * million
+
+  liters.mul_div(by_ratio, million, :ceiling) else panic("volumes and dates are limited")
 }
 
 pub type Baseline {
@@ -57,11 +63,23 @@ pub fn Baseline.learn(edit self, lesson: Ratio) {
 
 // What the net should have caught, going by this neighbor. It's none while still learning.
 pub fn Baseline.expected(self, neighbor: Catch) -> Catch? {
+  claim (result is none) == (@usual is none)
+
+  // Rounding only widens the range, and by less than a hundredth of a liter at each end.
+  claim if result is some(due) and @usual is some(share) {
+    0 <= neighbor.least.units * share - due.least.units * million < million
+      and match neighbor.most {
+        some(most) =>
+          due.most is some(limit) and 0 <= limit.units * million - most.units * share < million
+        none => due.most is none
+      }
+  }
+
   usual = try @usual
   Catch {
     least: scaled(neighbor.least, usual),
     likely: scaled(neighbor.likely, usual),
-    most: neighbor.most.map(most => scaled(most, usual)),
+    most: neighbor.most.map(most => scaled_up(most, usual)),
   }
 }
 

@@ -31,3 +31,14 @@ test "a period matches if little of the neighbor's water could be from outside i
   expect not is_matched(Catch { least: 0, likely: 300, most: 401 })
   expect not is_matched(Catch { least: 300, likely: 300, most: none })
 }
+
+test "rounding doesn't pass a net that's just under 85% of its share" {
+  var baseline = Baseline()
+  for _ in 0..4 { baseline.learn(ratio(10, 100)) }
+
+  // It's due 100.009 liters.
+  expected = baseline.expected(Catch { least: 1000.09, likely: 1000.09, most: 1000.09 })
+    else panic("four lessons are enough")
+  expect not verdict.is_surely_usual(Catch { least: 85, likely: 85, most: 85 }, expected)
+  expect verdict.is_surely_usual(Catch { least: 85.01, likely: 85.01, most: 85.01 }, expected)
+}
