@@ -1,6 +1,6 @@
 // Works out what a net caught between any two days, so that nets which are read on different days
 // can be compared over the same period.
-import ./tank { Tank }
+import ./tank { Reading, Tank }
 import ./units { Day, Liters, Span }
 
 // Nobody knows on which days between two readings the fog came, so a catch is a range. Where a
@@ -17,11 +17,44 @@ pub data Mark { day: Day, liters: Liters, minimums: Int }
 pub type Gauge { pub readonly marks: List<Mark> }
 
 pub fn Gauge.new(source: Tank) -> Gauge {
+  // Nets are judged by the same liters as are in the totals, at every reading.
+  claim result.marks.size == source.readings.size
+  claim every at, mark in result.marks {
+    mark.day == source.readings[at].day()
+      and mark.liters.units == tank.accounted_for(source.readings[..at + 1])
+  }
+
+  claim if result.marks.last() is some(last) { last.liters == source.total() }
+  claim every caught_by: List<Int> {
+    if source.is_true_to(caught_by) { result.is_true_to(caught_by) }
+  }
+
   var marks = List<Mark>(), liters: Liters = 0, minimums = 0
   for at, reading in source.readings {
+    invariant marks.size == at and liters.units == tank.accounted_for(source.readings[..at])
+    invariant every done, mark in marks {
+      mark.day == source.readings[done].day()
+        and mark.liters.units == tank.accounted_for(source.readings[..done + 1])
+    }
+
+    invariant if marks.last() is some(last) { last.liters == liters and last.minimums == minimums }
+    invariant every done in 1..at {
+      follows(marks[done - 1], marks[done], source.readings[done - 1], source.readings[done])
+    }
+
     liters += reading.gain(source.left_before(at))
     if reading.is_minimum(source.left_before(at)) { minimums += 1 }
     marks.push(Mark { day: reading.day(), liters, minimums })
+  }
+
+  prove every caught_by: List<Int> {
+    if source.is_true_to(caught_by) { Gauge { marks }.is_true_to(caught_by) }
+  } by {
+    prove every last in 0..marks.size {
+      every first in 0..last { bounds(marks[first], marks[last], caught_by) }
+    } by {
+      steps_add_up(source, marks, caught_by, first, last)
+    }
   }
 
   Gauge { marks }
@@ -56,28 +89,50 @@ fn interpolate(from: Mark, to: Mark, day: Day) -> Liters {
   from.liters + (part else panic("a part is no larger than the whole"))
 }
 
-// Whichever days the fog came on, what a net really caught is within the range that `during` gives.
-// `caught_by` is its true running total on each day, in hundredths of a liter.
-pub proof fn range_holds_the_truth(gauge: Gauge, span: Span, caught_by: [Int]) {
-  require 0 <= span.start and span.end < caught_by.size
-  require every mark in gauge.marks { 0 <= mark.day < caught_by.size }
-  require every late in 0..caught_by.size {
-    every early in 0..late { caught_by[early] <= caught_by[late] }
-  }
+// The tank shows no more than was caught, and all of it unless a reading gave only a minimum.
+spec fn bounds(from: Mark, to: Mark, caught_by: [Int]) -> Bool {
+  shown = to.liters.units - from.liters.units
+  caught = (caught_by.get(to.day) else 0) - (caught_by.get(from.day) else 0)
+  shown <= caught and (from.minimums != to.minimums or shown == caught)
+}
 
-  // The tank shows no more than was caught, and all of it unless a reading gave only a minimum.
-  require every last in 0..gauge.marks.size {
-    every first in 0..last {
-      from = gauge.marks[first]
-      to = gauge.marks[last]
-      shown = to.liters.units - from.liters.units
-      caught = caught_by[to.day] - caught_by[from.day]
-      shown <= caught and (from.minimums != to.minimums or shown == caught)
+// `caught_by` is the net's true running total on each day, in hundredths of a liter.
+pub spec fn Gauge.is_true_to(self, caught_by: [Int]) -> Bool {
+  tank.never_falls(caught_by)
+    and every mark in @marks { 0 <= mark.day < caught_by.size }
+    and every last in 0..@marks.size {
+      every first in 0..last { bounds(@marks[first], @marks[last], caught_by) }
     }
+}
+
+spec fn follows(from: Mark, to: Mark, earlier: Reading, now: Reading) -> Bool {
+  to.liters.units == from.liters.units + now.gain(earlier.left).units
+    and to.minimums == from.minimums + Int(now.is_minimum(earlier.left))
+}
+
+proof fn steps_add_up(source: Tank, marks: [Mark], caught_by: [Int], first: Int, last: Int) {
+  require source.is_true_to(caught_by)
+  require 0 <= first <= last < marks.size and marks.size == source.readings.size
+  require every at, mark in marks { mark.day == source.readings[at].day() }
+  require every at in 1..marks.size {
+    follows(marks[at - 1], marks[at], source.readings[at - 1], source.readings[at])
   }
 
+  decreases last
+
+  claim bounds(marks[first], marks[last], caught_by)
+    and marks[first].minimums <= marks[last].minimums
+
+  if first < last { steps_add_up(source, marks, caught_by, first, last - 1) }
+}
+
+// Whichever days the fog came on, what a net really caught is within the range that `during` gives.
+pub proof fn range_holds_the_truth(gauge: Gauge, span: Span, caught_by: [Int]) {
+  require gauge.is_true_to(caught_by)
+
+  claim if gauge.during(span) is not none { 0 <= span.start and span.end < caught_by.size }
   claim if gauge.during(span) is some(range) {
-    truth = caught_by[span.end] - caught_by[span.start]
+    truth = (caught_by.get(span.end) else 0) - (caught_by.get(span.start) else 0)
     range.least.units <= truth and if range.most is some(most) { truth <= most.units }
   }
 }

@@ -87,12 +87,16 @@ spec fn vanished(readings: [Reading]) -> Int {
   vanished(readings[..last]) + max(readings[last - 1].left.units - readings[last].found.units, 0)
 }
 
+// Each liter was taken out, or vanished, or is still in the tank, and so this counts it once.
+pub spec fn accounted_for(readings: [Reading]) -> Int {
+  taken_out = readings.sum(reading => reading.found.units - reading.left.units)
+  still_there = if readings.last() is some(last) { last.left.units } else { 0 }
+  taken_out + vanished(readings) + still_there
+}
+
 // All the water that the readings show.
 pub fn Tank.total(self) -> Liters {
-  // Each liter was taken out, or vanished, or is still in the tank, and so it's counted once.
-  spec taken_out = @readings.sum(reading => reading.found.units - reading.left.units)
-  spec still_there = if @readings.last() is some(last) { last.left.units } else { 0 }
-  claim result.units == taken_out + vanished(@readings) + still_there
+  claim result.units == accounted_for(@readings)
 
   var total: Liters = 0, level: Volume = 0
   for at, reading in @readings {
@@ -103,4 +107,24 @@ pub fn Tank.total(self) -> Liters {
   }
 
   total
+}
+
+// Whether the readings are right, if `caught_by` is what the net had really caught by each day, in
+// hundredths of a liter. Water can only be lost from a tank that's full, or whose level fell.
+pub spec fn Tank.is_true_to(self, caught_by: [Int]) -> Bool {
+  never_falls(caught_by)
+    and every reading in @readings { 0 <= reading.day() < caught_by.size }
+    and every at in 1..@readings.size {
+      earlier = @readings[at - 1]
+      now = @readings[at]
+      water = earlier.left.units + caught_by[now.day()] - caught_by[earlier.day()]
+      may_have_lost = now.overflowed or now.found >= now.capacity or now.found < earlier.left
+      now.found.units == water or (may_have_lost and now.found.units < water)
+    }
+}
+
+pub spec fn never_falls(totals: [Int]) -> Bool {
+  every late in 0..totals.size {
+    every early in 0..late { totals[early] <= totals[late] }
+  }
 }
