@@ -5,7 +5,7 @@
 import json { Json }
 import time { Date }
 import unicode
-import ./tank { Reading, Tank }
+import ./tank { Reading, Recorded, Tank }
 import ./units { Day, Volume }
 
 pub type Name = Text where is_name(it), "has to be a name that can be printed"
@@ -80,10 +80,21 @@ pub fn History.latest_day(self) -> Day? {
   @nets.filter_map(net => net.tank.readings.last()?.day()).max()
 }
 
+spec fn keeps_tanks(was: [Net], now: [Net]) -> Bool {
+  now.size >= was.size and every id, net in now {
+    if id < was.size { net.tank == was[id].tank } else { net.tank.readings.is_empty() }
+  }
+}
+
 // Adds new nets and updates known ones. Those that aren't named stay as they are.
 pub fn History.set_up(edit self, setups: [Setup]) {
+  // No liter comes or goes with a new sheet of nets.
+  claim keeps_tanks(old @nets, @nets)
+
   var seen = Set<Text>()
   for setup in setups {
+    invariant keeps_tanks(old @nets, @nets)
+
     if not seen.add(unicode.name_key(setup.name)) {
       fail Refused { reason: "{setup.name} is listed twice" }
     }
@@ -113,39 +124,117 @@ fn check_fits(name: Str, reading: Reading) {
   }
 }
 
+spec fn History.holds(self, entry: Entry) -> Bool {
+  entry.net < @nets.size and @nets[entry.net].tank.holds(entry.reading)
+}
+
+spec fn changed_only_by(was: Net, now: Net, id: Int, entries: [Entry], replace: Bool) -> Bool {
+  now.setup == was.setup
+    and now.relearn_dates == was.relearn_dates
+    and every reading in now.tank.readings {
+      was.tank.readings.has(reading)
+        or any entry in entries { entry.net == id and tank.is_repeat(reading, entry.reading) }
+    }
+    and every reading in was.tank.readings {
+      now.tank.readings.has(reading)
+        or (replace
+          and any entry in entries { entry.net == id and entry.reading.date == reading.date })
+    }
+}
+
 // Adds the readings that aren't known yet. One that differs from what's known for its day is
 // refused, unless `replace` is set.
 pub fn History.add(edit self, entries: [Entry], replace: Bool = false) -> Added {
+  claim @repairs == old @repairs and @nets.size == old @nets.size
+  claim if succeeds {
+    result.new + result.repeated + result.replaced == entries.size
+  }
+
+  // Each entry ends up in its own net's tank, which has at most one reading a day.
+  claim if succeeds {
+    every entry in entries { @holds(entry) }
+  }
+
+  // Nothing else is added, and nothing is lost but a reading that an entry corrects.
+  claim if succeeds {
+    every id, net in @nets { changed_only_by((old @nets)[id], net, id, entries, replace) }
+  }
+
+  // So adding a sheet again changes nothing.
+  claim if every entry in entries { (old self).holds(entry) } {
+    succeeds and result.repeated == entries.size and self == old self
+  }
+
   var added = Added {}, seen = Set<(NetId, Date)>()
-  for entry in entries {
-    edit net = @nets[entry.net]
-    date = entry.reading.date
-    is_first_mention = seen.add((entry.net, date))
-    match net.tank.record(entry.reading) {
-      :added => {
-        check_fits(net.setup.name, entry.reading)
-        added.new += 1
-      }
-      :repeated => added.repeated += 1
-      :conflict(_) if not is_first_mention => {
-        fail Refused { reason: "{net.setup.name} has two different readings for {date}" }
-      }
-      :conflict(_) if not replace => {
-        fail Refused {
-          reason: "{net.setup.name} already has another reading for {date} (--replace corrects it)",
-        }
-      }
-      :conflict(known) => {
-        corrected = Reading { ..entry.reading, capacity: known.capacity }
-        check_fits(net.setup.name, corrected)
-        _ = net.tank.forget(date)
-        _ = net.tank.record(corrected)
-        added.replaced += 1
-      }
+  for at, entry in entries {
+    invariant @nets.size == old @nets.size and added.new + added.repeated + added.replaced == at
+    invariant every done in entries[..at] {
+      @holds(done) and seen.has((done.net, done.reading.date))
     }
+
+    invariant every id, each_net in @nets {
+      changed_only_by((old @nets)[id], each_net, id, entries, replace)
+    }
+
+    invariant if every each_entry in entries { (old self).holds(each_entry) } {
+      added.repeated == at and self == old self
+    }
+
+    spec earlier = @nets
+    is_first_mention = seen.add((entry.net, entry.reading.date))
+    match @nets[entry.net].add(entry.reading, is_first_mention, replace) {
+      :added => added.new += 1
+      :repeated => added.repeated += 1
+      :conflict(_) => added.replaced += 1
+    }
+
+    prove changed_only_by((old @nets)[entry.net], earlier[entry.net], entry.net, entries, replace)
+    prove changed_only_by((old @nets)[entry.net], @nets[entry.net], entry.net, entries, replace)
   }
 
   added
+}
+
+// A conflict is only returned once it has been corrected.
+fn Net.add(edit self, reading: Reading, is_first_mention: Bool, replace: Bool) -> Recorded {
+  claim if succeeds { @tank.holds(reading) }
+  claim if (old @tank).holds(reading) { succeeds and result is :repeated and self == old self }
+
+  // A reading for a new day is accepted if it fits in the tank, and only then.
+  claim if (old @tank).readings.all(known => known.day() != reading.day()) {
+    if reading.found <= reading.capacity { succeeds and result is :added } else { fails }
+  }
+
+  claim every now in @tank.readings {
+    (old @tank).readings.has(now) or tank.is_repeat(now, reading)
+  }
+
+  claim every was in (old @tank).readings {
+    @tank.readings.has(was) or (replace and is_first_mention and was.date == reading.date)
+  }
+
+  date = reading.date
+  recorded = @tank.record(reading)
+  match recorded {
+    :added => check_fits(@setup.name, reading)
+    :repeated => {}
+    :conflict(_) if not is_first_mention => {
+      fail Refused { reason: "{@setup.name} has two different readings for {date}" }
+    }
+    :conflict(_) if not replace => {
+      fail Refused {
+        reason: "{@setup.name} already has another reading for {date} (--replace corrects it)",
+      }
+    }
+    :conflict(known) => {
+      corrected = Reading { ..reading, capacity: known.capacity }
+      check_fits(@setup.name, corrected)
+      _ = @tank.forget(date)
+      _ = @tank.record(corrected)
+    }
+  }
+
+  recorded
 }
 
 pub fn History.forget_reading(edit self, name: Str, date: Date) {

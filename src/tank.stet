@@ -11,7 +11,11 @@ pub data Reading {
   capacity: Volume,  // Kept here, so that a new tank doesn't change what old readings mean.
 }
 
-pub fn Reading.day(self) -> Day { @date.day_number() }
+pub fn Reading.day(self) -> Day {
+  claim time.date_of_epoch_day(result) == @date by { time.epoch_day_round_trip(@date) }
+
+  @date.day_number()
+}
 
 pub fn Reading.is_full(self) -> Bool { @overflowed or @found >= @capacity }
 
@@ -37,6 +41,15 @@ pub Tank is Json
 
 pub fn Tank.new() -> Tank { Tank {} }
 
+// Whether two readings are of one day, and the volunteer wrote the same in both.
+pub spec fn is_repeat(a: Reading, b: Reading) -> Bool {
+  a.date == b.date and a.found == b.found and a.left == b.left and a.overflowed == b.overflowed
+}
+
+pub spec fn Tank.holds(self, reading: Reading) -> Bool {
+  any known in @readings { is_repeat(known, reading) }
+}
+
 pub type Recorded = added | repeated | conflict(Reading)
 
 // Adds a reading, unless its day has one already.
@@ -46,6 +59,14 @@ pub fn Tank.record(edit self, reading: Reading) -> Recorded {
     is_permutation(@readings, old @readings + [reading])
   } else {
     @readings == old @readings
+  }
+
+  claim (result is :repeated) == (old self).holds(reading)
+  claim if result is :conflict(known) { @readings.has(known) and known.date == reading.date }
+
+  // Stating the order of any two readings makes the proof much quicker.
+  prove every late in 0..@readings.size {
+    every early in 0..late { @readings[early].day() < @readings[late].day() }
   }
 
   at = @readings.partition_point(known => known.day() < reading.day())
@@ -59,6 +80,11 @@ pub fn Tank.record(edit self, reading: Reading) -> Recorded {
 
 // Removes a day's reading. Returns false if there's none.
 pub fn Tank.forget(edit self, date: Date) -> Bool {
+  claim result == (old @readings).any(reading => reading.date == date)
+  claim every reading: Reading {
+    @readings.has(reading) == ((old @readings).has(reading) and reading.date != date)
+  }
+
   at = @readings.find_where(reading => reading.date == date) else return false
   _ = @readings.remove(at)
   true
