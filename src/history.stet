@@ -43,6 +43,8 @@ pub type NetId = Size
 // `place` is a net or a pipe, and `nets` are those that it served when the repair was recorded.
 pub data Repair { place: Name, date: Date, nets: List<Name>, note: Text }
 
+pub fn Repair.day(self) -> Day { @date.day_number() }
+
 pub fn Repair.covers(self, net: Net) -> Bool {
   @nets.any(name => is_same_name(name, net.setup.name))
 }

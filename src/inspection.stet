@@ -37,7 +37,7 @@ pub fn stops(known: History, tracks: [Track]) -> List<Stop> {
 
 fn job_for(known: History, member: Member, followed: Track) -> Job? {
   job = Job { net: member.net, since: member.fault.since, tally: followed.during(member.fault) }
-  tried = known.repairs_of(member.net).filter(repair => repair.date.day_number() >= job.since)
+  tried = known.repairs_of(member.net).filter(repair => repair.day() >= job.since)
   latest = tried.last() else return job
   match repairs.outcome(known, latest, member.net, followed) {
     :waiting => none

@@ -12,12 +12,29 @@ pub type Outcome =
   | no_baseline  // Its usual yield wasn't known.
 
 pub fn outcome(known: History, repair: Repair, net: NetId, followed: Track) -> Outcome {
-  next = known.repairs_of(net).first_where(later => later.date > repair.date)?.date
+  // Restored takes two usual readings and a certain 85%, all from after the repair.
+  claim if result is :restored(_) {
+    followed.checks.count(check => check.verdict is :usual and check.span.start >= repair.day())
+      >= 2
+  }
+
+  // Nor does it get the credit for a later repair.
+  claim if result is :restored(_) {
+    any check in followed.checks {
+      check.usual_since is some(since)
+        and since >= repair.day()
+        and every later in known.repairs_of(net) {
+          if later.day() > repair.day() { check.span.end <= later.day() }
+        }
+    }
+  }
+
+  day = repair.day()
+  next = known.repairs_of(net).map(other => other.day()).filter(later => later > day).min()
 
   // The period that a repair falls in is part before and part after, so it's left out.
   found = outcome_of(followed.checks.filter(check => {
-    check.span.start >= repair.date.day_number()
-      and not (next is some(again) and check.span.end > again.day_number())
+    check.span.start >= day and not (next is some(again) and check.span.end > again)
   }))
 
   if found is :waiting and next is not none { :superseded } else { found }
@@ -33,11 +50,20 @@ pub fn is_waiting(known: History, net: NetId, followed: Track) -> Bool {
 fn outcome_of(checks: [Check]) -> Outcome {
   // Periods that can't be measured, such as dry ones, never decide it.
   claim if checks.all(check => not check.verdict.is_measured) { result is :waiting | :no_baseline }
-  claim if result is :restored(_) { checks.any(check => check.verdict is :usual) }
+  claim if result is :restored(_) {
+    checks.count(check => check.verdict is :usual) >= 2 and any check in checks {
+      check.usual_since is some(since) and any first in checks { first.span.start <= since }
+    }
+  }
 
   var recovery = Streak { trend: :recovery }, shortfall = Streak { trend: :shortfall }
   var tally = Tally {}
-  for check in checks {
+  for at, check in checks {
+    invariant if recovery.run is some(run) {
+      run.readings <= checks[..at].count(done => done.verdict is :usual)
+        and any first in checks { first.span.start == run.since }
+    }
+
     if check.verdict is :learning { return :no_baseline }
     if recovery.add(check) is some(run) { return :restored(run.tally) }
     if shortfall.add(check) is some(run) { return :not_restored(run.tally) }

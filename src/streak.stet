@@ -107,6 +107,10 @@ pub fn Streak.add(edit self, check: Check) -> Run? {
       <= ((old @run)?.readings else 0) + if check.verdict == @trend.verdict { 1 } else { 0 }
   }
 
+  // A run begins with one of its own checks, and is what's returned.
+  claim if @run is some(now) { now.since == ((old @run)?.since else check.span.start) }
+  claim result is none or result == @run
+
   if not check.verdict.is_measured { return none }
 
   var run = @run else Run { since: check.span.start, sure_until: check.span.start }

@@ -87,7 +87,7 @@ fn Watch.new(known: History, id: NetId) -> Watch {
     pairings: pair_with(near.independent, false) + pair_with(near.connected, true),
     climate: Climate(),
     track: Track(),
-    first_repair: known.repairs_of(id).first()?.date.day_number(),
+    first_repair: known.repairs_of(id).first()?.day(),
   }
 }
 

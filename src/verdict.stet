@@ -99,17 +99,26 @@ pub fn judge(own: Catch, expected: Catch, dry_limit: Liters) -> Verdict {
 // Whether the net was short in real fog, whichever days that fog came on.
 pub fn is_surely_short(own: Catch, expected: Catch, dry_limit: Liters) -> Bool {
   claim if own.most is none or expected.least < dry_limit { not result }
+  claim if own.most is some(most) and expected.least >= dry_limit {
+    result == (most.units * 100 < expected.least.units * 70)
+  }
 
   expected.least >= dry_limit and own.most is some(most) and grade(most, expected.least) is :short
 }
 
 // Whether the net wasn't short, whichever days the fog came on.
 pub fn is_surely_sound(own: Catch, expected: Catch) -> Bool {
+  claim result == (expected.most is some(most) and own.least.units * 100 >= most.units * 70)
+
   expected.most is some(most) and grade(own.least, most) is not :short
 }
 
 // Whether the net had its usual yield, whichever days the fog came on.
 pub fn is_surely_usual(own: Catch, expected: Catch) -> Bool {
+  spec reaches = expected.most is some(most) and own.least.units * 100 >= most.units * 85
+  claim if result { reaches }
+  claim if reaches and (expected.most else 0) >= 0 { result }
+
   expected.most is some(most) and grade(own.least, most) is :usual
 }
 
@@ -131,4 +140,5 @@ pub proof fn reading_days_never_acquit(own: Catch, opinions: [Catch], truth: Siz
   }
 
   claim if is_surely_usual(own, consensus(opinions)) { truth * 100 >= due * 85 }
+  claim if is_surely_sound(own, consensus(opinions)) { truth * 100 >= due * 70 }
 }
