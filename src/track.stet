@@ -2,6 +2,7 @@
 import ./onset
 import ./streak { Check, Streak, Tally }
 import ./units { Day, Span }
+import ./verdict { Verdict }
 
 // `since` is when the net was first back to its usual yield, and `on` is when that was established.
 pub type Ending = recovered(since: Day, on: Day) | relearned(on: Day)
@@ -19,6 +20,69 @@ pub type Track {
   last_doubted: Day? = none,
   last_unreliable: Day? = none,
   first_check: Size = 0,  // The first since the net was last relearned.
+}
+  // Every fault was opened, and every recovery confirmed, by the net's own readings.
+  claim every fault in @faults { is_borne_out(fault, @checks) }
+
+  // Only the latest fault can be open, and while it is, the streak looks for its end.
+  claim every at, fault in @faults { at == @faults.size - 1 or fault.ending is not none }
+  claim (@streak.trend is :recovery) == (@faults.last() is some(fault) and fault.ending is none)
+
+  claim every check in @checks { check.span.end <= checked_until(@checks) }
+  claim every fault in @faults { fault.opened <= checked_until(@checks) }
+  claim if @streak.run is some(run) {
+    run.since < checked_until(@checks)
+      and every fault in @faults { fault.opened <= run.since }
+      and run.readings
+        <= count_of(@streak.trend.verdict, @checks, run.since, checked_until(@checks))
+  }
+
+// The end of the latest period, or else a day before any date.
+spec fn checked_until(checks: [Check]) -> Int {
+  if checks.last() is some(latest) { latest.span.end } else { Int.min_value() }
+}
+
+spec fn count_of(judged: Verdict, checks: [Check], from: Int, to: Int) -> Int {
+  checks.count(
+    check => check.verdict == judged and from <= check.span.start and check.span.end <= to
+  )
+}
+
+// Three short readings over at least a week, and a certain shortfall within that time.
+spec fn shows_shortfall(checks: [Check], since: Int, on: Int) -> Bool {
+  count_of(:short, checks, since, on) >= 3 and on - since >= 7 and any check in checks {
+    check.span.end == on
+      and check.verdict is :short
+      and check.sure_since is some(day)
+      and day >= since
+  }
+}
+
+// Two usual readings, and a certain usual yield within that time.
+spec fn shows_recovery(checks: [Check], since: Int, on: Int) -> Bool {
+  count_of(:usual, checks, since, on) >= 2 and any check in checks {
+    check.span.end == on and check.usual_since is some(day) and day >= since
+  }
+}
+
+spec fn is_borne_out(fault: Fault, checks: [Check]) -> Bool {
+  shows_shortfall(checks, fault.since, fault.opened)
+    and if fault.ending is some(:recovered(since, on)) {
+      since >= fault.opened and shows_recovery(checks, since, on)
+    }
+}
+
+proof fn stays_borne_out(fault: Fault, checks: [Check], check: Check) {
+  require is_borne_out(fault, checks)
+
+  claim is_borne_out(fault, checks + [check])
+}
+
+proof fn next_check_counts(judged: Verdict, checks: [Check], check: Check, since: Int) {
+  require since <= checked_until(checks) <= check.span.start
+
+  claim count_of(judged, checks + [check], since, check.span.end)
+    >= count_of(judged, checks, since, checked_until(checks)) + Int(check.verdict == judged)
 }
 
 pub fn Track.new() -> Track { Track {} }
@@ -38,12 +102,38 @@ pub fn Track.is_reliable_since(self, day: Day) -> Bool { (@last_unreliable else 
 pub fn Track.is_sound_since(self, day: Day) -> Bool { (@last_doubted else day) <= day }
 
 pub fn Track.add(edit self, check: Check) {
+  require if @checks.last() is some(previous) { previous.span.end <= check.span.start }
+
+  claim @checks == old @checks + [check]
+
   // Only a short period, which the readings leave no doubt about, opens a fault.
   claim if @faults.size != (old @faults).size {
     check.verdict is :short and check.sure_since is not none
   }
 
   claim if not check.verdict.is_measured { @faults == old @faults }
+
+  // No fault is dropped or changed, except that a certain usual yield closes the open one.
+  claim @faults.size >= (old @faults).size and every at, fault in old @faults {
+    now = @faults[at]
+    now == fault
+      or (fault.ending is none
+        and (now.since, now.opened) == (fault.since, fault.opened)
+        and now.ending is some(:recovered(since, on))
+        and on == check.span.end
+        and check.usual_since is some(day)
+        and day >= since)
+  }
+
+  prove every fault in @faults { is_borne_out(fault, @checks + [check]) } by {
+    stays_borne_out(fault, @checks, check)
+  }
+
+  proof {
+    if @streak.run is some(run) {
+      next_check_counts(@streak.trend.verdict, @checks, check, run.since)
+    }
+  }
 
   @checks.push(check)
   if @streak.add(check) is some(run) {
@@ -55,7 +145,10 @@ pub fn Track.add(edit self, check: Check) {
           @streak = Streak { trend: :recovery }
         }
       }
-      :recovery => @end_fault(:recovered(since: run.since, on: check.span.end))
+      :recovery => {
+        @faults[@faults.size - 1].ending = :recovered(since: run.since, on: check.span.end)
+        @streak = Streak { trend: :shortfall }
+      }
     }
   }
 
@@ -65,15 +158,11 @@ pub fn Track.add(edit self, check: Check) {
 
 // Forgets any suspicion, since the net is about to get a new usual yield.
 pub fn Track.restart(edit self, day: Day) {
-  @end_fault(:relearned(on: day))
+  if @is_faulty() { @faults[@faults.size - 1].ending = :relearned(on: day) }
+  @streak = Streak { trend: :shortfall }
   @last_doubted = day
   @last_unreliable = day
   @first_check = @checks.size
-}
-
-fn Track.end_fault(edit self, ending: Ending) {
-  if @is_faulty() { @faults[@faults.size - 1].ending = ending }
-  @streak = Streak { trend: :shortfall }
 }
 
 // What the net caught while it had this fault, beside what it should have.
