@@ -1,5 +1,7 @@
 // Finds the dry spell that a net's readings may begin with. Replayed in order, its trickle would
 // pass for ordinary fog, so this looks ahead to the fog that came later.
+part proofs/onset
+
 import ./gauge { Gauge }
 import ./history { Net }
 import ./streak { Check }
@@ -18,15 +20,23 @@ const window_days = 28
 fn is_trickle(daily: Liters, fog: Liters) -> Bool { daily * fog_factor < fog }
 
 // `best_fog` is the highest daily catch that the net had in lasting fog, from this period on.
-type Period { span: Span, daily: Liters, best_fog: Liters = 0 }
+type Period { span: Span, daily: Liters, best_fog: Liters = 0 } where daily >= 0
 
 fn Period.is_dry(self) -> Bool { is_trickle(@daily, @best_fog) }
 
 // The highest daily catch that lasted, in the first four weeks of these periods. Those with no
 // water are passed over, as they are in a run of short readings.
 fn lasting_fog(periods: [Period]) -> Liters {
+  // One wet period is never lasting fog, however long it is, and nor are two.
+  claim result == 0 or is_lasting(result.units, periods)
+
   var window = List<Period>(), days = 0
-  for period in periods {
+  for at, period in periods {
+    invariant every fog: Int {
+      wet_count(fog, window) <= wet_count(fog, periods[..at])
+        and wet_days(fog, window) <= wet_days(fog, periods[..at])
+    }
+
     if days >= window_days and window.size >= lasting_readings { break }
     if period.daily < least_daily_fog { continue }
     window.push(period)
@@ -36,7 +46,14 @@ fn lasting_fog(periods: [Period]) -> Liters {
   var covered = 0
   window.sort_by(period => -period.daily.units)
   for at, period in window {
+    invariant covered == window[..at].sum(done => done.span.end - done.span.start)
+
     covered += period.span.days()
+    prove every wetter in window[..at + 1] { wetter.daily >= period.daily }
+    prove wet_count(period.daily.units, window[..at + 1]) == at + 1
+    prove wet_days(period.daily.units, window[..at + 1]) == covered
+    prove wet_count(period.daily.units, window) >= at + 1
+    prove wet_days(period.daily.units, window) >= covered
     if at + 1 >= lasting_readings and covered >= lasting_days { return period.daily }
   }
 
@@ -45,6 +62,8 @@ fn lasting_fog(periods: [Period]) -> Liters {
 
 // A relearned net may have changed in size, so it has a list of periods for each of its lives.
 fn lives_of(net: Net) -> List<List<Period>> {
+  claim every periods in result { looks_ahead_to_lasting_fog(periods) }
+
   source = Gauge(net.tank)
   var lives = List.filled(net.relearn_dates.size + 1, List<Period>())
   for at in 1..source.marks.size {
@@ -54,29 +73,58 @@ fn lives_of(net: Net) -> List<List<Period>> {
     lives[life].push(Period { span, daily })
   }
 
-  for edit periods in lives {
-    var best: Liters = 0
-    for at in reverse 0..periods.size {
-      if periods[at].daily > best { best = max(best, lasting_fog(periods[at..])) }
-      periods[at].best_fog = best
-    }
-  }
-
+  for edit periods in lives { look_ahead(edit periods) }
   lives
+}
+
+// Sets each period's `best_fog`.
+fn look_ahead(edit periods: List<Period>) {
+  claim looks_ahead_to_lasting_fog(periods)
+
+  var best: Liters = 0
+  for at in reverse 0..periods.size {
+    invariant best == 0 or is_lasting(best.units, periods[at..])
+    invariant every done in at..periods.size {
+      periods[done].best_fog == 0 or is_lasting(periods[done].best_fog.units, periods[done..])
+    }
+
+    spec earlier = periods
+    if periods[at].daily > best { best = max(best, lasting_fog(periods[at..])) }
+    prove best == 0 or is_lasting(best.units, periods[at..])
+    periods[at].best_fog = best
+    prove every done in at + 1..periods.size { periods[done..] == earlier[done..] }
+    prove periods[at..] == earlier[at..].with_item_at(0, periods[at])
+    prove best == 0 or is_lasting(best.units, periods[at..])
+  }
 }
 
 // For each day, how many more nets found the next 24 hours dry than didn't.
 pub type Weather { dry_votes: Map<Day, Int> }
 
 pub fn Weather.new(nets: [Net]) -> Weather {
+  // No day is taken for dry unless lasting fog showed it.
+  claim every day, votes in result.dry_votes { votes <= 0 or has_trickle_on(day, nets) }
+
   var dry_votes = Map<Day, Int>()
   for net in nets {
+    invariant every voted, votes in dry_votes { votes <= 0 or has_trickle_on(voted, nets) }
+
     for life, periods in lives_of(net) {
+      invariant every voted, votes in dry_votes { votes <= 0 or has_trickle_on(voted, nets) }
+
       // A net that's gone may have missed the fog, so it can't deny that a day was dry.
       is_gone = net.setup.is_retired or life < net.relearn_dates.size
       for period in periods {
+        invariant every voted, votes in dry_votes { votes <= 0 or has_trickle_on(voted, nets) }
+
         vote = if period.is_dry() { 1 } else if is_gone { 0 } else { -1 }
-        for day in period.span.start..period.span.end { dry_votes.get_or_insert(day, 0) += vote }
+        for day in period.span.start..period.span.end {
+          invariant every voted, votes in dry_votes { votes <= 0 or has_trickle_on(voted, nets) }
+
+          prove vote <= 0 or is_trickle_on(day, periods)
+          prove vote <= 0 or has_trickle_on(day, nets)
+          dry_votes.get_or_insert(day, 0) += vote
+        }
       }
     }
   }
@@ -89,12 +137,20 @@ pub data DryStart { until: Day, climate: Climate }
 
 // The dry start of a net that has been relearned `life` times, if it had one.
 pub fn Weather.dry_start(self, net: Net, life: Size) -> DryStart? {
+  // It ends with the last day of a spell that the nets found dry.
+  claim if result is some(dry) { @is_dry_on(dry.until - 1) and not @is_dry_on(dry.until) }
+
   periods = lives_of(net)[life]
 
   // By the last day of the net's first period, those that went up with it are being read too.
   start = (try periods.first()).span.end - 1
   var until = start
-  while @dry_votes.get(until) is some(votes) and votes > 0 { until += 1 }
+  while @dry_votes.get(until) is some(votes) and votes > 0 {
+    invariant until == start or @is_dry_on(until - 1)
+
+    until += 1
+  }
+
   if until == start { return none }
 
   // The period that ends the spell may be a freak, so the climate starts from lasting fog.
@@ -109,14 +165,54 @@ pub fn Weather.dry_start(self, net: Net, life: Size) -> DryStart? {
   DryStart { until, climate: Climate() }
 }
 
+// A period that can't be new fog, since it began over four weeks ago or wasn't judged.
+spec fn is_past(check: Check, today: Int) -> Bool {
+  check.verdict is :learning or today - check.span.start > 28
+}
+
+// The fog of a period, in hundredths of a liter a day.
+spec fn daily_fog(check: Check) -> Int {
+  (check.expected else check.caught).units.floor_div(check.span.end - check.span.start)
+}
+
+// Whether two periods of the last four weeks had more fog than any before.
+pub spec fn has_record_fog(checks: [Check], today: Int) -> Bool {
+  checks.count(check => is_record(check, checks, today)) >= 2
+}
+
+spec fn is_record(check: Check, checks: [Check], today: Int) -> Bool {
+  today - check.span.start <= 28
+    and every past in checks {
+      if is_past(past, today) { daily_fog(past) < daily_fog(check) }
+    }
+    and any past in checks {
+      is_past(past, today) and daily_fog(past) * 4 < daily_fog(check)
+    }
+}
+
 // Whether a shortfall came with fog that may yet show all before it to have been a dry start. A
 // shortfall can be established sooner than lasting fog, so it waits while that fog is under four
 // weeks old. `checks` are all of the net's since it was put up or relearned.
 pub fn may_be_first_fog(checks: [Check], shortfall: Span) -> Bool {
+  // The wait is over once four weeks pass without two records, and steady fog has none.
+  claim if result { has_record_fog(checks, shortfall.end) }
+
   var wettest: Liters = 0, liters: Liters = 0, days = 0
-  for check in checks {
+  spec var driest = 0
+  for at, check in checks {
+    invariant every past in checks[..at] {
+      if is_past(past, shortfall.end) { daily_fog(past) <= wettest.units }
+    }
+
+    invariant days >= 0 and driest * days <= liters.units
+    invariant days == 0
+      or any past in checks { is_past(past, shortfall.end) and daily_fog(past) == driest }
+
     if check.verdict is :learning or shortfall.end - check.span.start > window_days {
       due = check.expected else check.caught
+      spec driest = if days == 0 { daily_fog(check) } else { min(driest, daily_fog(check)) }
+      prove driest * days <= liters.units
+      prove driest * check.span.days() <= due.units
       wettest = max(wettest, check.span.per_day(due))
       liters += due
       days += check.span.days()
@@ -125,8 +221,22 @@ pub fn may_be_first_fog(checks: [Check], shortfall: Span) -> Bool {
 
   if days == 0 { return false }
   average = liters.div(days, :floor)
-  fog = checks
-    .filter(check => check.span.start >= shortfall.start)
-    .filter_map(check => check.expected.map(expected => check.span.per_day(expected)))
-  fog.count(daily => daily > wettest and is_trickle(average, daily)) > 1
+  prove driest <= average.units
+  prove every check in checks {
+    if daily_fog(check) > wettest.units and daily_fog(check) > 4 * average.units {
+      is_record(check, checks, shortfall.end)
+    }
+  }
+
+  var records = 0
+  for at, check in checks {
+    invariant records <= checks[..at].count(done => is_record(done, checks, shortfall.end))
+
+    if check.span.start < shortfall.start { continue }
+    daily = check.span.per_day(check.expected else continue)
+    prove daily.units == daily_fog(check)
+    if daily > wettest and is_trickle(average, daily) { records += 1 }
+  }
+
+  records > 1
 }

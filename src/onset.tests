@@ -48,3 +48,16 @@ test "a net that's rebuilt larger and relearned doesn't show one" {
   rebuilt = Net { ..net_of([8, 8, 400, 400, 400]), relearn_dates: [Date.from_day_number(8)] }
   expect dry_until([rebuilt]) is none
 }
+
+type OrdinaryCatch = Volume where 100 <= it <= 390
+type Gap = Int where 1 <= it <= 40
+
+test "two wet readings don't turn ordinary fog into a dry start" (
+  ordinary: [OrdinaryCatch; 20],
+  freaks: [(u8, Volume); 2],
+  days_each: Gap,
+) {
+  var catches = ordinary.map(liters => Volume(liters))
+  for (at, liters) in freaks { catches[Int(at) % catches.size] = max(liters, 100) }
+  expect dry_until([net_of(catches, days_each)]) is none
+}

@@ -47,3 +47,22 @@ test "one freak wet period doesn't make it wait" {
   track.add_weeks([400], 1000)
   expect track.is_faulty()
 }
+
+test "fog that goes on breaking records renews the wait, which ends when it levels off" {
+  var track = track_of(List.filled(30, Liters(100)))
+  for fog in [500, 600, 700, 800, 900, 1000, 1000, 1000, 1000] {
+    track.add_weeks([50], Liters(fog))
+    expect not track.is_faulty()
+  }
+
+  track.add_weeks([50], 1000)
+  expect track.faults == [Fault { since: 210, opened: 280 }]
+}
+
+test "record fog only makes it wait if it's over four times the average" {
+  fog = Liters(each(280, 287))
+  var track = Track()
+  track.add_weeks([70, 70, 70, 70], 70)
+  track.add_weeks([50, 50, 50], fog)
+  expect track.is_faulty() == (fog == 280)
+}
