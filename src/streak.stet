@@ -50,8 +50,8 @@ fn Check.shows_since(self, trend: Trend) -> Day? {
 pub data Run {
   since: Day,
   tally: Tally = Tally {},
-  readings: Int = 0,                      // How many of the checks show the trend by themselves.
-  sure_spans: Int = 0,                    // How many spans that don't overlap surely show it.
+  readings: Size = 0,                     // How many of the checks show the trend by themselves.
+  sure_spans: Size = 0,                   // How many spans that don't overlap surely show it.
   sure_until: Day,                        // Where the last of those ends.
   last_two: (Day?, Day?) = (none, none),  // When the latest two of `readings` began.
 }

@@ -134,6 +134,84 @@ test "a torn net is found, and its neighbors aren't blamed" {
   expect 107 <= of(known)[0].faults[0].opened <= 135
 }
 
+type AnyNet = Int where 0 <= it < 6
+type TearDay = Int where 100 <= it <= 130
+type ShortPercent = Int where 0 <= it < 70
+type Month = clear | thin | thick
+
+// After a hundred days of ordinary fog, each month has its own weather. The fog is back by day 220.
+fn weather_on(day: Int, months: [Month; 4]) -> Int {
+  if day < 100 or day >= 220 { return 100 }
+  match months[(day - 100) / 30] {
+    :clear => 0
+    :thin => 50
+    :thick => 200
+  }
+}
+
+test "read together, any shortfall has a fault by its third reading in good fog" (
+  seed: u8,
+  torn: AnyNet,
+  tear_day: TearDay,
+  percent: ShortPercent,
+  months: [Month; 4],
+) {
+  site = Hillside { seed, days: 300 }
+  tracks = of(site.history((net, day) => {
+    weather_on(day, months) * (if net == torn and day > tear_day { percent } else { 100 }) / 100
+  }))
+
+  for net, followed in tracks { expect followed.faults.size == Int(net == torn) }
+  expect tracks[torn].is_faulty() and tracks[torn].faults[0].opened > tear_day + 6
+
+  // Fog is good if a sound net has over a third of its best catch so far.
+  sound = site.history((_, day) => weather_on(day, months)).nets[torn].tank.readings
+  catches = sound.map(reading => reading.found.units)
+  var good_readings = 0
+  for at, reading in sound {
+    is_good = catches[..at].all(earlier => earlier < 3 * catches[at])
+    if not is_good or not (tear_day + 3 <= reading.day() < tracks[torn].faults[0].opened) {
+      continue
+    }
+
+    good_readings += 1
+
+    // Only record fog in the last nine periods, which is four weeks, can hold the fault back.
+    past = catches[1..at - 8]
+    records = catches[at - 8..at + 1].count(fog => {
+      past.all(earlier => earlier <= fog) and fog * past.size >= 4 * past.sum()
+    })
+
+    expect good_readings < 3 or records >= 2
+  }
+}
+
+type TornPercent = Int where 0 <= it <= 50
+
+test "whichever days it's read on, a net that loses half its yield gets a fault" (
+  schedule: Schedule,
+  seed: u8,
+  torn: AnyNet,
+  tear_day: TearDay,
+  percent: TornPercent,
+  months: [Month; 4],
+  has_small_tanks: Bool,
+) {
+  site = Hillside {
+    schedule,
+    seed,
+    days: 300,
+    capacity: if has_small_tanks { 1200 } else { 100_000 },
+  }
+
+  tracks = of(site.history((net, day) => {
+    weather_on(day, months) * (if net == torn and day > tear_day { percent } else { 100 }) / 100
+  }))
+
+  for net, followed in tracks { expect followed.faults.size == Int(net == torn) }
+  expect tracks[torn].is_faulty() and tracks[torn].faults[0].opened > tear_day
+}
+
 test "a torn net is found when all its neighbors overflow" {
   known = Hillside { capacity: 600 }.history((net, day) => {
     if day < 60 or net == 0 { 100 } else { 1000 }

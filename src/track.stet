@@ -1,6 +1,8 @@
 // Follows one net's verdicts, and opens and closes its faults.
+part proofs/track
+
 import ./onset
-import ./streak { Check, Streak, Tally }
+import ./streak { Check, Run, Streak, Tally }
 import ./units { Day, Span }
 import ./verdict { Verdict }
 
@@ -32,14 +34,49 @@ pub type Track {
   claim every fault in @faults { fault.opened <= checked_until(@checks) }
   claim if @streak.run is some(run) {
     run.since < checked_until(@checks)
+      and run.sure_until <= checked_until(@checks)
       and every fault in @faults { fault.opened <= run.since }
       and run.readings
         <= count_of(@streak.trend.verdict, @checks, run.since, checked_until(@checks))
   }
 
-// The end of the latest period, or else a day before any date.
-spec fn checked_until(checks: [Check]) -> Int {
-  if checks.last() is some(latest) { latest.span.end } else { Int.min_value() }
+  // No short reading is forgotten, until one that isn't short follows it.
+  claim @first_check <= @checks.size
+  claim if @streak.trend is :shortfall {
+    every from in @first_check..@checks.size {
+      if stays_short(@checks, from) { @streak.run is some(run) and remembers(run, @checks, from) }
+    }
+  }
+
+// A check that looks short can still be the one that confirms a recovery.
+pub spec fn is_short(check: Check) -> Bool { check.verdict is :short and check.usual_since is none }
+
+// Whether this check is short, and so is every later one that could be measured.
+spec fn stays_short(checks: [Check], from: Int) -> Bool {
+  0 <= from < checks.size
+    and is_short(checks[from])
+    and every at in from..checks.size { is_short(checks[at]) or not checks[at].verdict.is_measured }
+}
+
+spec fn short_count(checks: [Check]) -> Int { checks.count(check => check.verdict is :short) }
+
+// How many are certainly short by themselves, as when the neighbors are read on the same days.
+spec fn sure_count(checks: [Check]) -> Int {
+  checks.count(check => check.verdict is :short and check.sure_since == check.span.start)
+}
+
+// Whether the net has been short from this check to the latest, which makes that certain. It takes
+// three readings and four weeks, or one week if two of them are certain by themselves.
+spec fn persists(checks: [Check], from: Int) -> Bool {
+  if not stays_short(checks, from) { return false }
+  since = checks[from].span.start
+  latest = checks[checks.size - 1]
+  days_needed = if sure_count(checks[from..]) >= 2 { 7 } else { 28 }
+  short_count(checks[from..]) >= 3
+    and latest.span.end - since >= days_needed
+    and is_short(latest)
+    and latest.sure_since is some(day)
+    and day >= since
 }
 
 spec fn count_of(judged: Verdict, checks: [Check], from: Int, to: Int) -> Int {
@@ -72,19 +109,6 @@ spec fn is_borne_out(fault: Fault, checks: [Check]) -> Bool {
     }
 }
 
-proof fn stays_borne_out(fault: Fault, checks: [Check], check: Check) {
-  require is_borne_out(fault, checks)
-
-  claim is_borne_out(fault, checks + [check])
-}
-
-proof fn next_check_counts(judged: Verdict, checks: [Check], check: Check, since: Int) {
-  require since <= checked_until(checks) <= check.span.start
-
-  claim count_of(judged, checks + [check], since, check.span.end)
-    >= count_of(judged, checks, since, checked_until(checks)) + Int(check.verdict == judged)
-}
-
 pub fn Track.new() -> Track { Track {} }
 
 pub fn Track.is_faulty(self) -> Bool { @faults.last() is some(fault) and fault.ending is none }
@@ -113,6 +137,13 @@ pub fn Track.add(edit self, check: Check) {
 
   claim if not check.verdict.is_measured { @faults == old @faults }
 
+  // A shortfall that persists has a fault, unless it's waiting for new fog.
+  claim every from in @first_check..@checks.size {
+    if persists(@checks, from) {
+      @is_faulty() or onset.has_record_fog(@checks[@first_check..], check.span.end)
+    }
+  }
+
   // No fault is dropped or changed, except that a certain usual yield closes the open one.
   claim @faults.size >= (old @faults).size and every at, fault in old @faults {
     now = @faults[at]
@@ -133,6 +164,10 @@ pub fn Track.add(edit self, check: Check) {
     if @streak.run is some(run) {
       next_check_counts(@streak.trend.verdict, @checks, check, run.since)
     }
+  }
+
+  prove every from in 0..@checks.size + 1 { extends(@checks, check, from) } by {
+    next_check_extends(@checks, check, from)
   }
 
   @checks.push(check)

@@ -66,3 +66,20 @@ test "record fog only makes it wait if it's over four times the average" {
   track.add_weeks([50, 50, 50], fog)
   expect track.is_faulty() == (fog == 280)
 }
+
+test "a wait that runs into clear weather ends at the next short reading" {
+  var track = track_of([100, 100, 100, 100])
+  track.add_weeks([50, 50, 50], 500)
+  for week in 7..15 {
+    track.add(Check {
+      span: Span { start: 7 * week, end: 7 * week + 7 },
+      caught: 0,
+      expected: 0,
+      verdict: :dry,
+    })
+  }
+
+  expect not track.is_faulty() and not track.is_reliable()
+  track.add_weeks([10], 100)
+  expect track.faults == [Fault { since: 28, opened: 112 }]
+}
