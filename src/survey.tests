@@ -251,6 +251,19 @@ test "a fault doesn't lower what's expected, however slowly it comes or long it 
     == of(sound)[0].checks.map(checked => checked.expected)
 }
 
+// B is torn for most of a year, and then mended.
+test "a neighbor's fault doesn't raise what's expected, between its readings either" {
+  site = Hillside {
+    pipes: [none, none],
+    schedule: each(Schedule.all),
+    seed: each(1, 2, 3),
+    days: 500,
+  }
+
+  known = site.history((net, day) => if net == 1 and 100 < day <= 400 { 45 } else { 100 })
+  expect faulty_nets(known) == "B"
+}
+
 // The first net's tank is found empty once, as if someone had drawn its water.
 fn with_one_empty_tank(schedule: Schedule, seed: u8) -> History {
   var known = Hillside { schedule, seed }.history((_, _) => 100)

@@ -122,8 +122,13 @@ pub fn Track.is_reliable(self) -> Bool {
 // Whether it has been reliable for all of the time after this day.
 pub fn Track.is_reliable_since(self, day: Day) -> Bool { (@last_unreliable else day) <= day }
 
-// Whether nothing has looked wrong with the net after this day.
-pub fn Track.is_sound_since(self, day: Day) -> Bool { (@last_doubted else day) <= day }
+// Whether nothing has looked wrong with the net after this day. A doubt that its latest reading
+// left open also covers the days since then.
+pub fn Track.is_sound_since(self, day: Day) -> Bool {
+  not @is_doubted() and (@last_doubted else day) <= day
+}
+
+fn Track.is_doubted(self) -> Bool { @is_faulty() or @streak.run is not none }
 
 pub fn Track.add(edit self, check: Check) {
   require if @checks.last() is some(previous) { previous.span.end <= check.span.start }
@@ -187,7 +192,7 @@ pub fn Track.add(edit self, check: Check) {
     }
   }
 
-  if @is_faulty() or @streak.run is not none { @last_doubted = check.span.end }
+  if @is_doubted() { @last_doubted = check.span.end }
   if not @is_reliable() { @last_unreliable = check.span.end }
 }
 

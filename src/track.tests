@@ -34,6 +34,11 @@ test "a net is doubted from its first short reading" {
   expect track.is_sound_since(14)
 }
 
+test "a net stays in doubt until its next reading" {
+  expect not track_of([100, 100, 40]).is_sound_since(each(21, 25))
+  expect not track_of([40, 40, 40]).is_sound_since(each(21, 25))
+}
+
 test "a shortfall in far more fog than ever before waits four weeks, and no longer" {
   var track = track_of([100, 100, 100, 100])
   track.add_weeks([50, 50, 50, 50], 500)
