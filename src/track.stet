@@ -48,6 +48,13 @@ pub type Track {
     }
   }
 
+  // The days of doubt take in every short period and every fault.
+  claim day_of(@last_unreliable) <= day_of(@last_doubted)
+  claim every check in @checks {
+    if is_short(check) { check.span.end <= day_of(@last_doubted) }
+  }
+  claim every fault in @faults { faulty_until(fault, @checks) <= day_of(@last_unreliable) }
+
 // A check that looks short can still be the one that confirms a recovery.
 pub spec fn is_short(check: Check) -> Bool { check.verdict is :short and check.usual_since is none }
 
@@ -109,6 +116,21 @@ spec fn is_borne_out(fault: Fault, checks: [Check]) -> Bool {
     }
 }
 
+pub spec fn Fault.was_over_by(self, day: Int) -> Bool {
+  @ending is some(:recovered(until, _) | :relearned(until)) and until <= day
+}
+
+// Whether this time has been judged, and has no part in a short period, a fault or a run that may
+// become one.
+pub spec fn Track.is_cleared(self, span: Span) -> Bool {
+  span.end <= checked_until(@checks)
+    and every check in @checks {
+      not is_short(check) or check.span.end <= span.start or span.end <= check.span.start
+    }
+    and every fault in @faults { fault.was_over_by(span.start) or span.end <= fault.since }
+    and if @streak.run is some(run) { span.end <= run.since }
+}
+
 pub fn Track.new() -> Track { Track {} }
 
 pub fn Track.is_faulty(self) -> Bool { @faults.last() is some(fault) and fault.ending is none }
@@ -116,22 +138,44 @@ pub fn Track.is_faulty(self) -> Bool { @faults.last() is some(fault) and fault.e
 // Whether other nets can be judged by this one. A shortfall rules that out even before it's a
 // fault.
 pub fn Track.is_reliable(self) -> Bool {
-  not @is_faulty() and not (@streak.run is some(run) and run.sure_spans > 0)
+  claim if result { not @is_faulty() }
+
+  not is_unreliable(@streak)
 }
 
 // Whether it has been reliable for all of the time after this day.
-pub fn Track.is_reliable_since(self, day: Day) -> Bool { (@last_unreliable else day) <= day }
+pub fn Track.is_reliable_since(self, day: Day) -> Bool {
+  claim if result and @is_reliable() {
+    every fault in @faults { fault.was_over_by(day) }
+  }
+
+  (@last_unreliable else day) <= day
+}
 
 // Whether nothing has looked wrong with the net after this day. A doubt that its latest reading
 // left open also covers the days since then.
 pub fn Track.is_sound_since(self, day: Day) -> Bool {
-  not @is_doubted() and (@last_doubted else day) <= day
+  claim every span: Span {
+    if result and day <= span.start and span.end <= checked_until(@checks) { @is_cleared(span) }
+  }
+
+  claim if result {
+    every fault in @faults { fault.was_over_by(day) }
+  }
+
+  not is_doubted(@streak) and (@last_doubted else day) <= day
 }
 
-fn Track.is_doubted(self) -> Bool { @is_faulty() or @streak.run is not none }
+// A streak only looks for a recovery while there's a fault.
+fn is_doubted(latest: Streak) -> Bool { latest.trend is :recovery or latest.run is not none }
+
+fn is_unreliable(latest: Streak) -> Bool {
+  latest.trend is :recovery or (latest.run is some(run) and run.sure_spans > 0)
+}
 
 pub fn Track.add(edit self, check: Check) {
   require if @checks.last() is some(previous) { previous.span.end <= check.span.start }
+  require if @last_doubted is some(day) { day <= check.span.end }
 
   claim @checks == old @checks + [check]
 
@@ -141,6 +185,11 @@ pub fn Track.add(edit self, check: Check) {
   }
 
   claim if not check.verdict.is_measured { @faults == old @faults }
+
+  // No later fault reaches back into time that was cleared.
+  claim every span: Span {
+    if (old self).is_cleared(span) { @is_cleared(span) }
+  }
 
   // A shortfall that persists has a fault, unless it's waiting for new fog.
   claim every from in @first_check..@checks.size {
@@ -192,12 +241,19 @@ pub fn Track.add(edit self, check: Check) {
     }
   }
 
-  if @is_doubted() { @last_doubted = check.span.end }
-  if not @is_reliable() { @last_unreliable = check.span.end }
+  if is_doubted(@streak) { @last_doubted = check.span.end }
+  if is_unreliable(@streak) { @last_unreliable = check.span.end }
 }
 
 // Forgets any suspicion, since the net is about to get a new usual yield.
 pub fn Track.restart(edit self, day: Day) {
+  require (@checks.last()?.span.end else day) <= day and (@last_doubted else day) <= day
+
+  claim @faults.size == (old @faults).size
+  claim every span: Span {
+    if (old self).is_cleared(span) { @is_cleared(span) }
+  }
+
   if @is_faulty() { @faults[@faults.size - 1].ending = :relearned(on: day) }
   @streak = Streak { trend: :shortfall }
   @last_doubted = day

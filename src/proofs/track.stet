@@ -2,8 +2,19 @@
 part of track
 
 // The end of the latest period, or else a day before any date.
-spec fn checked_until(checks: [Check]) -> Int {
+pub spec fn checked_until(checks: [Check]) -> Int {
   if checks.last() is some(latest) { latest.span.end } else { Int.min_value() }
+}
+
+spec fn day_of(day: Day?) -> Int {
+  if day is some(known) { known } else { Int.min_value() }
+}
+
+spec fn faulty_until(fault: Fault, checks: [Check]) -> Int {
+  match fault.ending {
+    some(:recovered(until, _) | :relearned(until)) => until
+    none => checked_until(checks)
+  }
 }
 
 spec fn remembers(run: Run, checks: [Check], from: Int) -> Bool {
