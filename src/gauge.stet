@@ -1,5 +1,7 @@
 // Works out what a net caught between any two days, so that nets which are read on different days
 // can be compared over the same period.
+part proofs/gauge
+
 import ./tank { Reading, Tank }
 import ./units { Day, Liters, Span }
 
@@ -14,9 +16,15 @@ pub data Catch {
 // The running totals at a reading.
 pub data Mark { day: Day, liters: Liters, minimums: Int }
 
-pub type Gauge { pub readonly marks: List<Mark> }
+pub type Gauge { pub readonly marks: List<Mark>, pub readonly source: ProofOnly<Tank> }
+  claim are_marks_of(@source.readings, @marks)
+  claim every late in 0..@marks.size {
+    every early in 0..late { @marks[early].day < @marks[late].day }
+  }
 
 pub fn Gauge.new(source: Tank) -> Gauge {
+  claim result.source == source
+
   // Nets are judged by the same liters as are in the totals, at every reading.
   claim result.marks.size == source.readings.size
   claim every at, mark in result.marks {
@@ -25,21 +33,14 @@ pub fn Gauge.new(source: Tank) -> Gauge {
   }
 
   claim if result.marks.last() is some(last) { last.liters == source.total() }
-  claim every caught_by: List<Int> {
-    if source.is_true_to(caught_by) { result.is_true_to(caught_by) }
-  }
 
   var marks = List<Mark>(), liters: Liters = 0, minimums = 0
   for at, reading in source.readings {
     invariant marks.size == at and liters.units == tank.accounted_for(source.readings[..at])
-    invariant every done, mark in marks {
-      mark.day == source.readings[done].day()
-        and mark.liters.units == tank.accounted_for(source.readings[..done + 1])
-    }
-
     invariant if marks.last() is some(last) { last.liters == liters and last.minimums == minimums }
-    invariant every done in 1..at {
-      follows(marks[done - 1], marks[done], source.readings[done - 1], source.readings[done])
+    invariant are_marks_of(source.readings[..at], marks)
+    invariant every done, mark in marks {
+      mark.liters.units == tank.accounted_for(source.readings[..done + 1])
     }
 
     liters += reading.gain(source.left_before(at))
@@ -47,17 +48,11 @@ pub fn Gauge.new(source: Tank) -> Gauge {
     marks.push(Mark { day: reading.day(), liters, minimums })
   }
 
-  prove every caught_by: List<Int> {
-    if source.is_true_to(caught_by) { Gauge { marks }.is_true_to(caught_by) }
-  } by {
-    prove every last in 0..marks.size {
-      every first in 0..last { bounds(marks[first], marks[last], caught_by) }
-    } by {
-      steps_add_up(source, marks, caught_by, first, last)
-    }
+  prove every late in 0..marks.size {
+    every early in 0..late { marks[early].day < marks[late].day }
   }
 
-  Gauge { marks }
+  Gauge { marks, source: proof_only(source) }
 }
 
 // The time from one reading to a later one, by their positions.
@@ -65,8 +60,23 @@ pub fn Gauge.span(self, first: Size, last: Size) -> Span {
   Span { start: @marks[first].day, end: @marks[last].day }
 }
 
+spec fn is_between(from: Mark, to: Mark, caught: Catch) -> Bool {
+  caught.least.units == to.liters.units - from.liters.units
+    and caught.likely == caught.least
+    and if from.minimums == to.minimums { caught.most == caught.least } else { caught.most is none }
+}
+
 // Returns none unless the readings cover all of the span.
 pub fn Gauge.during(self, span: Span) -> Catch? {
+  // Between two of its own readings, it gives just what they show.
+  claim every from in @marks {
+    every to in @marks {
+      if from.day == span.start and to.day == span.end {
+        result is some(caught) and is_between(from, to, caught)
+      }
+    }
+  }
+
   // The nearest readings outside the span, and inside it. One on its edge counts as both.
   before = @marks.partition_point(mark => mark.day <= span.start) - 1
   after = @marks.partition_point(mark => mark.day < span.end)
@@ -105,25 +115,16 @@ pub spec fn Gauge.is_true_to(self, caught_by: [Int]) -> Bool {
     }
 }
 
-spec fn follows(from: Mark, to: Mark, earlier: Reading, now: Reading) -> Bool {
-  to.liters.units == from.liters.units + now.gain(earlier.left).units
-    and to.minimums == from.minimums + Int(now.is_minimum(earlier.left))
-}
+pub proof fn true_tank_has_true_gauge(gauge: Gauge, caught_by: [Int]) {
+  require gauge.source.is_true_to(caught_by)
 
-proof fn steps_add_up(source: Tank, marks: [Mark], caught_by: [Int], first: Int, last: Int) {
-  require source.is_true_to(caught_by)
-  require 0 <= first <= last < marks.size and marks.size == source.readings.size
-  require every at, mark in marks { mark.day == source.readings[at].day() }
-  require every at in 1..marks.size {
-    follows(marks[at - 1], marks[at], source.readings[at - 1], source.readings[at])
+  claim gauge.is_true_to(caught_by)
+
+  prove every last in 0..gauge.marks.size {
+    every first in 0..last { bounds(gauge.marks[first], gauge.marks[last], caught_by) }
+  } by {
+    steps_add_up(gauge, caught_by, first, last)
   }
-
-  decreases last
-
-  claim bounds(marks[first], marks[last], caught_by)
-    and marks[first].minimums <= marks[last].minimums
-
-  if first < last { steps_add_up(source, marks, caught_by, first, last - 1) }
 }
 
 // Whichever days the fog came on, what a net really caught is within the range that `during` gives.

@@ -1,10 +1,13 @@
 // Goes through the history day by day, judging each reading and then learning from it.
+part proofs/survey
+
 import ./baseline { Baseline }
 import ./gauge { Catch, Gauge }
-import ./history { History, NetId }
+import ./history { History, Net, NetId }
 import ./neighbors
 import ./onset { DryStart, Weather }
 import ./streak { Check }
+import ./tank { Reading }
 import ./track { Track }
 import ./units { Day, Span }
 import ./verdict { Climate, Verdict }
@@ -19,22 +22,80 @@ const look_back_days = 180
 
 // Returns each net's track, in the order of `known.nets`.
 pub fn of(known: History) -> List<Track> {
+  // Each reading but the first is judged once, by its own liters.
+  claim result.size == known.nets.size and every id, followed in result {
+    readings = known.nets[id].tank.readings
+    followed.checks.size >= readings.size - 1 and are_checks_of(readings, followed.checks)
+  }
+
+  replay(known).map(watch => watch.track)
+}
+
+spec fn are_checks_of(readings: [Reading], checks: [Check]) -> Bool {
+  every at, checked in checks {
+    at + 1 < readings.size and describes(checked, readings[at], readings[at + 1])
+  }
+}
+
+spec fn describes(checked: Check, earlier: Reading, now: Reading) -> Bool {
+  is_minimum = now.overflowed or now.found >= now.capacity or now.found < earlier.left
+  has_fog = checked.expected is some(due) and due.units >= 100 * (now.day() - earlier.day())
+  (checked.span.start, checked.span.end) == (earlier.day(), now.day())
+    and checked.caught.units == max(now.found.units - earlier.left.units, 0)
+    and checked.is_minimum == is_minimum
+    // An overflow never counts against a net, and nor does a spell of under a liter a day.
+    and if is_minimum {
+      checked.verdict is not :short and checked.verdict is not :below
+    }
+    and if checked.verdict.is_measured { has_fog }
+}
+
+fn replay(known: History) -> List<Watch> {
+  claim are_watches_of(known.nets, result)
+  claim every watch in result { watch.track.checks.size >= watch.gauge.marks.size - 1 }
+
   weather = Weather(known.nets)
   var watches = List.filled_by(known.nets.size, id => Watch(known, id))
   for id, edit watch in watches { watch.begin(weather.dry_start(known.nets[id], 0)) }
 
   var pending = all_restarts(known, weather)
-  for periods in all_periods(watches).chunks_by(period => period.end) {
-    restart_before(edit watches, edit pending, periods[0].end)
+  all = all_periods(watches)
+  days = all.chunks_by(period => period.end)
+  spec first = watches
+  for day, periods in days {
+    invariant carries_on(first, watches)
+    invariant every done in days[..day] {
+      every period in done { is_judged(watches, period) }
+    }
 
-    // A day's readings are all judged before any takes effect, so their order doesn't matter.
-    checks = periods.map(period => check(watches, period))
-    for at, period in periods { watches[period.net].add(checks[at]) }
-    for period in periods { learn(edit watches, period) }
+    restart_before(edit watches, edit pending, periods[0].end)
+    judge(edit watches, periods)
+    spec judged = watches
+    for period in periods {
+      invariant carries_on(judged, watches)
+
+      learn(edit watches, period)
+    }
   }
 
+  proof no_period_is_dropped(all)
+  prove every period in all { is_judged(watches, period) }
   restart_before(edit watches, edit pending, Int.max_value())
-  watches.map(watch => watch.track)
+  watches
+}
+
+// A day's readings are all judged before any takes effect, so their order doesn't matter.
+fn judge(edit watches: List<Watch>, periods: [Period]) {
+  claim carries_on(old watches, watches)
+  claim every period in periods { is_judged(watches, period) }
+
+  checks = periods.map(period => check(watches, period))
+  for at, period in periods {
+    invariant carries_on(old watches, watches)
+    invariant every done in periods[..at] { is_judged(watches, done) }
+
+    watches[period.net].add(period.reading, checks[at])
+  }
 }
 
 type Restart { net: NetId, day: Day, dry_start: DryStart? }
@@ -54,7 +115,11 @@ fn all_restarts(known: History, weather: Weather) -> List<Restart> {
 
 // Drops what was learned about each net that's due, and what others learned from it.
 fn restart_before(edit watches: List<Watch>, edit pending: List<Restart>, day: Int) {
+  claim carries_on(old watches, watches)
+
   while pending.last() is some(restart) and restart.day < day {
+    invariant carries_on(old watches, watches)
+
     watches[restart.net].track.restart(restart.day)
     watches[restart.net].begin(restart.dry_start)
     for id, edit watch in watches {
@@ -79,6 +144,7 @@ type Watch {
   first_repair: Day?,
   dry_until: Day? = none,
 }
+  claim are_checks_of(@gauge.source.readings, @track.checks)
 
 fn Watch.new(known: History, id: NetId) -> Watch {
   near = neighbors.of(known.nets, id)
@@ -105,7 +171,10 @@ fn Watch.is_typical_since(self, day: Day) -> Bool {
   (@dry_until else day) <= day and @track.is_sound_since(day)
 }
 
-fn Watch.add(edit self, latest: Check) {
+fn Watch.add(edit self, reading: Size, latest: Check) {
+  require reading == @track.checks.size + 1
+  proved require is_check_of(@gauge, reading, latest)
+
   @track.add(latest)
   if @is_typical_since(latest.span.start) { @climate.add(latest.caught, latest.span) }
 }
@@ -118,9 +187,17 @@ fn Watch.caught(self, span: Span) -> Catch {
 type Period { net: NetId, reading: Size, end: Day }
 
 fn all_periods(watches: [Watch]) -> List<Period> {
+  claim every net, watch in watches { has_last_period(result, net, watch) }
+
   var periods = List<Period>()
   for net, watch in watches {
+    invariant every done in 0..net { has_last_period(periods, done, watches[done]) }
+
     for reading in 1..watch.gauge.marks.size {
+      invariant every done in 0..net { has_last_period(periods, done, watches[done]) }
+      invariant reading <= 1
+        or (periods.last() is some(last) and last.net == net and last.reading == reading - 1)
+
       periods.push(Period { net, reading, end: watch.gauge.marks[reading].day })
     }
   }
@@ -130,6 +207,8 @@ fn all_periods(watches: [Watch]) -> List<Period> {
 }
 
 fn check(watches: [Watch], period: Period) -> Check {
+  claim period.net < watches.size and is_check_of(watches[period.net].gauge, period.reading, result)
+
   watch = watches[period.net]
   span = watch.gauge.span(period.reading - 1, period.reading)
   own = watch.caught(span)
@@ -209,6 +288,8 @@ fn find_usual_since(watches: [Watch], period: Period, judged: Verdict) -> Day? {
 }
 
 fn learn(edit watches: List<Watch>, period: Period) {
+  claim carries_on(old watches, watches)
+
   for is_connected in [false, true] {
     var teachers = 0
     for at in 0..watches[period.net].pairings.size {
@@ -222,6 +303,8 @@ fn learn(edit watches: List<Watch>, period: Period) {
 // A lesson starts at each of the net's readings, and lasts until the neighbor's readings match it.
 // Of those that end together, the shortest is learned. Returns false if the neighbor is absent.
 fn learn_from(edit watches: List<Watch>, period: Period, at: Size) -> Bool {
+  claim carries_on(old watches, watches)
+
   var shortest = Lesson.unmatched
   while watches[period.net].pairings[at].lesson_start < period.reading {
     lesson = lesson_from(watches, period, watches[period.net].pairings[at])
