@@ -63,23 +63,22 @@ fn replay(known: History) -> List<Watch> {
   days = all.chunks_by(period => period.end)
   spec first = watches
   for day, periods in days {
-    invariant carries_on(first, watches)
-    invariant every done in days[..day] {
-      every period in done { is_judged(watches, period) }
-    }
+    invariant carries_on(first, watches) and are_judged(watches, days[..day])
 
     restart_before(edit watches, edit pending, periods[0].end)
     judge(edit watches, periods)
     spec judged = watches
+    prove are_judged(judged, days[..day + 1])
     for period in periods {
       invariant carries_on(judged, watches)
 
+      proof day_is_complete(first, judged, all, day, period)
       learn(edit watches, period)
     }
   }
 
   proof no_period_is_dropped(all)
-  prove every period in all { is_judged(watches, period) }
+  proof listed_are_judged(first, watches, all, Int.max_value())
   restart_before(edit watches, edit pending, Int.max_value())
   watches
 }
@@ -187,16 +186,18 @@ fn Watch.caught(self, span: Span) -> Catch {
 type Period { net: NetId, reading: Size, end: Day }
 
 fn all_periods(watches: [Watch]) -> List<Period> {
-  claim every net, watch in watches { has_last_period(result, net, watch) }
+  claim lists_all(result, watches) and is_in_order(result)
+  claim every period in result { is_period_of(watches, period) }
 
   var periods = List<Period>()
   for net, watch in watches {
-    invariant every done in 0..net { has_last_period(periods, done, watches[done]) }
+    invariant lists_all(periods, watches[..net])
+    invariant every period in periods { is_period_of(watches, period) }
 
     for reading in 1..watch.gauge.marks.size {
-      invariant every done in 0..net { has_last_period(periods, done, watches[done]) }
-      invariant reading <= 1
-        or (periods.last() is some(last) and last.net == net and last.reading == reading - 1)
+      invariant lists_all(periods, watches[..net])
+      invariant every done in 1..reading { lists(periods, net, done) }
+      invariant every period in periods { is_period_of(watches, period) }
 
       periods.push(Period { net, reading, end: watch.gauge.marks[reading].day })
     }
@@ -288,6 +289,9 @@ fn find_usual_since(watches: [Watch], period: Period, judged: Verdict) -> Day? {
 }
 
 fn learn(edit watches: List<Watch>, period: Period) {
+  // Nothing is learned from a day until all of its readings, and all earlier ones, are judged.
+  proved require is_period_of(watches, period) and is_judged_until(watches, period.end)
+
   claim carries_on(old watches, watches)
 
   for is_connected in [false, true] {

@@ -21,9 +21,62 @@ spec fn is_check_of(own: Gauge, reading: Int, checked: Check) -> Bool {
   1 <= reading < readings.size and describes(checked, readings[reading - 1], readings[reading])
 }
 
-spec fn has_last_period(periods: [Period], net: Int, watch: Watch) -> Bool {
-  last = watch.gauge.marks.size - 1
-  last < 1 or any period in periods { period.net == net and period.reading == last }
+spec fn lists(periods: [Period], net: Int, reading: Int) -> Bool {
+  any period in periods { period.net == net and period.reading == reading }
+}
+
+spec fn lists_all(periods: [Period], watches: [Watch]) -> Bool {
+  every net, watch in watches {
+    every reading in 1..watch.gauge.marks.size { lists(periods, net, reading) }
+  }
+}
+
+spec fn is_period_of(watches: [Watch], period: Period) -> Bool {
+  watches.get(period.net) is some(watch)
+    and watch.gauge.marks.get(period.reading)?.day == period.end
+}
+
+// Whether every reading up to this day has been judged.
+spec fn is_judged_until(watches: [Watch], day: Int) -> Bool {
+  every watch in watches {
+    every reading, mark in watch.gauge.marks {
+      mark.day > day or reading <= watch.track.checks.size
+    }
+  }
+}
+
+spec fn is_in_order(periods: [Period]) -> Bool {
+  every late in 0..periods.size {
+    every early in 0..late { periods[early].end <= periods[late].end }
+  }
+}
+
+spec fn comes_before(early: [Period], late: [Period]) -> Bool {
+  every a in early {
+    every b in late { a.end < b.end }
+  }
+}
+
+proof fn days_are_in_order(periods: [Period]) {
+  require is_in_order(periods)
+  decreases periods.size
+
+  spec days = periods.chunks_by(period => period.end)
+  claim every day in days {
+    every period in day { periods.has(period) }
+  }
+
+  claim every late in 0..days.size {
+    every early in 0..late { comes_before(days[early], days[late]) }
+  }
+
+  if periods.size == 0 { return }
+  rest = periods[days[0].size..]
+  days_are_in_order(rest)
+  prove days[1..] == rest.chunks_by(period => period.end)
+  prove every period in days[0] { period.end == periods[0].end }
+  prove rest.size == 0 or rest[0].end > periods[0].end
+  prove comes_before(days[0], rest)
 }
 
 proof fn no_period_is_dropped(periods: [Period]) {
@@ -35,4 +88,37 @@ proof fn no_period_is_dropped(periods: [Period]) {
   }
 
   if periods.size > 0 { no_period_is_dropped(periods[days[0].size..]) }
+}
+
+spec fn are_judged(watches: [Watch], days: [[Period]]) -> Bool {
+  every periods in days {
+    every period in periods { is_judged(watches, period) }
+  }
+}
+
+proof fn listed_are_judged(first: [Watch], now: [Watch], all: [Period], until: Int) {
+  require lists_all(all, first) and carries_on(first, now)
+  require every period in all {
+    is_period_of(first, period) and (period.end > until or is_judged(now, period))
+  }
+
+  claim is_judged_until(now, until)
+
+  prove every net, watch in now {
+    every reading in 1..watch.gauge.marks.size { lists(all, net, reading) }
+  }
+}
+
+proof fn day_is_complete(first: [Watch], now: [Watch], all: [Period], day: Int, period: Period) {
+  spec days = all.chunks_by(listed => listed.end)
+
+  require lists_all(all, first) and is_in_order(all) and carries_on(first, now)
+  require every listed in all { is_period_of(first, listed) }
+  require 0 <= day < days.size and days[day].has(period) and are_judged(now, days[..day + 1])
+
+  claim is_period_of(now, period) and is_judged_until(now, period.end)
+
+  no_period_is_dropped(all)
+  days_are_in_order(all)
+  listed_are_judged(first, now, all, period.end)
 }
