@@ -6,7 +6,7 @@ import ./verdict { short_percent }
 // A net's catch, in millionths of its neighbor's.
 pub type Ratio = Int where it >= 0
 
-const million = 1_000_000
+pub const million = 1_000_000
 const lessons_needed = 4
 
 // Whether a neighbor's readings match a period well enough to learn from. The margin has to stay
@@ -35,7 +35,7 @@ fn scaled_up(liters: Liters, by_ratio: Ratio) -> Liters {
 }
 
 pub type Baseline {
-  lessons: List<Ratio> = [],  // From the lowest to the highest.
+  pub readonly lessons: List<Ratio> = [],  // From the lowest to the highest.
   pub readonly usual: Ratio? = none,
 }
   claim if @usual is some(usual) { @lessons.has(usual) }
@@ -50,6 +50,9 @@ pub fn Baseline.new() -> Baseline { Baseline {} }
 // The usual ratio is the highest that two thirds of the lessons have ever reached. With the median
 // in its place, a lucky start would set the bar too high for good.
 pub fn Baseline.learn(edit self, lesson: Ratio) {
+  claim every known in @lessons { known == lesson or (old @lessons).has(known) }
+  claim @lessons.size == (old @lessons).size + 1 and (@lessons.size < 4 or @usual is not none)
+
   // A net can tear before it's being judged. A shortfall beside every earlier lesson isn't
   // believed.
   is_short = @lessons.size >= 2 and lesson * 100 < @lessons[0] * short_percent

@@ -1,7 +1,7 @@
 // Goes through the history day by day, judging each reading and then learning from it.
 part proofs/survey
 
-import ./baseline { Baseline }
+import ./baseline { Baseline, Ratio, million }
 import ./gauge { Catch, Gauge }
 import ./history { History, Net, NetId }
 import ./neighbors
@@ -50,9 +50,58 @@ spec fn describes(checked: Check, earlier: Reading, now: Reading) -> Bool {
     and if checked.verdict.is_measured { has_fog }
 }
 
+spec fn is_fairly_learned(watches: [Watch]) -> Bool {
+  every watch in watches {
+    every pairing in watch.pairings {
+      every sample in pairing.samples {
+        pairing.other < watches.size and is_fair(sample, watch, watches[pairing.other])
+      }
+    }
+  }
+}
+
+spec fn is_fair(sample: Sample, watch: Watch, teacher: Watch) -> Bool {
+  measures(sample, watch.gauge, teacher.gauge)
+    and watch.was_typical(sample.span)
+    and teacher.was_typical(sample.span)
+}
+
+// Neither tank overflowed, and the neighbor can have caught at most a third more than is supposed.
+spec fn measures(sample: Sample, own: Gauge, neighbor: Gauge) -> Bool {
+  opaque
+
+  own.during(sample.span) is some(caught)
+    and caught.least == caught.likely
+    and caught.most == caught.likely
+    and neighbor.during(sample.span) is some(other)
+    and other.likely > 0
+    and other.most is some(most)
+    and most.units * 3 <= other.likely.units * 4
+    and sample.ratio == caught.likely.units * million / other.likely.units
+}
+
+// The span comes after any dry start, and is cleared up to each of the net's readings in it. Days
+// after the last of those are left out, since a neighbor may not have been read again yet.
+spec fn Watch.was_typical(self, span: Span) -> Bool {
+  (@dry_until else span.start) <= span.start and is_cleared_at_readings(@gauge, @track, span)
+}
+
+spec fn is_cleared_at_readings(own: Gauge, followed: Track, span: Span) -> Bool {
+  opaque
+
+  every reading, mark in own.marks {
+    if reading > 0 and span.start < mark.day <= span.end {
+      followed.is_cleared(Span { start: span.start, end: mark.day })
+    }
+  }
+}
+
 fn replay(known: History) -> List<Watch> {
   claim are_watches_of(known.nets, result)
   claim every watch in result { watch.track.checks.size >= watch.gauge.marks.size - 1 }
+
+  // Even in hindsight, nothing has been learned from a dry start, an overflow or a faulty period.
+  claim is_fairly_learned(result)
 
   weather = Weather(known.nets)
   var watches = List.filled_by(known.nets.size, id => Watch(known, id))
@@ -64,13 +113,14 @@ fn replay(known: History) -> List<Watch> {
   spec first = watches
   for day, periods in days {
     invariant carries_on(first, watches) and are_judged(watches, days[..day])
+    invariant is_fairly_learned(watches)
 
     restart_before(edit watches, edit pending, periods[0].end)
     judge(edit watches, periods)
     spec judged = watches
     prove are_judged(judged, days[..day + 1])
     for period in periods {
-      invariant carries_on(judged, watches)
+      invariant carries_on(judged, watches) and is_fairly_learned(watches)
 
       proof day_is_complete(first, judged, all, day, period)
       learn(edit watches, period)
@@ -85,15 +135,21 @@ fn replay(known: History) -> List<Watch> {
 
 // A day's readings are all judged before any takes effect, so their order doesn't matter.
 fn judge(edit watches: List<Watch>, periods: [Period]) {
-  claim carries_on(old watches, watches)
+  proved require is_fairly_learned(watches)
+
+  claim carries_on(old watches, watches) and is_fairly_learned(watches)
+  claim every id, watch in watches { watch.pairings == (old watches)[id].pairings }
   claim every period in periods { is_judged(watches, period) }
 
   checks = periods.map(period => check(watches, period))
   for at, period in periods {
-    invariant carries_on(old watches, watches)
+    invariant carries_on(old watches, watches) and is_fairly_learned(watches)
+    invariant every id, watch in watches { watch.pairings == (old watches)[id].pairings }
     invariant every done in periods[..at] { is_judged(watches, done) }
 
+    spec earlier = watches
     watches[period.net].add(period.reading, checks[at])
+    proof lessons_stay_fair(earlier, watches)
   }
 }
 
@@ -112,28 +168,55 @@ fn all_restarts(known: History, weather: Weather) -> List<Restart> {
   restarts.sorted_by(restart => -restart.day)
 }
 
-// Drops what was learned about each net that's due, and what others learned from it.
 fn restart_before(edit watches: List<Watch>, edit pending: List<Restart>, day: Int) {
-  claim carries_on(old watches, watches)
+  proved require is_fairly_learned(watches)
+
+  claim carries_on(old watches, watches) and is_fairly_learned(watches)
 
   while pending.last() is some(restart) and restart.day < day {
-    invariant carries_on(old watches, watches)
+    invariant carries_on(old watches, watches) and is_fairly_learned(watches)
 
+    forget(edit watches, restart.net)
     watches[restart.net].track.restart(restart.day)
     watches[restart.net].begin(restart.dry_start)
-    for id, edit watch in watches {
-      for edit pairing in watch.pairings {
-        if id == restart.net or pairing.other == restart.net { pairing.baseline = Baseline() }
-      }
-    }
-
     _ = pending.pop()
   }
 }
 
+// Drops what was learned about a net, and what others learned from it.
+fn forget(edit watches: List<Watch>, net: NetId) {
+  claim watches.size == (old watches).size
+  claim every id, watch in watches { has_forgotten((old watches)[id], watch, id, net) }
+
+  for id, edit watch in watches { watch.forget(id, net) }
+}
+
 // A net's baseline against one neighbor. The next lesson starts at the net's reading
 // `lesson_start`.
-type Pairing { other: NetId, is_connected: Bool, baseline: Baseline, lesson_start: Size = 0 }
+type Pairing {
+  other: NetId,
+  is_connected: Bool,
+  baseline: Baseline,
+  lesson_start: Size = 0,
+  samples: ProofOnly<List<Sample>> = proof_only([]),
+}
+  // The baseline has learned from these and from nothing else.
+  claim every ratio in @baseline.lessons {
+    any sample in @samples { sample.ratio == ratio }
+  }
+
+// A lesson's ratio, and the time that it was measured over.
+type Sample { span: Span, ratio: Ratio }
+
+fn Pairing.learn(edit self, sample: Sample) {
+  @baseline.learn(sample.ratio)
+  @samples = proof_only(@samples + [sample])
+}
+
+fn Pairing.forget(edit self) {
+  @baseline = Baseline()
+  @samples = proof_only([])
+}
 
 type Watch {
   gauge: Gauge,
@@ -165,14 +248,34 @@ fn Watch.begin(edit self, dry_start: DryStart?) {
   @climate = dry_start?.climate else Climate()
 }
 
+fn Watch.forget(edit self, id: NetId, relearned: NetId) {
+  claim has_forgotten(old self, self, id, relearned)
+
+  for edit pairing in @pairings {
+    if id == relearned or pairing.other == relearned { pairing.forget() }
+  }
+}
+
 // Whether the time after this day shows how the net usually does.
 fn Watch.is_typical_since(self, day: Day) -> Bool {
+  claim every span: Span {
+    if result and span.start == day and @is_judged_until(span.end) { @was_typical(span) }
+  }
+
+  prove every at, mark in @gauge.marks {
+    if 1 <= at <= @track.checks.size {
+      mark.day == @track.checks[at - 1].span.end and mark.day <= track.checked_until(@track.checks)
+    }
+  }
+
   (@dry_until else day) <= day and @track.is_sound_since(day)
 }
 
 fn Watch.add(edit self, reading: Size, latest: Check) {
   require reading == @track.checks.size + 1
   proved require is_check_of(@gauge, reading, latest)
+
+  claim stays_typical(old self, self)
 
   @track.add(latest)
   if @is_typical_since(latest.span.start) { @climate.add(latest.caught, latest.span) }
@@ -292,11 +395,18 @@ fn learn(edit watches: List<Watch>, period: Period) {
   // Nothing is learned from a day until all of its readings, and all earlier ones, are judged.
   proved require is_period_of(watches, period) and is_judged_until(watches, period.end)
 
-  claim carries_on(old watches, watches)
+  proved require is_fairly_learned(watches)
+
+  // No usual ratio falls, and nothing else changes.
+  claim has_only_learned(old watches, watches) and is_fairly_learned(watches)
 
   for is_connected in [false, true] {
+    invariant has_only_learned(old watches, watches) and is_fairly_learned(watches)
+
     var teachers = 0
     for at in 0..watches[period.net].pairings.size {
+      invariant has_only_learned(old watches, watches) and is_fairly_learned(watches)
+
       if watches[period.net].pairings[at].is_connected != is_connected { continue }
       if learn_from(edit watches, period, at) { teachers += 1 }
       if teachers == max_teachers { break }
@@ -307,38 +417,59 @@ fn learn(edit watches: List<Watch>, period: Period) {
 // A lesson starts at each of the net's readings, and lasts until the neighbor's readings match it.
 // Of those that end together, the shortest is learned. Returns false if the neighbor is absent.
 fn learn_from(edit watches: List<Watch>, period: Period, at: Size) -> Bool {
-  claim carries_on(old watches, watches)
+  proved require is_period_of(watches, period) and is_judged_until(watches, period.end)
+  proved require is_fairly_learned(watches)
 
-  var shortest = Lesson.unmatched
-  while watches[period.net].pairings[at].lesson_start < period.reading {
-    lesson = lesson_from(watches, period, watches[period.net].pairings[at])
+  claim has_only_learned(old watches, watches) and is_fairly_learned(watches)
+
+  other = watches[period.net].pairings[at].other
+  var start = watches[period.net].pairings[at].lesson_start, shortest = Lesson.unmatched
+  while start < period.reading {
+    invariant if shortest is :ready(sample) {
+      other < watches.size and is_fair(sample, watches[period.net], watches[other])
+    }
+
+    lesson = watches[period.net].lesson_from(watches[other], start, period.reading)
     if lesson is :unmatched { break }
     shortest = lesson
-    watches[period.net].pairings[at].lesson_start += 1
+    start += 1
   }
 
-  if shortest is :ready(ratio) { watches[period.net].pairings[at].baseline.learn(ratio) }
+  edit pairing = watches[period.net].pairings[at]
+  pairing.lesson_start = start
+  if shortest is :ready(sample) { pairing.learn(sample) }
+  proof fair_lessons_add_up(old watches, watches)
   shortest is not :absent
 }
 
 type Lesson =
-  | ready(baseline.Ratio)
+  | ready(Sample)
   | unmatched  // The reading days don't line up well enough yet, so the lesson goes on.
   | spoiled    // One of the nets was dry, overflowed or looked faulty.
   | absent     // The neighbor has no readings for this time.
 
-fn lesson_from(watches: [Watch], period: Period, pairing: Pairing) -> Lesson {
-  watch = watches[period.net]
-  teacher = watches[pairing.other]
-  span = watch.gauge.span(pairing.lesson_start, period.reading)
+// What the time between two of the net's readings teaches.
+fn Watch.lesson_from(self, teacher: Watch, first: Size, last: Size) -> Lesson {
+  proved require last < @gauge.marks.size
+  proved require @is_judged_until(@gauge.marks[last].day)
+    and teacher.is_judged_until(@gauge.marks[last].day)
+
+  claim if result is :ready(sample) { is_fair(sample, self, teacher) }
+
+  // A neighbor with an open fault teaches nothing, even about the days since its last reading.
+  claim if result is :ready(sample) {
+    every fault in teacher.track.faults { fault.was_over_by(sample.span.start) }
+  }
+
+  span = @gauge.span(first, last)
   other = teacher.gauge.during(span) else return :absent
-  own = watch.caught(span)
+  own = @caught(span)
 
   if own.most is none or other.most is none { return :spoiled }
-  if not watch.is_typical_since(span.start) { return :spoiled }
+  if not @is_typical_since(span.start) { return :spoiled }
   if not teacher.is_typical_since(span.start) { return :spoiled }
   if not baseline.is_matched(other) { return :unmatched }
-  if own.likely < watch.climate.dry_limit(span) { return :spoiled }
+  if own.likely < @climate.dry_limit(span) { return :spoiled }
   if other.likely < teacher.climate.dry_limit(span) { return :spoiled }
-  :ready(baseline.ratio(own.likely, other.likely))
+  :ready(Sample { span, ratio: baseline.ratio(own.likely, other.likely) })
 }

@@ -37,12 +37,12 @@ spec fn is_period_of(watches: [Watch], period: Period) -> Bool {
 }
 
 // Whether every reading up to this day has been judged.
+spec fn Watch.is_judged_until(self, day: Int) -> Bool {
+  every reading, mark in @gauge.marks { mark.day > day or reading <= @track.checks.size }
+}
+
 spec fn is_judged_until(watches: [Watch], day: Int) -> Bool {
-  every watch in watches {
-    every reading, mark in watch.gauge.marks {
-      mark.day > day or reading <= watch.track.checks.size
-    }
-  }
+  every watch in watches { watch.is_judged_until(day) }
 }
 
 spec fn is_in_order(periods: [Period]) -> Bool {
@@ -121,4 +121,60 @@ proof fn day_is_complete(first: [Watch], now: [Watch], all: [Period], day: Int, 
   no_period_is_dropped(all)
   days_are_in_order(all)
   listed_are_judged(first, now, all, period.end)
+}
+
+spec fn stays_typical(was: Watch, now: Watch) -> Bool {
+  now.gauge == was.gauge and now.pairings == was.pairings and every span: Span {
+    if was.was_typical(span) { now.was_typical(span) }
+  }
+}
+
+proof fn lessons_stay_fair(was: [Watch], now: [Watch]) {
+  require is_fairly_learned(was) and now.size == was.size
+  require every id, watch in now { stays_typical(was[id], watch) }
+
+  claim is_fairly_learned(now)
+}
+
+spec fn differs_only_in_lessons(was: Watch, now: Watch) -> Bool {
+  (now.gauge, now.track, now.dry_until) == (was.gauge, was.track, was.dry_until)
+    and now.pairings.size == was.pairings.size
+}
+
+spec fn has_forgotten(was: Watch, now: Watch, id: Int, net: Int) -> Bool {
+  differs_only_in_lessons(was, now) and every at, pairing in now.pairings {
+    pairing.other == was.pairings[at].other
+      and if id == net or pairing.other == net {
+        pairing.samples.is_empty()
+      } else {
+        pairing == was.pairings[at]
+      }
+  }
+}
+
+spec fn has_only_learned(was: [Watch], now: [Watch]) -> Bool {
+  now.size == was.size and every id, watch in now {
+    differs_only_in_lessons(was[id], watch)
+      and every at, pairing in watch.pairings { expects_no_less(was[id].pairings[at], pairing) }
+  }
+}
+
+spec fn expects_no_less(was: Pairing, now: Pairing) -> Bool {
+  now.other == was.other
+    and if was.baseline.usual is some(before) {
+      now.baseline.usual is some(after) and after >= before
+    }
+}
+
+proof fn fair_lessons_add_up(was: [Watch], now: [Watch]) {
+  require has_only_learned(was, now)
+  require every id, watch in now {
+    every pairing in watch.pairings {
+      every sample in pairing.samples {
+        pairing.other < was.size and is_fair(sample, was[id], was[pairing.other])
+      }
+    }
+  }
+
+  claim is_fairly_learned(now)
 }
