@@ -28,7 +28,7 @@ pub fn of(known: History) -> List<Track> {
     followed.checks.size >= readings.size - 1 and are_checks_of(readings, followed.checks)
   }
 
-  replay(known).map(watch => watch.track)
+  replay(known, Weather(known.nets)).map(watch => watch.track)
 }
 
 spec fn are_checks_of(readings: [Reading], checks: [Check]) -> Bool {
@@ -96,17 +96,23 @@ spec fn is_cleared_at_readings(own: Gauge, followed: Track, span: Span) -> Bool 
   }
 }
 
-fn replay(known: History) -> List<Watch> {
+// Whether this is when the net's dry start ended, in one of its lives.
+spec fn ends_dry_start(until: Day?, nets: [Net], id: Int, weather: Weather) -> Bool {
+  opaque
+
+  nets.get(id) is some(net)
+    and any life in 0..net.relearn_dates.size + 1 { until == weather.dry_start(net, life)?.until }
+}
+
+fn replay(known: History, weather: Weather) -> List<Watch> {
   claim are_watches_of(known.nets, result)
   claim every watch in result { watch.track.checks.size >= watch.gauge.marks.size - 1 }
 
   // Even in hindsight, nothing has been learned from a dry start, an overflow or a faulty period.
   claim is_fairly_learned(result)
+  claim every id, watch in result { ends_dry_start(watch.dry_until, known.nets, id, weather) }
 
-  weather = Weather(known.nets)
-  var watches = List.filled_by(known.nets.size, id => Watch(known, id))
-  for id, edit watch in watches { watch.begin(weather.dry_start(known.nets[id], 0)) }
-
+  var watches = List.filled_by(known.nets.size, id => Watch(known, id, weather))
   var pending = all_restarts(known, weather)
   all = all_periods(watches)
   days = all.chunks_by(period => period.end)
@@ -114,13 +120,17 @@ fn replay(known: History) -> List<Watch> {
   for day, periods in days {
     invariant carries_on(first, watches) and are_judged(watches, days[..day])
     invariant is_fairly_learned(watches)
+    invariant are_restarts_of(known.nets, weather, pending)
+    invariant every id, watch in watches {
+      ends_dry_start(watch.dry_until, known.nets, id, weather)
+    }
 
     restart_before(edit watches, edit pending, periods[0].end)
     judge(edit watches, periods)
     spec judged = watches
     prove are_judged(judged, days[..day + 1])
     for period in periods {
-      invariant carries_on(judged, watches) and is_fairly_learned(watches)
+      invariant has_only_learned(judged, watches) and is_fairly_learned(watches)
 
       proof day_is_complete(first, judged, all, day, period)
       learn(edit watches, period)
@@ -138,13 +148,13 @@ fn judge(edit watches: List<Watch>, periods: [Period]) {
   proved require is_fairly_learned(watches)
 
   claim carries_on(old watches, watches) and is_fairly_learned(watches)
-  claim every id, watch in watches { watch.pairings == (old watches)[id].pairings }
+  claim expect_the_same(old watches, watches)
   claim every period in periods { is_judged(watches, period) }
 
   checks = periods.map(period => check(watches, period))
   for at, period in periods {
     invariant carries_on(old watches, watches) and is_fairly_learned(watches)
-    invariant every id, watch in watches { watch.pairings == (old watches)[id].pairings }
+    invariant expect_the_same(old watches, watches)
     invariant every done in periods[..at] { is_judged(watches, done) }
 
     spec earlier = watches
@@ -153,14 +163,28 @@ fn judge(edit watches: List<Watch>, periods: [Period]) {
   }
 }
 
+fn dry_start_of(known: History, id: NetId, life: Size, weather: Weather) -> DryStart? {
+  require id < known.nets.size and life <= known.nets[id].relearn_dates.size
+
+  claim ends_dry_start(result?.until, known.nets, id, weather)
+
+  weather.dry_start(known.nets[id], life)
+}
+
 type Restart { net: NetId, day: Day, dry_start: DryStart? }
 
 // The earliest comes last.
 fn all_restarts(known: History, weather: Weather) -> List<Restart> {
+  claim are_restarts_of(known.nets, weather, result)
+
   var restarts = List<Restart>()
   for id, net in known.nets {
+    invariant are_restarts_of(known.nets, weather, restarts)
+
     for earlier, date in net.relearn_dates.sorted() {
-      dry_start = weather.dry_start(net, earlier + 1)
+      invariant are_restarts_of(known.nets, weather, restarts)
+
+      dry_start = dry_start_of(known, id, earlier + 1, weather)
       restarts.push(Restart { net: id, day: date.day_number(), dry_start })
     }
   }
@@ -173,7 +197,13 @@ fn restart_before(edit watches: List<Watch>, edit pending: List<Restart>, day: I
 
   claim carries_on(old watches, watches) and is_fairly_learned(watches)
 
+  // Only relearning one of its two nets changes a baseline.
+  claim has_only_restarted(old watches, watches, old pending)
+  claim pending.is_prefix_of(old pending)
+
   while pending.last() is some(restart) and restart.day < day {
+    invariant has_only_restarted(old watches, watches, old pending)
+    invariant pending.is_prefix_of(old pending)
     invariant carries_on(old watches, watches) and is_fairly_learned(watches)
 
     forget(edit watches, restart.net)
@@ -228,15 +258,20 @@ type Watch {
 }
   claim are_checks_of(@gauge.source.readings, @track.checks)
 
-fn Watch.new(known: History, id: NetId) -> Watch {
+fn Watch.new(known: History, id: NetId, weather: Weather) -> Watch {
+  claim ends_dry_start(result.dry_until, known.nets, id, weather)
+
   near = neighbors.of(known.nets, id)
-  Watch {
+  var watch = Watch {
     gauge: Gauge(known.nets[id].tank),
     pairings: pair_with(near.independent, false) + pair_with(near.connected, true),
     climate: Climate(),
     track: Track(),
     first_repair: known.repairs_of(id).first()?.day(),
   }
+
+  watch.begin(dry_start_of(known, id, 0, weather))
+  watch
 }
 
 fn pair_with(others: [NetId], is_connected: Bool) -> List<Pairing> {

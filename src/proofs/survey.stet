@@ -178,3 +178,33 @@ proof fn fair_lessons_add_up(was: [Watch], now: [Watch]) {
 
   claim is_fairly_learned(now)
 }
+
+spec fn expect_the_same(was: [Watch], now: [Watch]) -> Bool {
+  now.size == was.size and every id, watch in now {
+    watch.pairings == was[id].pairings and watch.dry_until == was[id].dry_until
+  }
+}
+
+spec fn are_restarts_of(nets: [Net], weather: Weather, restarts: [Restart]) -> Bool {
+  every restart in restarts {
+    nets.get(restart.net) is some(net)
+      and any date in net.relearn_dates { date.day_number() == restart.day }
+      and ends_dry_start(restart.dry_start?.until, nets, restart.net, weather)
+  }
+}
+
+spec fn has_only_restarted(was: [Watch], now: [Watch], restarts: [Restart]) -> Bool {
+  now.size == was.size
+    and every id, watch in now { is_kept_unless_restarted(was[id], watch, id, restarts) }
+}
+
+spec fn is_kept_unless_restarted(was: Watch, now: Watch, id: Int, restarts: [Restart]) -> Bool {
+  keeps_dry_start = now.dry_until == was.dry_until or any restart in restarts {
+    restart.net == id and restart.dry_start?.until == now.dry_until
+  }
+
+  keeps_dry_start and now.pairings.size == was.pairings.size and every at, pairing in now.pairings {
+    pairing == was.pairings[at]
+      or any restart in restarts { restart.net == id or restart.net == pairing.other }
+  }
+}
