@@ -101,14 +101,20 @@ pub proof fn sound_net_is_barely_overrated(
 ) {
   require own_then.units == own_size * fog_then and other_then.likely > 0
   require other_then.most is some(most) and most.units >= other_size * fog_then
-  require 0 <= other_later.least.units <= other_size * fog_later
+  require other_later.least.units <= other_size * fog_later
   require learned == own_then.units * million / other_then.likely.units
 
   claim if is_matched(other_then) {
     scaled(other_later.least, learned).units * 3 <= own_size * fog_later * 4
   }
 
-  if not is_matched(other_then) { return }
+  // That's so before rounding too.
+  spec is_close = (other_then.most else 0).units * 3 <= other_then.likely.units * 4
+  claim if is_close {
+    other_later.least.units * learned * 3 <= own_size * fog_later * 4 * million
+  }
+
+  if not is_close { return }
   likely = other_then.likely.units
   prove learned * likely <= own_size * fog_then * million
 

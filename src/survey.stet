@@ -1,5 +1,5 @@
 // Goes through the history day by day, judging each reading and then learning from it.
-part proofs/survey
+part proofs/survey, proofs/weather
 
 import ./baseline { Baseline, Ratio, million }
 import ./gauge { Catch, Gauge }
@@ -9,7 +9,7 @@ import ./onset { DryStart, Weather }
 import ./streak { Check }
 import ./tank { Reading }
 import ./track { Track }
-import ./units { Day, Span }
+import ./units { Day, Liters, Span }
 import ./verdict { Climate, Verdict }
 
 const max_witnesses = 5
@@ -28,7 +28,28 @@ pub fn of(known: History) -> List<Track> {
     followed.checks.size >= readings.size - 1 and are_checks_of(readings, followed.checks)
   }
 
+  // No weather opens a fault on sound nets, whichever days they're read on.
+  claim every fog: Fog {
+    if fog.explains(known.nets) {
+      every followed in result { followed.faults.is_empty() }
+    }
+  }
+
   replay(known, Weather(known.nets)).map(watch => watch.track)
+}
+
+// How much fog had come by each day, and how many hundredths of a liter each net gets from a unit.
+pub data Fog { by_day: List<Size>, sizes: List<Size> }
+
+spec fn Fog.caught_by(self, net: Int) -> [Int] {
+  @by_day.map(fog => (@sizes.get(net) else 0) * fog)
+}
+
+// Whether the readings are what these nets would show, if they always caught their share.
+spec fn Fog.explains(self, nets: [Net]) -> Bool {
+  opaque
+
+  tank.never_falls(@by_day) and every id, net in nets { net.tank.is_true_to(@caught_by(id)) }
 }
 
 spec fn are_checks_of(readings: [Reading], checks: [Check]) -> Bool {
@@ -111,6 +132,9 @@ fn replay(known: History, weather: Weather) -> List<Watch> {
   // Even in hindsight, nothing has been learned from a dry start, an overflow or a faulty period.
   claim is_fairly_learned(result)
   claim every id, watch in result { ends_dry_start(watch.dry_until, known.nets, id, weather) }
+  claim every fog: Fog {
+    if fog.explains(known.nets) { has_no_sure_shortfall(result) }
+  }
 
   var watches = List.filled_by(known.nets.size, id => Watch(known, id, weather))
   var pending = all_restarts(known, weather)
@@ -125,8 +149,19 @@ fn replay(known: History, weather: Weather) -> List<Watch> {
       ends_dry_start(watch.dry_until, known.nets, id, weather)
     }
 
+    invariant every fog: Fog {
+      if fog.explains(known.nets) { has_no_sure_shortfall(watches) }
+    }
+
     restart_before(edit watches, edit pending, periods[0].end)
+    spec unjudged = watches
     judge(edit watches, periods)
+    prove every fog: Fog {
+      if fog.explains(known.nets) { has_no_sure_shortfall(watches) }
+    } by {
+      sound_day_convicts_nobody(known.nets, fog, unjudged, watches)
+    }
+
     spec judged = watches
     prove are_judged(judged, days[..day + 1])
     for period in periods {
@@ -150,12 +185,14 @@ fn judge(edit watches: List<Watch>, periods: [Period]) {
   claim carries_on(old watches, watches) and is_fairly_learned(watches)
   claim expect_the_same(old watches, watches)
   claim every period in periods { is_judged(watches, period) }
+  claim adds_founded_checks(old watches, watches)
 
   checks = periods.map(period => check(watches, period))
   for at, period in periods {
     invariant carries_on(old watches, watches) and is_fairly_learned(watches)
     invariant expect_the_same(old watches, watches)
     invariant every done in periods[..at] { is_judged(watches, done) }
+    invariant adds_founded_checks(old watches, watches)
 
     spec earlier = watches
     watches[period.net].add(period.reading, checks[at])
@@ -345,8 +382,35 @@ fn all_periods(watches: [Watch]) -> List<Period> {
   periods
 }
 
+// Whether this neighbor, which has no fault, certainly caught enough for the net to be due so much.
+spec fn Pairing.expects_at_least(self, watches: [Watch], span: Span, due: Liters) -> Bool {
+  @baseline.usual is some(share)
+    and watches.get(@other) is some(witness)
+    and witness.track.is_reliable()
+    and witness.gauge.during(span) is some(caught)
+    and due.units * million <= caught.least.units * share
+}
+
+spec fn is_convicted(watches: [Watch], watch: Watch, span: Span) -> Bool {
+  opaque
+
+  watch.gauge.during(span) is some(own) and own.most is some(most) and any due: Liters {
+    most.units * 100 < due.units * 70
+      and any pairing in watch.pairings { pairing.expects_at_least(watches, span, due) }
+  }
+}
+
+// Whether the readings bear out all that the check is sure of.
+spec fn is_founded(watches: [Watch], watch: Watch, checked: Check) -> Bool {
+  end = checked.span.end
+  if checked.verdict is :short and checked.sure_since is some(start) {
+    start < end and is_convicted(watches, watch, Span { start, end })
+  }
+}
+
 fn check(watches: [Watch], period: Period) -> Check {
   claim period.net < watches.size and is_check_of(watches[period.net].gauge, period.reading, result)
+  claim is_founded(watches, watches[period.net], result)
 
   watch = watches[period.net]
   span = watch.gauge.span(period.reading - 1, period.reading)
@@ -366,9 +430,17 @@ fn check(watches: [Watch], period: Period) -> Check {
 // Nets on the same pipe are only asked if no others can say. With `is_strict`, a neighbor has to
 // have been reliable all through the span, and not just now.
 fn expected_of(watches: [Watch], watch: Watch, span: Span, is_strict: Bool = false) -> Catch? {
+  claim if result is some(expected) {
+    any pairing in watch.pairings { pairing.expects_at_least(watches, span, expected.least) }
+  }
+
   for is_connected in [false, true] {
     var opinions = List<Catch>()
     for pairing in watch.pairings {
+      invariant every opinion in opinions {
+        any asked in watch.pairings { asked.expects_at_least(watches, span, opinion.least) }
+      }
+
       if pairing.is_connected != is_connected or pairing.baseline.usual is none { continue }
       witness = watches[pairing.other]
       if not witness.track.is_reliable() { continue }
@@ -386,6 +458,11 @@ fn expected_of(watches: [Watch], watch: Watch, span: Span, is_strict: Bool = fal
 
 // The longer a span is, the less it matters that its ends fall between the neighbors' readings.
 fn find_sure_since(watches: [Watch], period: Period, judged: Verdict) -> Day? {
+  claim if judged is :short and result is some(start) {
+    end = watches[period.net].gauge.marks[period.reading].day
+    start < end and is_convicted(watches, watches[period.net], Span { start, end })
+  }
+
   if judged is not :short and judged is not :usual { return none }
 
   watch = watches[period.net]

@@ -208,3 +208,11 @@ spec fn is_kept_unless_restarted(was: Watch, now: Watch, id: Int, restarts: [Res
       or any restart in restarts { restart.net == id or restart.net == pairing.other }
   }
 }
+
+spec fn adds_founded_checks(was: [Watch], now: [Watch]) -> Bool {
+  now.size == was.size and every id, watch in now {
+    every checked in watch.track.checks {
+      was[id].track.checks.has(checked) or is_founded(was, was[id], checked)
+    }
+  }
+}
