@@ -188,6 +188,12 @@ fn judge(edit watches: List<Watch>, periods: [Period]) {
   claim adds_founded_checks(old watches, watches)
 
   checks = periods.map(period => check(watches, period))
+  prove every at, period in periods {
+    period.net < watches.size and is_founded(watches, watches[period.net], checks[at])
+  } by {
+    prove check(watches, period) returns _ and checks[at] == check(watches, period)
+  }
+
   for at, period in periods {
     invariant carries_on(old watches, watches) and is_fairly_learned(watches)
     invariant expect_the_same(old watches, watches)
@@ -196,6 +202,7 @@ fn judge(edit watches: List<Watch>, periods: [Period]) {
 
     spec earlier = watches
     watches[period.net].add(period.reading, checks[at])
+    prove is_founded(old watches, (old watches)[period.net], checks[at])
     proof lessons_stay_fair(earlier, watches)
   }
 }
@@ -387,6 +394,7 @@ spec fn Pairing.expects_at_least(self, watches: [Watch], span: Span, due: Liters
   @baseline.usual is some(share)
     and watches.get(@other) is some(witness)
     and witness.track.is_reliable()
+    and witness.gauge.during(span) returns _
     and witness.gauge.during(span) is some(caught)
     and due.units * million <= caught.least.units * share
 }
@@ -394,17 +402,62 @@ spec fn Pairing.expects_at_least(self, watches: [Watch], span: Span, due: Liters
 spec fn is_convicted(watches: [Watch], watch: Watch, span: Span) -> Bool {
   opaque
 
-  watch.gauge.during(span) is some(own) and own.most is some(most) and any due: Liters {
-    most.units * 100 < due.units * 70
-      and any pairing in watch.pairings { pairing.expects_at_least(watches, span, due) }
+  watch.gauge.during(span) returns _
+    and watch.gauge.during(span) is some(own)
+    and own.most is some(most)
+    and any due: Liters {
+      most.units * 100 < due.units * 70
+        and any pairing in watch.pairings { pairing.expects_at_least(watches, span, due) }
+    }
+}
+
+// Whether this neighbor, which has no fault, can't have caught enough for the net to be due more.
+// With `is_strict`, it had none during the span either.
+spec fn Pairing.expects_at_most(
+  self,
+  watches: [Watch],
+  span: Span,
+  due: Liters,
+  is_strict: Bool,
+) -> Bool {
+  @baseline.usual is some(share)
+    and watches.get(@other) is some(witness)
+    and witness.track.is_reliable()
+    and if is_strict {
+      every fault in witness.track.faults { fault.was_over_by(span.start) }
+    }
+    and witness.gauge.during(span) returns _
+    and witness.gauge.during(span) is some(caught)
+    and caught.most is some(most)
+    and most.units * share <= due.units * million
+}
+
+// Whether the net certainly caught this percentage of its learned share.
+spec fn reaches(percent: Int, watches: [Watch], watch: Watch, span: Span, is_strict: Bool) -> Bool {
+  opaque
+
+  watch.gauge.during(span) returns _ and watch.gauge.during(span) is some(own) and any due: Liters {
+    own.least.units * 100 >= due.units * percent
+      and any pairing in watch.pairings { pairing.expects_at_most(watches, span, due, is_strict) }
   }
 }
 
 // Whether the readings bear out all that the check is sure of.
 spec fn is_founded(watches: [Watch], watch: Watch, checked: Check) -> Bool {
+  opaque
+
   end = checked.span.end
-  if checked.verdict is :short and checked.sure_since is some(start) {
-    start < end and is_convicted(watches, watch, Span { start, end })
+  if checked.usual_since is some(start) {
+    if start >= end or not reaches(85, watches, watch, Span { start, end }, is_strict: true) {
+      return false
+    }
+  }
+
+  start = checked.sure_since else return true
+  start < end and match checked.verdict {
+    :short => is_convicted(watches, watch, Span { start, end })
+    :usual => reaches(70, watches, watch, Span { start, end }, is_strict: false)
+    else => false
   }
 }
 
@@ -434,11 +487,21 @@ fn expected_of(watches: [Watch], watch: Watch, span: Span, is_strict: Bool = fal
     any pairing in watch.pairings { pairing.expects_at_least(watches, span, expected.least) }
   }
 
+  claim if result?.most is some(most) {
+    any pairing in watch.pairings { pairing.expects_at_most(watches, span, most, is_strict) }
+  }
+
   for is_connected in [false, true] {
     var opinions = List<Catch>()
     for pairing in watch.pairings {
       invariant every opinion in opinions {
         any asked in watch.pairings { asked.expects_at_least(watches, span, opinion.least) }
+      }
+
+      invariant every opinion in opinions {
+        if opinion.most is some(most) {
+          any asked in watch.pairings { asked.expects_at_most(watches, span, most, is_strict) }
+        }
       }
 
       if pairing.is_connected != is_connected or pairing.baseline.usual is none { continue }
@@ -463,6 +526,13 @@ fn find_sure_since(watches: [Watch], period: Period, judged: Verdict) -> Day? {
     start < end and is_convicted(watches, watches[period.net], Span { start, end })
   }
 
+  claim if judged is not :short and result is some(start) {
+    end = watches[period.net].gauge.marks[period.reading].day
+    judged is :usual
+      and start < end
+      and reaches(70, watches, watches[period.net], Span { start, end }, is_strict: false)
+  }
+
   if judged is not :short and judged is not :usual { return none }
 
   watch = watches[period.net]
@@ -485,6 +555,11 @@ fn find_sure_since(watches: [Watch], period: Period, judged: Verdict) -> Day? {
 }
 
 fn find_usual_since(watches: [Watch], period: Period, judged: Verdict) -> Day? {
+  claim if result is some(start) {
+    end = watches[period.net].gauge.marks[period.reading].day
+    start < end and reaches(85, watches, watches[period.net], Span { start, end }, is_strict: true)
+  }
+
   watch = watches[period.net]
 
   // A low reading after a usual one can still complete the neighbors' period.

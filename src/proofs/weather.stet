@@ -1,4 +1,4 @@
-// Why no weather makes a sound net certainly short.
+// Why no weather makes a sound net certainly short, or a poor one certainly usual.
 part of survey
 
 spec fn has_no_sure_shortfall(watches: [Watch]) -> Bool {
@@ -137,4 +137,48 @@ pub proof fn sound_nets_are_explained(nets: [Net], fog: Fog) {
 
   prove every id in 0..nets.size { tank.never_falls(fog.caught_by(id)) }
   prove every id, net in nets { net.tank.is_true_to(fog.caught_by(id)) }
+}
+
+spec fn truly_caught(caught_by: [[Int]], net: Int, span: Span) -> Int {
+  totals = caught_by.get(net) else return 0
+  (totals.get(span.end) else 0) - (totals.get(span.start) else 0)
+}
+
+// `caught_by` is what each net had really caught by each day. A net that's found certainly usual
+// really had 85% of its learned share of what some neighbor with no fault caught.
+pub proof fn usual_yield_is_real(watches: [Watch], caught_by: [[Int]], id: NetId, span: Span) {
+  require id < watches.size and caught_by.size == watches.size
+  require every net, watch in watches { watch.gauge.source.is_true_to(caught_by[net]) }
+  require reaches(85, watches, watches[id], span, is_strict: true)
+
+  claim any pairing in watches[id].pairings { pairing.truly_passes(watches, caught_by, id, span) }
+
+  own = watches[id].gauge.during(span) else return
+  gauge.true_tank_has_true_gauge(watches[id].gauge, caught_by[id])
+  gauge.range_holds_the_truth(watches[id].gauge, span, caught_by[id])
+  prove every due: Liters {
+    every pairing in watches[id].pairings {
+      if own.least.units * 100 >= due.units * 85
+          and pairing.expects_at_most(watches, span, due, is_strict: true) {
+        pairing.truly_passes(watches, caught_by, id, span)
+      }
+    }
+  } by {
+    gauge.true_tank_has_true_gauge(watches[pairing.other].gauge, caught_by[pairing.other])
+    gauge.range_holds_the_truth(watches[pairing.other].gauge, span, caught_by[pairing.other])
+  }
+}
+
+spec fn Pairing.truly_passes(
+  self,
+  watches: [Watch],
+  caught_by: [[Int]],
+  id: Int,
+  span: Span,
+) -> Bool {
+  @baseline.usual is some(share)
+    and watches.get(@other) is some(witness)
+    and every fault in witness.track.faults { fault.was_over_by(span.start) }
+    and truly_caught(caught_by, id, span) * 100 * million
+      >= truly_caught(caught_by, @other, span) * share * 85
 }
