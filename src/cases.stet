@@ -1,4 +1,5 @@
 // Groups faults into cases, each with one suspected cause.
+import unicode
 import ./history { History, Name, NetId }
 import ./track { Fault, Track }
 
@@ -13,31 +14,161 @@ pub type Suspect = mesh(Name) | pipe(Name)
 // allows for their being read on different days.
 fn dropped_together(a: Fault, b: Fault) -> Bool { a.since < b.opened and b.since < a.opened }
 
+fn Member.pipe(self, known: History) -> Text? {
+  known.nets[@net].setup.pipe.map(name => unicode.name_key(name))
+}
+
 fn Case.explains(self, known: History, new: Member) -> Bool {
-  pipe = known.nets[new.net].setup.pipe else return false
-  @members.all(member => member.net != new.net and known.nets[member.net].setup.is_on(pipe))
-    and @members.any(member => dropped_together(member.fault, new.fault))
+  claim result == has_link(known, @members, new)
+
+  @members.any(member => {
+    dropped_together(member.fault, new.fault)
+      and new.pipe(known) is some(pipe)
+      and member.pipe(known) == pipe
+  })
+}
+
+spec fn share_a_pipe(known: History, a: Member, b: Member) -> Bool {
+  a.pipe(known) is some(pipe) and b.pipe(known) == pipe
+}
+
+spec fn are_linked(known: History, a: Member, b: Member) -> Bool {
+  a.fault.since < b.fault.opened and b.fault.since < a.fault.opened and share_a_pipe(known, a, b)
+}
+
+spec fn times_listed(member: Member, cases: [Case]) -> Int {
+  cases.sum(case => case.members.count_of(member))
+}
+
+// A case with several faults has one pipe, and each of them dropped together with another.
+spec fn Case.has_one_cause(self, known: History) -> Bool {
+  @members.size == 1 or every member in @members {
+    every other in @members { share_a_pipe(known, member, other) }
+      and any other in @members { other != member and are_linked(known, member, other) }
+  }
+}
+
+// Faults on one pipe that dropped together are never in different cases.
+spec fn are_separate(known: History, cases: [Case]) -> Bool {
+  every one in cases {
+    every another in cases {
+      one == another or every a in one.members {
+        every b in another.members { not are_linked(known, a, b) }
+      }
+    }
+  }
 }
 
 // All cases, in the order that they were opened.
 pub fn of(known: History, tracks: [Track]) -> List<Case> {
-  var members = List<Member>(), cases = List<Case>()
-  for net, followed in tracks {
-    for fault in followed.faults { members.push(Member { net, fault }) }
+  // Each fault is in exactly one case, and nothing else is in any.
+  claim every member: Member {
+    times_listed(member, result) == Int(is_fault_in(tracks, member))
   }
 
-  for member in members.sorted_by(each_member => each_member.fault.opened) {
-    if cases.find_where(case => case.explains(known, member)) is some(at) {
-      cases[at].members.push(member)
-    } else {
-      cases.push(Case { members: [member] })
+  claim every case in result { case.has_one_cause(known) }
+  claim are_separate(known, result)
+
+  members = all_faults(tracks).sorted_by(member => member.fault.opened)
+  var cases = List<Case>()
+  for at, member in members {
+    invariant every listed: Member {
+      times_listed(listed, cases) == members[..at].count_of(listed)
     }
+
+    invariant are_separate(known, cases) and every case in cases { case.has_one_cause(known) }
+
+    prove members.count_of(member) <= 1
+    prove members[..at].count_of(member) == 0
+    cases = with_fault(known, cases, member)
   }
 
   cases
 }
 
+spec fn is_fault_in(tracks: [Track], member: Member) -> Bool {
+  tracks.get(member.net) is some(followed) and followed.faults.has(member.fault)
+}
+
+fn all_faults(tracks: [Track]) -> List<Member> {
+  claim every member: Member { result.count_of(member) == Int(is_fault_in(tracks, member)) }
+
+  var members = List<Member>()
+  for net, followed in tracks {
+    invariant every member: Member {
+      members.count_of(member) == Int(member.net < net and is_fault_in(tracks, member))
+    }
+
+    for at, fault in followed.faults {
+      invariant every member: Member {
+        members.count_of(member) == Int(
+          if member.net == net {
+            followed.faults[..at].has(member.fault)
+          } else {
+            member.net < net and is_fault_in(tracks, member)
+          }
+        )
+      }
+
+      members.push(Member { net, fault })
+    }
+  }
+
+  members
+}
+
+// Joins a fault with all the cases that explain it, in the place of the first.
+fn with_fault(known: History, take cases: List<Case>, new: Member) -> List<Case> {
+  proved require are_separate(known, cases) and every case in cases { case.has_one_cause(known) }
+  proved require times_listed(new, cases) == 0
+
+  claim are_separate(known, result) and every case in result { case.has_one_cause(known) }
+  claim every member: Member {
+    times_listed(member, result) == times_listed(member, old cases) + Int(member == new)
+  }
+
+  prove every case in cases { not case.members.has(new) }
+  var joined = List<Member>(), others = List<Case>(), place = 0
+  for at, case in take cases {
+    invariant every member: Member {
+      joined.count_of(member) + times_listed(member, others)
+        == times_listed(member, (old cases)[..at])
+    }
+
+    invariant every other in others {
+      (old cases).has(other) and not has_link(known, other.members, new)
+    }
+
+    invariant joined.is_empty() or has_link(known, joined, new)
+    invariant every member in joined {
+      member != new
+        and share_a_pipe(known, member, new)
+        and (are_linked(known, member, new)
+          or any other in joined { other != member and are_linked(known, member, other) })
+    }
+
+    invariant every member in joined {
+      any source in old cases {
+        source.members.has(member) and has_link(known, source.members, new)
+      }
+    }
+
+    if case.explains(known, new) { joined.extend(case.members) } else { others.push(case) }
+    if joined.is_empty() { place += 1 }
+  }
+
+  joined.push(new)
+  others.insert(place, Case { members: joined })
+  others
+}
+
+spec fn has_link(known: History, members: [Member], new: Member) -> Bool {
+  any member in members { are_linked(known, member, new) }
+}
+
 pub fn Case.suspect(self, known: History) -> Suspect {
+  claim (result is :pipe(_)) == (@members.size > 1)
+
   first = known.nets[@members[0].net].setup
   if @members.size == 1 { return :mesh(first.name) }
   :pipe(first.pipe else panic("only nets on a pipe share a case"))

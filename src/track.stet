@@ -26,6 +26,11 @@ pub type Track {
   // Every fault was opened, and every recovery confirmed, by the net's own readings.
   claim every fault in @faults { is_borne_out(fault, @checks) }
 
+  // No two of them share a shortfall.
+  claim every late in 0..@faults.size {
+    every early in 0..late { @faults[early].opened <= @faults[late].since }
+  }
+
   // Only the latest fault can be open, and while it is, the streak looks for its end.
   claim every at, fault in @faults { at == @faults.size - 1 or fault.ending is not none }
   claim (@streak.trend is :recovery) == (@faults.last() is some(fault) and fault.ending is none)
