@@ -121,6 +121,10 @@ fn run(options: Options) -> Text {
 }
 
 fn main() -> u8 {
+  // A command saves once or not at all, so it can't stop with half of its changes made.
+  claim never uses files except [files.read, storage.change]
+  claim storage.change.calls.size <= 1
+
   options = cli.read<Options>("fogwatch") catch stop { return cli.report(stop) }
   output = run(options) catch failure {
     return match failure {

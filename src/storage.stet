@@ -14,6 +14,9 @@ pub fn change(
   may_create: Bool = false,
   apply: fn(edit History) fails Refused,
 ) -> History {
+  claim never uses files except [io.update]
+  claim io.update.calls.size <= 1
+
   var changed = History()
   io.update(path, contents => {
     if contents is none and not may_create { fail no_history() }

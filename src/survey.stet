@@ -35,6 +35,9 @@ pub fn of(known: History) -> List<Track> {
     }
   }
 
+  // Every check is one that `judge` has shown to be founded.
+  claim never uses Track.add except [judge]
+
   replay(known, Weather(known.nets)).map(watch => watch.track)
 }
 
