@@ -26,7 +26,7 @@ pub fn Hillside.history(self, percent: fn(Int, Int) -> Int) -> History {
   var known = History(), rng = random.new(@seed)
   fog = List.filled_by(@days + 1, _ => if rng.below(4) == 0 { 0 } else { 1 + rng.below(20) })
   for net, pipe in @pipes {
-    name = "ABCDEFGHIJ"[net..net + 1]
+    name = "ABCDEFGHIJKLMNOP"[net..net + 1]
     known.set_up([Setup { name, x: Meters.units(net * 2000), y: 0, capacity: @capacity, pipe }])
 
     var level: Liters = 0

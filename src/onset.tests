@@ -61,3 +61,13 @@ test "two wet readings don't turn ordinary fog into a dry start" (
   for (at, liters) in freaks { catches[Int(at) % catches.size] = max(liters, 100) }
   expect dry_until([net_of(catches, days_each)]) is none
 }
+
+test "a reading on the day of a relearn belongs to the net's earlier life" {
+  net = Net { ..net_of([8, 400, 400, 400]), relearn_dates: [Date.from_day_number(16)] }
+  expect dry_until([net]) == 4
+}
+
+test "readings from before a relearn don't count against a dry start" {
+  relearned = Net { ..net_of([8, 8, 400, 400, 400]), relearn_dates: [Date.from_day_number(8)] }
+  expect dry_until([net_of([8, 8, 400, 400, 400]), relearned]) == 8
+}

@@ -359,6 +359,12 @@ fn Watch.add(edit self, reading: Size, latest: Check) {
 
   claim stays_typical(old self, self)
 
+  // Neither a fault nor a dry start changes what counts as the net's ordinary catch.
+  spec is_in_dry_start = (old @dry_until) is some(day) and latest.span.start < day
+  claim if is_in_dry_start or track.is_short(latest) or @track.is_faulty() {
+    @climate == old @climate
+  }
+
   @track.add(latest)
   if @is_typical_since(latest.span.start) { @climate.add(latest.caught, latest.span) }
 }
@@ -410,6 +416,7 @@ spec fn is_convicted(watches: [Watch], watch: Watch, span: Span) -> Bool {
     and own.most is some(most)
     and any due: Liters {
       most.units * 100 < due.units * 70
+        and due.units >= watch.climate.least_fog(span)
         and any pairing in watch.pairings { pairing.expects_at_least(watches, span, due) }
     }
 }
@@ -638,6 +645,10 @@ type Lesson =
   | spoiled    // One of the nets was dry, overflowed or looked faulty.
   | absent     // The neighbor has no readings for this time.
 
+spec fn Watch.has_fog(self, span: Span) -> Bool {
+  @gauge.during(span) is some(caught) and caught.likely.units >= @climate.least_fog(span)
+}
+
 // What the time between two of the net's readings teaches.
 fn Watch.lesson_from(self, teacher: Watch, first: Size, last: Size) -> Lesson {
   proved require last < @gauge.marks.size
@@ -645,6 +656,7 @@ fn Watch.lesson_from(self, teacher: Watch, first: Size, last: Size) -> Lesson {
     and teacher.is_judged_until(@gauge.marks[last].day)
 
   claim if result is :ready(sample) { is_fair(sample, self, teacher) }
+  claim if result is :ready(sample) { @has_fog(sample.span) and teacher.has_fog(sample.span) }
 
   // A neighbor with an open fault teaches nothing, even about the days since its last reading.
   claim if result is :ready(sample) {

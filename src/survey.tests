@@ -288,3 +288,32 @@ test "a net that's rebuilt smaller or larger is relearned, and then watched agai
   expect faulty_nets(known) == "A"
   expect of(known)[0].faults[0].opened > 260
 }
+
+// Outvoting takes three learned neighbors. A net that's read daily beside weekly ones looks short
+// on too many days to be learned from, so there's one to spare.
+test "one neighbor that suddenly catches more is outvoted" {
+  site = Hillside { pipes: [none, none, none, none, none], schedule: each(Schedule.all), days: 160 }
+  expect faulty_nets(site.history((net, day) => if net == 1 and day > 110 { 300 } else { 100 }))
+    == ""
+}
+
+test "fog that only reaches the far end of the hillside isn't held against a net" {
+  site = Hillside { pipes: List.filled_by(14, _ => none) }
+  known = site.history((net, day) => if net < 6 and day > 100 { 50 } else { 100 })
+  expect of(known)[0].faults.is_empty()
+}
+
+test "neighbors that are never read don't keep a net from being learned" {
+  site = Hillside { pipes: List.filled_by(12, _ => none) }
+  var known = site.history((net, day) => if net == 0 and day > 100 { 50 } else { 100 })
+  for edit net in known.nets[1..11] { net.tank = tank.Tank() }
+  expect faulty_nets(known) == "A"
+}
+
+test "a reading on the day of a relearn is judged by what was learned before" {
+  var known = Hillside {}.history((_, _) => 100)
+  known.relearn("A", time.Date.from_day_number(90))
+  expect of(known)[0].checks[29..31]
+      .map(checked => (checked.span.end, checked.verdict is :learning))
+    == [(90, false), (93, true)]
+}

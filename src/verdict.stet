@@ -17,11 +17,11 @@ pub table Verdict | is_measured: Bool | description: Str {
 }
 
 // How much a net catches on an ordinary foggy day.
-pub type Climate { liters: Liters = 0, days: Int = 0 }
+pub type Climate { liters: Liters = 0, days: Size = 0 }
 
 pub fn Climate.new() -> Climate { Climate {} }
 
-pub fn Climate.of(daily: Liters, days: Int) -> Climate { Climate { liters: daily * days, days } }
+pub fn Climate.of(daily: Liters, days: Size) -> Climate { Climate { liters: daily * days, days } }
 
 pub fn Climate.add(edit self, liters: Liters, span: Span) {
   if liters < @dry_limit(span) { return }
@@ -29,9 +29,17 @@ pub fn Climate.add(edit self, liters: Liters, span: Span) {
   @days += span.days()
 }
 
+// The fewest hundredths of a liter that count as fog.
+pub spec fn Climate.least_fog(self, span: Span) -> Int {
+  third = if @days <= 0 { 0 } else { @liters.units.floor_div(3 * @days) }
+  max(third, 100) * (span.end - span.start)
+}
+
 // Less than this is clear weather: a third of the ordinary catch, and at least a liter a day. Thin
 // fog reaches nets too unevenly to compare them.
 pub fn Climate.dry_limit(self, span: Span) -> Liters {
+  claim result.units == @least_fog(span)
+
   third: Liters = if @days == 0 { 0 } else { @liters.div(3 * @days, :floor) }
   max(third, least_daily_fog) * span.days()
 }
