@@ -74,3 +74,18 @@ test "sheets may overlap and come in any order" (sheets: List<List<FewDays>>, li
   expect history.nets[0].tank.total().units == days.keys().sum(day => liters[day].units)
   expect history.nets[1].tank.total() == 0
 }
+
+test "a correction has to fit in the tank too" {
+  var history = two_nets()
+  _ = history.add([entry(1, 0, 50)])
+  expect history.add([entry(1, 0, 1001, capacity: 2000)], replace: true) fails Refused {
+    reason: "B's reading for 1970-01-01 is more than its tank holds",
+  }
+}
+
+test "a pipe's repair leaves out its retired nets" {
+  var history = two_nets()
+  history.set_up([Setup { ..setup("C", "north"), is_retired: true }])
+  history.add_repair("north", Date.from_day_number(0), "")
+  expect history.repairs[0].nets == ["Peña"]
+}

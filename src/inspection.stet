@@ -36,6 +36,14 @@ pub fn stops(known: History, tracks: [Track]) -> List<Stop> {
 }
 
 fn job_for(known: History, member: Member, followed: Track) -> Job? {
+  // Only a repair that was made since the fault began, and is yet to be judged, keeps it off.
+  claim if result is none {
+    any repair in known.repairs_of(member.net) {
+      repair.day() >= member.fault.since
+        and repairs.outcome(known, repair, member.net, followed) is :waiting
+    }
+  }
+
   job = Job { net: member.net, since: member.fault.since, tally: followed.during(member.fault) }
   tried = known.repairs_of(member.net).filter(repair => repair.day() >= job.since)
   latest = tried.last() else return job

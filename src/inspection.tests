@@ -10,3 +10,19 @@ test "stops are ranked by their loss, and walked by distance" {
   expect walking_order(known, ranked).map(stop => stop.suspect)
     == [:mesh("A"), :mesh("C"), :mesh("H")]
 }
+
+test "a repair from before a fault says nothing about it" {
+  var known = Hillside { days: 200 }.history((net, day) => {
+    if net == 0 and (40 < day <= 90 or day > 150) { 40 } else { 100 }
+  })
+
+  known.add_repair("A", Date.from_day_number(60), "")
+  expect stops(known, survey.of(known)).map(stop => stop.jobs[0].failed_repair) == [none]
+}
+
+test "a net is overdue after two weeks" {
+  known = Hillside {}.history((_, _) => 100)
+  days = each(14, 15)
+  found = notice(known.nets[0], survey.of(known)[0], 150 + days)
+  expect (found is some(:overdue)) == (days == 15)
+}

@@ -1,7 +1,8 @@
 import time { Date }
 import ./hillside { Hillside, Schedule }
 import ./survey
-import ./units { Day, Volume }
+import ./units { Day, Span, Volume }
+import ./verdict
 
 // Net A tears on day 100, and yields `after(day)` percent from day 150. The others yield `weather`.
 fn outcomes(repair_days: [Day], weather: Int = 100, after: fn(Int) -> Int) -> List<Outcome> {
@@ -101,4 +102,33 @@ test "a neighbor's passing fault doesn't make a poor repair look good" (
     some(:recovered(_, day)) = fault.ending else continue
     expect not (tracks[0].faults[0].ending is some(:recovered(_, on)) and on > day)
   }
+}
+
+test "a repair to 90% is confirmed in the end, though no two tanks are read together" {
+  (found, _) = after_repair(Hillside { schedule: :in_turns, seed: u8(each(0..10)) }, 90)
+  expect found is :restored(_)
+}
+
+test "each repair of a net that had no case is judged" {
+  var known = Hillside {}.history((_, _) => 100)
+  for day in [60, 120] { known.add_repair("A", Date.from_day_number(day), "") }
+  followed = survey.of(known)[0]
+  expect known.repairs.map(repair => outcome(known, repair, 0, followed))
+    is [:restored(_), :restored(_)]
+}
+
+// The outcome of readings that are each due 100 liters, and are sure of nothing.
+fn estimated(catches: [Volume], days_each: Int) -> Outcome {
+  outcome_of(List.filled_by(catches.size, at => {
+    span = Span { start: at * days_each, end: (at + 1) * days_each }
+    Check { span, caught: catches[at], expected: 100, verdict: verdict.grade(catches[at], 100) }
+  }))
+}
+
+test "after three readings and two weeks, an estimate can fail a repair but not pass it" {
+  expect estimated([50, 50], 10) is :waiting
+  expect estimated([50, 50, 50], 4) is :waiting
+  expect estimated([50, 50, 50], 5) is :not_restored(_)
+  expect estimated([80, 80, 80], 5) is :partly_restored(_)
+  expect estimated([100, 100, 100], 5) is :waiting
 }

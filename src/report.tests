@@ -45,7 +45,12 @@ test "no untidy history stops the replay or a report" (
   expect case_list(known, tracks).lines().size == 1 + tracks.sum(followed => followed.faults.size)
   expect repair_list(known, tracks).lines().size == 1 + known.repairs.size
   expect not round(known, tracks, 5).is_empty()
+  jobs = inspection.stops(known, tracks).flat_map(stop => stop.jobs)
   for id, followed in tracks {
+    // Each open fault is on the round once, unless the net is retired or its repair is waiting.
+    listed = jobs.count(job => job.net == id)
+    is_open = followed.is_faulty() and not known.nets[id].setup.is_retired
+    expect listed == Int(is_open) or (listed == 0 and repairs.is_waiting(known, id, followed))
     expect periods(followed).lines().size == max(known.nets[id].tank.readings.size, 1)
   }
 }
