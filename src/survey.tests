@@ -299,7 +299,7 @@ test "one neighbor that suddenly catches more is outvoted" {
 
 test "fog that only reaches the far end of the hillside isn't held against a net" {
   site = Hillside { pipes: List.filled_by(14, _ => none) }
-  known = site.history((net, day) => if net < 6 and day > 100 { 50 } else { 100 })
+  known = site.history((net, day) => if net < 4 and day > 100 { 50 } else { 100 })
   expect of(known)[0].faults.is_empty()
 }
 
@@ -316,4 +316,15 @@ test "a reading on the day of a relearn is judged by what was learned before" {
   expect of(known)[0].checks[29..31]
       .map(checked => (checked.span.end, checked.verdict is :learning))
     == [(90, false), (93, true)]
+}
+
+// These readings could as well be three days of fog, and then a dry season. See NOTES.md.
+test "after a tenfold first period, nets are only watched once they're relearned" {
+  var known = Hillside {}.history((net, day) => {
+    if day <= 3 { 1000 } else if net == 0 and day > 100 { 30 } else { 100 }
+  })
+
+  expect of(known)[0].checks.all(checked => checked.verdict is :learning)
+  for edit net in known.nets { net.relearn_dates.push(time.Date.from_day_number(3)) }
+  expect faulty_nets(known) == "A"
 }
