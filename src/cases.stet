@@ -76,10 +76,7 @@ pub fn of(known: History, tracks: [Track]) -> List<Case> {
       times_listed(listed, cases) == members[..at].count_of(listed)
     }
 
-    invariant are_separate(known, cases) and every case in cases { case.has_one_cause(known) }
-
     prove members.count_of(member) <= 1
-    prove members[..at].count_of(member) == 0
     cases = with_fault(known, cases, member)
   }
 
@@ -95,10 +92,6 @@ fn all_faults(tracks: [Track]) -> List<Member> {
 
   var members = List<Member>()
   for net, followed in tracks {
-    invariant every member: Member {
-      members.count_of(member) == Int(member.net < net and is_fault_in(tracks, member))
-    }
-
     for at, fault in followed.faults {
       invariant every member: Member {
         members.count_of(member) == Int(

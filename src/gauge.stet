@@ -38,18 +38,10 @@ pub fn Gauge.new(source: Tank) -> Gauge {
   for at, reading in source.readings {
     invariant marks.size == at and liters.units == tank.accounted_for(source.readings[..at])
     invariant if marks.last() is some(last) { last.liters == liters and last.minimums == minimums }
-    invariant are_marks_of(source.readings[..at], marks)
-    invariant every done, mark in marks {
-      mark.liters.units == tank.accounted_for(source.readings[..done + 1])
-    }
 
     liters += reading.gain(source.left_before(at))
     if reading.is_minimum(source.left_before(at)) { minimums += 1 }
     marks.push(Mark { day: reading.day(), liters, minimums })
-  }
-
-  prove every late in 0..marks.size {
-    every early in 0..late { marks[early].day < marks[late].day }
   }
 
   Gauge { marks, source: proof_only(source) }

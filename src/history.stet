@@ -95,8 +95,6 @@ pub fn History.set_up(edit self, setups: [Setup]) {
 
   var seen = Set<Text>()
   for setup in setups {
-    invariant keeps_tanks(old @nets, @nets)
-
     if not seen.add(unicode.name_key(setup.name)) {
       fail Refused { reason: "{setup.name} is listed twice" }
     }
@@ -169,7 +167,6 @@ pub fn History.add(edit self, entries: [Entry], replace: Bool = false) -> Added 
 
   var added = Added {}, seen = Set<(NetId, Date)>()
   for at, entry in entries {
-    invariant @nets.size == old @nets.size and added.new + added.repeated + added.replaced == at
     invariant every done in entries[..at] {
       @holds(done) and seen.has((done.net, done.reading.date))
     }
@@ -191,7 +188,6 @@ pub fn History.add(edit self, entries: [Entry], replace: Bool = false) -> Added 
     }
 
     prove changed_only_by((old @nets)[entry.net], earlier[entry.net], entry.net, entries, replace)
-    prove changed_only_by((old @nets)[entry.net], @nets[entry.net], entry.net, entries, replace)
   }
 
   added

@@ -88,13 +88,9 @@ fn look_ahead(edit periods: List<Period>) {
       periods[done].best_fog == 0 or is_lasting(periods[done].best_fog.units, periods[done..])
     }
 
-    spec earlier = periods
     if periods[at].daily > best { best = max(best, lasting_fog(periods[at..])) }
     prove best == 0 or is_lasting(best.units, periods[at..])
     periods[at].best_fog = best
-    prove every done in at + 1..periods.size { periods[done..] == earlier[done..] }
-    prove periods[at..] == earlier[at..].with_item_at(0, periods[at])
-    prove best == 0 or is_lasting(best.units, periods[at..])
   }
 }
 
@@ -107,20 +103,12 @@ pub fn Weather.new(nets: [Net]) -> Weather {
 
   var dry_votes = Map<Day, Int>()
   for net in nets {
-    invariant every voted, votes in dry_votes { votes <= 0 or has_trickle_on(voted, nets) }
-
     for life, periods in lives_of(net) {
-      invariant every voted, votes in dry_votes { votes <= 0 or has_trickle_on(voted, nets) }
-
       // A net that's gone may have missed the fog, so it can't deny that a day was dry.
       is_gone = net.setup.is_retired or life < net.relearn_dates.size
       for period in periods {
-        invariant every voted, votes in dry_votes { votes <= 0 or has_trickle_on(voted, nets) }
-
         vote = if period.is_dry() { 1 } else if is_gone { 0 } else { -1 }
         for day in period.span.start..period.span.end {
-          invariant every voted, votes in dry_votes { votes <= 0 or has_trickle_on(voted, nets) }
-
           prove vote <= 0 or is_trickle_on(day, periods)
           prove vote <= 0 or has_trickle_on(day, nets)
           dry_votes.get_or_insert(day, 0) += vote
@@ -145,11 +133,7 @@ pub fn Weather.dry_start(self, net: Net, life: Size) -> DryStart? {
   // By the last day of the net's first period, those that went up with it are being read too.
   start = (try periods.first()).span.end - 1
   var until = start
-  while @dry_votes.get(until) is some(votes) and votes > 0 {
-    invariant until == start or @is_dry_on(until - 1)
-
-    until += 1
-  }
+  while @dry_votes.get(until) is some(votes) and votes > 0 { until += 1 }
 
   if until == start { return none }
 
@@ -211,8 +195,6 @@ pub fn may_be_first_fog(checks: [Check], shortfall: Span) -> Bool {
     if check.verdict is :learning or shortfall.end - check.span.start > window_days {
       due = check.expected else check.caught
       spec driest = if days == 0 { daily_fog(check) } else { min(driest, daily_fog(check)) }
-      prove driest * days <= liters.units
-      prove driest * check.span.days() <= due.units
       wettest = max(wettest, check.span.per_day(due))
       liters += due
       days += check.span.days()

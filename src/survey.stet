@@ -191,21 +191,12 @@ fn judge(edit watches: List<Watch>, periods: [Period]) {
   claim adds_founded_checks(old watches, watches)
 
   checks = periods.map(period => check(watches, period))
-  prove every at, period in periods {
-    period.net < watches.size and is_founded(watches, watches[period.net], checks[at])
-  } by {
-    prove check(watches, period) returns _ and checks[at] == check(watches, period)
-  }
 
   for at, period in periods {
     invariant carries_on(old watches, watches) and is_fairly_learned(watches)
-    invariant expect_the_same(old watches, watches)
-    invariant every done in periods[..at] { is_judged(watches, done) }
-    invariant adds_founded_checks(old watches, watches)
 
     spec earlier = watches
     watches[period.net].add(period.reading, checks[at])
-    prove is_founded(old watches, (old watches)[period.net], checks[at])
     proof lessons_stay_fair(earlier, watches)
   }
 }
@@ -229,8 +220,6 @@ fn all_restarts(known: History, weather: Weather) -> List<Restart> {
     invariant are_restarts_of(known.nets, weather, restarts)
 
     for earlier, date in net.relearn_dates.sorted() {
-      invariant are_restarts_of(known.nets, weather, restarts)
-
       dry_start = dry_start_of(known, id, earlier + 1, weather)
       restarts.push(Restart { net: id, day: date.day_number(), dry_start })
     }
@@ -249,7 +238,6 @@ fn restart_before(edit watches: List<Watch>, edit pending: List<Restart>, day: I
   claim pending.is_prefix_of(old pending)
 
   while pending.last() is some(restart) and restart.day < day {
-    invariant has_only_restarted(old watches, watches, old pending)
     invariant pending.is_prefix_of(old pending)
     invariant carries_on(old watches, watches) and is_fairly_learned(watches)
 
@@ -382,13 +370,11 @@ fn all_periods(watches: [Watch]) -> List<Period> {
 
   var periods = List<Period>()
   for net, watch in watches {
-    invariant lists_all(periods, watches[..net])
     invariant every period in periods { is_period_of(watches, period) }
 
     for reading in 1..watch.gauge.marks.size {
       invariant lists_all(periods, watches[..net])
       invariant every done in 1..reading { lists(periods, net, done) }
-      invariant every period in periods { is_period_of(watches, period) }
 
       periods.push(Period { net, reading, end: watch.gauge.marks[reading].day })
     }
@@ -602,8 +588,6 @@ fn learn(edit watches: List<Watch>, period: Period) {
 
     var teachers = 0
     for at in 0..watches[period.net].pairings.size {
-      invariant has_only_learned(old watches, watches) and is_fairly_learned(watches)
-
       if watches[period.net].pairings[at].is_connected != is_connected { continue }
       if learn_from(edit watches, period, at) { teachers += 1 }
       if teachers == max_teachers { break }

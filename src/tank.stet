@@ -12,7 +12,7 @@ pub data Reading {
 }
 
 pub fn Reading.day(self) -> Day {
-  claim time.date_of_epoch_day(result) == @date by { time.epoch_day_round_trip(@date) }
+  claim time.date_of_epoch_day(result) == @date
 
   @date.day_number()
 }

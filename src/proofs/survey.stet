@@ -74,8 +74,6 @@ proof fn days_are_in_order(periods: [Period]) {
   rest = periods[days[0].size..]
   days_are_in_order(rest)
   prove days[1..] == rest.chunks_by(period => period.end)
-  prove every period in days[0] { period.end == periods[0].end }
-  prove rest.size == 0 or rest[0].end > periods[0].end
   prove comes_before(days[0], rest)
 }
 
@@ -103,10 +101,6 @@ proof fn listed_are_judged(first: [Watch], now: [Watch], all: [Period], until: I
   }
 
   claim is_judged_until(now, until)
-
-  prove every net, watch in now {
-    every reading in 1..watch.gauge.marks.size { lists(all, net, reading) }
-  }
 }
 
 proof fn day_is_complete(first: [Watch], now: [Watch], all: [Period], day: Int, period: Period) {

@@ -40,9 +40,6 @@ proof fn next_check_extends(checks: [Check], check: Check, from: Int) {
   require 0 <= from <= checks.size
 
   claim extends(checks, check, from)
-
-  prove (checks + [check])[from..] == checks[from..] + [check]
-  prove (checks + [check])[checks.size] == check
 }
 
 proof fn stays_borne_out(fault: Fault, checks: [Check], check: Check) {

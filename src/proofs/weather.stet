@@ -60,11 +60,6 @@ proof fn neighbor_barely_overrates(
   range_holds_the_share(nets, fog, id, own, sample.span, own_then)
   range_holds_the_share(nets, fog, pairing.other, other, sample.span, other_then)
   range_holds_the_share(nets, fog, pairing.other, other, span, other_later)
-  prove own_then.least == own_then.likely
-      and own_then.most == own_then.likely
-      and other_then.likely > 0 by {
-    unfold measures(sample, own, other)
-  }
 
   baseline.sound_net_is_barely_overrated(
     fog.size_of(id),
@@ -134,9 +129,6 @@ pub proof fn sound_nets_are_explained(nets: [Net], fog: Fog) {
   }
 
   claim fog.explains(nets)
-
-  prove every id in 0..nets.size { tank.never_falls(fog.caught_by(id)) }
-  prove every id, net in nets { net.tank.is_true_to(fog.caught_by(id)) }
 }
 
 spec fn truly_caught(caught_by: [[Int]], net: Int, span: Span) -> Int {
@@ -164,6 +156,7 @@ pub proof fn usual_yield_is_real(watches: [Watch], caught_by: [[Int]], id: NetId
       }
     }
   } by {
+    // The neighbor's upper bound holds, since its readings are true too.
     gauge.true_tank_has_true_gauge(watches[pairing.other].gauge, caught_by[pairing.other])
     gauge.range_holds_the_truth(watches[pairing.other].gauge, span, caught_by[pairing.other])
   }
