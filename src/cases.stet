@@ -1,4 +1,6 @@
 // Groups faults into cases, each with one suspected cause.
+part proofs/cases
+
 import unicode
 import ./history { History, Name, NetId }
 import ./track { Fault, Track }
@@ -28,37 +30,6 @@ fn Case.explains(self, known: History, new: Member) -> Bool {
   })
 }
 
-spec fn share_a_pipe(known: History, a: Member, b: Member) -> Bool {
-  a.pipe(known) is some(pipe) and b.pipe(known) == pipe
-}
-
-spec fn are_linked(known: History, a: Member, b: Member) -> Bool {
-  a.fault.since < b.fault.opened and b.fault.since < a.fault.opened and share_a_pipe(known, a, b)
-}
-
-spec fn times_listed(member: Member, cases: [Case]) -> Int {
-  cases.sum(case => case.members.count_of(member))
-}
-
-// A case with several faults has one pipe, and each of them dropped together with another.
-spec fn Case.has_one_cause(self, known: History) -> Bool {
-  @members.size == 1 or every member in @members {
-    every other in @members { share_a_pipe(known, member, other) }
-      and any other in @members { other != member and are_linked(known, member, other) }
-  }
-}
-
-// Faults on one pipe that dropped together are never in different cases.
-spec fn are_separate(known: History, cases: [Case]) -> Bool {
-  every one in cases {
-    every another in cases {
-      one == another or every a in one.members {
-        every b in another.members { not are_linked(known, a, b) }
-      }
-    }
-  }
-}
-
 // All cases, in the order that they were opened.
 pub fn of(known: History, tracks: [Track]) -> List<Case> {
   // Each fault is in exactly one case, and nothing else is in any.
@@ -81,10 +52,6 @@ pub fn of(known: History, tracks: [Track]) -> List<Case> {
   }
 
   cases
-}
-
-spec fn is_fault_in(tracks: [Track], member: Member) -> Bool {
-  tracks.get(member.net) is some(followed) and followed.faults.has(member.fault)
 }
 
 fn all_faults(tracks: [Track]) -> List<Member> {
@@ -153,10 +120,6 @@ fn with_fault(known: History, take cases: List<Case>, new: Member) -> List<Case>
   joined.push(new)
   others.insert(place, Case { members: joined })
   others
-}
-
-spec fn has_link(known: History, members: [Member], new: Member) -> Bool {
-  any member in members { are_linked(known, member, new) }
 }
 
 pub fn Case.suspect(self, known: History) -> Suspect {

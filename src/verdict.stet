@@ -131,6 +131,7 @@ pub fn is_surely_usual(own: Catch, expected: Catch) -> Bool {
 }
 
 // The requirement is what `baseline.sound_net_is_barely_overrated` shows of each neighbor.
+// `survey.of` claims the same of the whole replay.
 pub proof fn weather_never_convicts(own: Catch, opinions: [Catch], dry_limit: Liters, truth: Size) {
   require opinions.size > 0
   require every opinion in opinions { opinion.least.units * 3 <= truth * 4 }
@@ -140,7 +141,8 @@ pub proof fn weather_never_convicts(own: Catch, opinions: [Catch], dry_limit: Li
 }
 
 // `truth` is what the net really caught, and `due` is its usual yield for the fog that really came.
-// `gauge.range_holds_the_truth` is why the ranges hold them.
+// `gauge.range_holds_the_truth` is why the ranges hold them, and `survey.usual_yield_is_real` says
+// the same of the replay's own checks.
 pub proof fn reading_days_never_acquit(own: Catch, opinions: [Catch], truth: Size, due: Size) {
   require opinions.size > 0 and own.least.units <= truth
   require every opinion in opinions {
