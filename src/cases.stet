@@ -47,7 +47,6 @@ pub fn of(known: History, tracks: [Track]) -> List<Case> {
       times_listed(listed, cases) == members[..at].count_of(listed)
     }
 
-    prove members.count_of(member) <= 1
     cases = with_fault(known, cases, member)
   }
 

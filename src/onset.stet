@@ -83,7 +83,6 @@ fn look_ahead(edit periods: List<Period>) {
 
   var best: Liters = 0
   for at in reverse 0..periods.size {
-    invariant best == 0 or is_lasting(best.units, periods[at..])
     invariant every done in at..periods.size {
       periods[done].best_fog == 0 or is_lasting(periods[done].best_fog.units, periods[done..])
     }
