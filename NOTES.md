@@ -2,6 +2,7 @@
 
 ## Open questions about the spec
 - **Where does a dry start end?** Readings can't tell a trickle that's followed by fog from fog that's followed by a far wetter season, so rules 1 and 3 can clash. README.md gives the line that was chosen, a quarter of later lasting fog, and what it costs on each side. It wasn't tried on real readings.
+- **Is a very wet first period a freak, or the only real fog?** If a history begins with one period of about ten times what follows, rules 1 and 5 clash. Rule 1 wins: the rest is taken for a dry season, and no net is judged until it's relearned.
 
 ## Rules that must always hold
 1. A dry spell over the whole hillside never opens a case, whichever days the tanks are read on, and even when the history begins with it. Once later readings show a dry start, it sets nothing that's expected of any net.
@@ -25,7 +26,9 @@
 - To open a case, a shortfall has to be certain over two separate spans, or else have lasted four weeks.
 - A usual reading that certainly isn't short ends a run of short readings, and `show` gives it no `?`. That's less than it takes to close a case.
 - A net with an open case or a certain shortfall isn't used to judge others. Nor are its readings from that time used later to confirm another's recovery.
-- Nets on one pipe dropped together if each began to fall short before the other's case opened. When only one of them is still short, the round suspects its mesh.
+- Nothing is learned from a net while it has a case or a run of short readings, including the days since its latest reading.
+- A case that's waiting for new fog doesn't open in clear weather, even after the four weeks. The round lists the net as short meanwhile.
+- Nets on one pipe dropped together if each began to fall short before the other's case opened. They always share a case, so a drop that fits two cases joins them, and a case can list a net twice. When only one of them is still short, the round suspects its mesh.
 - A repair is judged by the periods that start on or after its date, and end by the net's next repair. Until then the net is off the round. A case closes when the yield returns, with or without a repair.
 - Cases are worked out afresh at each run, from the present positions and pipes, so a late reading or a changed layout can revise them. Reports are as of the latest reading, not today.
 - A retired net keeps its totals and cases, but is left off the round.

@@ -60,7 +60,7 @@ An overflow at one reading in ten left the medians for a full repair as they are
 
 **A dry start teaches nothing.** A history begins dry for as long as most nets catch under a quarter, per day, of the best *lasting* fog that they have later. Lasting fog is a daily catch that a net reaches at three or more readings that cover at least twelve days, within four weeks, not counting periods of under a liter a day. So one freak wet period isn't enough. Nets are learned from the day that the dry start ends, and so is one that's put up or relearned in a later dry spell.
 
-While that's undecided, a new case waits until the new fog is four weeks old. That happens if two of its readings had more fog than any before, and over four times the average so far.
+While that's undecided, a new case waits until the new fog is four weeks old. That happens if two of its readings had more fog than any before, and over four times the average so far. Further records renew the wait, and the case opens at the first certainly short reading after it.
 
 The rule knows only proportions, and that's its limit:
 - Until lasting fog has come, a trickle of over a liter a day passes for fog, and can open a case. The fog then withdraws it.
@@ -69,18 +69,29 @@ The rule knows only proportions, and that's its limit:
 
 Comparison has other limits:
 - If most of a net's neighbors fail along with it, as when the whole site is on one pipe, that looks like clear weather.
-- With only one or two neighbors, one that has just failed makes a net look better than it is, until its own shortfall is certain.
+- With only one or two neighbors, one that has just failed makes a net look better than it is, until its own shortfall is certain. One that starts to catch far more can give it a false case, unless that one is relearned. A net that's read daily beside weekly ones seldom counts as their neighbor.
+- If a history's first period has about ten times the usual fog, what follows looks like a dry season, and the nets stay "still learning". `relearn` each from the end of that period.
 - A net that's torn from the start is taken to be a small one. Relearn it once it's mended.
 - A usual yield that's learned from mismatched reading days can be off by about a tenth, and repairs are held to the one that was learned. Of simulated repairs to 78%, one in 100 passed for that reason with tanks read after 2 to 6 days, and one in four where the net was read daily and its neighbors weekly.
 - A tank that always overflows is never learned.
 - Very erratic nets can get a false case. With tanks read together, simulated nets had none when their daily catch strayed by up to 20%, and one in seven years each at 40%.
 
 ## What's proved, and what's tested
-Proved:
-- A tank has at most one reading a day, and recording that day again changes nothing. Its total is exactly the water that was taken out, went missing or is still there.
-- A period isn't judged short if the net's yield is only a minimum, or if its neighbors predict too little water. Only a short period opens a fault.
-- Further learning never lowers a net's usual ratio to a neighbor.
-- If nets catch fog in fixed proportions, no weather and no choice of reading days makes one certainly short. This is three lemmas, about the bounds on a catch, the learned ratio and the verdict.
-- A net that caught under 85% of its learned share never passes the check for a certain usual yield, as long as each neighbor's upper bound holds. A recovery takes that check, and two usual readings.
+The proofs cover runs that don't crash. `stet prove --list-claims` lists the claims.
 
-The replay of the history, which feeds those parts and joins them, is only tested, on simulated hillsides. So are finding dry starts and real faults, suspecting pipes, judging repairs, reading sheets, the reports, and saving through crashes and concurrent runs. Arithmetic overflow is checked at run time.
+| Proved | Where the proof stops |
+|-|-|
+| **Each liter counts once.** A tank has at most one reading a day. Adding readings puts each in its net's tank, adds no others, and loses only those that `--replace` corrects. Adding them again changes nothing, and a sheet of nets changes no reading. A tank's total is exactly the water that was taken out, went missing or is still there. Each reading but the first is judged once, by those same liters. | Reading the sheets and printing the totals are only tested. |
+| **No weather opens a fault on sound nets.** If all nets catch fog in fixed proportions and the readings are right, none gets a fault, whatever the fog, the reading days and the tank sizes. A period for which the neighbors predict under a liter a day isn't graded, and can't open a fault. A shortfall is only certain if the net was due at least a third of its ordinary catch. | Nets that catch unevenly, as in a trickle, are only tested. So is working out the ordinary catch. |
+| **An overflow never counts against a net.** A period that ends with a full tank or a fallen level is never short or low, and isn't learned from. | |
+| **A fault never lowers what's expected.** A usual ratio never falls unless one of its two nets is relearned. It's learned only from fog after both nets' dry starts, and outside their short periods and faults, even those that open later. | A neighbor is only known up to its latest reading, so if it looked sound then and has failed since, those days can be learned from. That raises what's expected. A fault that's never noticed can be learned from too. That relearning takes effect on the right day is only tested. |
+| **A dry start takes lasting fog.** A day only counts as dry if some net caught under a quarter of what it later reached at three readings that cover twelve days. | Working out those daily catches is only tested. That dry starts are found, that most nets have to agree, the four-week window, and that a freak period erases no case are too. |
+| **One bad reading never opens a fault.** Each fault has three short readings over at least a week, and a certain shortfall in that time. | That one wrong number doesn't make three periods look short is only tested. |
+| **A shortfall that persists does.** A net has a fault once every period that could be graded has been short for three readings and four weeks, and the latest makes that certain. One week will do if two are certain by themselves. It only waits if two periods of the last four weeks had more fog than any before. | That a real tear's periods are found short and certain is only tested, on generated tears, weather and reading days. So is waiting when it should. |
+| **Restored means 85%.** It takes two usual readings after the repair, and a stretch between it and the net's next repair in which the net certainly had its usual yield. If the readings are right, it then really caught 85% of its learned share of what at least one neighbor with no fault caught. Short of relearning, closing a fault takes the same, from after it opened. | That the learned share is the true one, that the nearest neighbors' median decides, that a good repair is confirmed, and the other results of a repair are only tested. |
+| **Each fault is in exactly one case.** Faults on one pipe that dropped together share a case. A case suspects a pipe just if it has several faults, and then they're all on that pipe, and each dropped together with another. | That each open case gets onto the round, and in what order, is only tested. |
+| **A command saves at most once,** by one atomic update, and writes no other file. | Refusals, crashes, disk failures and concurrent runs are tested, on a simulated machine. |
+
+Where the table says what a short period rules out or leads to, it leaves out one that only looks short, and completes a stretch of certain usual yield.
+
+The wording of the reports is only tested. Arithmetic overflow is checked at run time, and so is that the replay takes each net's readings and relearning in order of date.
