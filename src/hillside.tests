@@ -1,7 +1,7 @@
 // A simulated hillside for other tests, where the truth about each net is known.
 import random
 import time { Date }
-import ./history { Entry, History, Meters, Name, Setup }
+import ./history { Entry, History, Meters, Name, NetId, Setup }
 import ./tank { Reading }
 import ./units { Liters, Volume }
 
@@ -19,12 +19,16 @@ pub data Hillside {
   capacity: Volume = 100_000,
   noise: Int = 0,  // How many percent a net's daily catch may stray by.
   seed: u8 = 0,
+  is_steady: Bool = false,  // Whether every day has the same fog.
 }
 
 // The nets are named A, B and so on. `percent` says how much of its due a net catches on a day.
 pub fn Hillside.history(self, percent: fn(Int, Int) -> Int) -> History {
   var known = History(), rng = random.new(@seed)
-  fog = List.filled_by(@days + 1, _ => if rng.below(4) == 0 { 0 } else { 1 + rng.below(20) })
+  fog = List.filled_by(@days + 1, _ => {
+    if @is_steady { 10 } else if rng.below(4) == 0 { 0 } else { 1 + rng.below(20) }
+  })
+
   for net, pipe in @pipes {
     name = "ABCDEFGHIJKLMNOP"[net..net + 1]
     known.set_up([Setup { name, x: Meters.units(net * 2000), y: 0, capacity: @capacity, pipe }])
@@ -52,4 +56,16 @@ pub fn Hillside.history(self, percent: fn(Int, Int) -> Int) -> History {
   }
 
   known
+}
+
+// Nobody visits the net from day `from` until day `to`, so its next reading has all of that water.
+pub fn leave_unread(edit known: History, net: NetId, from: Int, to: Int) {
+  var level: Liters = 0
+  for reading in known.nets[net].tank.readings.filter(made => made.day() >= from) {
+    level += reading.found
+    _ = known.nets[net].tank.forget(reading.date)
+    if reading.day() < to { continue }
+    _ = known.nets[net].tank.record(Reading { ..reading, found: min(level, reading.capacity) })
+    return
+  }
 }

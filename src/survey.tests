@@ -264,6 +264,14 @@ test "a neighbor's fault doesn't raise what's expected, between its readings eit
   expect faulty_nets(known) == "B"
 }
 
+// B is torn from day 7 to day 80, and nobody reads it until day 66.
+test "nor does a fault that begins while the neighbor goes unread" {
+  site = Hillside { pipes: [none, none], schedule_from: 150, is_steady: true }
+  var known = site.history((net, day) => if net == 1 and 6 < day <= 80 { 40 } else { 100 })
+  hillside.leave_unread(edit known, 1, 7, 66)
+  expect faulty_nets(known) == "B"
+}
+
 // The first net's tank is found empty once, as if someone had drawn its water.
 fn with_one_empty_tank(schedule: Schedule, seed: u8) -> History {
   var known = Hillside { schedule, seed }.history((_, _) => 100)
