@@ -46,7 +46,6 @@ fn replay(known: History, weather: Weather) -> List<Watch> {
   claim every watch in result { watch.track.checks.size >= watch.gauge.marks.size - 1 }
 
   // Even in hindsight, nothing has been learned from a dry start, an overflow or a faulty period.
-  // That leaves out a neighbor's fault that began after its latest reading at the time.
   claim is_fairly_learned(result)
   claim every id, watch in result { ends_dry_start(watch.dry_until, known.nets, id, weather) }
   claim every fog: Fog {

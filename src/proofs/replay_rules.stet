@@ -64,20 +64,15 @@ spec fn measures(sample: Sample, own: Gauge, neighbor: Gauge) -> Bool {
     and sample.ratio == caught.likely.units * million / other.likely.units
 }
 
-// The span comes after any dry start, and is cleared up to each of the net's readings in it. Days
-// after the last of those are left out, since a neighbor may not have been read again yet.
+// The span comes after any dry start, and all of it has been judged and cleared.
 spec fn Watch.was_typical(self, span: Span) -> Bool {
-  (@dry_until else span.start) <= span.start and is_cleared_at_readings(@gauge, @track, span)
+  (@dry_until else span.start) <= span.start and is_cleared(@track, span)
 }
 
-spec fn is_cleared_at_readings(own: Gauge, followed: Track, span: Span) -> Bool {
+spec fn is_cleared(followed: Track, span: Span) -> Bool {
   opaque
 
-  every reading, mark in own.marks {
-    if reading > 0 and span.start < mark.day <= span.end {
-      followed.is_cleared(Span { start: span.start, end: mark.day })
-    }
-  }
+  followed.is_cleared(span)
 }
 
 // Whether this is when the net's dry start ended, in one of its lives.
