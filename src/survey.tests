@@ -305,6 +305,16 @@ test "one neighbor that suddenly catches more is outvoted" {
     == ""
 }
 
+test "two sound nets learn from each other, whichever days they're read on" (
+  schedule: Schedule,
+  seed: u8,
+) {
+  known = Hillside { pipes: [none, none], schedule, seed }.history((_, _) => 100)
+  for followed in of(known) {
+    expect followed.checks.any(checked => checked.verdict.is_measured)
+  }
+}
+
 test "fog that only reaches the far end of the hillside isn't held against a net" {
   site = Hillside { pipes: List.filled_by(14, _ => none) }
   known = site.history((net, day) => if net < 4 and day > 100 { 50 } else { 100 })
