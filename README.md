@@ -69,7 +69,7 @@ The rule knows only proportions, and that's its limit:
 
 Comparison has other limits:
 - If most of a net's neighbors fail along with it, as when the whole site is on one pipe, that looks like clear weather.
-- With only one or two neighbors, one that has just failed makes a net look better than it is, until its own shortfall is certain. One that starts to catch far more can give it a false case, unless that one is relearned. A net that's read daily beside weekly ones seldom counts as their neighbor.
+- With only one or two neighbors, one that has just failed makes a net look better than it is, until its own shortfall is certain. One that starts to catch far more can give it a false case, unless that one is relearned.
 - If a history's first period has about ten times the usual fog, what follows looks like a dry season, and the nets stay "still learning". `relearn` each from the end of that period.
 - A net that's torn from the start is taken to be a small one. Relearn it once it's mended.
 - A usual yield that's learned from mismatched reading days can be off by about a tenth, and repairs are held to the one that was learned. Of simulated repairs to 78%, one in 100 passed for that reason with tanks read after 2 to 6 days, and one in four where the net was read daily and its neighbors weekly.
@@ -84,7 +84,7 @@ The proofs cover runs that don't crash. `stet prove --list-claims` lists the cla
 | **Each liter counts once.** A tank has at most one reading a day. Adding readings puts each in its net's tank, adds no others, and loses only those that `--replace` corrects. Adding them again changes nothing, and a sheet of nets changes no reading. A tank's total is exactly the water that was taken out, went missing or is still there. Each reading but the first is judged once, by those same liters. | Reading the sheets and printing the totals are only tested. |
 | **No weather opens a fault on sound nets.** If all nets catch fog in fixed proportions and the readings are right, none gets a fault, whatever the fog, the reading days and the tank sizes. A period for which the neighbors predict under a liter a day isn't graded, and can't open a fault. A shortfall is only certain if the net was due at least a third of its ordinary catch. | Nets that catch unevenly, as in a trickle, are only tested. So is working out the ordinary catch. |
 | **An overflow never counts against a net.** A period that ends with a full tank or a fallen level is never short or low, and isn't learned from. | |
-| **A fault never lowers what's expected.** A usual ratio never falls unless one of its two nets is relearned. It's learned only from fog after both nets' dry starts, and outside their short periods and faults, even those that open later. | A neighbor is only known up to its latest reading, so if it looked sound then and has failed since, those days can be learned from. That raises what's expected. A fault that's never noticed can be learned from too. That relearning takes effect on the right day is only tested. |
+| **A fault never lowers what's expected.** A usual ratio never falls unless one of its two nets is relearned. It's learned only from fog that comes after both nets' dry starts, that both have been read for, and that's outside their certainly short periods and their faults, even those that open later. | A period that only looked short can be learned from, once later readings outweigh it. A fault that's never noticed can be learned from too. That relearning takes effect on the right day is only tested. |
 | **A dry start takes lasting fog.** A day only counts as dry if some net caught under a quarter of what it later reached at three readings that cover twelve days. | Working out those daily catches is only tested. That dry starts are found, that most nets have to agree, the four-week window, and that a freak period erases no case are too. |
 | **One bad reading never opens a fault.** Each fault has three short readings over at least a week, and a certain shortfall in that time. | That one wrong number doesn't make three periods look short is only tested. |
 | **A shortfall that persists does.** A net has a fault once every period that could be graded has been short for three readings and four weeks, and the latest makes that certain. One week will do if two are certain by themselves. It only waits if two periods of the last four weeks had more fog than any before. | That a real tear's periods are found short and certain is only tested, on generated tears, weather and reading days. So is waiting when it should. |

@@ -52,6 +52,10 @@ pub fn Gauge.span(self, first: Size, last: Size) -> Span {
   Span { start: @marks[first].day, end: @marks[last].day }
 }
 
+pub fn Gauge.is_read_until(self, day: Day) -> Bool {
+  @marks.last() is some(mark) and mark.day >= day
+}
+
 spec fn is_between(from: Mark, to: Mark, caught: Catch) -> Bool {
   caught.least.units == to.liters.units - from.liters.units
     and caught.likely == caught.least

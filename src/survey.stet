@@ -239,19 +239,13 @@ fn Watch.forget(edit self, id: NetId, relearned: NetId) {
   }
 }
 
-// Whether the time after this day shows how the net usually does.
-fn Watch.is_typical_since(self, day: Day) -> Bool {
-  claim every span: Span {
-    if result and span.start == day and @is_judged_until(span.end) { @was_typical(span) }
-  }
+fn Watch.is_past_dry_start(self, day: Day) -> Bool { (@dry_until else day) <= day }
 
-  prove every at, mark in @gauge.marks {
-    if 1 <= at <= @track.checks.size {
-      mark.day == @track.checks[at - 1].span.end and mark.day <= track.checked_until(@track.checks)
-    }
-  }
+// Whether this time is known to show how the net usually does.
+fn Watch.is_typical(self, span: Span) -> Bool {
+  claim if result { @was_typical(span) }
 
-  (@dry_until else day) <= day and @track.is_sound_since(day)
+  @is_past_dry_start(span.start) and @track.was_sound(span)
 }
 
 fn Watch.add(edit self, reading: Size, latest: Check) {
@@ -267,7 +261,9 @@ fn Watch.add(edit self, reading: Size, latest: Check) {
   }
 
   @track.add(latest)
-  if @is_typical_since(latest.span.start) { @climate.add(latest.caught, latest.span) }
+  if @is_past_dry_start(latest.span.start) and @track.is_sound_since(latest.span.start) {
+    @climate.add(latest.caught, latest.span)
+  }
 }
 
 fn Watch.caught(self, span: Span) -> Catch {
@@ -438,19 +434,23 @@ fn learn(edit watches: List<Watch>, period: Period) {
 // A lesson starts at each of the net's readings, and lasts until the neighbor's readings match it.
 // Of those that end together, the shortest is learned. Returns false if the neighbor is absent.
 fn learn_from(edit watches: List<Watch>, period: Period, at: Size) -> Bool {
-  proved require is_period_of(watches, period) and is_judged_until(watches, period.end)
   proved require is_fairly_learned(watches)
 
   claim has_only_learned(old watches, watches) and is_fairly_learned(watches)
 
   other = watches[period.net].pairings[at].other
+
+  // Either net may yet turn out to have been faulty after this, so later days have to wait.
+  until = min(watches[period.net].track.settled_until(), watches[other].track.settled_until())
+  last = watches[period.net].gauge.marks.partition_point(mark => mark.day <= until) - 1
+
   var start = watches[period.net].pairings[at].lesson_start, shortest = Lesson.unmatched
-  while start < period.reading {
+  while start < last {
     invariant if shortest is :ready(sample) {
       other < watches.size and is_fair(sample, watches[period.net], watches[other])
     }
 
-    lesson = watches[period.net].lesson_from(watches[other], start, period.reading)
+    lesson = watches[period.net].lesson_from(watches[other], start, last)
     if lesson is :unmatched { break }
     shortest = lesson
     start += 1
@@ -460,7 +460,7 @@ fn learn_from(edit watches: List<Watch>, period: Period, at: Size) -> Bool {
   pairing.lesson_start = start
   if shortest is :ready(sample) { pairing.learn(sample) }
   proof fair_lessons_add_up(old watches, watches)
-  shortest is not :absent
+  shortest is not :absent and watches[other].gauge.is_read_until(period.end)
 }
 
 type Lesson =
@@ -471,10 +471,6 @@ type Lesson =
 
 // What the time between two of the net's readings teaches.
 fn Watch.lesson_from(self, teacher: Watch, first: Size, last: Size) -> Lesson {
-  proved require last < @gauge.marks.size
-  proved require @is_judged_until(@gauge.marks[last].day)
-    and teacher.is_judged_until(@gauge.marks[last].day)
-
   claim if result is :ready(sample) { is_fair(sample, self, teacher) }
   claim if result is :ready(sample) { @has_fog(sample.span) and teacher.has_fog(sample.span) }
 
@@ -488,8 +484,7 @@ fn Watch.lesson_from(self, teacher: Watch, first: Size, last: Size) -> Lesson {
   own = @caught(span)
 
   if own.most is none or other.most is none { return :spoiled }
-  if not @is_typical_since(span.start) { return :spoiled }
-  if not teacher.is_typical_since(span.start) { return :spoiled }
+  if not @is_typical(span) or not teacher.is_typical(span) { return :spoiled }
   if not baseline.is_matched(other) { return :unmatched }
   if own.likely < @climate.dry_limit(span) { return :spoiled }
   if other.likely < teacher.climate.dry_limit(span) { return :spoiled }

@@ -128,10 +128,17 @@ test "one freak wet period erases no case" {
 }
 
 test "a torn net is found, and its neighbors aren't blamed" {
-  site = Hillside { schedule: each(Schedule.all), seed: u8(each(0..10)), noise: 15 }
-  known = site.history((net, day) => if net == 0 and day > 100 { 45 } else { 100 })
-  expect faulty_nets(known) == "A"
-  expect 107 <= of(known)[0].faults[0].opened <= 135
+  schedule = each(Schedule.all)
+  opened = List.filled_by(10, seed => {
+    site = Hillside { schedule, seed: u8(seed), noise: 15 }
+    known = site.history((net, day) => if net == 0 and day > 100 { 45 } else { 100 })
+    expect faulty_nets(known) == "A"
+    of(known)[0].faults[0].opened
+  })
+
+  // On irregular days, about one season in a hundred needs a reading more.
+  expect opened.all(day => 107 <= day <= 141)
+  expect opened.count(day => day > 135) <= Int(schedule is :irregular)
 }
 
 type AnyNet = Int where 0 <= it < 6
@@ -297,10 +304,9 @@ test "a net that's rebuilt smaller or larger is relearned, and then watched agai
   expect of(known)[0].faults[0].opened > 260
 }
 
-// Outvoting takes three learned neighbors. A net that's read daily beside weekly ones looks short
-// on too many days to be learned from, so there's one to spare.
+// Outvoting takes three neighbors.
 test "one neighbor that suddenly catches more is outvoted" {
-  site = Hillside { pipes: [none, none, none, none, none], schedule: each(Schedule.all), days: 160 }
+  site = Hillside { pipes: [none, none, none, none], schedule: each(Schedule.all), days: 160 }
   expect faulty_nets(site.history((net, day) => if net == 1 and day > 110 { 300 } else { 100 }))
     == ""
 }

@@ -58,10 +58,17 @@ pub type Track {
   claim every check in @checks {
     if is_short(check) { check.span.end <= day_of(@last_doubted) }
   }
+  claim every check in @checks {
+    if is_surely_short(check) { check.span.end <= day_of(@last_unreliable) }
+  }
   claim every fault in @faults { faulty_until(fault, @checks) <= day_of(@last_unreliable) }
 
 // A check that looks short can still be the one that confirms a recovery.
 pub spec fn is_short(check: Check) -> Bool { check.verdict is :short and check.usual_since is none }
+
+spec fn is_surely_short(check: Check) -> Bool {
+  is_short(check) and check.sure_since == check.span.start
+}
 
 // Whether this check is short, and so is every later one that could be measured.
 spec fn stays_short(checks: [Check], from: Int) -> Bool {
@@ -125,12 +132,12 @@ pub spec fn Fault.was_over_by(self, day: Int) -> Bool {
   @ending is some(:recovered(until, _) | :relearned(until)) and until <= day
 }
 
-// Whether this time has been judged, and has no part in a short period, a fault or a run that may
-// become one.
+// Whether this time has been judged, and has no part in a certainly short period, a fault or a run
+// that may become one.
 pub spec fn Track.is_cleared(self, span: Span) -> Bool {
   span.end <= checked_until(@checks)
     and every check in @checks {
-      not is_short(check) or check.span.end <= span.start or span.end <= check.span.start
+      not is_surely_short(check) or check.span.end <= span.start or span.end <= check.span.start
     }
     and every fault in @faults { fault.was_over_by(span.start) or span.end <= fault.since }
     and if @streak.run is some(run) { span.end <= run.since }
@@ -169,6 +176,22 @@ pub fn Track.is_sound_since(self, day: Day) -> Bool {
   }
 
   not is_doubted(@streak) and (@last_doubted else day) <= day
+}
+
+// No fault can open that began before this day. It's before any date if nothing has been judged.
+pub fn Track.settled_until(self) -> Int {
+  if @streak.run is some(run) { return run.since }
+  if @checks.last() is some(latest) { latest.span.end } else { Int.min_value() }
+}
+
+// Whether this time is known to be free of faults. It may have readings that looked short, if they
+// were never certain and later ones have outweighed them.
+pub fn Track.was_sound(self, span: Span) -> Bool {
+  claim if result {
+    @is_cleared(span) and every fault in @faults { fault.was_over_by(span.start) }
+  }
+
+  span.end <= @settled_until() and @is_reliable_since(span.start)
 }
 
 // A streak only looks for a recovery while there's a fault.
