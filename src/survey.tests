@@ -127,6 +127,16 @@ test "one freak wet period erases no case" {
   expect tracks[1].is_faulty() and tracks[1].faults == tracks[0].faults
 }
 
+test "a tear is still found after a cloudburst, or after a reading with two zeros too many" {
+  (is_everywhere, freak_day, percent) = each((true, 12, 1000), (false, 30, 10_000))
+  known = Hillside { is_steady: true }.history((net, day) => {
+    if (is_everywhere or net == 0) and freak_day - 3 < day <= freak_day { return percent }
+    if net == 0 and day > 100 { 30 } else { 100 }
+  })
+
+  expect faulty_nets(known) == "A"
+}
+
 test "a torn net is found, and its neighbors aren't blamed" {
   schedule = each(Schedule.all)
   opened = List.filled_by(10, seed => {
