@@ -24,6 +24,13 @@ pub fn Climate.new() -> Climate { Climate {} }
 pub fn Climate.of(daily: Liters, days: Size) -> Climate { Climate { liters: daily * days, days } }
 
 pub fn Climate.add(edit self, liters: Liters, span: Span) {
+  // No one period turns what was an ordinary catch into clear weather.
+  claim every daily: Int {
+    if daily >= 100 and old @days > 0 and daily * old @days >= (old @liters).units {
+      @least_fog(Span { start: 0, end: 1 }) <= daily
+    }
+  }
+
   if liters < @dry_limit(span) { return }
   @liters += liters
   @days += span.days()
