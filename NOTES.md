@@ -21,6 +21,7 @@
 - One bad row refuses the whole command. So does an unknown column, a reading above the tank's capacity, a tank of over 100,000 liters, or a date before 1970 or after tomorrow in UTC.
 - Names are compared without regard to case, and a net and a pipe can't share one.
 - A period is too dry to judge if the neighbors predict under a third of the net's ordinary catch, or under a liter a day. It neither adds to a run of short readings nor ends one.
+- A net's ordinary catch is the average of its sound, foggy periods. After the first, none counts for more than three times the average so far.
 - The periods of a dry start show as "still learning", and a repair in it can't be judged. Afterwards, a net's ordinary catch starts from its first lasting fog.
 - Fog after a `relearn` says nothing about that net's earlier readings. Those readings, and a retired net's, can count toward a dry start but not against it.
 - To open a case, a shortfall has to be certain over two separate spans, or else have lasted four weeks.

@@ -24,17 +24,20 @@ pub fn Climate.new() -> Climate { Climate {} }
 pub fn Climate.of(daily: Liters, days: Size) -> Climate { Climate { liters: daily * days, days } }
 
 pub fn Climate.add(edit self, liters: Liters, span: Span) {
-  // No one period turns what was an ordinary catch into clear weather.
-  claim every daily: Int {
-    if daily >= 100 and old @days > 0 and daily * old @days >= (old @liters).units {
-      @least_fog(Span { start: 0, end: 1 }) <= daily
-    }
+  // No one period turns what was the ordinary catch into clear weather.
+  claim if old @days > 0 {
+    @least_fog(Span { start: 0, end: 1 }) <= (old self).daily().units
   }
 
   if liters < @dry_limit(span) { return }
-  @liters += liters
+
+  // A cloudburst or a slip of the pen counts for three times the ordinary catch at most.
+  @liters += if @days == 0 { liters } else { min(liters, @daily() * 3 * span.days()) }
   @days += span.days()
+  prove if old @days > 0 { @liters.units <= (old self).daily().units * 3 * @days }
 }
+
+fn Climate.daily(self) -> Liters { max(@liters.div(@days, :floor), least_daily_fog) }
 
 // The fewest hundredths of a liter that count as fog.
 pub spec fn Climate.least_fog(self, span: Span) -> Int {
