@@ -69,3 +69,12 @@ pub fn leave_unread(edit known: History, net: NetId, from: Int, to: Int) {
     return
   }
 }
+
+// The net has this tank at its readings from day `from` to day `to`.
+pub fn use_small_tank(edit known: History, net: NetId, capacity: Volume, from: Int, to: Int) {
+  for reading in known.nets[net].tank.readings.filter(made => from <= made.day() <= to) {
+    found = min(reading.found, capacity)
+    _ = known.nets[net].tank.forget(reading.date)
+    _ = known.nets[net].tank.record(Reading { ..reading, found, capacity })
+  }
+}

@@ -237,6 +237,24 @@ test "a torn net is found when all its neighbors overflow" {
   expect faulty_nets(known) == "A"
 }
 
+test "larger tanks don't turn the time of the overflowing ones into a dry start" {
+  var known = Hillside { pipes: List.filled_by(7, _ => none), is_steady: true }.history(
+    (net, day) => if net == 0 and day > 60 { 40 } else { 100 }
+  )
+
+  for net in 3..7 { hillside.use_small_tank(edit known, net, 50, 0, 120) }
+  expect faulty_nets(known) == "A"
+}
+
+test "a season of overflows doesn't make the next dry spell pass for fog" {
+  var known = Hillside { days: 300, is_steady: true }.history((net, day) => {
+    if day <= 210 { 100 } else if net == 0 { 10 } else { 20 }
+  })
+
+  hillside.use_small_tank(edit known, 0, 90, 20, 210)
+  expect faulty_nets(known) == ""
+}
+
 test "a broken pipe isn't taken for a dry spell, even if it has most of the nets" {
   site = Hillside { pipes: ["main", "main", "main", "main", none], schedule: each(Schedule.all) }
   known = site.history((net, day) => if net < 4 and day > 100 { 0 } else { 100 })
