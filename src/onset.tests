@@ -71,3 +71,15 @@ test "readings from before a relearn don't count against a dry start" {
   relearned = Net { ..net_of([8, 8, 400, 400, 400]), relearn_dates: [Date.from_day_number(8)] }
   expect dry_until([net_of([8, 8, 400, 400, 400]), relearned]) == 8
 }
+
+test "in steady fog, no tanks that overflow make a dry start" (kept: [Volume?; 8]) {
+  var net = net_of(List.filled(12, Volume(400)))
+  for at, liters in kept {
+    found = min(liters else continue, 400)
+    date = Date.from_day_number(4 * at + 4)
+    _ = net.tank.forget(date)
+    _ = net.tank.record(Reading { date, found, left: 0, overflowed: true, capacity: 5000 })
+  }
+
+  expect dry_until([net]) is none
+}

@@ -260,6 +260,12 @@ fn Watch.add(edit self, reading: Size, latest: Check) {
     @climate == old @climate
   }
 
+  // An overflow never lowers it.
+  claim if latest.is_minimum {
+    one_day = Span { start: 0, end: 1 }
+    @climate.least_fog(one_day) >= (old @climate).least_fog(one_day)
+  }
+
   @track.add(latest)
   if @is_past_dry_start(latest.span.start) and @track.is_sound_since(latest.span.start) {
     @climate.add(latest.caught, latest.span)
