@@ -20,7 +20,7 @@ const window_days = 28
 fn is_trickle(daily: Liters, fog: Liters) -> Bool { daily * fog_factor < fog }
 
 // `best_fog` is the highest daily catch that the net had in lasting fog, from this period on.
-type Period { span: Span, daily: Liters, best_fog: Liters = 0 } where daily >= 0
+type Period { span: Span, daily: Liters, is_minimum: Bool, best_fog: Liters = 0 } where daily >= 0
 
 fn Period.is_dry(self) -> Bool { is_trickle(@daily, @best_fog) }
 
@@ -70,7 +70,8 @@ fn lives_of(net: Net) -> List<List<Period>> {
     span = source.span(at - 1, at)
     daily = span.per_day(source.marks[at].liters - source.marks[at - 1].liters)
     life = net.relearn_dates.count(date => date.day_number() < span.end)
-    lives[life].push(Period { span, daily })
+    is_minimum = source.marks[at].minimums > source.marks[at - 1].minimums
+    lives[life].push(Period { span, daily, is_minimum })
   }
 
   for edit periods in lives { look_ahead(edit periods) }
@@ -93,7 +94,8 @@ fn look_ahead(edit periods: List<Period>) {
   }
 }
 
-// For each day, how many more nets found the next 24 hours dry than didn't.
+// For each day, how many more nets found the next 24 hours dry than didn't. A day is left out if
+// none could tell.
 pub type Weather { dry_votes: Map<Day, Int> }
 
 pub fn Weather.new(nets: [Net]) -> Weather {
@@ -106,6 +108,8 @@ pub fn Weather.new(nets: [Net]) -> Weather {
       // A net that's gone may have missed the fog, so it can't deny that a day was dry.
       is_gone = net.setup.is_retired or life < net.relearn_dates.size
       for period in periods {
+        // A tank that spilled or leaked can show fog, but not the lack of it.
+        if period.is_minimum and period.is_dry() { continue }
         vote = if period.is_dry() { 1 } else if is_gone { 0 } else { -1 }
         for day in period.span.start..period.span.end {
           prove vote <= 0 or is_trickle_on(day, periods)
@@ -132,7 +136,16 @@ pub fn Weather.dry_start(self, net: Net, life: Size) -> DryStart? {
   // By the last day of the net's first period, those that went up with it are being read too.
   start = (try periods.first()).span.end - 1
   var until = start
-  while @dry_votes.get(until) is some(votes) and votes > 0 { until += 1 }
+  last = try @dry_votes.keys().max()
+  prove every day, _ in @dry_votes { day <= last }
+  for day in start..last + 1 {
+    invariant until == start or @is_dry_on(until - 1)
+    invariant until == day or not @is_dry_on(until)
+
+    votes = @dry_votes.get(day) else continue
+    if votes <= 0 { break }
+    until = day + 1
+  }
 
   if until == start { return none }
 

@@ -83,3 +83,11 @@ test "in steady fog, no tanks that overflow make a dry start" (kept: [Volume?; 8
 
   expect dry_until([net]) is none
 }
+
+test "a dry start goes on through days that no net can tell about" {
+  var net = net_of([8, 8, 8, 400, 400, 400])
+  spilled = Reading { ..net.tank.readings[each(1, 2)], overflowed: true }
+  _ = net.tank.forget(spilled.date)
+  _ = net.tank.record(spilled)
+  expect dry_until([net]) == 12
+}

@@ -267,8 +267,12 @@ fn Watch.add(edit self, reading: Size, latest: Check) {
   }
 
   @track.add(latest)
-  if @is_past_dry_start(latest.span.start) and @track.is_sound_since(latest.span.start) {
-    @climate.add(latest.caught, latest.span)
+  span = latest.span
+  if not @is_past_dry_start(span.start) or not @track.is_sound_since(span.start) { return }
+  if latest.is_minimum {
+    @climate.add_minimum(latest.caught, span)
+  } else {
+    @climate.add(latest.caught, span)
   }
 }
 

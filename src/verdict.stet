@@ -37,6 +37,22 @@ pub fn Climate.add(edit self, liters: Liters, span: Span) {
   prove if old @days > 0 { @liters.units <= (old self).daily().units * 3 * @days }
 }
 
+// The net caught this or more, so it can only raise the ordinary catch.
+pub fn Climate.add_minimum(edit self, liters: Liters, span: Span) {
+  spec one_day = Span { start: 0, end: 1 }
+  claim @least_fog(one_day) >= (old self).least_fog(one_day)
+
+  if @days > 0 and liters <= @daily() * span.days() { return }
+  spec third = if @days == 0 { 0 } else { @liters.units.floor_div(3 * @days) }
+  prove if @days > 0 {
+    3 * third <= @daily().units and 3 * third * @days <= @liters.units
+  }
+
+  prove if @days > 0 { 3 * third * span.days() <= @daily().units * span.days() }
+  @add(liters, span)
+  prove if old @days > 0 { 3 * third * @days <= @liters.units }
+}
+
 fn Climate.daily(self) -> Liters { max(@liters.div(@days, :floor), least_daily_fog) }
 
 // The fewest hundredths of a liter that count as fog.

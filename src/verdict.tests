@@ -44,3 +44,12 @@ test "a long dry season doesn't turn a trickle into ordinary fog" {
   for _ in 0..30 { climate.add(20, week) }
   expect climate.dry_limit(week) == 210
 }
+
+test "an overflow can raise the ordinary catch, and a freak counts for three times it" {
+  week = Span { start: 0, end: 7 }
+  var climate = Climate.of(90, 7)
+  climate.add_minimum(400, week)
+  expect climate.dry_limit(week) == 210
+  climate.add_minimum(each(1890, 90_000), week)
+  expect climate.dry_limit(week) == 420
+}

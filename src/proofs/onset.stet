@@ -27,6 +27,7 @@ spec fn looks_ahead_to_lasting_fog(periods: [Period]) -> Bool {
 spec fn is_trickle_on(day: Int, periods: [Period]) -> Bool {
   any at, period in periods {
     period.span.start <= day < period.span.end
+      and not period.is_minimum
       and period.daily.units * 4 < period.best_fog.units
       and is_lasting(period.best_fog.units, periods[at..])
   }
