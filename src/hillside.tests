@@ -78,3 +78,10 @@ pub fn use_small_tank(edit known: History, net: NetId, capacity: Volume, from: I
     _ = known.nets[net].tank.record(Reading { ..reading, found, capacity })
   }
 }
+
+// The net has no readings before this day.
+pub fn put_up(edit known: History, net: NetId, day: Int) {
+  for earlier in 0..day {
+    _ = known.nets[net].tank.forget(Date.from_day_number(earlier))
+  }
+}

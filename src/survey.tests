@@ -97,6 +97,16 @@ test "nets that start out in a later dry spell aren't learned from it" {
   expect faulty_nets(known) == ""
 }
 
+// E and F are put up on day 102, and the dry spell that began on day 90 isn't over.
+test "nor do they get a case while it lasts" {
+  var known = Hillside { days: 220, is_steady: true }.history((net, day) => {
+    if day <= 90 { 100 } else if net == 5 and day > 150 { 2 } else { 5 }
+  })
+
+  for net in 4..6 { hillside.put_up(edit known, net, 102) }
+  expect faulty_nets(known) == ""
+}
+
 test "a freak wet period in or just after a dry start doesn't hide the real fog" {
   site = Hillside { schedule: each(Schedule.all), seed: each(1, 2, 3), days: 260 }
   freak_day = each(30, 60, 64)
