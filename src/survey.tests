@@ -107,6 +107,29 @@ test "nor do they get a case while it lasts" {
   expect faulty_nets(known) == ""
 }
 
+type Start = original | put_up(DryDays) | relearned(DryDays)
+
+test "no trickle gives a case to nets that start out beside two that have known fog" (
+  schedule: Schedule,
+  seed: u8,
+  starts: [Start; 4],
+  monthly_trickle: [[Trickle; 6]; 8],
+) {
+  var known = Hillside { schedule, seed, days: 359 }.history((net, day) => {
+    if day < 120 { real_fog } else { monthly_trickle[day / 30 - 4][net] }
+  })
+
+  for net, start in starts {
+    match start {
+      :original => {}
+      :put_up(day) => hillside.put_up(edit known, net, 120 + day)
+      :relearned(day) => known.nets[net].relearn_dates.push(time.Date.from_day_number(120 + day))
+    }
+  }
+
+  expect faulty_nets(known) == ""
+}
+
 test "a freak wet period in or just after a dry start doesn't hide the real fog" {
   site = Hillside { schedule: each(Schedule.all), seed: each(1, 2, 3), days: 260 }
   freak_day = each(30, 60, 64)
