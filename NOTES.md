@@ -22,7 +22,8 @@
 - Names are compared without regard to case, and a net and a pipe can't share one.
 - A period is too dry to judge if the neighbors predict under a third of the net's ordinary catch, or under a liter a day. It neither adds to a run of short readings nor ends one.
 - A net's ordinary catch is the average of its sound, foggy periods. After the first, none counts for more than three times the average so far.
-- The periods of a dry start show as "still learning", and a repair in it can't be judged. Afterwards, a net's ordinary catch starts from its first lasting fog.
+- A net that isn't learned yet has too little fog if most of the nearest five that are learned do.
+- Other periods of a dry start show as "still learning", and a repair in it can't be judged. Afterwards, a net's ordinary catch starts from its first lasting fog.
 - A reading that gives only a minimum can count against a dry start, but not toward it.
 - Fog after a `relearn` says nothing about that net's earlier readings. Those readings, and a retired net's, can count toward a dry start but not against it.
 - To open a case, a shortfall has to be certain over two separate spans, or else have lasted four weeks.

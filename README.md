@@ -63,7 +63,7 @@ An overflow at one reading in ten left the medians for a full repair as they are
 While that's undecided, a new case waits until the new fog is four weeks old. That happens if two of its readings had more fog than any before, and over four times the average so far. Further records renew the wait, and the case opens at the first certainly short reading after it.
 
 The rule knows only proportions, and that's its limit:
-- Until lasting fog has come, a trickle of over a liter a day passes for fog, and can open a case. The fog then withdraws it.
+- Until lasting fog has come, a trickle of over a liter a day passes for fog, and can open a case. The fog then withdraws it. Nets that are put up or relearned later are spared this, while older ones are being read beside them.
 - A start that reaches a quarter of the later fog counts as fog. If it gives a net a false case, `relearn` the net.
 - If lasting fog ever brings more than four times the catch of *every* period before it, they all count as a dry start. Their cases go, and a net that's still torn is taken to be a small one.
 

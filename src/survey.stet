@@ -239,6 +239,8 @@ fn Watch.forget(edit self, id: NetId, relearned: NetId) {
   }
 }
 
+fn Watch.has_learned(self) -> Bool { @pairings.any(pairing => pairing.baseline.usual is not none) }
+
 fn Watch.is_past_dry_start(self, day: Day) -> Bool { (@dry_until else day) <= day }
 
 // Whether this time is known to show how the net usually does.
@@ -267,6 +269,7 @@ fn Watch.add(edit self, reading: Size, latest: Check) {
   }
 
   @track.add(latest)
+  if latest.verdict is :dry { return }
   span = latest.span
   if not @is_past_dry_start(span.start) or not @track.is_sound_since(span.start) { return }
   if latest.is_minimum {
@@ -312,14 +315,32 @@ fn check(watches: [Watch], period: Period) -> Check {
   own = watch.caught(span)
   unjudged = Check { span, caught: own.least, is_minimum: own.most is none, verdict: :learning }
   expected = expected_of(watches, watch, span) else {
-    has_learned = watch.pairings.any(pairing => pairing.baseline.usual is not none)
-    return if has_learned { Check { ..unjudged, verdict: :no_neighbor } } else { unjudged }
+    if watch.has_learned() { return Check { ..unjudged, verdict: :no_neighbor } }
+    if is_dry_around(watches, watch, span) { return Check { ..unjudged, verdict: :dry } }
+    return unjudged
   }
 
   judged = verdict.judge(own, expected, watch.climate.dry_limit(span))
   sure_since = find_sure_since(watches, period, judged)
   usual_since = find_usual_since(watches, period, judged)
   Check { ..unjudged, expected: expected.likely, verdict: judged, sure_since, usual_since }
+}
+
+// A new net can't tell a trickle from fog, so it goes by the nearest of those that have learned to.
+fn is_dry_around(watches: [Watch], watch: Watch, span: Span) -> Bool {
+  var asked = 0, dry = 0
+  for pairing in watch.pairings {
+    witness = watches[pairing.other]
+    if not witness.track.is_reliable() or not witness.has_learned() { continue }
+    caught = witness.gauge.during(span) else continue
+    is_dry = caught.likely < witness.climate.dry_limit(span)
+    if is_dry and caught.most is none { continue }
+    asked += 1
+    if is_dry { dry += 1 }
+    if asked == max_witnesses { break }
+  }
+
+  dry * 2 > asked
 }
 
 // Nets on the same pipe are only asked if no others can say. With `is_strict`, a neighbor has to
@@ -496,6 +517,7 @@ fn Watch.lesson_from(self, teacher: Watch, first: Size, last: Size) -> Lesson {
   if own.most is none or other.most is none { return :spoiled }
   if not @is_typical(span) or not teacher.is_typical(span) { return :spoiled }
   if not baseline.is_matched(other) { return :unmatched }
+  if @track.checks[first..last].all(checked => checked.verdict is :dry) { return :spoiled }
   if own.likely < @climate.dry_limit(span) { return :spoiled }
   if other.likely < teacher.climate.dry_limit(span) { return :spoiled }
   :ready(Sample { span, ratio: baseline.ratio(own.likely, other.likely) })
