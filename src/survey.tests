@@ -319,6 +319,17 @@ test "a fault doesn't lower what's expected, however slowly it comes or long it 
     == of(sound)[0].checks.map(checked => checked.expected)
 }
 
+// A wears to 75% and then to 55%. In between, three nets are put up beside it.
+test "new neighbors don't lower what's expected of a worn net" {
+  site = Hillside { pipes: List.filled_by(6, _ => none), days: 300, is_steady: true }
+  var known = site.history((net, day) => {
+    if net != 0 or day < 60 { 100 } else if day < 150 { 75 } else { 55 }
+  })
+
+  for net in 3..6 { hillside.put_up(edit known, net, 90) }
+  expect faulty_nets(known) == "A"
+}
+
 // B is torn for most of a year, and then mended.
 test "a neighbor's fault doesn't raise what's expected, between its readings either" {
   site = Hillside {
