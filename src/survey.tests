@@ -330,6 +330,25 @@ test "new neighbors don't lower what's expected of a worn net" {
   expect faulty_nets(known) == "A"
 }
 
+type LowPercent = Int where 60 <= it < 85
+
+test "whenever they're put up, a net that's below its usual yield is still due all of it" (
+  seed: u8,
+  percent: LowPercent,
+  put_up_after: [u8; 4],
+) {
+  site = Hillside { pipes: List.filled_by(6, _ => none), seed, days: 300 }
+  var known = site.history((net, day) => if net == 0 and day > 60 { percent } else { 100 })
+  for at, days in put_up_after { hillside.put_up(edit known, at + 1, 60 + days) }
+
+  sound = site.history((_, _) => 100).nets[0].tank.readings
+  for at, checked in of(known)[0].checks {
+    if checked.span.end > 60 {
+      expect ((checked.expected else 0) - sound[at + 1].found).abs() < 1
+    }
+  }
+}
+
 // B is torn for most of a year, and then mended.
 test "a neighbor's fault doesn't raise what's expected, between its readings either" {
   site = Hillside {
