@@ -487,11 +487,23 @@ fn learn_from(edit watches: List<Watch>, period: Period, at: Size) -> Bool {
     start += 1
   }
 
+  is_new = watches[period.net].pairings[at].baseline.usual is none
+  if is_new and shortest is :ready(sample) and is_poor_start(watches, watches[period.net], sample) {
+    shortest = :spoiled
+  }
+
   edit pairing = watches[period.net].pairings[at]
   pairing.lesson_start = start
   if shortest is :ready(sample) { pairing.learn(sample) }
   proof fair_lessons_add_up(old watches, watches)
   shortest is not :absent and watches[other].gauge.is_read_until(period.end)
+}
+
+// The first lessons set a usual ratio by themselves, so they're held to a higher standard.
+fn is_poor_start(watches: [Watch], watch: Watch, sample: Sample) -> Bool {
+  // A new neighbor would take a net that the others know to be low for a small one.
+  expected_of(watches, watch, sample.span) is some(expected)
+    and verdict.grade(watch.caught(sample.span).likely, expected.likely) is not :usual
 }
 
 type Lesson =
