@@ -383,6 +383,21 @@ test "one bad reading doesn't open a fault" {
   expect faulty_nets(with_one_empty_tank(each(Schedule.all), u8(each(0..256)))) == ""
 }
 
+// The net's first reading after this day is written down this many times too high.
+fn with_one_high_reading(site: Hillside, net: NetId, day: Int, times: Int) -> History {
+  var known = site.history((_, _) => 100)
+  real = known.nets[net].tank.readings.first_where(reading => reading.day() > day)
+    else panic("there are readings until the end")
+  reading = tank.Reading { ..real, found: real.found * times }
+  _ = known.add([history.Entry { net, reading }], replace: true)
+  known
+}
+
+test "nor does one that's too high, while the net is being learned" {
+  site = Hillside { schedule: :in_turns, days: 250, is_steady: true }
+  expect faulty_nets(with_one_high_reading(site, 0, 15, 4)) == ""
+}
+
 test "a net that's rebuilt smaller or larger is relearned, and then watched again" {
   site = Hillside { pipes: [none, none], schedule: each(Schedule.all), days: 330 }
   size = each(50, 300)
