@@ -398,6 +398,19 @@ test "nor does one that's too high, while the net is being learned" {
   expect faulty_nets(with_one_high_reading(site, 0, 15, 4)) == ""
 }
 
+type EarlyWeek = Int where 1 <= it <= 8
+
+test "no reading of the first weeks opens a fault by an extra zero" (
+  seed: u8,
+  net: AnyNet,
+  week: EarlyWeek,
+) {
+  for schedule in Schedule.all {
+    site = Hillside { schedule, seed, days: 200 }
+    expect faulty_nets(with_one_high_reading(site, net, 7 * week, 10)) == ""
+  }
+}
+
 test "a net that's rebuilt smaller or larger is relearned, and then watched again" {
   site = Hillside { pipes: [none, none], schedule: each(Schedule.all), days: 330 }
   size = each(50, 300)
