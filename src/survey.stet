@@ -280,7 +280,7 @@ fn Watch.add(edit self, reading: Size, latest: Check) {
 }
 
 fn Watch.caught(self, span: Span) -> Catch {
-  @gauge.during(span) else panic("the span is between the net's own readings")
+  @gauge.during(span) else panic("the net's readings cover the span")
 }
 
 // The period that ends with one of a net's readings. Its first reading ends none.
@@ -488,7 +488,7 @@ fn learn_from(edit watches: List<Watch>, period: Period, at: Size) -> Bool {
   }
 
   is_new = watches[period.net].pairings[at].baseline.usual is none
-  if is_new and shortest is :ready(sample) and is_poor_start(watches, watches[period.net], sample) {
+  if is_new and shortest is :ready(sample) and is_poor_start(watches, period.net, other, sample) {
     shortest = :spoiled
   }
 
@@ -500,10 +500,27 @@ fn learn_from(edit watches: List<Watch>, period: Period, at: Size) -> Bool {
 }
 
 // The first lessons set a usual ratio by themselves, so they're held to a higher standard.
-fn is_poor_start(watches: [Watch], watch: Watch, sample: Sample) -> Bool {
+fn is_poor_start(watches: [Watch], net: NetId, other: NetId, sample: Sample) -> Bool {
+  watch = watches[net]
+
+  // Lessons overlap where reading days differ, so one wrong number could be in all of them.
+  if watch.rests_on_one_reading(watches[other], sample) { return true }
+
   // A new neighbor would take a net that the others know to be low for a small one.
   expected_of(watches, watch, sample.span) is some(expected)
     and verdict.grade(watch.caught(sample.span).likely, expected.likely) is not :usual
+}
+
+// Whether, without one of the net's readings, the rest of a lesson would be short by its own ratio.
+fn Watch.rests_on_one_reading(self, teacher: Watch, sample: Sample) -> Bool {
+  own = @caught(sample.span).likely
+  other = teacher.caught(sample.span).likely
+  @track.checks.any(checked => {
+    if checked.span.start < sample.span.start or checked.span.end > sample.span.end { return false }
+    rest = other - teacher.caught(checked.span).likely
+    rest > 0
+      and baseline.ratio(own - checked.caught, rest) * 100 < sample.ratio * verdict.short_percent
+  })
 }
 
 type Lesson =
