@@ -411,6 +411,17 @@ test "no reading of the first weeks opens a fault by an extra zero" (
   }
 }
 
+test "nor does a neighbor's extra zero, where there are too few neighbors to outvote it" {
+  site = Hillside {
+    pipes: [none, none, none],
+    schedule: :in_turns,
+    seed: u8(each(0..40)),
+    days: 200,
+  }
+
+  expect faulty_nets(with_one_high_reading(site, 0, 120, 10)) == ""
+}
+
 test "a net that's rebuilt smaller or larger is relearned, and then watched again" {
   site = Hillside { pipes: [none, none], schedule: each(Schedule.all), days: 330 }
   size = each(50, 300)
