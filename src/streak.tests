@@ -55,3 +55,24 @@ test "a recovery takes two usual readings that are borne out" {
 test "a reading that surely isn't short ends a shortfall, though it mayn't be usual" {
   expect established_after(:shortfall, "SSOS") is none
 }
+
+type UsualCatch = Liters where 100 <= it <= 200
+
+test "no shortfall is deep enough to outlast a return to the usual yield" (
+  wrongly_due: [units.Volume; 2],
+  later: [UsualCatch; 3],
+) {
+  // Two weeks are short, three look usual, and then one looks short by chance.
+  var weeks = List<(Liters, Liters)>()
+  for due in wrongly_due { weeks.push((100, 200 + due)) }
+  for caught in later { weeks.push((caught, 100)) }
+  weeks.push((60, 100))
+
+  var streak = Streak { trend: :shortfall }
+  for week, (caught, expected) in weeks {
+    span = Span { start: 7 * week, end: 7 * week + 7 }
+    graded = verdict.grade(caught, expected)
+    sure_since: Day? = if graded is :short { 0 } else { none }
+    expect streak.add(Check { span, caught, expected, verdict: graded, sure_since }) is none
+  }
+}
