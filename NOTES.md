@@ -3,6 +3,7 @@
 ## Open questions about the spec
 - **Where does a dry start end?** Readings can't tell a trickle that's followed by fog from fog that's followed by a far wetter season, so rules 1 and 3 can clash. README.md gives the line that was chosen, a quarter of later lasting fog, and what it costs on each side. It wasn't tried on real readings.
 - **Is a very wet first period a freak, or the only real fog?** If a history begins with one period of about ten times what follows, rules 1 and 5 clash. Rule 1 wins: the rest is taken for a dry season, and no net is judged until it's relearned.
+- **Is one certain shortfall and four weeks enough for a case?** It is now, since a second could take months where reading days differ. The cost is an exception to rule 5: with one or two neighbors and mismatched days, about one tenfold reading in 100 gives a neighbor a case, which closes by itself.
 
 ## Rules that must always hold
 1. A dry spell over the whole hillside never opens a case, whichever days the tanks are read on, and even when the history begins with it. Once later readings show a dry start, it sets nothing that's expected of any net.
@@ -27,7 +28,7 @@
 - A reading that gives only a minimum can count against a dry start, but not toward it.
 - Fog after a `relearn` says nothing about that net's earlier readings. Those readings, and a retired net's, can count toward a dry start but not against it.
 - To open a case, a shortfall has to be certain over two separate spans, or else have lasted four weeks.
-- A usual reading that certainly isn't short ends a run of short readings, and `show` gives it no `?`. That's less than it takes to close a case.
+- A usual reading that certainly isn't short ends a run of short readings, and `show` gives it no `?`. So does a usual yield over a week or more since the last short reading. That's less than it takes to close a case.
 - A net with an open case or a certain shortfall isn't used to judge others. Nor are its readings from that time used later to confirm another's recovery.
 - Nothing is learned from a net's cases or certain shortfalls. Other short readings, and the days since its latest reading, wait until later readings clear them.
 - A net doesn't start learning from a new neighbor while its others put it under 85%, nor from a stretch that would be short without one of its readings.

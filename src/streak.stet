@@ -54,10 +54,12 @@ pub data Run {
   sure_spans: Size = 0,                   // How many spans that don't overlap surely show it.
   sure_until: Day,                        // Where the last of those ends.
   last_two: (Day?, Day?) = (none, none),  // When the latest two of `readings` began.
+  pause: Tally = Tally {},                // The checks after the latest of them.
 }
 
 fn Run.count(edit self, reading: Span, shown_since: Day?) {
   @readings += 1
+  @pause = Tally {}
   @last_two = (@last_two.1, reading.start)
   if shown_since is some(start) and start >= @sure_until {
     @sure_spans += 1
@@ -115,12 +117,16 @@ pub fn Streak.add(edit self, check: Check) -> Run? {
 
   var run = @run else Run { since: check.span.start, sure_until: check.span.start }
   run.tally.add(check)
+  run.pause.add(check)
   if check.verdict == @trend.verdict {
     run.count(check.span, check.shows_since(@trend))
   } else {
     // A verdict that isn't sure may only come from mismatched days, so the run can outweigh it.
     is_sure = check.sure_since is some(sure) and sure >= run.since
-    if is_sure or run.tally.grade() != @trend.verdict {
+
+    // But one wrong number could outweigh any, so a week of usual yield ends a shortfall too.
+    has_passed = @trend is :shortfall and run.pause.days >= 7 and run.pause.grade() is :usual
+    if is_sure or has_passed or run.tally.grade() != @trend.verdict {
       @run = none
       return none
     }

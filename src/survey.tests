@@ -400,18 +400,25 @@ test "nor does one that's too high, while the net is being learned" {
 
 type EarlyWeek = Int where 1 <= it <= 8
 
-test "no reading of the first weeks opens a fault by an extra zero" (
+test "an extra zero in the first weeks gives its net no fault, and no net a lasting one" (
   seed: u8,
   net: AnyNet,
   week: EarlyWeek,
 ) {
   for schedule in Schedule.all {
-    site = Hillside { schedule, seed, days: 200 }
-    expect faulty_nets(with_one_high_reading(site, net, 7 * week, 10)) == ""
+    tracks = of(with_one_high_reading(Hillside { schedule, seed, days: 200 }, net, 7 * week, 10))
+    expect tracks[net].faults.is_empty() and not tracks.any(followed => followed.is_faulty())
   }
 }
 
-test "nor does a neighbor's extra zero, where there are too few neighbors to outvote it" {
+// A has only just been learned, and looks short by chance before and after. See NOTES.md.
+test "with bad luck in the reading days, it can give a neighbor a fault that passes" {
+  site = Hillside { schedule: :irregular, seed: 55, days: 200 }
+  expect of(with_one_high_reading(site, 5, 56, 10))[0].faults.map(fault => fault.ending)
+    is [some(:recovered(_, _))]
+}
+
+test "otherwise it opens none, even where there are too few neighbors to outvote it" {
   site = Hillside {
     pipes: [none, none, none],
     schedule: :in_turns,
