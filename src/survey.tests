@@ -471,6 +471,13 @@ test "neighbors that are never read don't keep a net from being learned" {
   expect faulty_nets(known) == "A"
 }
 
+test "nor do eight that always overflow" {
+  site = Hillside { pipes: List.filled_by(11, _ => none), is_steady: true }
+  var known = site.history((net, day) => if net == 0 and day > 100 { 50 } else { 100 })
+  for net in 1..=8 { hillside.use_small_tank(edit known, net, 10, 0, 150) }
+  expect faulty_nets(known) == "A"
+}
+
 test "a reading on the day of a relearn is judged by what was learned before" {
   var known = Hillside {}.history((_, _) => 100)
   known.relearn("A", time.Date.from_day_number(90))
