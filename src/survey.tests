@@ -478,6 +478,20 @@ test "nor do eight that always overflow" {
   expect faulty_nets(known) == "A"
 }
 
+type Useless = overflowing | empty
+
+test "one good neighbor is enough, behind any useless ones" (seed: u8, nearer: [Useless; 10]) {
+  var known = Hillside { pipes: List.filled_by(12, _ => none), seed }.history((net, day) => {
+    if nearer.get(net - 1) is some(:empty) { 0 } else if net == 0 and day > 100 { 50 } else { 100 }
+  })
+
+  for at, kind in nearer {
+    if kind is :overflowing { hillside.use_small_tank(edit known, at + 1, 1, 0, 150) }
+  }
+
+  expect faulty_nets(known) == "A"
+}
+
 test "a reading on the day of a relearn is judged by what was learned before" {
   var known = Hillside {}.history((_, _) => 100)
   known.relearn("A", time.Date.from_day_number(90))
