@@ -463,7 +463,7 @@ fn learn(edit watches: List<Watch>, period: Period) {
 }
 
 // A lesson starts at each of the net's readings, and lasts until the neighbor's readings match it.
-// Of those that end together, the shortest is learned. Returns false if the neighbor is absent.
+// Of those that end together, the shortest is learned. Returns false if the neighbor is no use.
 fn learn_from(edit watches: List<Watch>, period: Period, at: Size) -> Bool {
   proved require is_fairly_learned(watches)
 
@@ -496,7 +496,7 @@ fn learn_from(edit watches: List<Watch>, period: Period, at: Size) -> Bool {
   pairing.lesson_start = start
   if shortest is :ready(sample) { pairing.learn(sample) }
   proof fair_lessons_add_up(old watches, watches)
-  shortest is not :absent and watches[other].gauge.is_read_until(period.end)
+  shortest is not :useless and watches[other].gauge.is_read_until(period.end)
 }
 
 // The first lessons set a usual ratio by themselves, so they're held to a higher standard.
@@ -526,8 +526,8 @@ fn Watch.rests_on_one_reading(self, teacher: Watch, sample: Sample) -> Bool {
 type Lesson =
   | ready(Sample)
   | unmatched  // The reading days don't line up well enough yet, so the lesson goes on.
-  | spoiled    // One of the nets was dry, overflowed or looked faulty.
-  | absent     // The neighbor has no readings for this time.
+  | spoiled    // The net was dry, overflowed or faulty, so no other neighbor would do better.
+  | useless    // The neighbor was, or has no readings for this time.
 
 // What the time between two of the net's readings teaches.
 fn Watch.lesson_from(self, teacher: Watch, first: Size, last: Size) -> Lesson {
@@ -540,14 +540,14 @@ fn Watch.lesson_from(self, teacher: Watch, first: Size, last: Size) -> Lesson {
   }
 
   span = @gauge.span(first, last)
-  other = teacher.gauge.during(span) else return :absent
   own = @caught(span)
+  if own.most is none or not @is_typical(span) { return :spoiled }
 
-  if own.most is none or other.most is none { return :spoiled }
-  if not @is_typical(span) or not teacher.is_typical(span) { return :spoiled }
+  other = teacher.gauge.during(span) else return :useless
+  if other.most is none or not teacher.is_typical(span) { return :useless }
   if not baseline.is_matched(other) { return :unmatched }
   if @track.checks[first..last].all(checked => checked.verdict is :dry) { return :spoiled }
   if own.likely < @climate.dry_limit(span) { return :spoiled }
-  if other.likely < teacher.climate.dry_limit(span) { return :spoiled }
+  if other.likely < teacher.climate.dry_limit(span) { return :useless }
   :ready(Sample { span, ratio: baseline.ratio(own.likely, other.likely) })
 }
