@@ -229,6 +229,19 @@ test "the round says which nets it can't vouch for" with scenarios {
   })
 }
 
+test "the round names a tank whose level keeps falling" with scenarios {
+  with_learned_site(() => {
+    _ = add_weeks(5, [sound, sound, sound])
+    write_file(
+      "a.csv",
+      header + "2020-07-06,A,400,400,\n2020-07-13,A,399,399,\n2020-07-20,A,398,398,\n",
+    )
+    _ = output_of("add --replace a.csv")
+    expect round_lines()
+      == ["Nothing to inspect.", "Less water than was left, so check the tank and net: A"]
+  })
+}
+
 test "clear weather isn't a tear" with scenarios {
   with_learned_site(() => {
     _ = add_weeks(5, [dry, dry, dry, dry])
