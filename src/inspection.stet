@@ -88,6 +88,11 @@ pub table Notice | heading: Str {
 }
 
 pub fn notice(net: Net, followed: Track, latest_day: Day) -> Notice? {
+  // The round is only silent about a net that could be graded at one of its last two readings.
+  claim if result is none {
+    followed.checks.last_items(2).any(check => check.verdict.is_measured)
+  }
+
   reading = net.tank.readings.last() else return :overdue
   if latest_day - reading.day() > overdue_days { return :overdue }
   if reading.is_full() { return :overflowed }
