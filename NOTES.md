@@ -18,7 +18,7 @@
 - A net is on at most one shared pipe, and two nets that drop together are enough to suspect it.
 - A tank's first reading counts toward the totals, but isn't judged, since nobody knows when its period began.
 - A tank that's filled to its capacity counts as overflowing, even if nobody marked it. A reading keeps the capacity that its tank had when it was first added.
-- A level below what was last left in the tank adds no liters, and gives only a minimum.
+- A level below what was last left in the tank adds no liters, and gives only a minimum. It opens no case, but the round names the net.
 - One bad row refuses the whole command. So does an unknown column, a reading above the tank's capacity, a tank of over 100,000 liters, or a date before 1970 or after tomorrow in UTC.
 - Names are compared without regard to case, and a net and a pipe can't share one.
 - A period is too dry to judge if the neighbors predict under a third of the net's ordinary catch, or under a liter a day. It neither adds to a run of short readings nor ends one.

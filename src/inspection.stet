@@ -82,6 +82,7 @@ pub table Notice | heading: Str {
   overdue        | "Not read in the last two weeks"
   overflowed     | "Overflowed, so empty more often"
   short          | "Short, but not yet for long enough to open a case"
+  fell           | "Less water than was left, so check the tank and net"
   dry            | "Too little fog to judge"
   no_neighbor    | "No neighbor to compare with"
   learning       | "Still learning"
@@ -99,14 +100,14 @@ pub fn notice(net: Net, followed: Track, latest_day: Day) -> Notice? {
   if not followed.is_reliable() and not followed.is_faulty() { return :short }
 
   latest = followed.checks.last() else return :learning
-  match latest.verdict {
+  if latest.is_minimum { return :fell }
+
+  // It's normal for one reading to be ahead of the neighbors', so then the one before it speaks.
+  told = if latest.verdict is :no_neighbor { followed.checks.last_items(2)[0] } else { latest }
+  match told.verdict {
     :learning => :learning
     :dry => :dry
-
-    // It's normal for one reading to be ahead of the neighbors'.
-    :no_neighbor if followed.checks.last_items(2).all(check => check.verdict is :no_neighbor) => {
-      :no_neighbor
-    }
-    :no_neighbor | :minimum | :short | :below | :usual => none
+    :no_neighbor | :minimum => :no_neighbor
+    :short | :below | :usual => none
   }
 }
