@@ -53,6 +53,32 @@ fn after_repair(site: Hillside, percent: Int) -> (Outcome, Track) {
   (outcome(known, known.repairs[0], 0, followed), followed)
 }
 
+// Net A is repaired on day 90, in steady fog, and then yields `after(day)` percent.
+fn steady_repair(after: fn(Int) -> Int) -> History {
+  var known = Hillside { days: 300, is_steady: true }.history((net, day) => {
+    if net != 0 or day <= 60 { 100 } else if day <= 90 { 40 } else { after(day) }
+  })
+
+  known.add_repair("A", Date.from_day_number(90), "")
+  known
+}
+
+fn first_outcome(known: History) -> Outcome {
+  outcome(known, known.repairs[0], 0, survey.of(known)[0])
+}
+
+test "two lucky readings don't restore a net that stays at 75%" {
+  known = steady_repair(day => if 201 < day <= 207 { 86 } else { 75 })
+  expect first_outcome(known) is :partly_restored(_)
+}
+
+test "a partial repair keeps its result if the net tears again, or is relearned" {
+  is_relearned = each(false, true)
+  var known = steady_repair(day => if day <= 249 { 78 } else { 20 })
+  if is_relearned { known.relearn("A", Date.from_day_number(249)) }
+  expect first_outcome(known) is :partly_restored(_)
+}
+
 type PoorPercent = Int where 0 <= it < 85
 
 test "no reading days make a net that's under 85% restored or recovered" (
