@@ -79,6 +79,22 @@ test "a partial repair keeps its result if the net tears again, or is relearned"
   expect first_outcome(known) is :partly_restored(_)
 }
 
+type PartialPercent = Int where 71 <= it <= 80
+type LaterPercent = Int where 0 <= it <= 110
+
+test "nothing in the last three weeks overrules half a year of partial yield" (
+  percent: PartialPercent,
+  weeks: [LaterPercent; 3],
+  is_relearned: Bool,
+) {
+  var known = steady_repair(day => if day <= 279 { percent } else { weeks[(day - 280) / 7] })
+  if is_relearned { known.relearn("A", Date.from_day_number(291)) }
+
+  // Whatever the result is, it rests on that half year.
+  expect first_outcome(known) is :partly_restored(tally) | :not_restored(tally)
+    and tally.days >= 189
+}
+
 type PoorPercent = Int where 0 <= it < 85
 
 test "no reading days make a net that's under 85% restored or recovered" (
