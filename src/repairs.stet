@@ -1,6 +1,6 @@
 // Says whether a repair brought back a net's usual yield.
 import ./history { History, NetId, Repair }
-import ./streak { Check, Streak, Tally }
+import ./streak { Check, Run, Streak, Tally }
 import ./track { Track }
 
 pub type Outcome =
@@ -64,13 +64,32 @@ fn outcome_of(checks: [Check]) -> Outcome {
         and any first in checks { first.span.start == run.since }
     }
 
-    if check.verdict is :learning { return :no_baseline }
-    if recovery.add(check) is some(run) { return :restored(run.tally) }
-    if shortfall.add(check) is some(run) { return :not_restored(run.tally) }
+    if check.verdict is :learning { return poor_outcome(tally) else :no_baseline }
     tally.add(check)
+
+    // An erratic net has two usual readings sooner or later, so they have to make up for poor ones.
+    if recovery.add(check) is some(run) {
+      was_poor = poor_outcome(tally_before(run, checks)) is not none
+      if not was_poor or tally.grade() is :usual { return :restored(run.tally) }
+    }
+
+    if shortfall.add(check) is some(run) {
+      earlier = poor_outcome(tally_before(run, checks))
+      if earlier is some(:partly_restored(partial)) { return :partly_restored(partial) }
+      return :not_restored(run.tally)
+    }
   }
 
-  // A yield near a limit may never establish a trend, and mustn't keep the net off the round.
-  if tally.checks < 3 or tally.days < 14 or tally.grade() is :usual { return :waiting }
+  poor_outcome(tally) else :waiting
+}
+
+fn tally_before(run: Run, checks: [Check]) -> Tally {
+  Tally.of(checks.filter(check => check.span.end <= run.since))
+}
+
+// A yield near a limit may never establish a trend, and mustn't keep the net off the round. So
+// after three readings and two weeks, an estimate can fail a repair.
+fn poor_outcome(tally: Tally) -> Outcome? {
+  if tally.checks < 3 or tally.days < 14 or tally.grade() is :usual { return none }
   if tally.grade() is :short { :not_restored(tally) } else { :partly_restored(tally) }
 }

@@ -30,6 +30,12 @@ pub fn Tally.add(edit self, check: Check) {
   @expected += (check.expected else panic("a measured check has an expected yield"))
 }
 
+pub fn Tally.of(checks: [Check]) -> Tally {
+  var tally = Tally {}
+  for check in checks { tally.add(check) }
+  tally
+}
+
 pub fn Tally.lost(self) -> Liters { max(@expected - @caught, 0) }
 
 pub fn Tally.grade(self) -> Verdict { verdict.grade(@caught, @expected) }
