@@ -26,3 +26,19 @@ test "a net is overdue after two weeks" {
   found = notice(known.nets[0], survey.of(known)[0], 150 + days)
   expect (found is some(:overdue)) == (days == 15)
 }
+
+// The job for net A, which is repaired on day 90 and yields `first` percent, and `then` from
+// day 120.
+fn job_after_repair(first: Int, then: Int) -> Job {
+  var known = Hillside { days: 240, is_steady: true }.history((net, day) => {
+    if net != 0 or day <= 60 { 100 } else if day <= 120 { first } else { then }
+  })
+
+  known.add_repair("A", Date.from_day_number(90), "")
+  stops(known, survey.of(known))[0].jobs[0]
+}
+
+test "a net that gives out after a failed repair isn't still said to be at 60%" {
+  tally = job_after_repair(60, 0).tally
+  expect tally.caught.units * 100 / tally.expected.units == 12
+}
