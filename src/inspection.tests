@@ -42,3 +42,11 @@ test "a net that gives out after a failed repair isn't still said to be at 60%" 
   tally = job_after_repair(60, 0).tally
   expect tally.caught.units * 100 / tally.expected.units == 12
 }
+
+type ShortPercent = Int where 0 <= it < 70
+
+test "the round counts every day since a failed repair" (first: ShortPercent, then: ShortPercent) {
+  // A sound net would catch 80 liters a day.
+  tally = job_after_repair(first, then).tally
+  expect (tally.days, tally.caught.units) == (150, 80 * (30 * first + 120 * then))
+}
