@@ -36,5 +36,6 @@
 - Nets on one pipe dropped together if each began to fall short before the other's case opened. They always share a case, so a drop that fits two cases joins them, and a case can list a net twice. When only one of them is still short, the round suspects its mesh.
 - A repair is judged by the periods that start on or after its date, and end by the net's next repair. Until then the net is off the round. A case closes when the yield returns, with or without a repair.
 - Once three readings over two weeks put a repair under 85%, it's only restored if all of its readings together reach 85%. A later tear or `relearn` doesn't undo "partly restored".
+- The round's percentages and losses are averages since the fault began, or since its failed repair.
 - Cases are worked out afresh at each run, from the present positions and pipes, so a late reading or a changed layout can revise them. Reports are as of the latest reading, not today.
 - A retired net keeps its totals and cases, but is left off the round.

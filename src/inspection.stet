@@ -49,9 +49,9 @@ fn job_for(known: History, member: Member, followed: Track) -> Job? {
   latest = tried.last() else return job
   match repairs.outcome(known, latest, member.net, followed) {
     :waiting => none
-    :not_restored(tally) | :partly_restored(tally) => Job {
+    :not_restored(_) | :partly_restored(_) => Job {
       ..job,
-      tally,
+      tally: Tally.of(followed.checks.filter(check => check.span.start >= latest.day())),
       failed_repair: latest.date,
     }
     :restored(_) | :superseded | :no_baseline => job
