@@ -164,6 +164,14 @@ test "a pipe's repair is judged for each of its nets" with scenarios {
   })
 }
 
+test "recording a repair again doesn't erase its note" with scenarios {
+  with_site(() => {
+    _ = output_of("repair A 2020-07-20 --note patched")
+    _ = output_of("repair A 2020-07-20")
+    expect output_of("repairs").ends_with("patched\n")
+  })
+}
+
 // The lines of the round, below its title.
 fn round_lines(options: Str = "") -> List<Text> {
   output = output_of("round {options}")
