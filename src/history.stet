@@ -241,9 +241,14 @@ pub fn History.forget_reading(edit self, name: Str, date: Date) {
 }
 
 // Recording the same repair again only replaces its note.
-pub fn History.add_repair(edit self, typed_place: Str, date: Date, note: Str) {
+pub fn History.add_repair(edit self, typed_place: Str, date: Date, note: Text?) {
+  // Without a note, it changes no repair that's on record.
+  claim if note is none {
+    every repair in old @repairs { @repairs.has(repair) }
+  }
+
   if @find_repair(typed_place, date) is some(at) {
-    @repairs[at].note = note
+    @repairs[at].note = note else ""
     return
   }
 
@@ -256,7 +261,7 @@ pub fn History.add_repair(edit self, typed_place: Str, date: Date, note: Str) {
   }
 
   found = place else fail Refused { reason: "there's no net or pipe called {typed_place}" }
-  @repairs.push(Repair { place: found, date, nets, note })
+  @repairs.push(Repair { place: found, date, nets, note: note else "" })
   @repairs.sort_by(repair => repair.date)
 }
 

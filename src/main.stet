@@ -98,7 +98,7 @@ fn run(options: Options) -> Text {
     }
     :repair(place, date, repair) => {
       history.check_date(date, today)
-      _ = storage.change(path, (edit known) => known.add_repair(place, date, repair.note else ""))
+      _ = storage.change(path, (edit known) => known.add_repair(place, date, repair.note))
       "Recorded. After more readings, `fogwatch repairs` will say whether it worked.\n"
     }
     :repairs => surveyed(storage.load(path), report.repair_list)
