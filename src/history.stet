@@ -240,7 +240,7 @@ pub fn History.forget_reading(edit self, name: Str, date: Date) {
   if not @nets[id].tank.forget(date) { fail Refused { reason: "{name} has no reading for {date}" } }
 }
 
-// Recording the same repair again only replaces its note.
+// Recording the same repair again only replaces its note, if there's a new one.
 pub fn History.add_repair(edit self, typed_place: Str, date: Date, note: Text?) {
   // Without a note, it changes no repair that's on record.
   claim if note is none {
@@ -248,7 +248,7 @@ pub fn History.add_repair(edit self, typed_place: Str, date: Date, note: Text?) 
   }
 
   if @find_repair(typed_place, date) is some(at) {
-    @repairs[at].note = note else ""
+    if note is some(new) { @repairs[at].note = new }
     return
   }
 
