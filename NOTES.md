@@ -31,7 +31,7 @@
 - A usual reading that certainly isn't short ends a run of short readings, and `show` gives it no `?`. So does a usual yield over a week or more since the last short reading. That's less than it takes to close a case.
 - A net with an open case or a certain shortfall isn't used to judge others. Nor are its readings from that time used later to confirm another's recovery.
 - Nothing is learned from a net's cases or certain shortfalls. Other short readings, and the days since its latest reading, wait until later readings clear them.
-- A net doesn't start learning from a new neighbor while its others put it under 85%, nor from a stretch that would be short without one of its readings.
+- A net doesn't start learning from a new neighbor while its others put it under 85%, for certain or over four weeks. A reading that stands out as high goes into one of its first lessons at most.
 - A case that's waiting for new fog doesn't open in clear weather, even after the four weeks. The round lists the net as short meanwhile.
 - Nets on one pipe dropped together if each began to fall short before the other's case opened. They always share a case, so a drop that fits two cases joins them, and a case can list a net twice. When only one of them is still short, the round suspects its mesh.
 - A repair is judged by the periods that start on or after its date, and end by the net's next repair. Until then the net is off the round. A case closes when the yield returns, with or without a repair.

@@ -6,7 +6,7 @@ import ./gauge { Catch, Gauge }
 import ./history { History, Net, NetId }
 import ./neighbors
 import ./onset { DryStart, Weather }
-import ./streak { Check }
+import ./streak { Check, Tally }
 import ./tank { Reading }
 import ./track { Track }
 import ./units { Day, Liters, Span }
@@ -176,6 +176,7 @@ type Pairing {
   is_connected: Bool,
   baseline: Baseline,
   lesson_start: Size = 0,
+  learned_until: Day? = none,
   samples: ProofOnly<List<Sample>> = proof_only([]),
 }
   // The baseline has learned from these and from nothing else.
@@ -188,6 +189,7 @@ type Sample { span: Span, ratio: Ratio }
 
 fn Pairing.learn(edit self, sample: Sample) {
   @baseline.learn(sample.ratio)
+  @learned_until = sample.span.end
   @samples = proof_only(@samples + [sample])
 }
 
@@ -331,7 +333,8 @@ fn is_dry_around(watches: [Watch], watch: Watch, span: Span) -> Bool {
   var asked = 0, dry = 0
   for pairing in watch.pairings {
     witness = watches[pairing.other]
-    if not witness.track.is_reliable() or not witness.has_learned() { continue }
+    if not witness.is_past_dry_start(span.end) or not witness.has_learned() { continue }
+    if not witness.track.is_reliable() { continue }
     caught = witness.gauge.during(span) else continue
     is_dry = caught.likely < witness.climate.dry_limit(span)
     if is_dry and caught.most is none { continue }
@@ -487,8 +490,7 @@ fn learn_from(edit watches: List<Watch>, period: Period, at: Size) -> Bool {
     start += 1
   }
 
-  is_new = watches[period.net].pairings[at].baseline.usual is none
-  if is_new and shortest is :ready(sample) and is_poor_start(watches, period.net, other, sample) {
+  if shortest is :ready(sample) and is_poor_start(watches, period.net, at, sample) {
     shortest = :spoiled
   }
 
@@ -499,28 +501,44 @@ fn learn_from(edit watches: List<Watch>, period: Period, at: Size) -> Bool {
   shortest is not :useless and watches[other].gauge.is_read_until(period.end)
 }
 
-// The first lessons set a usual ratio by themselves, so they're held to a higher standard.
-fn is_poor_start(watches: [Watch], net: NetId, other: NetId, sample: Sample) -> Bool {
+// The first lessons set a usual ratio by themselves, so they're held to a higher standard. Lessons
+// can be scarce, though, so no more are turned down than have to be.
+fn is_poor_start(watches: [Watch], net: NetId, at: Size, sample: Sample) -> Bool {
   watch = watches[net]
-
-  // Lessons overlap where reading days differ, so one wrong number could be in all of them.
-  if watch.rests_on_one_reading(watches[other], sample) { return true }
+  pairing = watch.pairings[at]
+  if pairing.baseline.usual is not none { return false }
 
   // A new neighbor would take a net that the others know to be low for a small one.
-  expected_of(watches, watch, sample.span) is some(expected)
-    and verdict.grade(watch.caught(sample.span).likely, expected.likely) is not :usual
+  if is_low(watches, watch, sample.span) { return true }
+
+  // Lessons overlap where reading days differ, so one wrong number could be behind all of them.
+  shared_until = pairing.learned_until else return false
+  watch.track.checks.any(checked => {
+    sample.span.start <= checked.span.start < shared_until
+      and watch.is_short_without(checked, watches[pairing.other], sample)
+  })
 }
 
-// Whether, without one of the net's readings, the rest of a lesson would be short by its own ratio.
-fn Watch.rests_on_one_reading(self, teacher: Watch, sample: Sample) -> Bool {
-  own = @caught(sample.span).likely
-  other = teacher.caught(sample.span).likely
-  @track.checks.any(checked => {
-    if checked.span.start < sample.span.start or checked.span.end > sample.span.end { return false }
-    rest = other - teacher.caught(checked.span).likely
-    rest > 0
-      and baseline.ratio(own - checked.caught, rest) * 100 < sample.ratio * verdict.short_percent
-  })
+// Whether the net was under its usual yield: certainly, or else on average for four weeks.
+fn is_low(watches: [Watch], watch: Watch, span: Span) -> Bool {
+  expected = expected_of(watches, watch, span) else return false
+  if verdict.grade(watch.caught(span).likely, expected.least) is not :usual { return true }
+
+  var recent = Tally {}
+  for checked in reverse watch.track.checks {
+    if checked.verdict is :learning { break }
+    recent.add(checked)
+    if recent.days >= 28 { return recent.grade() is not :usual }
+  }
+
+  false
+}
+
+// Whether the rest of a lesson would be short by the ratio that it has with this period.
+fn Watch.is_short_without(self, period: Check, teacher: Watch, sample: Sample) -> Bool {
+  own = @caught(sample.span).likely - period.caught
+  other = teacher.caught(sample.span).likely - teacher.caught(period.span).likely
+  other > 0 and baseline.ratio(own, other) < sample.ratio * verdict.short_percent / 100
 }
 
 type Lesson =
