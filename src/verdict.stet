@@ -53,7 +53,12 @@ pub fn Climate.add_minimum(edit self, liters: Liters, span: Span) {
   prove if old @days > 0 { 3 * third * @days <= @liters.units }
 }
 
-fn Climate.daily(self) -> Liters { max(@liters.div(@days, :floor), least_daily_fog) }
+fn Climate.daily(self) -> Liters {
+  require @days > 0
+  claim result.units == max(@liters.units.floor_div(@days), 100)
+
+  max(@liters.div(@days, :floor), least_daily_fog)
+}
 
 // The fewest hundredths of a liter that count as fog.
 pub spec fn Climate.least_fog(self, span: Span) -> Int {
