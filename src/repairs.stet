@@ -74,9 +74,7 @@ fn outcome_of(checks: [Check]) -> Outcome {
     }
 
     if shortfall.add(check) is some(run) {
-      earlier = poor_outcome(tally_before(run, checks))
-      if earlier is some(:partly_restored(partial)) { return :partly_restored(partial) }
-      return :not_restored(run.tally)
+      return poor_outcome(tally_before(run, checks)) else :not_restored(run.tally)
     }
   }
 

@@ -95,6 +95,11 @@ test "nothing in the last three weeks overrules half a year of partial yield" (
     and tally.days >= 189
 }
 
+test "nor does a tear after a dip that took the average under 70%" {
+  known = steady_repair(day => if day <= 279 { 71 } else { [10, 100, 0][(day - 280) / 7] })
+  expect first_outcome(known) is :not_restored(tally) and tally.days >= 189
+}
+
 type PoorPercent = Int where 0 <= it < 85
 
 test "no reading days make a net that's under 85% restored or recovered" (
