@@ -515,7 +515,7 @@ fn is_poor_start(watches: [Watch], net: NetId, at: Size, sample: Sample) -> Bool
   shared_until = pairing.learned_until else return false
   watch.track.checks.any(checked => {
     sample.span.start <= checked.span.start < shared_until
-      and watch.is_short_without(checked, watches[pairing.other], sample)
+      and watch.stands_out(checked, watches[pairing.other], sample)
   })
 }
 
@@ -534,11 +534,11 @@ fn is_low(watches: [Watch], watch: Watch, span: Span) -> Bool {
   false
 }
 
-// Whether the rest of a lesson would be short by the ratio that it has with this period.
-fn Watch.is_short_without(self, period: Check, teacher: Watch, sample: Sample) -> Bool {
+// Whether this one period raises a lesson's ratio by more than a quarter.
+fn Watch.stands_out(self, period: Check, teacher: Watch, sample: Sample) -> Bool {
   own = @caught(sample.span).likely - period.caught
   other = teacher.caught(sample.span).likely - teacher.caught(period.span).likely
-  other > 0 and baseline.ratio(own, other) < sample.ratio * verdict.short_percent / 100
+  other > 0 and baseline.ratio(own, other) < sample.ratio * 4 / 5
 }
 
 type Lesson =

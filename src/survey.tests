@@ -398,6 +398,11 @@ test "nor does one that's too high, while the net is being learned" {
   expect faulty_nets(with_one_high_reading(site, 0, 15, 4)) == ""
 }
 
+test "nor an extra zero in a thin week, which hardly stands out" {
+  site = Hillside { schedule: :in_turns, seed: 31, days: 200 }
+  expect faulty_nets(with_one_high_reading(site, 0, 35, 10)) == ""
+}
+
 type EarlyWeek = Int where 1 <= it <= 8
 
 test "an extra zero in the first weeks gives its net no fault, and no net a lasting one" (
