@@ -1,9 +1,14 @@
 # Notes
 
 ## Open questions about the spec
-- **Where does a dry start end?** Readings can't tell a trickle that's followed by fog from fog that's followed by a far wetter season, so rules 1 and 3 can clash. README.md gives the line that was chosen, a quarter of later lasting fog, and what it costs on each side. It wasn't tried on real readings.
+- **Where does a dry start end?** Readings can't tell a trickle that's followed by fog from fog that's followed by a far wetter season, so rules 1 and 3 can clash. README.md gives the line that was chosen, a quarter of later lasting fog, and what it costs on each side. It wasn't tried on real readings. Both costs can be shown: three days at 30% of later fog and then an uneven trickle give a sound net a lasting case, and a season of five times the fog erases a real one. The alternative is to have the user give the date that fog began.
 - **Is a very wet first period a freak, or the only real fog?** If a history begins with one period of about ten times what follows, rules 1 and 5 clash. Rule 1 wins: the rest is taken for a dry season, and no net is judged until it's relearned.
 - **Is one certain shortfall and four weeks enough for a case?** It is now, since a second could take months where reading days differ. The cost is an exception to rule 5: with one or two neighbors and mismatched days, about one tenfold reading in 100 gives a neighbor a case, which closes by itself.
+- **Should the wait for new fog have a limit?** Each record renews it, to keep rule 1. In fog that rose steadily after a long dry season, a net at 20% was only listed as short for six months.
+- **Should two usual readings always close a case?** They do, so a lucky pair takes a net at 75% off the round, while its repair stays "partly restored". Asking for more would keep mended nets on it longer.
+- **Should a falling level open a case?** It could be a leak or water that was drawn, so it only gets a notice.
+- **Should the round rank by recent losses?** It uses averages, so a long, mild fault that turns severe rises slowly. Recent figures would be noisier.
+- **Should a sheet of nets with no `pipe` or `retired` column keep what's known?** Now each row replaces all of its net's setup, so that takes the net off its pipe and puts it back in use.
 
 ## Rules that must always hold
 1. A dry spell over the whole hillside never opens a case, whichever days the tanks are read on, and even when the history begins with it. Once later readings show a dry start, it sets nothing that's expected of any net.
@@ -25,7 +30,7 @@
 - A net's ordinary catch is the average of its sound, foggy periods. After the first, none counts for more than three times the average so far.
 - A net that isn't learned yet has too little fog if most of the nearest five that are learned do.
 - Other periods of a dry start show as "still learning", and a repair in it can't be judged. Afterwards, a net's ordinary catch starts from its first lasting fog.
-- A reading that gives only a minimum can count against a dry start, but not toward it.
+- A reading that gives only a minimum can count against a dry start, but not toward it. A dry start goes on through days that no net can tell about.
 - Fog after a `relearn` says nothing about that net's earlier readings. Those readings, and a retired net's, can count toward a dry start but not against it.
 - To open a case, a shortfall has to be certain over two separate spans, or else have lasted four weeks.
 - A usual reading that certainly isn't short ends a run of short readings, and `show` gives it no `?`. So does a usual yield over a week or more since the last short reading. That's less than it takes to close a case.
@@ -37,5 +42,6 @@
 - A repair is judged by the periods that start on or after its date, and end by the net's next repair. Until then the net is off the round. A case closes when the yield returns, with or without a repair.
 - Once three readings over two weeks put a repair under 85%, it's only restored if all of its readings together reach 85%. A later tear or `relearn` doesn't undo "partly restored".
 - The round's percentages and losses are averages since the fault began, or since its failed repair.
+- Recording a repair again changes only its note, and only if one is given.
 - Cases are worked out afresh at each run, from the present positions and pipes, so a late reading or a changed layout can revise them. Reports are as of the latest reading, not today.
 - A retired net keeps its totals and cases, but is left off the round.

@@ -51,10 +51,10 @@ Nobody knows on which days between two readings the fog came, so those percentag
 | Tanks are read | Days to learn a net | Days to find that it has lost half its yield | Days to confirm a repair to 100% | or to 90% |
 |-|-|-|-|-|
 | together, every third day | 12 | 9 | 6 | 6 |
-| each after 2 to 6 days, by chance | 26 | 25 | 18 | 24 |
-| weekly, each on its own day | 56 | 33 | 39 | 81 |
+| each after 2 to 6 days, by chance | 30 | 25 | 18 | 30 |
+| weekly, each on its own day | 70 | 27 | 37 | 79 |
 
-An overflow at one reading in ten left the medians for a full repair as they are, and took the slowest of 100 weekly ones from 69 days to 90.
+Overflows slow all of this down, and learning most of all.
 
 **A repair can't always be told.** It takes a stretch of fog, of up to about 180 days, in which at least one neighbor never overflows, and which is long enough to outweigh the mismatched days at its ends. In steady fog, with no reading day in common, that's six readings for a full repair, and more for one near 85%. Water that the net's own tank spills doesn't count. Until there's such a stretch, the case stays open and the repair is waiting, or goes back on the round if the estimate is under 85%. To settle it, read the net and its neighbors together three times, before the tanks fill.
 
@@ -65,16 +65,18 @@ While that's undecided, a new case waits until the new fog is four weeks old. Th
 The rule knows only proportions, and that's its limit:
 - Until lasting fog has come, a trickle of over a liter a day passes for fog, and can open a case. The fog then withdraws it. Nets that are put up or relearned later are spared this, while older ones are being read beside them.
 - A start that reaches a quarter of the later fog counts as fog. If it gives a net a false case, `relearn` the net.
-- If lasting fog ever brings more than four times the catch of *every* period before it, they all count as a dry start. Their cases go, and a net that's still torn is taken to be a small one.
+- If lasting fog ever brings more than four times the catch of the first period and of all lasting fog since, that whole time can count as dry. Its cases go, and a net that's still torn is taken to be a small one.
 
 Comparison has other limits:
-- If most of a net's neighbors fail along with it, as when the whole site is on one pipe, that looks like clear weather.
+- If most of a net's neighbors fail along with it, as when the whole site is on one pipe, that looks like clear weather. So does a pipe that breaks before its nets have learned from any others. If the neighbors fail later, a faulty net looks recovered, and its repair restored.
+- If all the nets that one learned from are retired or relearned, its case can't close. Two that were both short when their last neighbor went stay unjudged. `relearn` them once they're sound.
 - With only one or two neighbors, one that has just failed makes a net look better than it is, until its own shortfall is certain. One that starts to catch far more can give it a false case, unless that one is relearned.
-- If a history's first period has about ten times the usual fog, what follows looks like a dry season, and the nets stay "still learning". `relearn` each from the end of that period.
-- A net that's torn from the start is taken to be a small one. Relearn it once it's mended.
-- A usual yield that's learned from mismatched reading days can be off by about a tenth, and repairs are held to the one that was learned. Of simulated repairs to 78%, one in 100 passed for that reason with tanks read after 2 to 6 days, and one in four where the net was read daily and its neighbors weekly.
+- If a history's first period has about ten times the usual fog, what follows looks like a dry season, and the nets stay "still learning". `relearn` each from the end of that period. A first period with an extra zero does the same to one net, until it's corrected.
+- A net that's torn from the start is taken to be a small one. Relearn it once it's mended, since `repair` doesn't, and on a small site its neighbors would get cases.
+- A usual yield that's learned from mismatched reading days can be off by about a tenth, and repairs are held to the one that was learned. Of simulated repairs to 78%, up to two in 100 passed for that reason.
+- A net whose catch strays by up to 20% a day can pass by luck in its first readings after a repair. With tanks read together, one repair to 75% in nine did, and one to 80% in three.
 - A tank that always overflows is never learned.
-- Very erratic nets can get a false case. With tanks read together, simulated nets had none when their daily catch strayed by up to 20%, and one in seven years each at 40%.
+- Very erratic nets can get a false case. With tanks read together, simulated nets had none when their daily catch strayed by up to 20%, and one in nine years each at 40%.
 
 ## What's proved, and what's tested
 The proofs cover runs that don't crash. `stet prove --list-claims` lists the claims.
@@ -82,13 +84,13 @@ The proofs cover runs that don't crash. `stet prove --list-claims` lists the cla
 | Proved | Where the proof stops |
 |-|-|
 | **Each liter counts once.** A tank has at most one reading a day. Adding readings puts each in its net's tank, adds no others, and loses only those that `--replace` corrects. Adding them again changes nothing, and a sheet of nets changes no reading. A tank's total is exactly the water that was taken out, went missing or is still there. Each reading but the first is judged once, by those same liters. | Reading the sheets and printing the totals are only tested. |
-| **No weather opens a fault on sound nets.** If all nets catch fog in fixed proportions and the readings are right, none gets a fault, whatever the fog, the reading days and the tank sizes. A period for which the neighbors predict under a liter a day isn't graded, and can't open a fault. A shortfall is only certain if the net was due at least a third of its ordinary catch, and no one period raises that limit past what was the ordinary catch. | Nets that catch unevenly, as in a trickle, are only tested. So is the rest of working out the ordinary catch. |
+| **No weather opens a fault on sound nets.** If all nets catch fog in fixed proportions and the readings are right, none gets a fault, whatever the fog, the reading days and the tank sizes. A period for which the neighbors predict under a liter a day isn't graded, and can't open a fault. A shortfall is only certain if the net was due at least a third of its ordinary catch, and after the first, no one period raises that limit past what was the ordinary catch. | Nets that catch unevenly, as in a trickle, are only tested. So is the rest of working out the ordinary catch. |
 | **An overflow never counts against a net.** A period that ends with a full tank or a fallen level is never short or low, teaches no ratio, and never lowers what counts as fog. | That it can't make a dry start is only tested. |
-| **A fault never lowers what's expected.** A usual ratio never falls unless one of its two nets is relearned. It's learned only from fog that comes after both nets' dry starts, that both have been read for, and that's outside their certainly short periods and their faults, even those that open later. | A period that only looked short can be learned from, once later readings outweigh it. A fault that's never noticed can be learned from too. New neighbors can lower the median of what's expected, and that it's by 15% at most is only tested. That relearning takes effect on the right day is only tested. |
-| **A dry start takes lasting fog.** A day only counts as dry if some net caught under a quarter of what it later reached at three readings that cover twelve days. | Working out those daily catches is only tested. That dry starts are found, that most nets have to agree, the four-week window, and that a freak period erases no case are too. |
+| **A fault never lowers what's expected.** A usual ratio never falls unless one of its two nets is relearned. It's learned only from fog that comes after both nets' dry starts, that both have been read for, and that's outside their certainly short periods and their faults, even those that open later. | A period that only looked short can be learned from, once later readings outweigh it. A fault that's never noticed can be learned from too. New neighbors can lower the median of what's expected, and that they don't while the net is under 85% is only tested. That relearning takes effect on the right day is only tested. |
+| **A dry start takes lasting fog.** A day is only found dry if some net caught under a quarter of what it later reached at three readings that cover twelve days. | Working out those daily catches is only tested. That dry starts are found, that most nets have to agree, the four-week window, and that a freak period erases no case are too. |
 | **One short reading never opens a fault.** Each fault has three short readings over at least a week, and a certain shortfall in that time. | One wrong number can make several periods look short. That it rarely opens a fault is only tested. |
 | **A shortfall that persists does.** A net has a fault once every period that could be graded has been short for three readings and four weeks, and the latest makes that certain. One week will do if two are certain by themselves. It only waits if two periods of the last four weeks had more fog than any before. | That a real tear's periods are found short and certain is only tested, on generated tears, weather and reading days. So is waiting when it should. |
-| **Restored means 85%.** It takes two usual readings after the repair, and a stretch between it and the net's next repair in which the net certainly had its usual yield. If the readings are right, it then really caught 85% of its learned share of what at least one neighbor with no fault caught. Short of relearning, closing a fault takes the same, from after it opened. | That the learned share is the true one, that the nearest neighbors' median decides, that a good repair is confirmed, and the other results of a repair are only tested. |
+| **Restored means 85%.** It takes two usual readings after the repair, and a stretch between it and the net's next repair in which the net certainly had its usual yield. If the readings are right, it then really caught 85% of its learned share of what at least one neighbor with no fault caught. Short of relearning, closing a fault takes the same, from after it opened. | That the learned share is the true one, that the nearest neighbors' median decides, that a good repair is confirmed, that a late lucky stretch isn't enough, and the other results of a repair are only tested. |
 | **Each fault is in exactly one case.** Faults on one pipe that dropped together share a case. A case suspects a pipe just if it has several faults, and then they're all on that pipe, and each dropped together with another. | That each open case gets onto the round, and in what order, is only tested. |
 | **No net is passed over in silence.** One that couldn't be graded at either of its last two readings has a notice for the round. | Which notice it gets, and printing it, are only tested. |
 | **A command saves at most once,** by one atomic update, and writes no other file. | Refusals, crashes, disk failures and concurrent runs are tested, on a simulated machine. |
