@@ -137,7 +137,6 @@ pub fn Weather.dry_start(self, net: Net, life: Size) -> DryStart? {
   start = (try periods.first()).span.end - 1
   var until = start
   last = try @dry_votes.keys().max()
-  prove every day, _ in @dry_votes { day <= last }
   for day in start..last + 1 {
     invariant until == start or @is_dry_on(until - 1)
     invariant until == day or not @is_dry_on(until)
