@@ -277,13 +277,13 @@ test "relearning closes a case, but doesn't pass for a repair" with scenarios {
   })
 }
 
-// Each row is what A to D found. They're four days apart, from `first_day` days after 2026-03-01.
-fn add_every_fourth_day(first_day: Int, rows: [[Int; 4]]) -> Text {
+// Each row is what A, B and so on found, four days apart, from `first_day` days after 2026-03-01.
+fn add_every_fourth_day<n>(first_day: Int, rows: [[Int; n]]) -> Text {
   var sheet = copy header
   for at, row in rows {
     date = Date { year: 2026, month: 3, day: 1 }.plus_days(first_day + 4 * at)
       else panic("the date is in range")
-    for net, liters in row { sheet.add("{date},{"ABCD"[net..net + 1]},{liters},,\n") }
+    for net, liters in row { sheet.add("{date},{"ABCDEF"[net..net + 1]},{liters},,\n") }
   }
 
   write_file("days.csv", sheet)
@@ -382,6 +382,48 @@ test "a poor repair isn't restored by reading days, nor by a freak wet period" w
       Inspection round, from readings up to 2026-06-19
       1. Check the mesh and gutter of B: about 64 L lost per foggy day
          B is still at 75% of usual after the repair of 2026-05-28
+
+      """
+  })
+}
+
+// A and B share a pipe, and G is retired. Those three get larger tanks. C is then at 65% for
+// months, and in the last four weeks it catches nothing, while the pipe leaks.
+fn with_larger_tanks(scene: fn()) {
+  scenarios.run(main, autostart: false, () => {
+    write_file(
+      "nets.csv",
+      """
+        net,x,y,tank,pipe,retired
+        A,0,0,1000,alto,
+        B,20,0,1000,alto,
+        C,40,0,1000,,
+        D,60,0,1000,,
+        E,80,0,1000,,
+        F,100,0,1000,,
+        G,120,0,1000,,yes
+        """,
+    )
+    expect output_of("nets nets.csv") == "Watching 6 nets.\n"
+    write_file("tanks.csv", "net,x,y,tank\nA,0,0,2500\nB,20,0,2500\nG,120,0,2500\n")
+    expect output_of("nets tanks.csv") == "Watching 6 nets.\n"
+
+    season = List.filled(1, [0; 6])
+      + List.filled(8, [400; 6])
+      + List.filled(28, [400, 400, 260, 400, 400, 400])
+      + List.filled(7, [240, 240, 0, 400, 400, 400])
+    expect add_every_fourth_day(31, season).starts_with("Added 264 readings.\n")
+    scene()
+  })
+}
+
+test "fitting larger tanks leaves nets on their pipe, and retired ones retired" with scenarios {
+  with_larger_tanks(() => {
+    expect output_of("cases") == """
+      Suspect    Net  Since       Opened      Yield  Lost L  State
+      mesh of C  C    2026-05-03  2026-05-15    52%    6720  open
+      pipe alto  A    2026-08-23  2026-09-04    60%    1120  open
+                 B    2026-08-23  2026-09-04    60%    1120  open
 
       """
   })
