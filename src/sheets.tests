@@ -18,6 +18,42 @@ test "nets may leave out their pipe" {
   ]
 }
 
+type Pipe = alto | bajo
+data Cells { tank: Capacity, pipe: Pipe?, retired: Bool? }
+data DrawnSheet { has_pipe: Bool, has_retired: Bool, rows: [Cells?; 3] }
+
+test "each net is as the latest sheet to give each of its cells says" (sheets: List<DrawnSheet>) {
+  var known = History(), written = Map<(Text, Text), Text>()
+  for sheet in sheets {
+    var columns: List<Text> = ["tank"]
+    if sheet.has_pipe { columns.push("pipe") }
+    if sheet.has_retired { columns.push("retired") }
+
+    var text = "net,x,y,{columns.join(",").upper_ascii()}"
+    for net, row in sheet.rows {
+      cells = row else continue
+      text.add("\nN{net},0,0")
+      for column in columns {
+        cell: Text = match column {
+          "tank" => cells.tank.text()
+          "pipe" => cells.pipe?.name else ""
+          else => cells.retired.map(is_retired => "{is_retired}") else ""
+        }
+
+        text.add(",{cell}")
+        written[("N{net}", column)] = cell
+      }
+    }
+
+    known.set_up(read_nets(text))
+    for setup in known.nets.map(net => net.setup) {
+      expect setup.capacity.text() == written.get((setup.name, "tank"))
+      expect (setup.pipe else "") == (written.get((setup.name, "pipe")) else "")
+      expect setup.is_retired == (written.get((setup.name, "retired")) == "true")
+    }
+  }
+}
+
 test "a sheet is read as a spreadsheet saves it" {
   text = each(
     "date,net,liters,left,overflow\n2026-07-01,B,12.5,2,yes",
