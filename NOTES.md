@@ -8,7 +8,6 @@
 - **Should two usual readings always close a case?** They do, so a lucky pair takes a net at 75% off the round, while its repair stays "partly restored". Asking for more would keep mended nets on it longer.
 - **Should a falling level open a case?** It could be a leak or water that was drawn, so it only gets a notice.
 - **Should the round rank by recent losses?** It uses averages, so a long, mild fault that turns severe rises slowly. Recent figures would be noisier.
-- **Should a sheet of nets with no `pipe` or `retired` column keep what's known?** Now each row replaces all of its net's setup, so that takes the net off its pipe and puts it back in use.
 
 ## Rules that must always hold
 1. A dry spell over the whole hillside never opens a case, whichever days the tanks are read on, and even when the history begins with it. Once later readings show a dry start, it sets nothing that's expected of any net.

@@ -38,7 +38,7 @@ The history of one hillside is kept in fogwatch.json, or in the file that `--his
 
 ## The sheets
 Both are CSV, with commas, or with semicolons and decimal commas. Columns called `note` and `volunteer` are ignored.
-- **Nets:** `net`, its position `x` and `y` in meters, and `tank`, the liters that its own tank holds. Optionally `pipe`, and `retired` (yes or no). Load a sheet again to add or update nets.
+- **Nets:** `net`, its position `x` and `y` in meters, and `tank`, the liters that its own tank holds. Optionally `pipe`, and `retired` (yes or no). Load a sheet again to add or update nets. A column that's left out keeps what's known, and a blank cell clears it.
 - **Readings:** `date` (2026-08-30), `net`, and the `liters` found in the tank. Optionally `left`, the liters that stayed in it (otherwise it was emptied), and `overflow` (yes or no). Sheets may overlap, and come in any order.
 
 ## How it decides
@@ -84,6 +84,7 @@ The proofs cover runs that don't crash. `stet prove --list-claims` lists the cla
 | Proved | Where the proof stops |
 |-|-|
 | **Each liter counts once.** A tank has at most one reading a day. Adding readings puts each in its net's tank, adds no others, and loses only those that `--replace` corrects. Adding them again changes nothing, and a sheet of nets changes no reading. A tank's total is exactly the water that was taken out, went missing or is still there. Each reading but the first is judged once, by those same liters. | Reading the sheets and printing the totals are only tested. |
+| **A sheet of nets keeps what it has no column for:** each known net's pipe, whether it's retired, its repairs and its relearning. | Finding which columns a sheet has, taking in their cells, and leaving alone the nets that it doesn't name are only tested. |
 | **No weather opens a fault on sound nets.** If all nets catch fog in fixed proportions and the readings are right, none gets a fault, whatever the fog, the reading days and the tank sizes. A period for which the neighbors predict under a liter a day isn't graded, and can't open a fault. A shortfall is only certain if the net was due at least a third of its ordinary catch, and after the first, no one period raises that limit past what was the ordinary catch. | Nets that catch unevenly, as in a trickle, are only tested. So is the rest of working out the ordinary catch. |
 | **An overflow never counts against a net.** A period that ends with a full tank or a fallen level is never short or low, teaches no ratio, and never lowers what counts as fog. | That it can't make a dry start is only tested. |
 | **A fault never lowers what's expected.** A usual ratio never falls unless one of its two nets is relearned. It's learned only from fog that comes after both nets' dry starts, that both have been read for, and that's outside their certainly short periods and their faults, even those that open later. | A period that only looked short can be learned from, once later readings outweigh it. A fault that's never noticed can be learned from too. New neighbors can lower the median of what's expected, and that they don't while the net is under 85% is only tested. That relearning takes effect on the right day is only tested. |

@@ -1,7 +1,7 @@
 // A simulated hillside for other tests, where the truth about each net is known.
 import random
 import time { Date }
-import ./history { Entry, History, Meters, Name, NetId, Setup }
+import ./history { Entry, History, Meters, Name, NetId, NetSheet, Setup }
 import ./tank { Reading }
 import ./units { Liters, Volume }
 
@@ -31,7 +31,8 @@ pub fn Hillside.history(self, percent: fn(Int, Int) -> Int) -> History {
 
   for net, pipe in @pipes {
     name = "ABCDEFGHIJKLMNOP"[net..net + 1]
-    known.set_up([Setup { name, x: Meters.units(net * 2000), y: 0, capacity: @capacity, pipe }])
+    setup = Setup { name, x: Meters.units(net * 2000), y: 0, capacity: @capacity, pipe }
+    known.set_up(NetSheet { setups: [setup] })
 
     var level: Liters = 0
     var next_visit = @schedule_from + if @schedule is :in_turns { net } else { 0 }

@@ -31,6 +31,9 @@ pub data Setup {
 
 pub fn Setup.is_on(self, pipe: Str) -> Bool { @pipe is some(own) and is_same_name(own, pipe) }
 
+// If the sheet has no column for pipes, or for being retired, its setups have the default for it.
+pub data NetSheet { setups: List<Setup>, has_pipe: Bool = true, has_retired: Bool = true }
+
 pub data Net {
   setup: Setup,
   tank: Tank,
@@ -88,19 +91,34 @@ spec fn keeps_tanks(was: [Net], now: [Net]) -> Bool {
   }
 }
 
+spec fn NetSheet.leaves_the_rest(self, was: Net, now: Net) -> Bool {
+  now.relearn_dates == was.relearn_dates
+    and (@has_pipe or now.setup.pipe == was.setup.pipe)
+    and (@has_retired or now.setup.is_retired == was.setup.is_retired)
+}
+
 // Adds new nets and updates known ones. Those that aren't named stay as they are.
-pub fn History.set_up(edit self, setups: [Setup]) {
+pub fn History.set_up(edit self, sheet: NetSheet) {
   // No liter comes or goes with a new sheet of nets.
   claim keeps_tanks(old @nets, @nets)
 
+  // Nor does it change anything else that it has no column for.
+  claim @repairs == old @repairs
+  claim every id, was in old @nets { sheet.leaves_the_rest(was, @nets[id]) }
+
   var seen = Set<Text>()
-  for setup in setups {
+  for setup in sheet.setups {
     if not seen.add(unicode.name_key(setup.name)) {
       fail Refused { reason: "{setup.name} is listed twice" }
     }
 
     if @find(setup.name) is some(id) {
-      @nets[id].setup = setup
+      was = @nets[id].setup
+      @nets[id].setup = Setup {
+        ..setup,
+        pipe: if sheet.has_pipe { setup.pipe } else { was.pipe },
+        is_retired: if sheet.has_retired { setup.is_retired } else { was.is_retired },
+      }
     } else {
       @nets.push(Net { setup, tank: Tank() })
     }

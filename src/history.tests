@@ -6,7 +6,7 @@ fn setup(name: Name, pipe: Name? = none) -> Setup {
 
 fn two_nets() -> History {
   var history = History()
-  history.set_up([setup("Peña", "north"), setup("B")])
+  history.set_up(NetSheet { setups: [setup("Peña", "north"), setup("B")] })
   history
 }
 
@@ -18,15 +18,18 @@ fn entry(net: NetId, day: Day, found: Volume, capacity: Volume = 1000) -> Entry 
 test "updating a net keeps its readings, and the other nets" {
   var history = two_nets()
   _ = history.add([entry(0, 1, 50)])
-  history.set_up([setup("PEÑA", "south")])
+  history.set_up(NetSheet { setups: [setup("PEÑA", "south")] })
   expect history.nets.map(net => net.setup) == [setup("PEÑA", "south"), setup("B")]
   expect history.nets[0].tank.total() == 50
 }
 
 test "a name means one thing" {
   var history = two_nets()
-  expect history.set_up([setup("C"), setup("c")]) fails Refused { reason: "c is listed twice" }
-  expect history.set_up([setup("North")]) fails Refused {
+  expect history.set_up(NetSheet { setups: [setup("C"), setup("c")] }) fails Refused {
+    reason: "c is listed twice",
+  }
+
+  expect history.set_up(NetSheet { setups: [setup("North")] }) fails Refused {
     reason: "north can't be the name of both a net and a pipe",
   }
 }
@@ -85,7 +88,7 @@ test "a correction has to fit in the tank too" {
 
 test "a pipe's repair leaves out its retired nets" {
   var history = two_nets()
-  history.set_up([Setup { ..setup("C", "north"), is_retired: true }])
+  history.set_up(NetSheet { setups: [Setup { ..setup("C", "north"), is_retired: true }] })
   history.add_repair("north", Date.from_day_number(0), "")
   expect history.repairs[0].nets == ["Peña"]
 }

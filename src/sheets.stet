@@ -2,7 +2,7 @@
 import csv
 import time { Date }
 import unicode
-import ./history { Capacity, Entry, History, Meters, Name, Refused, Setup }
+import ./history { Capacity, Entry, History, Meters, Name, NetSheet, Refused, Setup }
 import ./tank { Reading }
 import ./units { Volume }
 
@@ -15,9 +15,9 @@ ReadingRow is csv.Csv
 // Any other column is refused, since skipping a misspelled "overflow" would give wrong answers.
 const ignored_columns: List<Text> = ["note", "volunteer"]
 
-pub fn read_nets(text: Str) -> List<Setup> {
+pub fn read_nets(text: Str) -> NetSheet {
   var setups = List<Setup>()
-  each_row<NetRow>(text, ["pipe", "retired"], row => {
+  header = each_row<NetRow>(text, ["pipe", "retired"], row => {
     is_retired = is_ticked("retired", row.retired)
     setups.push(Setup {
       name: row.net,
@@ -29,12 +29,12 @@ pub fn read_nets(text: Str) -> List<Setup> {
     })
   })
 
-  setups
+  NetSheet { setups, has_pipe: header.has("pipe"), has_retired: header.has("retired") }
 }
 
 pub fn read_readings(text: Str, known: History, today: Date) -> List<Entry> {
   var entries = List<Entry>(), ids = Map<Text, history.NetId>()
-  each_row<ReadingRow>(text, ["left", "overflow"], row => {
+  _ = each_row<ReadingRow>(text, ["left", "overflow"], row => {
     net = ids.get_or_insert_by(row.net, () => known.id_of(row.net))
     history.check_date(row.date, today)
     left = row.left else 0
@@ -64,7 +64,12 @@ fn is_ticked(column: Str, cell: Text?) -> Bool {
   }
 }
 
-fn each_row<T: csv.Csv + Owned>(text: Str, optional: [Str], handle: fn(T) fails Refused) {
+// Returns the names of the sheet's columns.
+fn each_row<T: csv.Csv + Owned>(
+  text: Str,
+  optional: [Str],
+  handle: fn(T) fails Refused,
+) -> List<Text> {
   // Spreadsheets separate cells with semicolons where the comma is the decimal mark.
   separator = csv.guess_separator(text)
   decimal_mark: csv.DecimalMark = if separator == ';' { :comma } else { :point }
@@ -82,6 +87,8 @@ fn each_row<T: csv.Csv + Owned>(text: Str, optional: [Str], handle: fn(T) fails 
         fail Refused { reason: "line {reader.line}: {refused.reason}" }
       }
     }
+
+    reader.names
   } catch failure {
     fail match failure {
       Refused(refused) => refused

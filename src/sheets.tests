@@ -12,7 +12,7 @@ fn refusal(text: Str) -> Text {
 }
 
 test "nets may leave out their pipe" {
-  expect read_nets("net,x,y,tank,pipe,retired\nA,1.5,-2,500,north,\nB,0,0,20,,yes\n") == [
+  expect read_nets("net,x,y,tank,pipe,retired\nA,1.5,-2,500,north,\nB,0,0,20,,yes\n").setups == [
     Setup { name: "A", x: 1.5, y: -2, capacity: 500, pipe: "north" },
     Setup { name: "B", x: 0, y: 0, capacity: 20, is_retired: true },
   ]
