@@ -428,3 +428,17 @@ test "fitting larger tanks leaves nets on their pipe, and retired ones retired" 
       """
   })
 }
+
+test "a net that has lately given out is the costliest case" with scenarios {
+  with_larger_tanks(() => {
+    expect output_of("round") == """
+      Inspection round, from readings up to 2026-09-20
+      1. Check the mesh and gutter of C: about 100 L lost per foggy day
+         C is at 52% of usual since 2026-05-03, and lately at 0%
+      2. Check pipe alto, and then its nets: about 80 L lost per foggy day
+         A is at 60% of usual since 2026-08-23
+         B is at 60% of usual since 2026-08-23
+
+      """
+  })
+}
