@@ -54,3 +54,45 @@ test "no untidy history stops the replay or a report" (
     expect periods(followed).lines().size == max(known.nets[id].tank.readings.size, 1)
   }
 }
+
+type ShortPercent = Int where 0 <= it < 70
+
+// The round's two lines for A, which is due 80 liters on a foggy day and is read every third day.
+// It tears on day 30, and then yields these percentages. A period with none has no fog.
+fn lines_for(yields: [ShortPercent?], repair_day: Day? = none) -> List<Text> {
+  site = Hillside { days: 30 + 3 * yields.size, is_steady: true }
+  var known = site.history((net, day) => {
+    if day <= 30 { return 100 }
+    share = yields[(day - 31) / 3] else return 0
+    if net == 0 { share } else { 100 }
+  })
+
+  if repair_day is some(day) { known.add_repair("A", Date.from_day_number(day), "") }
+  text = round(known, survey.of(known), 5)
+  text.lines()[1..3].map(line => copy line)
+}
+
+test "the round gives the loss of the last four foggy weeks, whatever came before" (
+  first: [ShortPercent; 6],
+  later: [ShortPercent?; 20],
+  is_repaired: Bool,
+) {
+  yields = first.map(share => some(share)) + later
+  counted = yields[Int(is_repaired)..].filter_map(share => share)
+  recent = counted.last_items(10)
+  (overall, lately) = (counted.sum() / counted.size, recent.sum() / recent.size)
+  loss = (100 * recent.size - recent.sum()).mul_div(80, 100 * recent.size, :half_up)
+    else panic("the numbers are small")
+
+  state = if is_repaired {
+    "still at {overall}% of usual after the repair of 1970-02-03"
+  } else {
+    "at {overall}% of usual since 1970-01-31"
+  }
+
+  ending = if (overall - lately).abs() < 10 { "" } else { ", and lately at {lately}%" }
+  expect lines_for(yields, if is_repaired { 33 } else { none }) == [
+    "1. Check the mesh and gutter of A: about {loss} L lost per foggy day",
+    "   A is {state}{ending}",
+  ]
+}
