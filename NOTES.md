@@ -7,7 +7,6 @@
 - **Should the wait for new fog have a limit?** Each record renews it, to keep rule 1. In fog that rose steadily after a long dry season, a net at 20% was only listed as short for six months.
 - **Should two usual readings always close a case?** They do, so a lucky pair takes a net at 75% off the round, while its repair stays "partly restored". Asking for more would keep mended nets on it longer.
 - **Should a falling level open a case?** It could be a leak or water that was drawn, so it only gets a notice.
-- **Should the round rank by recent losses?** It uses averages, so a long, mild fault that turns severe rises slowly. Recent figures would be noisier.
 
 ## Rules that must always hold
 1. A dry spell over the whole hillside never opens a case, whichever days the tanks are read on, and even when the history begins with it. Once later readings show a dry start, it sets nothing that's expected of any net.
@@ -40,7 +39,7 @@
 - Nets on one pipe dropped together if each began to fall short before the other's case opened. They always share a case, so a drop that fits two cases joins them, and a case can list a net twice. When only one of them is still short, the round suspects its mesh.
 - A repair is judged by the periods that start on or after its date, and end by the net's next repair. Until then the net is off the round. A case closes when the yield returns, with or without a repair.
 - Once three readings over two weeks put a repair under 85%, it's only restored if all of its readings together reach 85%. A later tear or `relearn` doesn't undo "partly restored".
-- The round's percentages and losses are averages since the fault began, or since its failed repair.
+- The round's percentage is over the judged periods since the fault began, or since its failed repair. Its daily loss is over the fewest latest of those that cover 28 days, or all if they cover less. Their percentage is added, as "lately", if it's ten points or more from the other, with both rounded down.
 - Recording a repair again changes only its note, and only if one is given.
 - Cases are worked out afresh at each run, from the present positions and pipes, so a late reading or a changed layout can revise them. Reports are as of the latest reading, not today.
 - A retired net keeps its totals and cases, but is left off the round.

@@ -17,6 +17,8 @@ Inspection round, from readings up to 2026-08-30
    Cruz is at 35% of usual since 2026-07-30
 ```
 
+The daily loss, which ranks the cases, is that of the latest four weeks that could be judged. If a net's yield in those weeks is ten points or more from its average, its line ends like ", and lately at 0%".
+
 Record what was repaired, and go on adding readings. Here the pipe's nets are restored, and Cruz isn't:
 
     fogwatch repair bajo 2026-08-30 --note "cleared algae"

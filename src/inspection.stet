@@ -8,13 +8,33 @@ import ./streak { Tally }
 import ./track { Track }
 import ./units { Day, Liters }
 
+const recent_days = 28
+
 // A net with an open fault, which isn't waiting for a repair to be judged.
-pub data Job { net: NetId, since: Day, tally: Tally, failed_repair: Date? = none }
+pub data Job {
+  net: NetId,
+  since: Day,
+  failed_repair: Date?,
+  tally: Tally,   // Since the fault began, or since its failed repair.
+  recent: Tally,  // The latest four weeks of that.
+}
+
+fn Job.new(member: Member, followed: Track, failed_repair: Date? = none) -> Job {
+  start = failed_repair?.day_number() else member.fault.since
+  counted = followed.checks.filter(check => check.span.start >= start)
+  Job {
+    net: member.net,
+    since: member.fault.since,
+    failed_repair,
+    tally: Tally.of(counted),
+    recent: Tally.of_latest(counted, recent_days),
+  }
+}
 
 pub data Stop { suspect: Suspect, jobs: List<Job> } where jobs.size > 0
 
 pub fn Stop.daily_loss(self) -> Liters {
-  @jobs.sum(job => job.tally.lost().div(job.tally.days, :half_up))
+  @jobs.sum(job => job.recent.lost().div(job.recent.days, :half_up))
 }
 
 // All that needs a visit, starting with what loses the most water.
@@ -44,17 +64,12 @@ fn job_for(known: History, member: Member, followed: Track) -> Job? {
     }
   }
 
-  job = Job { net: member.net, since: member.fault.since, tally: followed.during(member.fault) }
-  tried = known.repairs_of(member.net).filter(repair => repair.day() >= job.since)
-  latest = tried.last() else return job
+  tried = known.repairs_of(member.net).filter(repair => repair.day() >= member.fault.since)
+  latest = tried.last() else return Job(member, followed)
   match repairs.outcome(known, latest, member.net, followed) {
     :waiting => none
-    :not_restored(_) | :partly_restored(_) => Job {
-      ..job,
-      tally: Tally.of(followed.checks.filter(check => check.span.start >= latest.day())),
-      failed_repair: latest.date,
-    }
-    :restored(_) | :superseded | :no_baseline => job
+    :not_restored(_) | :partly_restored(_) => Job(member, followed, latest.date)
+    :restored(_) | :superseded | :no_baseline => Job(member, followed)
   }
 }
 

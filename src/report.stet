@@ -3,7 +3,7 @@ import time { Date }
 import unicode
 import ./cases { Suspect }
 import ./history { Added, History, NetId }
-import ./inspection { Notice, Stop }
+import ./inspection { Job, Notice, Stop }
 import ./repairs { Outcome }
 import ./streak { Tally }
 import ./track { Fault, Track }
@@ -15,9 +15,9 @@ fn rounded(liters: Liters) -> Text { "{liters.to_int(:half_up)}" }
 
 fn date(day: Day) -> Text { "{Date.from_day_number(day)}" }
 
-fn percent(caught: Liters, expected: Liters) -> Text { "{caught.units * 100 / expected.units}%" }
+fn percent(caught: Liters, expected: Liters) -> Int { caught.units * 100 / expected.units }
 
-fn level(tally: Tally) -> Text { percent(tally.caught, tally.expected) }
+fn level(tally: Tally) -> Text { "{percent(tally.caught, tally.expected)}%" }
 
 pub fn nets(known: History) -> Text {
   "Watching {known.nets.count(net => not net.setup.is_retired).with_noun("net")}.\n"
@@ -107,7 +107,7 @@ pub fn periods(followed: Track) -> Text {
       at_least + exact(check.caught),
       check.expected.map(expected => rounded(expected)) else "",
       if check.verdict.is_measured and check.expected is some(expected) {
-        at_least + percent(check.caught, expected)
+        "{at_least}{percent(check.caught, expected)}%"
       } else {
         ""
       },
@@ -182,17 +182,25 @@ fn stop_text(known: History, stop: Stop) -> Text {
 
   var text = "{task}: about {rounded(stop.daily_loss())} L lost per foggy day\n"
   for job in stop.jobs {
-    name = known.nets[job.net].setup.name
-    text.add(
-      if job.failed_repair is some(repaired) {
-        "   {name} is still at {level(job.tally)} of usual after the repair of {repaired}\n"
-      } else {
-        "   {name} is at {level(job.tally)} of usual since {date(job.since)}\n"
-      }
-    )
+    text.add("   {known.nets[job.net].setup.name} is {job_state(job)}\n")
   }
 
   text
+}
+
+// The recent yield is given too, if it's this many percentage points from the overall one.
+const notable_change = 10
+
+fn job_state(job: Job) -> Text {
+  overall = percent(job.tally.caught, job.tally.expected)
+  lately = percent(job.recent.caught, job.recent.expected)
+  state = if job.failed_repair is some(repaired) {
+    "still at {overall}% of usual after the repair of {repaired}"
+  } else {
+    "at {overall}% of usual since {date(job.since)}"
+  }
+
+  if (lately - overall).abs() < notable_change { state } else { "{state}, and lately at {lately}%" }
 }
 
 // A line that names the chosen nets that are in use, or nothing if there are none.

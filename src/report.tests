@@ -96,3 +96,16 @@ test "the round gives the loss of the last four foggy weeks, whatever came befor
     "   A is {state}{ending}",
   ]
 }
+
+test "the recent yield is given if it's ten points off, either way" {
+  (first, then, state) = each(
+    (60, 42, "51% of usual since 1970-01-31"),
+    (61, 42, "51% of usual since 1970-01-31"),
+    (62, 42, "52% of usual since 1970-01-31, and lately at 42%"),
+    (24, 42, "33% of usual since 1970-01-31"),
+    (23, 42, "32% of usual since 1970-01-31, and lately at 42%"),
+  )
+
+  yields = List.filled_by(20, at => ShortPercent.of(if at < 10 { first } else { then }))
+  expect lines_for(yields)[1] == "   A is at {state}"
+}

@@ -36,6 +36,17 @@ pub fn Tally.of(checks: [Check]) -> Tally {
   tally
 }
 
+// The fewest of the latest checks that cover this many days, or all if they cover fewer.
+pub fn Tally.of_latest(checks: [Check], days: Int) -> Tally {
+  var tally = Tally {}
+  for check in reverse checks {
+    if tally.days >= days { break }
+    tally.add(check)
+  }
+
+  tally
+}
+
 pub fn Tally.lost(self) -> Liters { max(@expected - @caught, 0) }
 
 pub fn Tally.grade(self) -> Verdict { verdict.grade(@caught, @expected) }
