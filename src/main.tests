@@ -442,3 +442,31 @@ test "a net that has lately given out is the costliest case" with scenarios {
       """
   })
 }
+
+// A month of fog is followed by six with none. Then the fog rises steadily, with B at 20%.
+fn with_rising_fog(scene: fn()) {
+  scenarios.run(main, autostart: false, () => {
+    write_file("nets.csv", "net,x,y,tank\nA,0,0,2500\nB,20,0,2500\nC,40,0,2500\nD,60,0,2500\n")
+    expect output_of("nets nets.csv") == "Watching 4 nets.\n"
+
+    var year = List.filled(1, [0; 4]) + List.filled(8, [400; 4]) + List.filled(45, [0; 4])
+    for fog in 410..=510 by 10 { year.push([fog, fog / 5, fog, fog]) }
+    expect add_every_fourth_day(-151, year).starts_with("Added 260 readings.\n")
+    scene()
+  })
+}
+
+test "rising fog holds back a case for only four weeks" with scenarios {
+  with_rising_fog(() => {
+    expect output_of("round") == """
+      Inspection round, from readings up to 2026-06-14
+      1. Check the mesh and gutter of B: about 96 L lost per foggy day
+         B is at 20% of usual since 2026-05-01
+
+      """
+
+    // It would otherwise have opened on 2026-05-13.
+    expect output_of("cases").lines()[1..]
+      == ["mesh of B  B    2026-05-01  2026-06-10    20%    4048  open"]
+  })
+}
