@@ -98,6 +98,11 @@ spec fn persists(checks: [Check], from: Int) -> Bool {
     and day >= since
 }
 
+// Whether that was already so at some reading up to this day.
+spec fn persisted_by(checks: [Check], from: Int, day: Int) -> Bool {
+  any at, check in checks { check.span.end <= day and persists(checks[..at + 1], from) }
+}
+
 spec fn count_of(judged: Verdict, checks: [Check], from: Int, to: Int) -> Int {
   checks.count(
     check => check.verdict == judged and from <= check.span.start and check.span.end <= to
@@ -224,6 +229,11 @@ pub fn Track.add(edit self, check: Check) {
     if persists(@checks, from) {
       @is_faulty() or onset.has_record_fog(@checks[@first_check..], check.span.end)
     }
+  }
+
+  // Whatever the fog does, it waits for four weeks at most.
+  claim every from in @first_check..@checks.size {
+    if persists(@checks, from) and persisted_by(@checks, from, check.span.end - 28) { @is_faulty() }
   }
 
   // No fault is dropped or changed, except that a certain usual yield closes the open one.

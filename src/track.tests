@@ -88,3 +88,49 @@ test "a wait that runs into clear weather ends at the next short reading" {
   track.add_weeks([10], 100)
   expect track.faults == [Fault { since: 28, opened: 112 }]
 }
+
+type Gap = Int where 1 <= it <= 10
+
+// A net at 20%, in fog that's `rise` liters a day thicker than in the period before.
+data TornPeriod { days: Gap, rise: u8, is_sure: Bool }
+
+// The track of a net that had 10 liters a day for thirty weeks, and then these periods.
+fn torn_track(periods: [TornPeriod], is_rising: Bool) -> Track {
+  var track = Track(), start = 210, fog = 50
+  track.add_weeks(List.filled(30, Liters(70)), 70)
+  for period in periods {
+    fog += period.rise
+    span = Span { start, end: start + period.days }
+    expected = Liters(period.days * if is_rising { fog } else { 10 })
+    sure_since: Day? = if period.is_sure { start } else { none }
+    track.add(Check {
+      span,
+      caught: expected.div(5, :floor),
+      expected,
+      verdict: :short,
+      sure_since,
+    })
+
+    start = span.end
+  }
+
+  track
+}
+
+test "no rise in the fog delays a fault past the first sure reading four weeks on" (
+  periods: [TornPeriod; 40],
+) {
+  rising = torn_track(periods, is_rising: true)
+  [otherwise] = torn_track(periods, is_rising: false).faults else {
+    expect rising.faults.is_empty()
+    return
+  }
+
+  deadline = rising.checks.first_where(check => {
+    check.sure_since is not none and check.span.end >= otherwise.opened + 28
+  }) else return
+
+  expect rising.faults is [fault]
+    and fault.since == otherwise.since
+    and otherwise.opened <= fault.opened <= deadline.span.end
+}
