@@ -4,7 +4,6 @@
 - **Where does a dry start end?** Readings can't tell a trickle that's followed by fog from fog that's followed by a far wetter season, so rules 1 and 3 can clash. README.md gives the line that was chosen, a quarter of later lasting fog, and what it costs on each side. It wasn't tried on real readings. Both costs can be shown: three days at 30% of later fog and then an uneven trickle give a sound net a lasting case, and a season of five times the fog erases a real one. The alternative is to have the user give the date that fog began.
 - **Is a very wet first period a freak, or the only real fog?** If a history begins with one period of about ten times what follows, rules 1 and 5 clash. Rule 1 wins: the rest is taken for a dry season, and no net is judged until it's relearned.
 - **Is one certain shortfall and four weeks enough for a case?** It is now, since a second could take months where reading days differ. The cost is an exception to rule 5: with one or two neighbors and mismatched days, about one tenfold reading in 100 gives a neighbor a case, which closes by itself.
-- **Should the wait for new fog have a limit?** Each record renews it, to keep rule 1. In fog that rose steadily after a long dry season, a net at 20% was only listed as short for six months.
 - **Should two usual readings always close a case?** They do, so a lucky pair takes a net at 75% off the round, while its repair stays "partly restored". Asking for more would keep mended nets on it longer.
 - **Should a falling level open a case?** It could be a leak or water that was drawn, so it only gets a notice.
 
@@ -13,9 +12,10 @@
 2. An overflowing tank only tells us the least that its net caught, so it never counts against that net.
 3. A faulty period never lowers what we expect of a net. A usual yield that was learned in real fog never falls, short of `relearn`, and one freak wet period erases no case.
 4. Each recorded liter enters the totals once, even if a sheet is added twice or water is left in the tank.
-5. One bad reading never opens a case, and a shortfall that persists does.
+5. One bad reading never opens a case, and a shortfall that persists in fog does.
 6. A repair is only called a success when readings taken after it show at least 85% of the learned usual yield, whichever days between readings the fog came on. The same standard closes a case.
 7. A command that is refused or interrupted never leaves the history half changed.
+8. A sheet of nets changes only what it has columns for.
 
 ## Other rules
 - A net is on at most one shared pipe, and two nets that drop together are enough to suspect it.
@@ -35,7 +35,7 @@
 - A net with an open case or a certain shortfall isn't used to judge others. Nor are its readings from that time used later to confirm another's recovery.
 - Nothing is learned from a net's cases or certain shortfalls. Other short readings, and the days since its latest reading, wait until later readings clear them.
 - A net doesn't start learning from a new neighbor while its others put it under 85%, for certain or over four weeks. A reading that stands out as high goes into one of its first lessons at most.
-- A case that's waiting for new fog doesn't open in clear weather, even after the four weeks. The round lists the net as short meanwhile.
+- A case that's waiting for new fog doesn't open in clear weather, even after the 28 days. The round lists the net as short meanwhile. If its run of short readings ends, the next one has a wait of its own.
 - Nets on one pipe dropped together if each began to fall short before the other's case opened. They always share a case, so a drop that fits two cases joins them, and a case can list a net twice. When only one of them is still short, the round suspects its mesh.
 - A repair is judged by the periods that start on or after its date, and end by the net's next repair. Until then the net is off the round. A case closes when the yield returns, with or without a repair.
 - Once three readings over two weeks put a repair under 85%, it's only restored if all of its readings together reach 85%. A later tear or `relearn` doesn't undo "partly restored".

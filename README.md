@@ -62,11 +62,11 @@ Overflows slow all of this down, and learning most of all.
 
 **A dry start teaches nothing.** A history begins dry for as long as most nets catch under a quarter, per day, of the best *lasting* fog that they have later. Lasting fog is a daily catch that a net reaches at three or more readings that cover at least twelve days, within four weeks, not counting periods of under a liter a day. So one freak wet period isn't enough. Nets are learned from the day that the dry start ends, and so is one that's put up or relearned in a later dry spell.
 
-While that's undecided, a new case waits until the new fog is four weeks old. That happens if two of its readings had more fog than any before, and over four times the average so far. Further records renew the wait, and the case opens at the first certainly short reading after it.
+While that's undecided, a new case waits until the new fog is four weeks old. That happens if two of its readings had more fog than any before, and over four times the average so far. Further records renew the wait, but only up to 28 days from the reading at which the case would otherwise have opened. It opens at the first certainly short reading once the wait is over.
 
 The rule knows only proportions, and that's its limit:
 - Until lasting fog has come, a trickle of over a liter a day passes for fog, and can open a case. The fog then withdraws it. Nets that are put up or relearned later are spared this, while older ones are being read beside them.
-- A start that reaches a quarter of the later fog counts as fog. If it gives a net a false case, `relearn` the net.
+- In rising fog, a real case can be four weeks late. And if the fog rises too slowly to show a dry start in that time, a sound net that had more than its share of the trickle gets a case, which can cost a needless visit. The case is withdrawn if the dry start shows later. of the later fog counts as fog. If it gives a net a false case, `relearn` the net.
 - If lasting fog ever brings more than four times the catch of the first period and of all lasting fog since, that whole time can count as dry. Its cases go, and a net that's still torn is taken to be a small one.
 
 Comparison has other limits:
@@ -92,7 +92,7 @@ The proofs cover runs that don't crash. `stet prove --list-claims` lists the cla
 | **A fault never lowers what's expected.** A usual ratio never falls unless one of its two nets is relearned. It's learned only from fog that comes after both nets' dry starts, that both have been read for, and that's outside their certainly short periods and their faults, even those that open later. | A period that only looked short can be learned from, once later readings outweigh it. A fault that's never noticed can be learned from too. New neighbors can lower the median of what's expected, and that they don't while the net is under 85% is only tested. That relearning takes effect on the right day is only tested. |
 | **A dry start takes lasting fog.** A day is only found dry if some net caught under a quarter of what it later reached at three readings that cover twelve days. | Working out those daily catches is only tested. That dry starts are found, that most nets have to agree, the four-week window, and that a freak period erases no case are too. |
 | **One short reading never opens a fault.** Each fault has three short readings over at least a week, and a certain shortfall in that time. | One wrong number can make several periods look short. That it rarely opens a fault is only tested. |
-| **A shortfall that persists does.** A net has a fault once every period that could be graded has been short for three readings and four weeks, and the latest makes that certain. One week will do if two are certain by themselves. It only waits if two periods of the last four weeks had more fog than any before. | That a real tear's periods are found short and certain is only tested, on generated tears, weather and reading days. So is waiting when it should. |
+| **A shortfall that persists does.** A net has a fault once every period that could be graded has been short for three readings and four weeks, and the latest makes that certain. One week will do if two are certain by themselves. It only waits if two periods of the last four weeks had more fog than any before, and not once 28 days have passed since the reading at which it first got that far. | That a real tear's periods are found short and certain is only tested, on generated tears, weather and reading days. So is waiting when it should. |
 | **Restored means 85%.** It takes two usual readings after the repair, and a stretch between it and the net's next repair in which the net certainly had its usual yield. If the readings are right, it then really caught 85% of its learned share of what at least one neighbor with no fault caught. Short of relearning, closing a fault takes the same, from after it opened. | That the learned share is the true one, that the nearest neighbors' median decides, that a good repair is confirmed, that a late lucky stretch isn't enough, and the other results of a repair are only tested. |
 | **Each fault is in exactly one case.** Faults on one pipe that dropped together share a case. A case suspects a pipe just if it has several faults, and then they're all on that pipe, and each dropped together with another. | That each open case gets onto the round, and in what order, is only tested. |
 | **No net is passed over in silence.** One that couldn't be graded at either of its last two readings has a notice for the round. | Which notice it gets, and printing it, are only tested. |

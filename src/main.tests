@@ -470,3 +470,17 @@ test "rising fog holds back a case for only four weeks" with scenarios {
       == ["mesh of B  B    2026-05-01  2026-06-10    20%    4048  open"]
   })
 }
+
+// The cost of that limit. The nets are sound and equal, but A catches more of a trickle.
+test "slowly rising fog can give a sound net a case, until it shows the dry start" with scenarios {
+  with_site(() => {
+    var rows = List.filled(7, [80, 40, 40]) + List.filled(45, [0; 3])
+    for fog in 100..=160 by 5 { rows.push([fog; 3]) }
+    _ = add_every_fourth_day(-151, rows)
+    expect output_of("cases").lines()[1..]
+      == ["mesh of A  A    2026-04-23  2026-06-02    50%    1690  open"]
+
+    _ = add_every_fourth_day(-151 + 4 * rows.size, [[165; 3], [170; 3], [175; 3]])
+    expect output_of("cases") == "No case has been opened.\n"
+  })
+}

@@ -72,6 +72,7 @@ pub data Run {
   sure_until: Day,                        // Where the last of those ends.
   last_two: (Day?, Day?) = (none, none),  // When the latest two of `readings` began.
   pause: Tally = Tally {},                // The checks after the latest of them.
+  waiting_since: Day? = none,             // When it would have opened a fault, but for new fog.
 }
 
 fn Run.count(edit self, reading: Span, shown_since: Day?) {

@@ -6,6 +6,9 @@ import ./streak { Check, Run, Streak, Tally }
 import ./units { Day, Span }
 import ./verdict { Verdict }
 
+// How long a fault can be held back, in case new fog shows that the net had a dry start.
+const max_wait_days = 28
+
 // `since` is when the net was first back to its usual yield, and `on` is when that was established.
 pub type Ending = recovered(since: Day, on: Day) | relearned(on: Day)
 
@@ -40,6 +43,7 @@ pub type Track {
   claim if @streak.run is some(run) {
     run.since < checked_until(@checks)
       and run.sure_until <= checked_until(@checks)
+      and day_of(run.waiting_since) <= checked_until(@checks)
       and every fault in @faults { fault.opened <= run.since }
       and run.readings
         <= count_of(@streak.trend.verdict, @checks, run.since, checked_until(@checks))
@@ -267,7 +271,11 @@ pub fn Track.add(edit self, check: Check) {
     match @streak.trend {
       :shortfall => {
         shortfall = Span { start: run.since, end: check.span.end }
-        if not onset.may_be_first_fog(@checks[@first_check..], shortfall) {
+        waiting_since = run.waiting_since else shortfall.end
+        may_wait = shortfall.end - waiting_since < max_wait_days
+        if may_wait and onset.may_be_first_fog(@checks[@first_check..], shortfall) {
+          @streak.run = Run { ..run, waiting_since }
+        } else {
           @faults.push(Fault { since: run.since, opened: check.span.end })
           @streak = Streak { trend: :recovery }
         }

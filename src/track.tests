@@ -53,15 +53,26 @@ test "one freak wet period doesn't make it wait" {
   expect track.is_faulty()
 }
 
-test "fog that goes on breaking records renews the wait, which ends when it levels off" {
+test "fog that goes on breaking records renews the wait, for four weeks in all" {
   var track = track_of(List.filled(30, Liters(100)))
-  for fog in [500, 600, 700, 800, 900, 1000, 1000, 1000, 1000] {
+  for fog in [500, 600, 700, 800, 900, 1000] {
     track.add_weeks([50], Liters(fog))
     expect not track.is_faulty()
   }
 
-  track.add_weeks([50], 1000)
-  expect track.faults == [Fault { since: 210, opened: 280 }]
+  // It would otherwise have opened on day 231.
+  track.add_weeks([50], 1100)
+  expect track.faults == [Fault { since: 210, opened: 259 }]
+}
+
+test "a shortfall that passes while it waits doesn't shorten the next one's wait" {
+  var track = track_of(List.filled(60, Liters(100)))
+  for week in 0..11 {
+    fog = Liters(1000 + 100 * week)
+    track.add_weeks([if week == 3 { fog } else { 50 }], fog)
+  }
+
+  expect track.faults == [Fault { since: 448, opened: 497 }]
 }
 
 test "record fog only makes it wait if it's over four times the average" {

@@ -22,6 +22,9 @@ spec fn remembers(run: Run, checks: [Check], from: Int) -> Bool {
     and run.since <= checks[from].span.start
     and run.readings >= short_count(checks[from..])
     and run.sure_spans >= sure_count(checks[from..])
+    and every day: Int {
+      if persisted_by(checks, from, day) { run.waiting_since is some(began) and began <= day }
+    }
 }
 
 // What one more check does to the stretch that begins at `from`.
@@ -33,6 +36,12 @@ spec fn extends(checks: [Check], check: Check, from: Int) -> Bool {
     and sure_count(all[from..]) == sure_count(checks[from..]) + sure_count([check])
     and if stays_short(all, from) {
       was_short and (is_short(check) or not check.verdict.is_measured)
+    }
+    and every day: Int {
+      if persisted_by(all, from, day) {
+        (from < checks.size and persisted_by(checks, from, day))
+          or (check.span.end <= day and persists(all, from))
+      }
     }
 }
 
