@@ -484,3 +484,21 @@ test "slowly rising fog can give a sound net a case, until it shows the dry star
     expect output_of("cases") == "No case has been opened.\n"
   })
 }
+
+test "after one wet first period, the round says which nets to relearn" with scenarios {
+  with_rising_fog(() => {
+    rows = ["A", "B", "C", "D"].map(net => "2025-10-05,{net},1600,,\n")
+    write_file("wet.csv", header + rows.join(""))
+    expect output_of("add --replace wet.csv") == """
+      Added 0 readings, corrected 4.
+
+      Inspection round, from readings up to 2026-06-14
+      Nothing to inspect.
+      Catching too little to learn. If the fog and net are as usual, relearn: A 2025-10-05, B 2025-10-05, C 2025-10-05, D 2025-10-05
+
+      """
+
+    for net in ["A", "B", "C", "D"] { _ = output_of("relearn {net} 2025-10-05") }
+    expect round_lines()[1..] == ["   B is at 20% of usual since 2026-05-01"]
+  })
+}
