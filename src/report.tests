@@ -1,5 +1,5 @@
 import ./hillside { Hillside, Schedule }
-import ./history { Entry }
+import ./history { Entry, NetSheet, Setup }
 import ./survey
 import ./tank { Reading }
 
@@ -108,4 +108,47 @@ test "the recent yield is given if it's ten points off, either way" {
 
   yields = List.filled_by(20, at => ShortPercent.of(if at < 10 { first } else { then }))
   expect lines_for(yields)[1] == "   A is at {state}"
+}
+
+type Gap = Int where 1 <= it <= 14
+
+// What a lone net catches, whose ordinary catch is 300 liters a day.
+table Spell | daily: Liters | overflowed: Bool {
+  clear     | 0             | false
+  thin      | 99.99         | false
+  spilled   | 10            | true
+  foggy     | 300           | false
+}
+
+test "a net that has caught too little to learn for four weeks is named, with the day it began" (
+  earlier: List<(Gap, Spell)>,
+  latest: List<Gap>,
+) {
+  var known = History(), day = 0
+  known.set_up(NetSheet { setups: [Setup { name: "A", x: 0, y: 0, capacity: 5000 }] })
+
+  var thin_since = 0
+  start: List<(Gap, Spell)> = [(1, :foggy), (4, :foggy)]
+  for (days, kind) in start + earlier + latest.map(days => (days, Spell.thin)) {
+    day += days
+    reading = Reading {
+      date: Date.from_day_number(day),
+      found: kind.daily * days,
+      left: 0,
+      overflowed: kind.overflowed,
+      capacity: 5000,
+    }
+
+    _ = known.add([Entry { net: 0, reading }])
+    if kind is :spilled | :foggy { thin_since = day }
+    line: Text = if day - thin_since < 28 {
+      "Still learning: A"
+    } else {
+      "Catching too little to learn. If the fog and net are as usual, relearn: A {date(thin_since)}"
+    }
+
+    if kind is not :spilled {
+      expect round(known, survey.of(known), 5).lines()[2..] == [line]
+    }
+  }
 }
