@@ -2,7 +2,6 @@
 
 ## Open questions about the spec
 - **Where does a dry start end?** Readings can't tell a trickle that's followed by fog from fog that's followed by a far wetter season, so rules 1 and 3 can clash. README.md gives the line that was chosen, a quarter of later lasting fog, and what it costs on each side. It wasn't tried on real readings. Both costs can be shown: three days at 30% of later fog and then an uneven trickle give a sound net a lasting case, and a season of five times the fog erases a real one. The alternative is to have the user give the date that fog began.
-- **Is a very wet first period a freak, or the only real fog?** If a history begins with one period of about ten times what follows, rules 1 and 5 clash. Rule 1 wins: the rest is taken for a dry season, and no net is judged until it's relearned.
 - **Is one certain shortfall and four weeks enough for a case?** It is now, since a second could take months where reading days differ. The cost is an exception to rule 5: with one or two neighbors and mismatched days, about one tenfold reading in 100 gives a neighbor a case, which closes by itself.
 - **Should two usual readings always close a case?** They do, so a lucky pair takes a net at 75% off the round, while its repair stays "partly restored". Asking for more would keep mended nets on it longer.
 - **Should a falling level open a case?** It could be a leak or water that was drawn, so it only gets a notice.
@@ -27,6 +26,7 @@
 - A period is too dry to judge if the neighbors predict under a third of the net's ordinary catch, or under a liter a day. It neither adds to a run of short readings nor ends one.
 - A net's ordinary catch is the average of its sound, foggy periods. After the first, none counts for more than three times the average so far.
 - A net that isn't learned yet has too little fog if most of the nearest five that are learned do.
+- A net that would be "Still learning" is listed as "Catching too little to learn" once all of its latest periods, over 28 days or more, caught under a third of its ordinary catch. The date is when that run began. A period that gives only a minimum ends the run, and so does `relearn`. A net with no ordinary catch has none.
 - Other periods of a dry start show as "still learning", and a repair in it can't be judged. Afterwards, a net's ordinary catch starts from its first lasting fog.
 - A reading that gives only a minimum can count against a dry start, but not toward it. A dry start goes on through days that no net can tell about.
 - Fog after a `relearn` says nothing about that net's earlier readings. Those readings, and a retired net's, can count toward a dry start but not against it.

@@ -73,7 +73,7 @@ Comparison has other limits:
 - If most of a net's neighbors fail along with it, as when the whole site is on one pipe, that looks like clear weather. So does a pipe that breaks before its nets have learned from any others. If the neighbors fail later, a faulty net looks recovered, and its repair restored.
 - If all the nets that one learned from are retired or relearned, its case can't close. Two that were both short when their last neighbor went stay unjudged. `relearn` them once they're sound.
 - With only one or two neighbors, one that has just failed makes a net look better than it is, until its own shortfall is certain. One that starts to catch far more can give it a false case, unless that one is relearned.
-- If a history's first period has about ten times the usual fog, what follows looks like a dry season, and the nets stay "still learning". `relearn` each from the end of that period. A first period with an extra zero does the same to one net, until it's corrected.
+- If a history's first period has over three times the usual fog, what follows looks like a dry season, and no net is learned or judged. After 28 days the round lists them as "Catching too little to learn", each with a date. If the fog and the net are as usual, `relearn` it from that date. In a real dry season, wait. A first period with an extra zero does the same to one net, until it's corrected.
 - A net that's torn from the start is taken to be a small one. Relearn it once it's mended, since `repair` doesn't, and on a small site its neighbors would get cases.
 - A usual yield that's learned from mismatched reading days can be off by about a tenth, and repairs are held to the one that was learned. Of simulated repairs to 78%, up to two in 100 passed for that reason.
 - A net whose catch strays by up to 20% a day can pass by luck in its first readings after a repair. With tanks read together, one repair to 75% in nine did, and one to 80% in three.

@@ -92,6 +92,10 @@ pub fn walking_order(known: History, chosen: [Stop]) -> List<Stop> {
 
 const overdue_days = 14
 
+// Thin periods that last this long are either a dry season, or a sign that the ordinary catch came
+// from a freak one. Only someone who has seen the fog can tell which.
+const thin_days = 28
+
 // Why a net that has no case may still not be known to be fine.
 pub table Notice | heading: Str {
   overdue        | "Not read in the last two weeks"
@@ -100,6 +104,7 @@ pub table Notice | heading: Str {
   fell           | "Less water than was left, so check the tank and net"
   dry            | "Too little fog to judge"
   no_neighbor    | "No neighbor to compare with"
+  thin           | "Catching too little to learn. If the fog and net are as usual, relearn"
   learning       | "Still learning"
 }
 
@@ -120,6 +125,7 @@ pub fn notice(net: Net, followed: Track, latest_day: Day) -> Notice? {
   // It's normal for one reading to be ahead of the neighbors', so then the one before it speaks.
   told = if latest.verdict is :no_neighbor { followed.checks.last_items(2)[0] } else { latest }
   match told.verdict {
+    :learning if followed.thin_spell() is some(spell) and spell.days() >= thin_days => :thin
     :learning => :learning
     :dry => :dry
     :no_neighbor | :minimum => :no_neighbor

@@ -502,3 +502,18 @@ test "after one wet first period, the round says which nets to relearn" with sce
     expect round_lines()[1..] == ["   B is at 20% of usual since 2026-05-01"]
   })
 }
+
+// A catches just under a third of its first week, B under a liter a day but over a third, and C
+// has never had fog.
+test "only a net that's under a third of an ordinary catch is told to relearn" with scenarios {
+  with_site(() => {
+    _ = add_weeks(0, List.filled(2, [420, 14, 6]) + List.filled(4, [139, 5, 0]))
+    expect round_lines()[1..] == [
+      "Catching too little to learn. If the fog and net are as usual, relearn: A 2020-06-08",
+      "Still learning: B, C",
+    ]
+
+    _ = output_of("relearn A {each("2020-06-08", "2020-07-06")}")
+    expect round_lines()[1..] == ["Still learning: A, B, C"]
+  })
+}

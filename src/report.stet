@@ -158,20 +158,24 @@ pub fn round(known: History, tracks: [Track], max_stops: Size) -> Text {
     text.add("Left for a later round: {(stops.size - max_stops).with_noun("smaller case")}\n")
   }
 
-  text.add(
-    net_list(
-      "Repaired, and waiting for readings",
-      known,
-      id => repairs.is_waiting(known, id, tracks[id]),
-    )
-  )
+  text.add(net_list("Repaired, and waiting for readings", known, id => {
+    if repairs.is_waiting(known, id, tracks[id]) { known.nets[id].setup.name } else { none }
+  }))
+
   for notice in Notice.all {
     text.add(net_list(notice.heading, known, id => {
-      inspection.notice(known.nets[id], tracks[id], latest_day) == notice
+      if inspection.notice(known.nets[id], tracks[id], latest_day) != notice { return none }
+      notice_entry(notice, known.nets[id].setup.name, tracks[id])
     }))
   }
 
   text
+}
+
+fn notice_entry(notice: Notice, name: Str, followed: Track) -> Text {
+  if notice is not :thin { return name }
+  spell = followed.thin_spell() else panic("that notice takes a thin spell")
+  "{name} {date(spell.start)}"
 }
 
 fn stop_text(known: History, stop: Stop) -> Text {
@@ -203,12 +207,12 @@ fn job_state(job: Job) -> Text {
   if (lately - overall).abs() < notable_change { state } else { "{state}, and lately at {lately}%" }
 }
 
-// A line that names the chosen nets that are in use, or nothing if there are none.
-fn net_list(heading: Str, known: History, is_chosen: fn(NetId) -> Bool) -> Text {
-  var names = List<Text>()
+// A line that lists the nets that are in use and have an entry, or nothing if there are none.
+fn net_list(heading: Str, known: History, entry_of: fn(NetId) -> Text?) -> Text {
+  var entries = List<Text>()
   for id, net in known.nets {
-    if not net.setup.is_retired and is_chosen(id) { names.push(net.setup.name) }
+    if not net.setup.is_retired and entry_of(id) is some(entry) { entries.push(entry) }
   }
 
-  if names.is_empty() { "" } else { "{heading}: {names.join(", ")}\n" }
+  if entries.is_empty() { "" } else { "{heading}: {entries.join(", ")}\n" }
 }

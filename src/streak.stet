@@ -7,6 +7,7 @@ pub data Check {
   span: Span,
   caught: Liters,
   is_minimum: Bool = false,
+  is_thin: Bool = false,  // Whether it's under a third of the net's ordinary catch.
   expected: Liters? = none,
   verdict: Verdict,
 

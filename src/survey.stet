@@ -315,7 +315,14 @@ fn check(watches: [Watch], period: Period) -> Check {
   watch = watches[period.net]
   span = watch.gauge.span(period.reading - 1, period.reading)
   own = watch.caught(span)
-  unjudged = Check { span, caught: own.least, is_minimum: own.most is none, verdict: :learning }
+  unjudged = Check {
+    span,
+    caught: own.least,
+    is_minimum: own.most is none,
+    is_thin: watch.climate.is_thin(own, span),
+    verdict: :learning,
+  }
+
   expected = expected_of(watches, watch, span) else {
     if watch.has_learned() { return Check { ..unjudged, verdict: :no_neighbor } }
     if is_dry_around(watches, watch, span) { return Check { ..unjudged, verdict: :dry } }

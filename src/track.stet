@@ -320,3 +320,10 @@ pub fn Track.during(self, fault: Fault) -> Tally {
 
   tally
 }
+
+// The run of thin periods that ends with the latest, unless the net has been relearned since.
+pub fn Track.thin_spell(self) -> Span? {
+  life = @checks[@first_check..]
+  first = if life.find_last_where(check => not check.is_thin) is some(at) { at + 1 } else { 0 }
+  Span { start: (try life.get(first)).span.start, end: (try life.last()).span.end }
+}

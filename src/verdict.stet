@@ -71,8 +71,16 @@ pub spec fn Climate.least_fog(self, span: Span) -> Int {
 pub fn Climate.dry_limit(self, span: Span) -> Liters {
   claim result.units == @least_fog(span)
 
-  third: Liters = if @days == 0 { 0 } else { @liters.div(3 * @days, :floor) }
-  max(third, least_daily_fog) * span.days()
+  max(@daily_third(), least_daily_fog) * span.days()
+}
+
+fn Climate.daily_third(self) -> Liters {
+  if @days == 0 { 0 } else { @liters.div(3 * @days, :floor) }
+}
+
+// Whether the net certainly caught under a third of its ordinary catch, if it has one yet.
+pub fn Climate.is_thin(self, own: Catch, span: Span) -> Bool {
+  own.most is some(most) and most < @daily_third() * span.days()
 }
 
 fn median(amounts: [Liters]) -> Liters {

@@ -29,7 +29,7 @@ spec fn describes(checked: Check, earlier: Reading, now: Reading) -> Bool {
     and checked.is_minimum == is_minimum
     // An overflow never counts against a net, and nor does a spell of under a liter a day.
     and if is_minimum {
-      checked.verdict is not :short and checked.verdict is not :below
+      checked.verdict is not :short and checked.verdict is not :below and not checked.is_thin
     }
     and if checked.verdict.is_measured { has_fog }
 }
