@@ -517,3 +517,33 @@ test "only a net that's under a third of an ordinary catch is told to relearn" w
     expect round_lines()[1..] == ["Still learning: A, B, C"]
   })
 }
+
+// Two equal nets in steady fog. A is read every `gap` days, and B daily, from 2026-06-01.
+fn add_stoppages(gap: Int, a: [Int], b: [Int]) -> Text {
+  write_file("nets.csv", "net,x,y,tank\nA,0,0,2500\nB,20,0,2500\n")
+  expect output_of("nets nets.csv") == "Watching 2 nets.\n"
+
+  var sheet = header + "2026-06-01,A,0,,\n2026-06-01,B,0,,\n"
+  for day in 1..=b.size {
+    date = Date { year: 2026, month: 6, day: 1 }.plus_days(day) else panic("the date is in range")
+    if day % gap == 0 { sheet.add("{date},A,{a[day / gap - 1]},,\n") }
+    sheet.add("{date},B,{b[day - 1]},,\n")
+  }
+
+  write_file("dips.csv", sheet)
+  output_of("add dips.csv")
+}
+
+test "stoppages that are only certain over several readings teach nothing" with scenarios {
+  scenarios.run(main, autostart: false, () => {
+    a = List.filled(30, 400) + List.filled(4, 360)
+    b = List.filled_by(136, day => if 20 <= day < 116 and (day - 20) % 8 < 5 { 0 } else { 100 })
+    expect add_stoppages(4, a, b) == """
+      Added 172 readings.
+
+      Inspection round, from readings up to 2026-10-15
+      Nothing to inspect.
+
+      """
+  })
+}
