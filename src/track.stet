@@ -25,6 +25,9 @@ pub type Track {
   last_doubted: Day? = none,
   last_unreliable: Day? = none,
   first_check: Size = 0,  // The first since the net was last relearned.
+
+  // Each certainly short period, with the run of short readings that led up to it.
+  sure_shortfalls: ProofOnly<List<Span>> = proof_only([]),
 }
   // Every fault was opened, and every recovery confirmed, by the net's own readings.
   claim every fault in @faults { is_borne_out(fault, @checks) }
@@ -57,21 +60,29 @@ pub type Track {
     }
   }
 
+  // No certain shortfall is forgotten.
+  claim every check in @checks {
+    if is_surely_short(check) { covers(@sure_shortfalls, check.span.start, check.span.end) }
+  }
+
   // The days of doubt take in every short period and every fault.
   claim day_of(@last_unreliable) <= day_of(@last_doubted)
   claim every check in @checks {
     if is_short(check) { check.span.end <= day_of(@last_doubted) }
   }
-  claim every check in @checks {
-    if is_surely_short(check) { check.span.end <= day_of(@last_unreliable) }
-  }
+  claim every shortfall in @sure_shortfalls { shortfall.end <= day_of(@last_unreliable) }
   claim every fault in @faults { faulty_until(fault, @checks) <= day_of(@last_unreliable) }
 
 // A check that looks short can still be the one that confirms a recovery.
 pub spec fn is_short(check: Check) -> Bool { check.verdict is :short and check.usual_since is none }
 
+// Whether it's certain by itself, or together with any number of earlier periods.
 spec fn is_surely_short(check: Check) -> Bool {
-  is_short(check) and check.sure_since == check.span.start
+  check.verdict is :short and check.sure_since is not none
+}
+
+spec fn covers(spans: [Span], from: Int, to: Int) -> Bool {
+  any span in spans { span.start <= from and to <= span.end }
 }
 
 // Whether this check is short, and so is every later one that could be measured.
@@ -141,12 +152,12 @@ pub spec fn Fault.was_over_by(self, day: Int) -> Bool {
   @ending is some(:recovered(until, _) | :relearned(until)) and until <= day
 }
 
-// Whether this time has been judged, and has no part in a certainly short period, a fault or a run
-// that may become one.
+// Whether this time has been judged, and has no part in a certain shortfall, a fault or a run that
+// may become one.
 pub spec fn Track.is_cleared(self, span: Span) -> Bool {
   span.end <= checked_until(@checks)
-    and every check in @checks {
-      not is_surely_short(check) or check.span.end <= span.start or span.end <= check.span.start
+    and every shortfall in @sure_shortfalls {
+      shortfall.end <= span.start or span.end <= shortfall.start
     }
     and every fault in @faults { fault.was_over_by(span.start) or span.end <= fault.since }
     and if @streak.run is some(run) { span.end <= run.since }
@@ -228,6 +239,12 @@ pub fn Track.add(edit self, check: Check) {
     if (old self).is_cleared(span) { @is_cleared(span) }
   }
 
+  // Nothing is cleared from the start of a run to a reading that makes its shortfall certain.
+  claim (old @sure_shortfalls).is_prefix_of(@sure_shortfalls)
+  claim if is_surely_short(check) and (old @streak).run is some(run) {
+    covers(@sure_shortfalls, run.since, check.span.end)
+  }
+
   // A shortfall that persists has a fault, unless it's waiting for new fog.
   claim every from in @first_check..@checks.size {
     if persists(@checks, from) {
@@ -266,6 +283,7 @@ pub fn Track.add(edit self, check: Check) {
     next_check_extends(@checks, check, from)
   }
 
+  @sure_shortfalls = proof_only(@sure_shortfalls + made_certain(@streak.run, check))
   @checks.push(check)
   if @streak.add(check) is some(run) {
     match @streak.trend {

@@ -17,6 +17,16 @@ spec fn faulty_until(fault: Fault, checks: [Check]) -> Int {
   }
 }
 
+// The shortfall that this check makes certain, if there is one.
+spec fn made_certain(run: Run?, check: Check) -> [Span] {
+  if not is_surely_short(check) { return [] }
+  if run is some(earlier) and earlier.since < check.span.start {
+    [Span { start: earlier.since, end: check.span.end }]
+  } else {
+    [check.span]
+  }
+}
+
 spec fn remembers(run: Run, checks: [Check], from: Int) -> Bool {
   0 <= from < checks.size
     and run.since <= checks[from].span.start
