@@ -15,6 +15,7 @@
 6. A repair is only called a success when readings taken after it show at least 85% of the learned usual yield, whichever days between readings the fog came on. The same standard closes a case.
 7. A command that is refused or interrupted never leaves the history half changed.
 8. A sheet of nets changes only what it has columns for.
+9. Nothing is learned from a certain shortfall.
 
 ## Other rules
 - A net is on at most one shared pipe, and two nets that drop together are enough to suspect it.
@@ -32,8 +33,8 @@
 - Fog after a `relearn` says nothing about that net's earlier readings. Those readings, and a retired net's, can count toward a dry start but not against it.
 - To open a case, a shortfall has to be certain over two separate spans, or else have lasted four weeks.
 - A usual reading that certainly isn't short ends a run of short readings, and `show` gives it no `?`. So does a usual yield over a week or more since the last short reading. That's less than it takes to close a case.
-- A net with an open case or a certain shortfall isn't used to judge others. Nor are its readings from that time used later to confirm another's recovery.
-- Nothing is learned from a net's cases or certain shortfalls. Other short readings, and the days since its latest reading, wait until later readings clear them.
+- A net isn't used to judge others while it has an open case, or a run of short readings that's certain by itself. Its readings from a case or any certain shortfall aren't used later to confirm another's recovery.
+- Nothing is learned from a time when a net can't judge others, from a reading that `show` gives as short with no `?`, or from the run that led up to one. Other short readings, and the days since its latest reading, wait until later readings clear them.
 - A net doesn't start learning from a new neighbor while its others put it under 85%, for certain or over four weeks. A reading that stands out as high goes into one of its first lessons at most.
 - A case that's waiting for new fog doesn't open in clear weather, even after the 28 days. The round lists the net as short meanwhile. If its run of short readings ends, the next one has a wait of its own.
 - Nets on one pipe dropped together if each began to fall short before the other's case opened. They always share a case, so a drop that fits two cases joins them, and a case can list a net twice. When only one of them is still short, the round suspects its mesh.

@@ -89,7 +89,7 @@ The proofs cover runs that don't crash. `stet prove --list-claims` lists the cla
 | **A sheet of nets keeps what it has no column for:** each known net's pipe, whether it's retired, its repairs and its relearning. | Finding which columns a sheet has, taking in their cells, and leaving alone the nets that it doesn't name are only tested. |
 | **No weather opens a fault on sound nets.** If all nets catch fog in fixed proportions and the readings are right, none gets a fault, whatever the fog, the reading days and the tank sizes. A period for which the neighbors predict under a liter a day isn't graded, and can't open a fault. A shortfall is only certain if the net was due at least a third of its ordinary catch, and after the first, no one period raises that limit past what was the ordinary catch. | Nets that catch unevenly, as in a trickle, are only tested. So is the rest of working out the ordinary catch. |
 | **An overflow never counts against a net.** A period that ends with a full tank or a fallen level is never short or low, teaches no ratio, and never lowers what counts as fog. | That it can't make a dry start is only tested. |
-| **A fault never lowers what's expected.** A usual ratio never falls unless one of its two nets is relearned. It's learned only from fog that comes after both nets' dry starts, that both have been read for, and that's outside their certainly short periods and their faults, even those that open later. | A period that only looked short can be learned from, once later readings outweigh it. A fault that's never noticed can be learned from too. New neighbors can lower the median of what's expected, and that they don't while the net is under 85% is only tested. That relearning takes effect on the right day is only tested. |
+| **A fault never lowers what's expected.** A usual ratio never falls unless one of its two nets is relearned. It's learned only from fog that comes after both nets' dry starts, that both have been read for, and that's outside their faults and their certain shortfalls, even those that show later. A certain shortfall is a reading that's found certainly short, alone or together with earlier ones, and the run of short readings that led up to it. | A period that only looked short can be learned from, once later readings outweigh it, and so can periods from before a run that help to make it certain. So can a fault that's never noticed, such as brief stoppages between a neighbor's readings, and that can give the neighbor a false case. New neighbors can lower the median of what's expected, and that they don't while the net is under 85% is only tested. That relearning takes effect on the right day is only tested. |
 | **A dry start takes lasting fog.** A day is only found dry if some net caught under a quarter of what it later reached at three readings that cover twelve days. | Working out those daily catches is only tested. That dry starts are found, that most nets have to agree, the four-week window, and that a freak period erases no case are too. |
 | **One short reading never opens a fault.** Each fault has three short readings over at least a week, and a certain shortfall in that time. | One wrong number can make several periods look short. That it rarely opens a fault is only tested. |
 | **A shortfall that persists does.** A net has a fault once every period that could be graded has been short for three readings and four weeks, and the latest makes that certain. One week will do if two are certain by themselves. It only waits if two periods of the last four weeks had more fog than any before, and not once 28 days have passed since the reading at which it first got that far. | That a real tear's periods are found short and certain is only tested, on generated tears, weather and reading days. So is waiting when it should. |

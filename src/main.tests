@@ -551,10 +551,8 @@ test "stoppages that are only certain over several readings teach nothing" with 
 test "nor do those that are only certain along with the days before them" with scenarios {
   scenarios.run(main, autostart: false, () => {
     offset = each(0..12)
-    b = List.filled_by(204, day => if 48 <= day < 156 and (day + offset) % 12 < 5 {
-      0
-    } else {
-      100
+    b = List.filled_by(204, day => {
+      if 48 <= day < 156 and (day + offset) % 12 < 5 { 0 } else { 100 }
     })
 
     expect add_stoppages(12, List.filled(17, 1200), b).ends_with("Nothing to inspect.\n")

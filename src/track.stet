@@ -71,6 +71,7 @@ pub type Track {
     if is_short(check) { check.span.end <= day_of(@last_doubted) }
   }
   claim every shortfall in @sure_shortfalls { shortfall.end <= day_of(@last_unreliable) }
+  claim if is_unreliable(@streak) { checked_until(@checks) <= day_of(@last_unreliable) }
   claim every fault in @faults { faulty_until(fault, @checks) <= day_of(@last_unreliable) }
 
 // A check that looks short can still be the one that confirms a recovery.
@@ -305,8 +306,10 @@ pub fn Track.add(edit self, check: Check) {
     }
   }
 
-  if is_doubted(@streak) { @last_doubted = check.span.end }
-  if is_unreliable(@streak) { @last_unreliable = check.span.end }
+  // A shortfall can be certain without its run being so, if that takes periods from before the run.
+  is_certain = check.verdict is :short and check.sure_since is not none
+  if is_doubted(@streak) or is_certain { @last_doubted = check.span.end }
+  if is_unreliable(@streak) or is_certain { @last_unreliable = check.span.end }
 }
 
 // Forgets any suspicion, since the net is about to get a new usual yield.

@@ -145,3 +145,14 @@ test "no rise in the fog delays a fault past the first sure reading four weeks o
     and fault.since == otherwise.since
     and otherwise.opened <= fault.opened <= deadline.span.end
 }
+
+test "a run that's outweighed can be learned from, unless it was ever certain" {
+  sure_since: Day? = each(none, 0, 7, 14)
+  var track = track_of([100])
+  short = Check { span: Span { start: 7, end: 14 }, caught: 40, expected: 100, verdict: :short }
+  track.add(short)
+  track.add(Check { ..short, span: Span { start: 14, end: 21 }, sure_since })
+  track.add_weeks([100], 100)
+  expect track.was_sound(short.span) == (sure_since is none)
+  expect track.was_sound(Span { start: 21, end: 28 })
+}
