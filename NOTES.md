@@ -1,10 +1,7 @@
 # Notes
 
 ## Open questions about the spec
-- **Where does a dry start end?** Readings can't tell a trickle that's followed by fog from fog that's followed by a far wetter season, so rules 1 and 3 can clash. README.md gives the line that was chosen, a quarter of later lasting fog, and what it costs on each side. It wasn't tried on real readings. Both costs can be shown: three days at 30% of later fog and then an uneven trickle give a sound net a lasting case, and a season of five times the fog erases a real one. The alternative is to have the user give the date that fog began.
-- **Is one certain shortfall and four weeks enough for a case?** It is now, since a second could take months where reading days differ. The cost is an exception to rule 5: with one or two neighbors and mismatched days, about one tenfold reading in 100 gives a neighbor a case, which closes by itself.
-- **Should two usual readings always close a case?** They do, so a lucky pair takes a net at 75% off the round, while its repair stays "partly restored". Asking for more would keep mended nets on it longer.
-- **Should a falling level open a case?** It could be a leak or water that was drawn, so it only gets a notice.
+None.
 
 ## Rules that must always hold
 1. A dry spell over the whole hillside never opens a case, whichever days the tanks are read on, and even when the history begins with it. Once later readings show a dry start, it sets nothing that's expected of any net.
@@ -31,7 +28,7 @@
 - Other periods of a dry start show as "still learning", and a repair in it can't be judged. Afterwards, a net's ordinary catch starts from its first lasting fog.
 - A reading that gives only a minimum can count against a dry start, but not toward it. A dry start goes on through days that no net can tell about.
 - Fog after a `relearn` says nothing about that net's earlier readings. Those readings, and a retired net's, can count toward a dry start but not against it.
-- To open a case, a shortfall has to be certain over two separate spans, or else have lasted four weeks.
+- To open a case, a shortfall has to be certain over two separate spans, or else over one, and have lasted four weeks. That's an exception to rule 5: with one or two neighbors and mismatched days, about one tenfold reading in 100 gives a neighbor a case, which closes by itself.
 - A usual reading that certainly isn't short ends a run of short readings, and `show` gives it no `?`. So does a usual yield over a week or more since the last short reading. That's less than it takes to close a case.
 - A net isn't used to judge others while it has an open case, or a run of short readings that's certain by itself. Its readings from a case or any certain shortfall aren't used later to confirm another's recovery.
 - Nothing is learned from a time when a net can't judge others, from a reading that `show` gives as short with no `?`, or from the run that led up to one. Other short readings, and the days since its latest reading, wait until later readings clear them.
@@ -39,8 +36,9 @@
 - A case that's waiting for new fog doesn't open in clear weather, even after the 28 days. The round lists the net as short meanwhile. If its run of short readings ends, the next one has a wait of its own.
 - Nets on one pipe dropped together if each began to fall short before the other's case opened. They always share a case, so a drop that fits two cases joins them, and a case can list a net twice. When only one of them is still short, the round suspects its mesh.
 - A repair is judged by the periods that start on or after its date, and end by the net's next repair. Until then the net is off the round. A case closes when the yield returns, with or without a repair.
-- Once three readings over two weeks put a repair under 85%, it's only restored if all of its readings together reach 85%. A later tear or `relearn` doesn't undo "partly restored".
+- Once three readings over two weeks put a repair under 85%, it's only restored if all of its readings together reach 85%. A later tear or `relearn` doesn't undo "partly restored". Two usual readings still close its case.
 - The round's percentage is over the judged periods since the fault began, or since its failed repair. Its daily loss is over the fewest latest of those that cover 28 days, or all if they cover less. Their percentage is added, as "lately", if it's ten points or more from the other, with both rounded down.
+- A corrected reading replaces all of the old one, so `left` and `overflow` have to be given again.
 - Recording a repair again changes only its note, and only if one is given.
 - Cases are worked out afresh at each run, from the present positions and pipes, so a late reading or a changed layout can revise them. Reports are as of the latest reading, not today.
 - A retired net keeps its totals and cases, but is left off the round.

@@ -94,7 +94,7 @@ The proofs cover runs that don't crash. `stet prove --list-claims` lists the cla
 | **One short reading never opens a fault.** Each fault has three short readings over at least a week, and a certain shortfall in that time. | One wrong number can make several periods look short. That it rarely opens a fault is only tested. |
 | **A shortfall that persists does.** A net has a fault once every period that could be graded has been short for three readings and four weeks, and the latest makes that certain. One week will do if two are certain by themselves. It only waits if two periods of the last four weeks had more fog than any before, and not once 28 days have passed since the reading at which it first got that far. | That a real tear's periods are found short and certain is only tested, on generated tears, weather and reading days. So is waiting when it should. |
 | **Restored means 85%.** It takes two usual readings after the repair, and a stretch between it and the net's next repair in which the net certainly had its usual yield. If the readings are right, it then really caught 85% of its learned share of what at least one neighbor with no fault caught. Short of relearning, closing a fault takes the same, from after it opened. | That the learned share is the true one, that the nearest neighbors' median decides, that a good repair is confirmed, that a late lucky stretch isn't enough, and the other results of a repair are only tested. |
-| **Each fault is in exactly one case.** Faults on one pipe that dropped together share a case. A case suspects a pipe just if it has several faults, and then they're all on that pipe, and each dropped together with another. | That each open case gets onto the round, and in what order, is only tested. |
+| **Each fault is in exactly one case.** Faults on one pipe that dropped together share a case. A case suspects a pipe just if it has several faults, and then they're all on that pipe, and each dropped together with another. | That each open case gets onto the round, with what figures and in what order, is only tested. |
 | **No net is passed over in silence.** One that couldn't be graded at either of its last two readings has a notice for the round. | Which notice it gets, and printing it, are only tested. |
 | **A command saves at most once,** by one atomic update, and writes no other file. | Refusals, crashes, disk failures and concurrent runs are tested, on a simulated machine. |
 

@@ -505,7 +505,7 @@ test "a reading on the day of a relearn is judged by what was learned before" {
     == [(90, false), (93, true)]
 }
 
-// These readings could as well be three days of fog, and then a dry season. See NOTES.md.
+// These readings could as well be three days of fog, and then a dry season. See README.md.
 test "after a tenfold first period, nets are only watched once they're relearned" {
   var known = Hillside {}.history((net, day) => {
     if day <= 3 { 1000 } else if net == 0 and day > 100 { 30 } else { 100 }
