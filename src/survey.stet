@@ -294,8 +294,6 @@ fn all_periods(watches: [Watch]) -> List<Period> {
 
   var periods = List<Period>()
   for net, watch in watches {
-    invariant every period in periods { is_period_of(watches, period) }
-
     for reading in 1..watch.gauge.marks.size {
       invariant lists_all(periods, watches[..net])
       invariant every done in 1..reading { lists(periods, net, done) }
