@@ -1,7 +1,7 @@
 # Notes
 
 ## Open questions about the spec
-None.
+- **Should a shortfall that becomes certain take back lessons from before its run?** It doesn't, since a usual ratio never falls (rule 3), and those periods only looked short at the time. So a net that's read daily, and stops for four days midway between its only neighbor's readings every twelve, can give that neighbor a false case.
 
 ## Rules that must always hold
 1. A dry spell over the whole hillside never opens a case, whichever days the tanks are read on, and even when the history begins with it. Once later readings show a dry start, it sets nothing that's expected of any net.

@@ -11,7 +11,7 @@ Added 168 readings.
 Inspection round, from readings up to 2026-08-30
 1. Check pipe bajo, and then its nets: about 166 L lost per foggy day
    Bajo1 is at 24% of usual since 2026-08-05
-   Bajo2 is at 25% of usual since 2026-08-05
+   Bajo2 is at 26% of usual since 2026-08-05
    Bajo3 is at 25% of usual since 2026-08-05
 2. Check the mesh and gutter of Cruz: about 80 L lost per foggy day
    Cruz is at 35% of usual since 2026-07-30
