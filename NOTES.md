@@ -1,18 +1,19 @@
 # Notes
 
 ## Open questions about the spec
-- **Should a shortfall that becomes certain take back lessons from before its run?** It doesn't, since a usual ratio never falls (rule 3), and those periods only looked short at the time. So a net that's read daily, and stops for four days midway between its only neighbor's readings every twelve, can give that neighbor a false case.
+- **What should an overflow count for in the plan, if the tank was left full?** It shows no new water, so half as much again is still nothing, and only its Expected can raise it. The plan follows that formula, though rule 2 says that the net may have caught more. A net with no Expected and no wetter period then gets a wet-day catch of 0, and the round says "every 14 days". The tank's size could stand in for the catch.
 
 ## Rules that must always hold
 1. A dry spell over the whole hillside never opens a case, whichever days the tanks are read on, and even when the history begins with it. Once later readings show a dry start, it sets nothing that's expected of any net.
-2. An overflowing tank only tells us the least that its net caught, so it never counts against that net.
+2. An overflowing tank only tells us the least that its net caught, so it never counts against that net, and is never taken for all that it caught.
 3. A faulty period never lowers what we expect of a net. A usual yield that was learned in real fog never falls, short of `relearn`, and one freak wet period erases no case.
-4. Each recorded liter enters the totals once, even if a sheet is added twice or water is left in the tank.
+4. Each recorded liter enters the totals once, even if a sheet is added twice or water is left in the tank. No estimate enters them.
 5. One bad reading never opens a case, and a shortfall that persists in fog does.
 6. A repair is only called a success when readings taken after it show at least 85% of the learned usual yield, whichever days between readings the fog came on. The same standard closes a case.
 7. A command that is refused or interrupted never leaves the history half changed.
 8. A sheet of nets changes only what it has columns for.
 9. Nothing is learned from a certain shortfall.
+10. If no day brings more than its wet-day catch, a tank that's emptied by each due day never overflows, unless one day could fill it, counting what was left in it.
 
 ## Other rules
 - A net is on at most one shared pipe, and two nets that drop together are enough to suspect it.
@@ -32,6 +33,7 @@
 - A usual reading that certainly isn't short ends a run of short readings, and `show` gives it no `?`. So does a usual yield over a week or more since the last short reading. That's less than it takes to close a case.
 - A net isn't used to judge others while it has an open case, or a run of short readings that's certain by itself. Its readings from a case or any certain shortfall aren't used later to confirm another's recovery.
 - Nothing is learned from a time when a net can't judge others, from a reading that `show` gives as short with no `?`, or from the run that led up to one. Other short readings, and the days since its latest reading, wait until later readings clear them.
+- No lessons are taken back, even if they came before a shortfall that later becomes certain. So a net that's read daily, and stops for four days midway between its only neighbor's readings every twelve, can give that neighbor a false case.
 - A net doesn't start learning from a new neighbor while its others put it under 85%, for certain or over four weeks. A reading that stands out as high goes into one of its first lessons at most.
 - A case that's waiting for new fog doesn't open in clear weather, even after the 28 days. The round lists the net as short meanwhile. If its run of short readings ends, the next one has a wait of its own.
 - Nets on one pipe dropped together if each began to fall short before the other's case opened. They always share a case, so a drop that fits two cases joins them, and a case can list a net twice. When only one of them is still short, the round suspects its mesh.
@@ -41,4 +43,13 @@
 - A corrected reading replaces all of the old one, so `left` and `overflow` have to be given again.
 - Recording a repair again changes only its note, and only if one is given.
 - Cases are worked out afresh at each run, from the present positions and pipes, so a late reading or a changed layout can revise them. Reports are as of the latest reading, not today.
-- A retired net keeps its totals and cases, but is left off the round.
+- A retired net keeps its totals and cases, but is left off the round and the plan. Its readings still count for the hillside's latest.
+- The plan goes by a net's periods, foggy or not, that end at most 365 days before its latest reading, and start on or after its latest `relearn` date. A net with none has no row, and is listed under "Too few readings to plan".
+- Each of those counts for what it caught, or half as much again if it overflowed, or for its unrounded Expected if that's higher. That's divided by its days, and rounded up to a whole liter. The wet-day catch is the third highest, or the latest if that's higher. With one or two periods, it's the highest.
+- Lasts is the most whole days, from 1 to 14, for which the present tank stays below its capacity at the wet-day catch, if it starts empty. Empty by is worked out likewise from the net's latest reading and what was left, so it can be in the past. The earliest comes first, and ties go in the order of `totals`.
+- Overflows counts those periods that ended with the tank marked as overflowing, or full for the size that it had then. A fallen level alone isn't one.
+- Spilled L is what those overflows fell short of their Expected, where they did, summed and rounded half up. It leaves out any that share time with one of the net's cases, from the net's own Since until the date in its State. One that only touches either end is counted.
+- A tank that lasts under 7 days is "Too small to last a week", and needs over seven times its wet-day catch.
+- The DATE of `plan` has to be 1 to 28 days after the hillside's latest reading, and may be in the future. With no readings, any date gets the round's answer.
+- The first extra visit is on the earliest Empty by, but no sooner than the day after the hillside's latest reading. A visit empties every tank that's due before DATE, and each is due again after its Lasts. The next is on the earliest due day, if that's before DATE.
+- The round's line of overflows gives each net's Lasts, or its name alone if it has no row in the plan.
