@@ -66,7 +66,8 @@ While that's undecided, a new case waits until the new fog is four weeks old. Th
 
 The rule knows only proportions, and that's its limit:
 - Until lasting fog has come, a trickle of over a liter a day passes for fog, and can open a case. The fog then withdraws it. Nets that are put up or relearned later are spared this, while older ones are being read beside them.
-- In rising fog, a real case can be four weeks late. And if the fog rises too slowly to show a dry start in that time, a sound net that had more than its share of the trickle gets a case, which can cost a needless visit. The case is withdrawn if the dry start shows later. of the later fog counts as fog. If it gives a net a false case, `relearn` the net.
+- In rising fog, a real case can be four weeks late. And if the fog rises too slowly to show a dry start in that time, a sound net that had more than its share of the trickle gets a case, which can cost a needless visit. The case is withdrawn if the dry start shows later.
+- A start that reaches a quarter of the later fog counts as fog. If it gives a net a false case, `relearn` the net.
 - If lasting fog ever brings more than four times the catch of the first period and of all lasting fog since, that whole time can count as dry. Its cases go, and a net that's still torn is taken to be a small one.
 
 Comparison has other limits:
