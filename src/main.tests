@@ -237,6 +237,19 @@ test "the round says which nets it can't vouch for" with scenarios {
   })
 }
 
+test "the round says how often to empty a tank that overflowed" with scenarios {
+  with_site(() => {
+    write_file(
+      "full.csv",
+      header
+        + "2020-06-01,A,0,,\n2020-06-08,A,500,,\n2020-06-06,B,0,,\n2020-06-08,B,400,,yes\n"
+        + "2020-06-08,C,500,,\n",
+    )
+    _ = output_of("add full.csv")
+    expect round_lines()[1..] == ["Overflowed, so empty more often: A every 4 days, B every day, C"]
+  })
+}
+
 test "the round names a tank whose level keeps falling" with scenarios {
   with_learned_site(() => {
     _ = add_weeks(5, [sound, sound, sound])

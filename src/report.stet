@@ -2,8 +2,9 @@
 import time { Date }
 import unicode
 import ./cases { Suspect }
-import ./history { Added, History, NetId }
+import ./history { Added, History, Net, NetId }
 import ./inspection { Job, Notice, Stop }
+import ./plan
 import ./repairs { Outcome }
 import ./streak { Tally }
 import ./track { Fault, Track }
@@ -165,14 +166,19 @@ pub fn round(known: History, tracks: [Track], max_stops: Size) -> Text {
   for notice in Notice.all {
     text.add(net_list(notice.heading, known, id => {
       if inspection.notice(known.nets[id], tracks[id], latest_day) != notice { return none }
-      notice_entry(notice, known.nets[id].setup.name, tracks[id])
+      notice_entry(notice, known.nets[id], tracks[id])
     }))
   }
 
   text
 }
 
-fn notice_entry(notice: Notice, name: Str, followed: Track) -> Text {
+fn notice_entry(notice: Notice, net: Net, followed: Track) -> Text {
+  name = net.setup.name
+  if notice is :overflowed and plan.row_for(net, followed) is some(row) {
+    return if row.lasts == 1 { "{name} every day" } else { "{name} every {row.lasts} days" }
+  }
+
   if notice is not :thin { return name }
   spell = followed.thin_spell() else panic("that notice takes a thin spell")
   "{name} {date(spell.start)}"

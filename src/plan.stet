@@ -1,0 +1,67 @@
+// Plans when to empty each tank, so that it doesn't overflow in wet weather.
+import ./history { Capacity, Net }
+import ./streak { Check }
+import ./track { Track }
+import ./units { Volume }
+
+const look_back_days = 365
+const max_days = 14
+
+// How long a tank can be left alone.
+pub type Days = Int where 1 <= it <= max_days
+
+// Whole liters a day.
+pub type Rate = Int where it >= 0
+
+// A check's `is_minimum` doesn't tell an overflow from a fallen level.
+data Period { check: Check, overflowed: Bool }
+
+// The periods of the net's last year of readings, leaving out any from before it was relearned.
+fn recent_periods(net: Net, followed: Track) -> List<Period> {
+  latest = followed.checks.last() else return []
+  var periods = List<Period>()
+  for at, check in followed.checks {
+    if latest.span.end - check.span.end > look_back_days { continue }
+    if net.relearn_dates.any(date => check.span.start < date.day_number()) { continue }
+    periods.push(Period { check, overflowed: net.tank.readings[at + 1].is_full() })
+  }
+
+  periods
+}
+
+// An overflow counts for half as much again. A torn net counts for what it will catch once mended.
+fn Period.rate(self) -> Rate {
+  // Both amounts are doubled, so that nothing is rounded until the end.
+  own = @check.caught * if @overflowed { 3 } else { 2 }
+  doubled = max(own, (@check.expected else 0) * 2)
+  doubled.div(2 * @check.span.days(), :ceiling).to_int(:ceiling)
+}
+
+// The third highest rate passes over a freak or two, and the latest catches fog that's rising.
+fn wet_day_catch(rates: [Rate]) -> Rate {
+  require rates.size > 0
+
+  rising = rates.sorted()
+  rank = if rates.size < 3 { 1 } else { 3 }
+  max(rising[rates.size - rank], rates[rates.size - 1])
+}
+
+// The most days for which a tank stays below its capacity, since a full one counts as overflowing.
+fn days_of_room(capacity: Capacity, level: Volume, wet_day: Rate) -> Days {
+  room = capacity - level
+  if room <= 0 { return 1 }
+  if wet_day == 0 { return max_days }
+  ((room.units - 1) / (100 * wet_day)).clamp(1, max_days)
+}
+
+// The plan for one net's tank.
+pub data Row { wet_day: Rate, lasts: Days }
+
+// Returns none if the net has no period to go by.
+pub fn row_for(net: Net, followed: Track) -> Row? {
+  periods = recent_periods(net, followed)
+  if periods.is_empty() { return none }
+
+  wet_day = wet_day_catch(periods.map(period => period.rate()))
+  Row { wet_day, lasts: days_of_room(net.setup.capacity, 0, wet_day) }
+}

@@ -1,0 +1,74 @@
+import time { Date }
+import ./hillside { Hillside }
+import ./history { Entry, History, NetSheet, Setup }
+import ./survey
+import ./tank { Reading }
+import ./units { Day, Liters }
+
+fn read_tank(edit known: History, day: Day, found: Volume, left: Volume = 0) {
+  capacity = known.nets[0].setup.capacity
+  reading = Reading { date: Date.from_day_number(day), found, left, overflowed: false, capacity }
+  _ = known.add([Entry { net: 0, reading }], replace: true)
+}
+
+// A net with no neighbor. It's first read on day 0, and each period has its days and its liters.
+fn lone_net(periods: [(Int, Volume)], capacity: Capacity = 1000) -> History {
+  var known = History(), day = 0
+  known.set_up(NetSheet { setups: [Setup { name: "A", x: 0, y: 0, capacity }] })
+  read_tank(edit known, 0, 0)
+  for (days, liters) in periods {
+    day += days
+    read_tank(edit known, day, liters)
+  }
+
+  known
+}
+
+fn first_row(known: History) -> Row? { row_for(known.nets[0], survey.of(known)[0]) }
+
+expect wet_day_catch([7]) == 7
+expect wet_day_catch([9, 2]) == 9
+expect wet_day_catch([9, 8, 2]) == 2
+expect wet_day_catch([5, 9, 1, 8, 2]) == 5
+expect wet_day_catch([5, 9, 1, 8, 7, 8]) == 8
+expect wet_day_catch([9, 9, 9, 0]) == 9
+expect wet_day_catch([1, 2, 3, 4]) == 4
+
+expect days_of_room(1000, 0, 200) == 4
+expect days_of_room(1000.01, 0, 200) == 5
+expect days_of_room(1000, 200, 200) == 3
+expect days_of_room(1000, 0, each(500, 1000, 5000)) == 1
+expect days_of_room(1000, 0, each(0, 1, 71)) == 14
+expect days_of_room(1000, each(1000, 2000), each(0, 1)) == 1
+
+test "a period's catch is rounded up to a whole liter a day" {
+  (liters, wet_day) = each((Liters(400), 100), (400.01, 101), (0.01, 1), (0, 0))
+  expect first_row(lone_net([(4, liters)]))?.wet_day == wet_day
+}
+
+test "an overflow counts for half as much again, to the last half of a hundredth" {
+  (capacity, wet_day) = each((Liters(600), 900), (66.66, 100), (66.67, 101))
+  expect first_row(lone_net([(1, capacity)], capacity))?.wet_day == wet_day
+}
+
+test "a period counts until 365 days after its end" {
+  (gap, wet_day) = each((365, 500), (366, 0))
+  expect first_row(lone_net([(1, 500), (gap, 0)]))?.wet_day == wet_day
+}
+
+test "a period counts if it starts on or after the latest relearning" {
+  (day, wet_day) = each((0, some(100)), (1, 10), (4, 10), (5, none), (20, none))
+  var known = lone_net([(4, 400), (4, 40)])
+  known.relearn("A", Date.from_day_number(day))
+  known.relearn("A", Date.from_day_number(0))
+  expect first_row(known)?.wet_day == wet_day
+}
+
+test "a torn net is planned for what it should catch" {
+  // A is due 80 liters a day until the fog doubles, and by then it has torn.
+  known = Hillside { is_steady: true }.history((net, day) => {
+    if day <= 90 { 100 } else if net == 0 { 40 } else { 200 }
+  })
+
+  expect first_row(known)?.wet_day == 160
+}
