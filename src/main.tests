@@ -571,3 +571,89 @@ test "nor do those that are only certain along with the days before them" with s
     expect add_stoppages(12, List.filled(17, 1200), b).ends_with("Nothing to inspect.\n")
   })
 }
+
+// Each period is what the nets from A on had in their tanks, every fourth day from `first_day`.
+fn plan_sheet(first_day: Int, periods: [List<Int>]) -> Text {
+  var sheet = copy header
+  for at, found in periods {
+    date = Date { year: 2026, month: 6, day: 1 }.plus_days(first_day + 4 * at)
+      else panic("the date is in range")
+    for net, liters in found { sheet.add("{date},{"ABCDEF"[net..net + 1]},{liters},,\n") }
+  }
+
+  sheet
+}
+
+// C tears on 2026-06-25, and the tanks of A, B and C overflow. F is retired, and G is new.
+fn with_small_tanks(scene: fn()) {
+  scenarios.run(main, autostart: false, () => {
+    write_file(
+      "nets.csv",
+      """
+        net,x,y,tank,retired
+        A,0,0,1000,
+        B,20,0,900,
+        C,40,0,600,
+        D,60,0,2500,
+        E,80,0,2500,
+        F,100,0,2500,yes
+        G,120,0,500,
+        """,
+    )
+    expect output_of("nets nets.csv") == "Watching 6 nets.\n"
+
+    var season: List<List<Int>> = [[0, 0, 0, 0, 0, 0]]
+    season.grow_by(5, [400, 600, 400, 200, 400, 400])
+    season.push([500, 750, 500, 250, 500, 500])
+    season.grow_by(3, [400, 600, 200, 200, 400, 400])
+    season.push([1000, 900, 600, 600, 1200, 1200])
+    season.push([400, 600, 200, 200, 400, 400])
+    season.push([800, 900, 400, 400, 800, 800])
+    sheet = plan_sheet(0, season).replace("07-19,A,800,,", "07-19,A,800,250,")
+    write_file("season.csv", sheet + "2026-07-19,G,0,,\n")
+    expect output_of("add season.csv") == """
+      Added 79 readings.
+
+      Inspection round, from readings up to 2026-07-19
+      1. Check the mesh and gutter of C: about 60 L lost per foggy day
+         C is at 50% of usual since 2026-06-25
+      Overflowed, so empty more often: B every 2 days
+      Still learning: G
+
+      """
+    scene()
+  })
+}
+
+const small_tanks_plan = """
+  Emptying plan, from readings up to 2026-07-19
+  Net  Tank  Wet day  Lasts  Empty by    Overflows  Spilled L
+  B     900      338      2  2026-07-21          2       1200
+  C     600      200      2  2026-07-21          1          0
+  A    1000      200      4  2026-07-22          1        200
+  E    2500      200     12  2026-07-31          0          0
+  D    2500      100     14  2026-08-02          0          0
+  Too small to last a week: B needs over 2366 L, C needs over 1400 L, A needs over 1400 L
+  Too few readings to plan: G
+
+  """
+
+test "the plan says when to empty each tank, and saves nothing" with scenarios {
+  with_small_tanks(() => {
+    before = (read_file("fogwatch.json"), output_of("totals"))
+    expect output_of("plan") == small_tanks_plan
+    expect (read_file("fogwatch.json"), output_of("totals")) == before
+  })
+}
+
+test "with nothing to go by, the plan has no table" with scenarios {
+  with_site(() => {
+    expect output_of("plan") == "There are no readings yet.\n"
+    _ = output_of("add one.csv")
+    expect output_of("plan") == """
+      Emptying plan, from readings up to 2020-06-01
+      Too few readings to plan: A, B, C
+
+      """
+  })
+}

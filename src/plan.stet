@@ -1,8 +1,8 @@
 // Plans when to empty each tank, so that it doesn't overflow in wet weather.
-import ./history { Capacity, Net }
+import ./history { Capacity, History, Name, Net }
 import ./streak { Check }
-import ./track { Track }
-import ./units { Volume }
+import ./track { Fault, Track }
+import ./units { Day, Liters, Volume }
 
 const look_back_days = 365
 const max_days = 14
@@ -54,14 +54,54 @@ fn days_of_room(capacity: Capacity, level: Volume, wet_day: Rate) -> Days {
   ((room.units - 1) / (100 * wet_day)).clamp(1, max_days)
 }
 
+// What an overflow fell short of its expected catch, unless a tear could explain that.
+fn Period.spilled(self, faults: [Fault]) -> Liters {
+  if not @overflowed or faults.any(fault => fault.overlaps(@check.span)) { return 0 }
+  if @check.expected is some(expected) { max(expected - @check.caught, 0) } else { 0 }
+}
+
 // The plan for one net's tank.
-pub data Row { wet_day: Rate, lasts: Days }
+pub data Row {
+  name: Name,
+  capacity: Capacity,
+  wet_day: Rate,
+  lasts: Days,
+  empty_by: Day,
+  overflows: Size,
+  spilled: Liters,
+}
 
 // Returns none if the net has no period to go by.
 pub fn row_for(net: Net, followed: Track) -> Row? {
+  latest = try net.tank.readings.last()
   periods = recent_periods(net, followed)
   if periods.is_empty() { return none }
 
+  capacity = net.setup.capacity
   wet_day = wet_day_catch(periods.map(period => period.rate()))
-  Row { wet_day, lasts: days_of_room(net.setup.capacity, 0, wet_day) }
+  Row {
+    name: net.setup.name,
+    capacity,
+    wet_day,
+    lasts: days_of_room(capacity, 0, wet_day),
+    empty_by: latest.day() + days_of_room(capacity, latest.left, wet_day),
+    overflows: periods.count(period => period.overflowed),
+    spilled: periods.sum(period => period.spilled(followed.faults)),
+  }
+}
+
+// Each net that's in use has a row, with the earliest due first, or else is unplanned.
+pub data Plan { rows: List<Row>, unplanned: List<Name> }
+
+pub fn of(known: History, tracks: [Track]) -> Plan {
+  var rows = List<Row>(), unplanned = List<Name>()
+  for id, net in known.nets {
+    if net.setup.is_retired { continue }
+    match row_for(net, tracks[id]) {
+      some(row) => rows.push(row)
+      none => unplanned.push(net.setup.name)
+    }
+  }
+
+  Plan { rows: rows.sorted_by(row => row.empty_by), unplanned }
 }

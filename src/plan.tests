@@ -72,3 +72,30 @@ test "a torn net is planned for what it should catch" {
 
   expect first_row(known)?.wet_day == 160
 }
+
+test "a tank is due sooner if water was left in it, or it's been swapped for a smaller one" {
+  (capacity, lasts, empty_by) = each((Liters(1000), 9, 11), (300, 2, 5), (100, 1, 5))
+  var known = lone_net([(4, 400)])
+  read_tank(edit known, 4, 400, left: 250)
+  known.nets[0].setup.capacity = capacity
+  expect first_row(known).map(row => (row.lasts, row.empty_by, row.overflows))
+    == (lasts, empty_by, 0)
+}
+
+test "a fallen level isn't an overflow" {
+  var known = lone_net([(4, 400), (4, 300)])
+  read_tank(edit known, 4, 400, left: 400)
+  expect first_row(known)?.overflows == 0
+}
+
+test "an overflow's spill is left out from the start of a case until it closed" {
+  // A's Expected is 239.99 liters, since its ratios are rounded down. It's torn from day 60 to day
+  // 90, and its case closes on day 96, or on day 99 if the overflow puts that off.
+  var known = Hillside { is_steady: true }.history((net, day) => {
+    if net == 0 and 60 < day <= 90 { 40 } else { 100 }
+  })
+
+  (day, spilled) = each((60, Liters(189.99)), (66, 0), (90, 0), (96, 0), (99, 189.99))
+  hillside.use_small_tank(edit known, 0, 50, day, day)
+  expect first_row(known).map(row => (row.overflows, row.spilled)) == (1, spilled)
+}

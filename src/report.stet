@@ -4,7 +4,7 @@ import unicode
 import ./cases { Suspect }
 import ./history { Added, History, Net, NetId }
 import ./inspection { Job, Notice, Stop }
-import ./plan
+import ./plan { Row }
 import ./repairs { Outcome }
 import ./streak { Tally }
 import ./track { Fault, Track }
@@ -145,8 +145,10 @@ fn outcome_text(outcome: Outcome) -> Text {
   }
 }
 
+const no_readings = "There are no readings yet.\n"
+
 pub fn round(known: History, tracks: [Track], max_stops: Size) -> Text {
-  latest_day = known.latest_day() else return "There are no readings yet.\n"
+  latest_day = known.latest_day() else return no_readings
   var text = "Inspection round, from readings up to {date(latest_day)}\n"
 
   stops = inspection.stops(known, tracks)
@@ -220,5 +222,47 @@ fn net_list(heading: Str, known: History, entry_of: fn(NetId) -> Text?) -> Text 
     if not net.setup.is_retired and entry_of(id) is some(entry) { entries.push(entry) }
   }
 
+  list_line(heading, entries)
+}
+
+fn list_line(heading: Str, entries: [Text]) -> Text {
   if entries.is_empty() { "" } else { "{heading}: {entries.join(", ")}\n" }
+}
+
+const week_days = 7
+
+pub fn emptying_plan(known: History, tracks: [Track]) -> Text {
+  latest_day = known.latest_day() else return no_readings
+  planned = plan.of(known, tracks)
+  too_small = planned.rows
+    .filter(row => row.lasts < week_days)
+    .map(row => { "{row.name} needs over {row.wet_day * week_days} L" })
+
+  var text = "Emptying plan, from readings up to {date(latest_day)}\n"
+  text.add(plan_table(planned.rows))
+  text.add(list_line("Too small to last a week", too_small))
+  text.add(list_line("Too few readings to plan", planned.unplanned))
+  text
+}
+
+fn plan_table(planned: [Row]) -> Text {
+  if planned.is_empty() { return "" }
+
+  var rows: List<List<Text>> = [
+    ["Net", "Tank", "Wet day", "Lasts", "Empty by", "Overflows", "Spilled L"],
+  ]
+
+  for row in planned {
+    rows.push([
+      row.name,
+      exact(row.capacity),
+      "{row.wet_day}",
+      "{row.lasts}",
+      date(row.empty_by),
+      "{row.overflows}",
+      rounded(row.spilled),
+    ])
+  }
+
+  unicode.format_table(rows, [:left, :right, :right, :right, :left, :right, :right])
 }

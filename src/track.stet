@@ -18,6 +18,12 @@ pub data Fault {
   ending: Ending? = none,
 }
 
+// Whether this time has a day in common with the fault, from its start until it was closed.
+pub fn Fault.overlaps(self, span: Span) -> Bool {
+  is_over = @ending is some(:recovered(_, on) | :relearned(on)) and on <= span.start
+  @since < span.end and not is_over
+}
+
 pub type Track {
   pub readonly checks: List<Check> = [],
   pub readonly faults: List<Fault> = [],
