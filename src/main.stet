@@ -20,7 +20,7 @@ type Command =
   | nets(file: cli.File)  // add or update nets, from a CSV of net,x,y,tank[,pipe,retired]
   | add(files: Files, Add)  // add readings, from CSVs of date,net,liters[,left,overflow]
   | round(Round)  // print the inspection round
-  | plan  // say when to empty each tank
+  | plan(date: Date?)  // say when to empty each tank, until all are next read on this date
   | cases  // list all cases, open and closed
   | repair(net_or_pipe: Text, date: Date, Repair)  // record a repair
   | repairs  // say whether each repair restored the usual yield
@@ -93,7 +93,9 @@ fn run(options: Options) -> Text {
     :round(round) => {
       surveyed(storage.load(path), (known, tracks) => report.round(known, tracks, round.stops))
     }
-    :plan => surveyed(storage.load(path), report.emptying_plan)
+    :plan(date) => {
+      surveyed(storage.load(path), (known, tracks) => report.emptying_plan(known, tracks, date))
+    }
     :cases => surveyed(storage.load(path), report.case_list)
     :show(net) => {
       surveyed(storage.load(path), (known, tracks) => report.periods(tracks[known.id_of(net)]))

@@ -648,12 +648,93 @@ test "the plan says when to empty each tank, and saves nothing" with scenarios {
 
 test "with nothing to go by, the plan has no table" with scenarios {
   with_site(() => {
-    expect output_of("plan") == "There are no readings yet.\n"
+    for command in ["plan", "plan 1900-01-01", "plan 9999-12-31"] {
+      expect output_of(command) == "There are no readings yet.\n"
+    }
+
     _ = output_of("add one.csv")
     expect output_of("plan") == """
       Emptying plan, from readings up to 2020-06-01
       Too few readings to plan: A, B, C
 
       """
+    expect output_of("plan 2020-06-08") == """
+      Emptying plan, from readings up to 2020-06-01
+      Too few readings to plan: A, B, C
+      Read all tanks on 2020-06-08
+
+      """
+  })
+}
+
+test "extra visits empty the tanks that won't last until the next reading" with scenarios {
+  with_small_tanks(() => {
+    expect output_of("plan 2026-07-26") == small_tanks_plan + """
+      Empty on 2026-07-21: B, C, A
+      Empty on 2026-07-23: B, C, A
+      Empty on 2026-07-25: B, C
+      Read all tanks on 2026-07-26
+
+      """
+    expect output_of("plan 2026-07-21") == small_tanks_plan + "Read all tanks on 2026-07-21\n"
+  })
+}
+
+test "the next reading is 1 to 28 days after the latest" with scenarios {
+  with_small_tanks(() => {
+    for date in ["2026-07-20", "2026-08-16"] {
+      expect output_of("plan {date}").ends_with("Read all tanks on {date}\n")
+    }
+
+    for date in ["1900-01-01", "2026-07-19", "2026-08-17", "9999-12-31"] {
+      expect run_command("plan {date}")
+        == refusal("{date} isn't 1 to 28 days after the latest reading, on 2026-07-19")
+    }
+
+    expect run_command("plan tomorrow").exit_code == 2
+  })
+}
+
+test "the plan follows a dry spell, a relearned net and a larger tank" with scenarios {
+  with_small_tanks(() => {
+    write_file("dry.csv", plan_sheet(52, [[258, 12, 8, 4], [8, 12, 8, 4], [8, 12, 8, 4]]))
+    expect output_of("add dry.csv") == """
+      Added 12 readings.
+
+      Inspection round, from readings up to 2026-07-31
+      1. Check the mesh and gutter of C: about 60 L lost per foggy day
+         C is at 50% of usual since 2026-06-25
+      Too little fog to judge: A, B, C, D
+      Still learning: G
+
+      """
+    expect output_of("relearn D 2026-07-31")
+      == "Its usual yield will be learned from readings after 2026-07-31.\n"
+    write_file("tanks.csv", "net,x,y,tank\nB,20,0,2500\n")
+    expect output_of("nets tanks.csv") == "Watching 6 nets.\n"
+    expect output_of("plan 2026-08-09") == """
+      Emptying plan, from readings up to 2026-07-31
+      Net  Tank  Wet day  Lasts  Empty by    Overflows  Spilled L
+      E    2500      200     12  2026-07-31          0          0
+      C     600      125      4  2026-08-04          1          0
+      A    1000      125      7  2026-08-07          1        200
+      B    2500      188     13  2026-08-13          2       1200
+      Too small to last a week: C needs over 875 L
+      Too few readings to plan: D, G
+      Empty on 2026-08-01: E, C, A
+      Empty on 2026-08-05: C, A
+      Read all tanks on 2026-08-09
+
+      """
+  })
+}
+
+test "the next reading may be in the future" with scenarios {
+  with_site(() => {
+    today = time.date(Clock.now())
+    next = today.plus_days(28) else panic("the date is in range")
+    write_file("today.csv", header + "{today},A,0,,\n")
+    _ = output_of("add today.csv")
+    expect output_of("plan {next}").ends_with("Read all tanks on {next}\n")
   })
 }

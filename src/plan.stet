@@ -1,11 +1,13 @@
 // Plans when to empty each tank, so that it doesn't overflow in wet weather.
-import ./history { Capacity, History, Name, Net }
+import time { Date }
+import ./history { Capacity, History, Name, Net, Refused }
 import ./streak { Check }
 import ./track { Fault, Track }
 import ./units { Day, Liters, Volume }
 
 const look_back_days = 365
 const max_days = 14
+const max_days_ahead = 28
 
 // How long a tank can be left alone.
 pub type Days = Int where 1 <= it <= max_days
@@ -104,4 +106,32 @@ pub fn of(known: History, tracks: [Track]) -> Plan {
   }
 
   Plan { rows: rows.sorted_by(row => row.empty_by), unplanned }
+}
+
+// Checks the date on which all tanks will next be read together.
+pub fn check_next_reading(date: Date, latest_day: Day) {
+  if not (1 <= date.day_number() - latest_day <= max_days_ahead) {
+    latest = Date.from_day_number(latest_day)
+    fail Refused {
+      reason: "{date} isn't 1 to {max_days_ahead} days after the latest reading, on {latest}",
+    }
+  }
+}
+
+pub data Visit { day: Day, tanks: List<Row> }
+
+// The extra visits between the hillside's latest reading and its next. Each empties every tank that
+// wouldn't last until then, so that tanks are read on the same days.
+pub fn visits(rows: [Row], latest_day: Day, next_reading: Day) -> List<Visit> {
+  var tanks = rows.filter(row => row.empty_by < next_reading)
+  earliest = tanks.map(row => row.empty_by).min() else return []
+  var day = max(earliest, latest_day + 1), found = List<Visit>()
+  while day < next_reading {
+    found.push(Visit { day, tanks })
+    tanks = tanks.filter(row => day + row.lasts < next_reading)
+    shortest = tanks.map(row => row.lasts).min() else break
+    day += shortest
+  }
+
+  found
 }

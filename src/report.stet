@@ -231,7 +231,7 @@ fn list_line(heading: Str, entries: [Text]) -> Text {
 
 const week_days = 7
 
-pub fn emptying_plan(known: History, tracks: [Track]) -> Text {
+pub fn emptying_plan(known: History, tracks: [Track], next_reading: Date?) -> Text {
   latest_day = known.latest_day() else return no_readings
   planned = plan.of(known, tracks)
   too_small = planned.rows
@@ -242,6 +242,15 @@ pub fn emptying_plan(known: History, tracks: [Track]) -> Text {
   text.add(plan_table(planned.rows))
   text.add(list_line("Too small to last a week", too_small))
   text.add(list_line("Too few readings to plan", planned.unplanned))
+  if next_reading is some(next) {
+    plan.check_next_reading(next, latest_day)
+    for visit in plan.visits(planned.rows, latest_day, next.day_number()) {
+      text.add(list_line("Empty on {date(visit.day)}", visit.tanks.map(row => row.name)))
+    }
+
+    text.add("Read all tanks on {next}\n")
+  }
+
   text
 }
 
