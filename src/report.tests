@@ -152,3 +152,124 @@ test "a net that has caught too little to learn for four weeks is named, with th
     }
   }
 }
+
+// A slow model of `plan`, from the ticket's words. Amounts are in hundredths of a liter.
+data ModelRow { net: Net, wet: Int, lasts: Int, due: Int, overflows: Int, spilled: Int }
+
+fn model_days(net: Net, level: Int, wet: Int) -> Int {
+  for days in reverse 1..=14 {
+    if level + days * wet * 100 < net.setup.capacity.units { return days }
+  }
+
+  1
+}
+
+fn model_row(net: Net, followed: Track) -> ModelRow? {
+  readings = net.tank.readings
+  latest = try readings.last()
+  relearned = net.relearn_dates.map(on => on.day_number()).max() else 0
+  var rates = List<Int>(), overflows = 0, spilled = 0
+  for at in 1..readings.size {
+    (start, end) = (readings[at - 1].day(), readings[at].day())
+    if end < latest.day() - 365 or start < relearned { continue }
+    caught = max(readings[at].found.units - readings[at - 1].left.units, 0)
+    expected = followed.checks[at - 1].expected?.units else 0
+    overflowed = readings[at].overflowed or readings[at].found == readings[at].capacity
+    tenths = max(caught * if overflowed { 15 } else { 10 }, expected * 10)
+    rates.push(tenths.ceil_div(1000 * (end - start)))
+    if not overflowed { continue }
+
+    overflows += 1
+    is_torn = followed.faults.any(fault => {
+      closed = if fault.ending is some(:recovered(_, on) | :relearned(on)) { on } else { end }
+      max(start, fault.since) < min(end, closed)
+    })
+
+    if expected > caught and not is_torn { spilled += expected - caught }
+  }
+
+  falling = rates.sorted().reversed()
+  wet = if rates.size > 2 { max(falling[2], try rates.last()) } else { try falling.first() }
+  due = latest.day() + model_days(net, latest.left.units, wet)
+  ModelRow { net, wet, lasts: model_days(net, 0, wet), due, overflows, spilled }
+}
+
+// The columns are only one space apart.
+fn model_plan(known: History, tracks: [Track], latest: Day, next: Day) -> List<Text> {
+  var rows = List<ModelRow>(), unplanned = List<Text>()
+  for id, net in known.nets {
+    if net.setup.is_retired { continue }
+    row = model_row(net, tracks[id]) else {
+      unplanned.push(net.setup.name)
+      continue
+    }
+
+    rows.insert(rows.count(other => other.due <= row.due), row)
+  }
+
+  var lines: List<Text> = ["Emptying plan, from readings up to {date(latest)}"]
+  if rows.size > 0 {
+    lines.push("Net Tank Wet day Lasts Empty by Overflows Spilled L")
+  }
+
+  var small = List<Text>()
+  for row in rows {
+    setup = row.net.setup
+    lines.push(
+      "{setup.name} {exact(setup.capacity)} {row.wet} {row.lasts} {date(row.due)} "
+        + "{row.overflows} {(row.spilled + 50) / 100}"
+    )
+    if row.lasts < 7 { small.push("{setup.name} needs over {7 * row.wet} L") }
+  }
+
+  if small.size > 0 { lines.push("Too small to last a week: {small.join(", ")}") }
+  if unplanned.size > 0 {
+    lines.push("Too few readings to plan: {unplanned.join(", ")}")
+  }
+
+  for day in latest + 1..next {
+    if rows.all(row => row.due > day) { continue }
+    var names = List<Text>()
+    for edit row in rows {
+      if row.due >= next { continue }
+      names.push(row.net.setup.name)
+      row.due = day + row.lasts
+    }
+
+    lines.push("Empty on {date(day)}: {names.join(", ")}")
+  }
+
+  lines + ["Read all tanks on {date(next)}"]
+}
+
+type DaysAhead = Int where 1 <= it <= 28
+
+test "the plan agrees with a slow model, on any untidy history" (
+  schedule: Schedule,
+  seed: u8,
+  is_long: Bool,
+  yields: [[u8; 4]; 6],
+  mishaps: List<Mishap>,
+  new_tanks: [u8; 6],
+  ahead: DaysAhead,
+) {
+  site = Hillside {
+    schedule,
+    seed,
+    days: if is_long { 450 } else { 200 },
+    capacity: 900,
+    noise: 20,
+  }
+
+  var known = site.history((net, day) => if day < 50 { 100 } else { yields[net][day / 50 % 4] })
+  for mishap in mishaps { suffer(edit known, mishap) }
+  for id, size in new_tanks {
+    known.nets[id].setup.capacity = Liters.units(1 + Int(size) * 1250)
+  }
+
+  tracks = survey.of(known)
+  latest = known.latest_day() else return
+  printed = emptying_plan(known, tracks, Date.from_day_number(latest + ahead))
+  expect printed.lines().map(line => line.words().list().join(" "))
+    == model_plan(known, tracks, latest, latest + ahead)
+}
