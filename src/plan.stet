@@ -1,4 +1,6 @@
 // Plans when to empty each tank, so that it doesn't overflow in wet weather.
+part proofs/plan
+
 import time { Date }
 import ./history { Capacity, History, Name, Net, Refused }
 import ./streak { Check }
@@ -33,6 +35,11 @@ fn recent_periods(net: Net, followed: Track) -> List<Period> {
 
 // An overflow counts for half as much again. A torn net counts for what it will catch once mended.
 fn Period.rate(self) -> Rate {
+  spec covered = 100 * result * @check.span.days()
+  claim covered >= @check.caught.units
+  claim if @overflowed { 2 * covered >= 3 * @check.caught.units }
+  claim if @check.expected is some(expected) { covered >= expected.units }
+
   // Both amounts are doubled, so that nothing is rounded until the end.
   own = @check.caught * if @overflowed { 3 } else { 2 }
   doubled = max(own, (@check.expected else 0) * 2)
@@ -43,6 +50,9 @@ fn Period.rate(self) -> Rate {
 fn wet_day_catch(rates: [Rate]) -> Rate {
   require rates.size > 0
 
+  claim rates.has(result) and result >= rates[rates.size - 1]
+  claim rates.count(rate => rate > result) <= if rates.size < 3 { 0 } else { 2 }
+
   rising = rates.sorted()
   rank = if rates.size < 3 { 1 } else { 3 }
   max(rising[rates.size - rank], rates[rates.size - 1])
@@ -50,6 +60,9 @@ fn wet_day_catch(rates: [Rate]) -> Rate {
 
 // The most days for which a tank stays below its capacity, since a full one counts as overflowing.
 fn days_of_room(capacity: Capacity, level: Volume, wet_day: Rate) -> Days {
+  claim result == 1 or level.units + result * 100 * wet_day < capacity.units
+  claim result == 14 or level.units + (result + 1) * 100 * wet_day >= capacity.units
+
   room = capacity - level
   if room <= 0 { return 1 }
   if wet_day == 0 { return max_days }
@@ -75,6 +88,14 @@ pub data Row {
 
 // Returns none if the net has no period to go by.
 pub fn row_for(net: Net, followed: Track) -> Row? {
+  // The tank doesn't overflow by the day that it's due, nor by the next after it's been emptied.
+  claim if result is some(row) {
+    tank = net.setup.capacity.units
+    net.tank.readings.last() is some(last)
+      and holds_out(tank, last.left.units, 100 * row.wet_day, row.empty_by - last.day())
+      and holds_out(tank, 0, 100 * row.wet_day, row.lasts)
+  }
+
   latest = try net.tank.readings.last()
   periods = recent_periods(net, followed)
   if periods.is_empty() { return none }
@@ -123,10 +144,25 @@ pub data Visit { day: Day, tanks: List<Row> }
 // The extra visits between the hillside's latest reading and its next. Each empties every tank that
 // wouldn't last until then, so that tanks are read on the same days.
 pub fn visits(rows: [Row], latest_day: Day, next_reading: Day) -> List<Visit> {
+  claim every visit in result { latest_day < visit.day < next_reading }
+  claim every at in 1..result.size { result[at - 1].day < result[at].day }
+
+  // No tank is left past its due day, unless it was due before anyone could come.
+  claim every row in rows {
+    row.is_never_late(result, latest_day + 1)
+      and next_reading <= max(row.due_after(result), latest_day + 1)
+  }
+
   var tanks = rows.filter(row => row.empty_by < next_reading)
   earliest = tanks.map(row => row.empty_by).min() else return []
   var day = max(earliest, latest_day + 1), found = List<Visit>()
   while day < next_reading {
+    invariant every row in rows {
+      due = row.due_after(found)
+      row.is_never_late(found, latest_day + 1)
+        and if tanks.has(row) { day <= max(due, latest_day + 1) } else { next_reading <= due }
+    }
+
     found.push(Visit { day, tanks })
     tanks = tanks.filter(row => day + row.lasts < next_reading)
     shortest = tanks.map(row => row.lasts).min() else break
