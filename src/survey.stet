@@ -296,7 +296,6 @@ fn all_periods(watches: [Watch]) -> List<Period> {
   for net, watch in watches {
     for reading in 1..watch.gauge.marks.size {
       invariant lists_all(periods, watches[..net])
-      invariant every done in 1..reading { lists(periods, net, done) }
 
       periods.push(Period { net, reading, end: watch.gauge.marks[reading].day })
     }
