@@ -21,6 +21,10 @@ expect_text '1. Check the mesh and gutter of Cruz'
 expect_text 'Bajo1  restored'
 expect_text 'Cruz   not restored'
 
+"$PROGRAM" plan 2026-09-25 > out
+expect_text 'Cruz      750      188      3  2026-09-21          4        416'
+expect_text 'Empty on 2026-09-24: Alto2, Alto3, Cruz'
+
 # Every tank in the example is emptied when it's read, so the total is the sum of the sheets.
 liters=$(awk -F, 'FNR > 1 { sum += $3 } END { print sum }' "$example/before.csv" "$example/after.csv")
 "$PROGRAM" totals | grep '^Total' > out

@@ -46,6 +46,9 @@ for site in long extreme; do
   run repair N7 1970-01-09
   run repairs
   run round
+  furthest=$(date -u -d "$(head -n 1 out | tail -c 11) + 28 days" +%F)
+  run plan "$furthest"
+  [ "$(tail -n 1 out)" = "Read all tanks on $furthest" ] || { cat out; exit 1; }
   run show N7
   run totals
   run cases
