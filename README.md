@@ -38,6 +38,34 @@ Record what was repaired, and go on adding readings. Here the pipe's nets are re
 
 The history of one hillside is kept in fogwatch.json, or in the file that `--history` names. The exit code is 1 for refused data, 2 for a bad command line or a file error, and 3 for lost output.
 
+## When to empty the tanks
+`plan [DATE]` says how often to empty each tank, and saves nothing. DATE is when all tanks will next be read together, 1 to 28 days after the latest reading. Give it to get the extra visits that are needed before then.
+
+    fogwatch plan 2026-09-25
+
+```
+Emptying plan, from readings up to 2026-09-18
+Net      Tank  Wet day  Lasts  Empty by    Overflows  Spilled L
+Alto2     750      225      3  2026-09-21          3        168
+Alto3     750      225      3  2026-09-21          3          0
+Cruz      750      188      3  2026-09-21          4        416
+Alto1     750      141      5  2026-09-23          1          0
+Bajo3     750      100      7  2026-09-25          0          0
+Bajo1     750       92      8  2026-09-26          0          0
+Bajo2     750       76      9  2026-09-27          0          0
+Escuela   750       64     11  2026-09-29          0          0
+Too small to last a week: Alto2 needs over 1575 L, Alto3 needs over 1575 L, Cruz needs over 1316 L, Alto1 needs over 987 L
+Empty on 2026-09-21: Alto2, Alto3, Cruz, Alto1
+Empty on 2026-09-24: Alto2, Alto3, Cruz
+Read all tanks on 2026-09-25
+```
+
+Wet day is the liters that a net catches on a wet day: the third highest daily catch among its last year's periods, or the latest if that's higher. Lasts is how many days an empty tank can take of that, from 1 to 14. The round gives it too, for a tank that has just overflowed. Spilled L estimates what that year's overflows lost, leaving out any during one of the net's cases. NOTES.md has the exact rules.
+
+- **The plan is for wet weather, even in a dry season.** It's no forecast, so in clear weather its visits will find little water. Days that are wetter than the wet-day catch can still overflow a tank.
+- **Spilled L runs low when neighbors overflow too,** since what's expected of a net comes from what their tanks held. An overflow with no Expected in `show` adds nothing to it.
+- A tank that was left full shows no new water when it overflows. Unless the net has an Expected or wetter periods, the plan then has it emptied too seldom.
+
 ## The sheets
 Both are CSV, with commas, or with semicolons and decimal commas. Columns called `note` and `volunteer` are ignored.
 - **Nets:** `net`, its position `x` and `y` in meters, and `tank`, the liters that its own tank holds. Optionally `pipe`, and `retired` (yes or no). Load a sheet again to add or update nets. A column that's left out keeps what's known, and a blank cell clears it.
@@ -97,6 +125,8 @@ The proofs cover runs that don't crash. `stet prove --list-claims` lists the cla
 | **Restored means 85%.** It takes two usual readings after the repair, and a stretch between it and the net's next repair in which the net certainly had its usual yield. If the readings are right, it then really caught 85% of its learned share of what at least one neighbor with no fault caught. Short of relearning, closing a fault takes the same, from after it opened. | That the learned share is the true one, that the nearest neighbors' median decides, that a good repair is confirmed, that a late lucky stretch isn't enough, and the other results of a repair are only tested. |
 | **Each fault is in exactly one case.** Faults on one pipe that dropped together share a case. A case suspects a pipe just if it has several faults, and then they're all on that pipe, and each dropped together with another. | That each open case gets onto the round, with what figures and in what order, is only tested. |
 | **No net is passed over in silence.** One that couldn't be graded at either of its last two readings has a notice for the round. | Which notice it gets, and printing it, are only tested. |
+| **A tank that's emptied by each due day doesn't overflow,** if no day brings more than its wet-day catch, unless one day could fill it from the level that it was left at. The extra visits leave no tank past its due day, except that one which is overdue waits for the day after the latest reading. | That each net in use gets a row, the rows' order, and that no visit is needless are only tested, against a slow model. |
+| **The plan counts an overflow for at least half as much again as it showed,** and no period for less than its catch or its Expected. The wet-day catch is no lower than the latest of those, and at most two are above it. `plan` saves nothing, so none of its estimates enters the totals. | Choosing the periods, telling which overflowed, passing their figures on to the table, that the wet-day catch is no higher than it should be, and Spilled L are only tested, against the same model. |
 | **A command saves at most once,** by one atomic update, and writes no other file. | Refusals, crashes, disk failures and concurrent runs are tested, on a simulated machine. |
 
 Where the table says what a short period rules out or leads to, it leaves out one that only looks short, and completes a stretch of certain usual yield.
