@@ -1,19 +1,20 @@
 # Notes
 
 ## Open questions about the spec
-- **What should an overflow count for in the plan, if the tank was left full?** It shows no new water, so half as much again is still nothing, and only its Expected can raise it. The plan follows that formula, though rule 2 says that the net may have caught more. A net with no Expected and no wetter period then gets a wet-day catch of 0, and the round says "every 14 days". The tank's size could stand in for the catch.
+- **Should a period's monthly parts add up to its water?** Rounding each half up, as the ticket says, can count a liter twice or lose one: 101 L over two equal halves gives 51 and 51, and 100.25 L gives 50 and 50. That breaks rule 4, so for just those periods the parts are adjusted, as under "Other rules". If the plain rounding is wanted, rule 4 needs an exception, and the months won't add up to `totals`.
 
 ## Rules that must always hold
 1. A dry spell over the whole hillside never opens a case, whichever days the tanks are read on, and even when the history begins with it. Once later readings show a dry start, it sets nothing that's expected of any net.
 2. An overflowing tank only tells us the least that its net caught, so it never counts against that net, and is never taken for all that it caught.
 3. A faulty period never lowers what we expect of a net. A usual yield that was learned in real fog never falls, short of `relearn`, and one freak wet period erases no case.
-4. Each recorded liter enters the totals once, even if a sheet is added twice or water is left in the tank. No estimate enters them.
+4. Each recorded liter enters the totals once, even if a sheet is added twice or water is left in the tank. No estimate enters them. A net's months add up to exactly its total.
 5. One bad reading never opens a case, and a shortfall that persists in fog does.
 6. A repair is only called a success when readings taken after it show at least 85% of the learned usual yield, whichever days between readings the fog came on. The same standard closes a case.
 7. A command that is refused or interrupted never leaves the history half changed.
 8. A sheet of nets changes only what it has columns for.
 9. Nothing is learned from a certain shortfall.
 10. If no day brings more than its wet-day catch, a tank that's emptied by each due day never overflows, unless one day could fill it, counting what was left in it.
+11. Neither form of `totals` saves anything, and the monthly figures don't depend on the order in which sheets were added.
 
 ## Other rules
 - A net is on at most one shared pipe, and two nets that drop together are enough to suspect it.
@@ -44,12 +45,16 @@
 - Recording a repair again changes only its note, and only if one is given.
 - Cases are worked out afresh at each run, from the present positions and pipes, so a late reading or a changed layout can revise them. Reports are as of the latest reading, not today.
 - A retired net keeps its totals and cases, but is left off the round and the plan. Its readings still count for the hillside's latest.
-- The plan goes by a net's periods, foggy or not, that end at most 365 days before its latest reading, and start on or after its latest `relearn` date. A net with none has no row, and is listed under "Too few readings to plan".
-- Each of those counts for what it caught, or half as much again if it overflowed, or for its unrounded Expected if that's higher. That's divided by its days, and rounded up to a whole liter. The wet-day catch is the third highest, or the latest if that's higher. With one or two periods, it's the highest.
+- The plan goes by a net's periods, foggy or not, that end at most 365 days before its latest reading, and start on or after its latest `relearn` date. An overflow that shows no new water and has no Expected is left out of the wet-day catch, so it isn't the latest period either, but it counts under Overflows. A net with no other period has no row, and is listed under "Too few readings to plan".
+- Each remaining period counts for what it caught, or half as much again if it overflowed, or for its unrounded Expected if that's higher. That's divided by its days, and rounded up to a whole liter. The wet-day catch is the third highest, or the latest if that's higher. With one or two periods, it's the highest.
 - Lasts is the most whole days, from 1 to 14, for which the present tank stays below its capacity at the wet-day catch, if it starts empty. Empty by is worked out likewise from the net's latest reading and what was left, so it can be in the past. The earliest comes first, and ties go in the order of `totals`.
-- Overflows counts those periods that ended with the tank marked as overflowing, or full for the size that it had then. A fallen level alone isn't one.
+- Overflows counts the plan's periods that ended with the tank marked as overflowing, or full for the size that it had then. A fallen level alone isn't one.
 - Spilled L is what those overflows fell short of their Expected, where they did, summed and rounded half up. It leaves out any that share time with one of the net's cases, from the net's own Since until the date in its State. One that only touches either end is counted.
 - A tank that lasts under 7 days is "Too small to last a week", and needs over seven times its wet-day catch.
 - The DATE of `plan` has to be 1 to 28 days after the hillside's latest reading, and may be in the future. With no readings, any date gets the round's answer.
 - The first extra visit is on the earliest Empty by, but no sooner than the day after the hillside's latest reading. A visit empties every tank that's due before DATE, and each is due again after its Lasts. The next is on the earliest due day, if that's before DATE.
 - The round's line of overflows gives each net's Lasts, or its name alone if it has no row in the plan.
+- In `totals --by-month`, a period's days run from the day after the earlier reading through the day of the later one. If they're in one month, it gets all of the new water. Otherwise each month's part goes by its days, rounded half up to a whole liter. A tank's first reading goes to the month of its date.
+- If those rounded parts don't add up to the period's water, its latest months make up the difference, but none goes beyond the whole liters on either side of its exact share. So 101 L over two equal halves gives 51 and 50, and 100.25 L gives 50 and 50.25.
+- A net, even a retired one, has a row for each month that holds its first reading or one of its periods' days, even with 0 liters. The earliest month comes first, with its nets in the order of `totals` and then its Total. A month with no nets is left out. With no readings, `totals --by-month` gives the round's answer.
+- A monthly row, or a Total, ends in "or more" if any reading that went into it gave only a minimum. That marks every month of the reading's period, even one whose part is 0.
