@@ -64,7 +64,7 @@ Wet day is the liters that a net catches on a wet day: the third highest daily c
 
 - **The plan is for wet weather, even in a dry season.** It's no forecast, so in clear weather its visits will find little water. Days that are wetter than the wet-day catch can still overflow a tank.
 - **Spilled L runs low when neighbors overflow too,** since what's expected of a net comes from what their tanks held. An overflow with no Expected in `show` adds nothing to it.
-- A tank that was left full shows no new water when it overflows. Unless the net has an Expected or wetter periods, the plan then has it emptied too seldom.
+- **A tank that was left nearly full can be planned too seldom.** It shows little new water when it overflows, and the plan goes by that little, unless the net has an Expected or wetter periods. An overflow that shows none at all, and has no Expected, is left out of Wet day, and a net with no other period has no row.
 
 ## The sheets
 Both are CSV, with commas, or with semicolons and decimal commas. Columns called `note` and `volunteer` are ignored.

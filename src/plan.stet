@@ -33,6 +33,12 @@ fn recent_periods(net: Net, followed: Track) -> List<Period> {
   periods
 }
 
+// Whether it says anything about the net's catch. A tank that was left full has no room to show
+// any.
+fn Period.is_telling(self) -> Bool {
+  not @overflowed or @check.caught > 0 or @check.expected is not none
+}
+
 // An overflow counts for half as much again. A torn net counts for what it will catch once mended.
 fn Period.rate(self) -> Rate {
   spec covered = 100 * result * @check.span.days()
@@ -98,10 +104,11 @@ pub fn row_for(net: Net, followed: Track) -> Row? {
 
   latest = try net.tank.readings.last()
   periods = recent_periods(net, followed)
-  if periods.is_empty() { return none }
+  rates = periods.filter(period => period.is_telling()).map(period => period.rate())
+  if rates.is_empty() { return none }
 
   capacity = net.setup.capacity
-  wet_day = wet_day_catch(periods.map(period => period.rate()))
+  wet_day = wet_day_catch(rates)
   Row {
     name: net.setup.name,
     capacity,

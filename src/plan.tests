@@ -88,6 +88,42 @@ test "a fallen level isn't an overflow" {
   expect first_row(known)?.overflows == 0
 }
 
+test "a tank that was left full has no row, until it has another period to go by" {
+  var known = lone_net([(4, 1000)])
+  read_tank(edit known, 0, 1000, left: 1000)
+  expect first_row(known) is none
+
+  read_tank(edit known, 8, 0)
+  expect first_row(known).map(row => (row.wet_day, row.overflows)) == (0, 1)
+}
+
+test "an overflow with no new water isn't the latest period" {
+  var known = lone_net([(4, 40), (4, 80), (4, 120), (4, 1000), (4, 1000)])
+  read_tank(edit known, 16, 1000, left: 1000)
+  expect first_row(known).map(row => (row.wet_day, row.overflows)) == (375, 2)
+}
+
+test "nor is it one of the three that it takes to pass over the highest" {
+  var known = lone_net([(4, 1000), (4, 1000), (4, 40)])
+  read_tank(edit known, 4, 1000, left: 1000)
+  expect first_row(known).map(row => (row.wet_day, row.overflows)) == (375, 2)
+}
+
+test "a tank that was left nearly full still counts for the little that it shows" {
+  var known = lone_net([(4, 1000)])
+  read_tank(edit known, 0, 1000, left: 999.99)
+  expect first_row(known).map(row => (row.wet_day, row.lasts)) == (1, 14)
+}
+
+test "an overflow with no new water counts for its Expected, if it has one" {
+  // A is due 80 liters a day until the fog doubles, in its last period.
+  var known = Hillside { is_steady: true }.history((_, day) => if day <= 147 { 100 } else { 200 })
+  known.nets[0].setup.capacity = 240
+  hillside.use_small_tank(edit known, 0, 240, 147, 150)
+  read_tank(edit known, 147, 240, left: 240)
+  expect first_row(known).map(row => (row.wet_day, row.overflows)) == (160, 2)
+}
+
 test "an overflow's spill is left out from the start of a case until it closed" {
   // A's Expected is 239.99 liters, since its ratios are rounded down. It's torn from day 60 to day
   // 90, and its case closes on day 96, or on day 99 if the overflow puts that off.

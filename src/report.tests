@@ -176,7 +176,8 @@ fn model_row(net: Net, followed: Track) -> ModelRow? {
     expected = followed.checks[at - 1].expected?.units else 0
     overflowed = readings[at].overflowed or readings[at].found == readings[at].capacity
     tenths = max(caught * if overflowed { 15 } else { 10 }, expected * 10)
-    rates.push(tenths.ceil_div(1000 * (end - start)))
+    is_left_out = overflowed and caught == 0 and followed.checks[at - 1].expected is none
+    if not is_left_out { rates.push(tenths.ceil_div(1000 * (end - start))) }
     if not overflowed { continue }
 
     overflows += 1
