@@ -25,7 +25,7 @@ type Command =
   | repair(net_or_pipe: Text, date: Date, Repair)  // record a repair
   | repairs  // say whether each repair restored the usual yield
   | show(net: Text)  // print the verdict on each of a net's readings
-  | totals  // print the liters that each net has collected
+  | totals(Totals)  // print the liters that each net has collected
   | relearn(net: Text, date: Date)  // learn a rebuilt or moved net afresh from this date
   | forget(Mistake)  // remove something that was recorded by mistake
 
@@ -50,6 +50,10 @@ data Round {
 
 data Repair {
   note: Text?,  // what was done
+}
+
+data Totals {
+  by_month: Bool,  // give each month's liters
 }
 
 Options is cli.Cli { history as "--history FILE", command as "COMMAND" }
@@ -109,7 +113,10 @@ fn run(options: Options) -> Text {
       "Recorded. After more readings, `fogwatch repairs` will say whether it worked.\n"
     }
     :repairs => surveyed(storage.load(path), report.repair_list)
-    :totals => report.totals(storage.load(path))
+    :totals(totals) => {
+      known = storage.load(path)
+      if totals.by_month { report.monthly_totals(known) } else { report.totals(known) }
+    }
     :relearn(net, date) => {
       history.check_date(date, today)
       _ = storage.change(path, (edit known) => known.relearn(net, date))

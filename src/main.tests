@@ -738,3 +738,169 @@ test "the next reading may be in the future" with scenarios {
     expect output_of("plan {next}").ends_with("Read all tanks on {next}\n")
   })
 }
+
+const autumn_sheet = """
+  date,net,liters,left
+  2025-10-30,C,0,
+  2025-11-20,A,50,
+  2025-11-20,B,0,
+  2025-11-28,A,400.25,100
+  2025-11-29,B,300,
+  2025-12-02,B,600,
+  2025-12-02,C,330,
+  2025-12-03,A,600,
+  2025-12-30,B,500,
+  2025-12-31,A,700,
+  2026-01-02,B,100,
+  2026-01-03,A,90,
+
+  """
+
+// It has a late reading for A. D and E are then left full, and overflow.
+const spring_sheet = """
+  date,net,liters,left
+  2025-11-30,A,150,150
+  2026-03-20,E,0,
+  2026-03-24,E,200,
+  2026-03-28,D,500,500
+  2026-03-28,E,500,500
+  2026-04-02,D,500,
+  2026-04-02,E,500,
+
+  """
+
+// Starts with five nets that have no readings. C is retired.
+fn with_monthly_site(scene: fn()) {
+  scenarios.run(main, autostart: false, () => {
+    write_file(
+      "nets.csv",
+      "net,x,y,tank,retired\nA,0,0,1000,\nB,20,0,600,\nC,40,0,1000,yes\nD,60,0,500,\nE,80,0,500,\n",
+    )
+    write_file("autumn.csv", autumn_sheet)
+    write_file("spring.csv", spring_sheet)
+    expect output_of("nets nets.csv") == "Watching 4 nets.\n"
+    scene()
+  })
+}
+
+test "the totals by month split each period by its days" with scenarios {
+  with_monthly_site(() => {
+    expect output_of("totals --by-month") == "There are no readings yet.\n"
+    expect output_of("add autumn.csv") == """
+      Added 12 readings.
+
+      Inspection round, from readings up to 2026-01-03
+      Nothing to inspect.
+      Not read in the last two weeks: D, E
+      Still learning: A, B
+
+      """
+    expect output_of("totals --by-month") == """
+      Month    Net     Liters
+      2025-10  C           10
+      2025-10  Total       10
+      2025-11  A       650.25
+      2025-11  B          500  or more
+      2025-11  C          300
+      2025-11  Total  1450.25  or more
+      2025-12  A         1000
+      2025-12  B          933  or more
+      2025-12  C           20
+      2025-12  Total     1953  or more
+      2026-01  A           90
+      2026-01  B           67
+      2026-01  Total      157
+
+      """
+  })
+}
+
+test "the months are the same whichever sheet came first, and no total is saved" with scenarios {
+  with_monthly_site(() => {
+    for sheet in each(["autumn", "spring"], ["spring", "autumn"]) {
+      _ = output_of("add {sheet}.csv")
+    }
+
+    before = read_file("fogwatch.json")
+    expect output_of("totals --by-month") == """
+      Month    Net     Liters
+      2025-10  C           10
+      2025-10  Total       10
+      2025-11  A       500.25
+      2025-11  B          500  or more
+      2025-11  C          300
+      2025-11  Total  1300.25  or more
+      2025-12  A         1150
+      2025-12  B          933  or more
+      2025-12  C           20
+      2025-12  Total     2103  or more
+      2026-01  A           90
+      2026-01  B           67
+      2026-01  Total      157
+      2026-03  D          500  or more
+      2026-03  E          700  or more
+      2026-03  Total     1200  or more
+      2026-04  D            0  or more
+      2026-04  E            0  or more
+      2026-04  Total        0  or more
+
+      """
+    expect output_of("totals") == """
+      Net    Readings   Liters
+      A             6  1740.25
+      B             5     1500  or more: 1 reading gave only a minimum
+      C             2      330
+      D             2      500  or more: 2 readings gave only a minimum
+      E             4      700  or more: 2 readings gave only a minimum
+      Total        19  4770.25  or more: 5 readings gave only a minimum
+
+      """
+    expect read_file("fogwatch.json") == before
+  })
+}
+
+test "a tank that was left full is planned by its other periods, if it has any" with scenarios {
+  with_monthly_site(() => {
+    _ = output_of("add autumn.csv")
+    expect output_of("add spring.csv") == """
+      Added 7 readings.
+
+      Inspection round, from readings up to 2026-04-02
+      Nothing to inspect.
+      Not read in the last two weeks: A, B
+      Overflowed, so empty more often: D, E every 2 days
+
+      """
+    expect output_of("plan") == """
+      Emptying plan, from readings up to 2026-04-02
+      Net  Tank  Wet day  Lasts  Empty by    Overflows  Spilled L
+      B     600       34     14  2026-01-16          1          0
+      A    1000       30     14  2026-01-17          0          0
+      E     500      188      2  2026-04-04          2          0
+      Too small to last a week: E needs over 1316 L
+      Too few readings to plan: D
+
+      """
+  })
+}
+
+test "the months add up to the total, where rounding alone wouldn't" with scenarios {
+  with_site(() => {
+    write_file(
+      "halves.csv",
+      header + "2020-06-28,A,0,,\n2020-07-02,A,101,,\n2020-06-28,B,0,,\n2020-07-02,B,100.25,,\n",
+    )
+    _ = output_of("add halves.csv")
+    expect output_of("totals").ends_with("Total         4  201.25\n")
+    expect output_of("totals --by-month") == """
+      Month    Net    Liters
+      2020-06  A          51
+      2020-06  B          50
+      2020-06  Total     101
+      2020-07  A          50
+      2020-07  B       50.25
+      2020-07  Total  100.25
+
+      """
+  })
+}

@@ -1,9 +1,10 @@
 // Words what the commands print.
-import time { Date }
+import time { Date, YearMonth }
 import unicode
 import ./cases { Suspect }
 import ./history { Added, History, Net, NetId }
 import ./inspection { Job, Notice, Stop }
+import ./monthly
 import ./plan { Row }
 import ./repairs { Outcome }
 import ./streak { Tally }
@@ -53,6 +54,30 @@ fn total_row(name: Str, readings: Int, liters: Liters, minimums: Int) -> List<Te
     row.push("or more: {minimums.with_noun("reading")} gave only a minimum")
   }
 
+  row
+}
+
+pub fn monthly_totals(known: History) -> Text {
+  if known.latest_day() is none { return no_readings }
+
+  var rows: List<List<Text>> = [["Month", "Net", "Liters"]]
+  all = monthly.of(known)
+  for of_month in all.chunks_by(row => row.month) {
+    month = of_month[0].month
+    for row in of_month {
+      rows.push(month_row(month, row.net, row.liters, row.is_minimum))
+    }
+
+    liters = of_month.sum(row => row.liters)
+    rows.push(month_row(month, "Total", liters, of_month.any(row => row.is_minimum)))
+  }
+
+  unicode.format_table(rows, [:left, :left, :right])
+}
+
+fn month_row(month: YearMonth, name: Str, liters: Liters, is_minimum: Bool) -> List<Text> {
+  var row: List<Text> = ["{month}", name, exact(liters)]
+  if is_minimum { row.push("or more") }
   row
 }
 
