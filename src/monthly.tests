@@ -1,3 +1,5 @@
+import ./tank { Reading }
+
 expect split(400.25, [8]) == [400.25]
 expect split(0.5, [1]) == [0.5]
 expect split(100, [1, 2]) == [33, 67]
@@ -37,4 +39,23 @@ test "the parts add up, each is near its share, and they're rounded half up if t
 
   rounded = days.map(own => Liters((water.units * own + 50 * all_days) / (100 * all_days)))
   if rounded.sum() == water { expect parts == rounded }
+}
+
+test "a period's days start after the earlier reading, and follow the calendar" {
+  (earlier, later, stretches) = each(
+    ("2025-10-31", "2025-11-30", "2025-11: 30"),
+    ("2025-11-30", "2025-12-01", "2025-12: 1"),
+    ("2025-12-30", "2026-01-01", "2025-12: 1, 2026-01: 1"),
+    ("2024-01-31", "2024-03-01", "2024-02: 29, 2024-03: 1"),
+    ("2025-01-30", "2025-03-01", "2025-01: 1, 2025-02: 28, 2025-03: 1"),
+  )
+
+  var tank = Tank()
+  for text in [earlier, later] {
+    date = Date.parse(text) else panic("it's a date")
+    _ = tank.record(Reading { date, found: 0, left: 0, overflowed: false, capacity: 1000 })
+  }
+
+  expect stretches_of(tank, 0).map(one => "{one.month}") == [earlier[..7]]
+  expect stretches_of(tank, 1).map(one => "{one.month}: {one.days}").join(", ") == stretches
 }

@@ -274,3 +274,115 @@ test "the plan agrees with a slow model, on any untidy history" (
   expect printed.lines().map(line => line.words().list().join(" "))
     == model_plan(known, tracks, latest, latest + ahead)
 }
+
+// A slow model of `totals --by-month`, from the words of the ticket and NOTES.md. This gives each
+// month's part of a reading, in hundredths of a liter.
+fn model_parts(readings: [Reading], at: Size) -> Map<Text, Int> {
+  end = readings[at].day()
+  (start, left) = if at == 0 {
+    (end - 1, 0)
+  } else {
+    (readings[at - 1].day(), readings[at - 1].left.units)
+  }
+
+  water = max(readings[at].found.units - left, 0)
+  var days = Map<Text, Int>(), parts = Map<Text, Int>()
+  for day in start + 1..=end { days.increment(date(day)[..7]) }
+  if days.size == 1 { return Map.of_pairs([(days.keys()[0], water)]) }
+
+  all = end - start
+  for month, own in days { parts[month] = (water * own + 50 * all) / (100 * all) * 100 }
+  for month in days.keys().reversed() {
+    loop {
+      step = (water - parts.values().sum()).sign()
+      is_whole = parts[month] % 100 == 0
+      is_past_share = (parts[month] * all - water * days[month]) * step >= 0
+      if step == 0 or (is_whole and is_past_share) { break }
+      parts[month] += step
+    }
+  }
+
+  parts
+}
+
+// The columns are only one space apart.
+fn model_months(known: History) -> List<Text> {
+  var amounts = Map<(Text, Text), Int>(), minimums = Set<(Text, Text)>()
+  for net in known.nets {
+    readings = net.tank.readings
+    for at, reading in readings {
+      has_fallen = at > 0 and reading.found < readings[at - 1].left
+      is_minimum = reading.overflowed or reading.found == reading.capacity or has_fallen
+      for month, amount in model_parts(readings, at) {
+        for name in [net.setup.name[..], "Total"] {
+          amounts.get_or_insert((month, name), 0) += amount
+          if is_minimum { _ = minimums.add((month, name)) }
+        }
+      }
+    }
+  }
+
+  if amounts.is_empty() { return ["There are no readings yet."] }
+
+  var lines: List<Text> = ["Month Net Liters"]
+  for month in Set.of(amounts.keys().map(key => copy key.0)).keys().sorted() {
+    for name in known.nets.map(net => "{net.setup.name}") + ["Total"] {
+      amount = amounts.get((month, name)) else continue
+      ending = if minimums.has((month, name)) { " or more" } else { "" }
+      lines.push("{month} {name} {exact(Liters.units(amount))}{ending}")
+    }
+  }
+
+  lines
+}
+
+// From late in 1971 until the spring of 1973, which takes in two new years and a leap day.
+type AnyDay = Int where 700 <= it <= 1200
+
+data Visit {
+  net: AnyNet,
+  day: AnyDay,
+  hundredths: u16,
+  is_whole: Bool,
+  percent_left: ShortPercent,
+  overflowed: Bool,
+}
+
+// The nets aren't in alphabetical order, and one is retired. Each reading is added by itself.
+fn visited(visits: [Visit]) -> History {
+  names: List<Text> = ["F", "B", "D", "A", "E", "C"]
+  var known = History()
+  setups = names.map(name => Setup { name, x: 0, y: 0, capacity: 600, is_retired: name == "D" })
+  known.set_up(NetSheet { setups })
+  for visit in visits {
+    drawn = min(Liters.units(Int(visit.hundredths)), 600)
+    found = if visit.is_whole { Liters(drawn.to_int(:floor)) } else { drawn }
+    reading = Reading {
+      date: Date.from_day_number(visit.day),
+      found,
+      left: Liters.units(found.units * visit.percent_left / 69),
+      overflowed: visit.overflowed,
+      capacity: 600,
+    }
+
+    _ = known.add([Entry { net: visit.net, reading }], replace: true)
+  }
+
+  known
+}
+
+test "the totals by month agree with a slow model" (visits: List<Visit>) {
+  known = visited(visits)
+  expect monthly_totals(known).lines().map(line => line.words().list().join(" "))
+    == model_months(known)
+}
+
+test "the totals by month don't depend on the order in which readings came" (
+  drawn: List<Visit>,
+  turns: [u8; 16],
+) {
+  // Two readings for one day would be a correction, and then the later one stands.
+  visits = Map.of(drawn, visit => ((visit.net, visit.day), visit)).values()
+  shuffled = visits.reversed().sorted_by(visit => turns[visit.day % 16])
+  expect monthly_totals(visited(shuffled)) == monthly_totals(visited(visits))
+}
