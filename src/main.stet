@@ -89,8 +89,8 @@ fn surveyed<E>(known: History, word: fn(History, [Track]) -> Text fails E) -> Te
 }
 
 fn run(options: Options) -> Text {
-  // A plan saves nothing, so none of its estimates can enter the totals.
-  claim if options.command is :plan(_) { storage.change never called }
+  // A plan saves nothing, so none of its estimates can enter the totals. Nor does `totals` save.
+  claim if options.command is :plan(_) | :totals(_) { storage.change never called }
 
   path: Path = if options.history is some(file) { file.path() } else { "fogwatch.json" }
   today = time.date(Clock.now())

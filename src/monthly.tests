@@ -1,5 +1,3 @@
-import ./tank { Reading }
-
 expect split(400.25, [8]) == [400.25]
 expect split(0.5, [1]) == [0.5]
 expect split(100, [1, 2]) == [33, 67]
@@ -50,12 +48,11 @@ test "a period's days start after the earlier reading, and follow the calendar" 
     ("2025-01-30", "2025-03-01", "2025-01: 1, 2025-02: 28, 2025-03: 1"),
   )
 
-  var tank = Tank()
-  for text in [earlier, later] {
+  readings = [earlier, later].map(text => {
     date = Date.parse(text) else panic("it's a date")
-    _ = tank.record(Reading { date, found: 0, left: 0, overflowed: false, capacity: 1000 })
-  }
+    Reading { date, found: 0, left: 0, overflowed: false, capacity: 1000 }
+  })
 
-  expect stretches_of(tank, 0).map(one => "{one.month}") == [earlier[..7]]
-  expect stretches_of(tank, 1).map(one => "{one.month}: {one.days}").join(", ") == stretches
+  expect stretches_of(readings, 0).map(one => "{one.month}") == [earlier[..7]]
+  expect stretches_of(readings, 1).map(one => "{one.month}: {one.days}").join(", ") == stretches
 }
