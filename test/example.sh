@@ -29,3 +29,6 @@ expect_text 'Empty on 2026-09-24: Alto2, Alto3, Cruz'
 liters=$(awk -F, 'FNR > 1 { sum += $3 } END { print sum }' "$example/before.csv" "$example/after.csv")
 "$PROGRAM" totals | grep '^Total' > out
 expect_text " $liters "
+
+"$PROGRAM" totals --by-month | awk '$2 == "Total" { sum += $3 } END { print "", sum, "" }' > out
+expect_text " $liters "

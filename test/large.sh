@@ -51,6 +51,11 @@ for site in long extreme; do
   [ "$(tail -n 1 out)" = "Read all tanks on $furthest" ] || { cat out; exit 1; }
   run show N7
   run totals
+  # Each net's months add up to its total, and so do the Total rows.
+  awk 'NR > 1 { printf "%s %.2f\n", $1, $3 }' out | sort > totals
+  run totals --by-month
+  awk 'NR > 1 { sum[$2] += $3 } END { for (net in sum) printf "%s %.2f\n", net, sum[net] }' out |
+    sort | diff totals -
   run cases
   [ "$(tail -n +2 out | cut -c 1-11)" = "mesh of N7 " ] || { cat out; exit 1; }
 done
