@@ -31,12 +31,27 @@ Record what was repaired, and go on adding readings. Here the pipe's nets are re
 | `round [--stops N]` | Prints the round again: the five costliest cases, in walking order |
 | `cases` | Lists every case, open and closed |
 | `show NET` | Gives the verdict on each reading. One with a `?` may only come from mismatched reading days |
-| `totals` | Adds up the liters of each net |
+| `totals [--by-month]` | Adds up the liters of each net, in all or for each month |
 | `add --replace FILE` | Corrects readings that were added before |
 | `relearn NET DATE` | Closes a net's case and learns it afresh, after it's been rebuilt or moved |
 | `forget reading\|repair\|relearn NAME DATE` | Removes a mistake |
 
 The history of one hillside is kept in fogwatch.json, or in the file that `--history` names. The exit code is 1 for refused data, 2 for a bad command line or a file error, and 3 for lost output.
+
+## Water by month
+`totals --by-month` gives each net's liters for each month, retired nets included, and saves nothing. For the example, it ends:
+
+```
+2026-09  Bajo3      1370
+2026-09  Cruz        750
+2026-09  Escuela     873
+2026-09  Total     10444
+```
+
+A row ends in "or more" if any reading that went into it gave only a minimum. A tank's first reading goes to the month of its date.
+
+- **The split between months goes by days, since nobody knows when the fog came.** A period runs from the day after one reading through the day of the next. If it spans months, each gets a part in proportion to its days, rounded half up to a whole liter. Read the tanks on a month's last day, and nothing has to be split.
+- **The months always add up to `totals`.** Where rounding would make up water or lose some, the period's latest months make up the difference, each staying within a liter of its exact share. So 101 L over two equal halves gives 51 and 50, and 100.25 L gives 50 and 50.25.
 
 ## When to empty the tanks
 `plan [DATE]` says how often to empty each tank, and saves nothing. DATE is when all tanks will next be read together, 1 to 28 days after the latest reading. Give it to get the extra visits that are needed before then.
@@ -115,6 +130,7 @@ The proofs cover runs that don't crash. `stet prove --list-claims` lists the cla
 | Proved | Where the proof stops |
 |-|-|
 | **Each liter counts once.** A tank has at most one reading a day. Adding readings puts each in its net's tank, adds no others, and loses only those that `--replace` corrects. Adding them again changes nothing, and a sheet of nets changes no reading. A tank's total is exactly the water that was taken out, went missing or is still there. Each reading but the first is judged once, by those same liters. | Reading the sheets and printing the totals are only tested. |
+| **A net's months add up to exactly its total.** Each part of a period is less than a liter from its exact share by days, is never negative, and is rounded half up whenever those roundings add up. Neither form of `totals` saves anything. | Counting a period's days in each month, putting each part in its month's row, "or more", the Total rows and the order are only tested, against a slow model. That the order of the sheets doesn't matter is only tested too. |
 | **A sheet of nets keeps what it has no column for:** each known net's pipe, whether it's retired, its repairs and its relearning. | Finding which columns a sheet has, taking in their cells, and leaving alone the nets that it doesn't name are only tested. |
 | **No weather opens a fault on sound nets.** If all nets catch fog in fixed proportions and the readings are right, none gets a fault, whatever the fog, the reading days and the tank sizes. A period for which the neighbors predict under a liter a day isn't graded, and can't open a fault. A shortfall is only certain if the net was due at least a third of its ordinary catch, and after the first, no one period raises that limit past what was the ordinary catch. | Nets that catch unevenly, as in a trickle, are only tested. So is the rest of working out the ordinary catch. |
 | **An overflow never counts against a net.** A period that ends with a full tank or a fallen level is never short or low, teaches no ratio, and never lowers what counts as fog. | That it can't make a dry start is only tested. |
@@ -125,8 +141,8 @@ The proofs cover runs that don't crash. `stet prove --list-claims` lists the cla
 | **Restored means 85%.** It takes two usual readings after the repair, and a stretch between it and the net's next repair in which the net certainly had its usual yield. If the readings are right, it then really caught 85% of its learned share of what at least one neighbor with no fault caught. Short of relearning, closing a fault takes the same, from after it opened. | That the learned share is the true one, that the nearest neighbors' median decides, that a good repair is confirmed, that a late lucky stretch isn't enough, and the other results of a repair are only tested. |
 | **Each fault is in exactly one case.** Faults on one pipe that dropped together share a case. A case suspects a pipe just if it has several faults, and then they're all on that pipe, and each dropped together with another. | That each open case gets onto the round, with what figures and in what order, is only tested. |
 | **No net is passed over in silence.** One that couldn't be graded at either of its last two readings has a notice for the round. | Which notice it gets, and printing it, are only tested. |
-| **A tank that's emptied by each due day doesn't overflow,** if no day brings more than its wet-day catch, unless one day could fill it from the level that it was left at. The extra visits leave no tank past its due day, except that one which is overdue waits for the day after the latest reading. | That each net in use gets a row, the rows' order, and that no visit is needless are only tested, against a slow model. |
-| **The plan counts an overflow for at least half as much again as it showed,** and no period for less than its catch or its Expected. The wet-day catch is no lower than the latest of those, and at most two are above it. `plan` saves nothing, so none of its estimates enters the totals. | Choosing the periods, telling which overflowed, passing their figures on to the table, that the wet-day catch is no higher than it should be, and Spilled L are only tested, against the same model. |
+| **A tank that's emptied by each due day doesn't overflow,** if no day brings more than its wet-day catch, unless one day could fill it from the level that it was left at. The extra visits leave no tank past its due day, except that one which is overdue waits for the day after the latest reading. | Which nets get a row, the rows' order, and that no visit is needless are only tested, against a slow model. |
+| **The plan counts an overflow for at least half as much again as it showed,** and no period for less than its catch or its Expected. Of the periods that it goes by, the wet-day catch is no lower than the latest, and at most two are above it. `plan` saves nothing, so none of its estimates enters the totals. | Choosing the periods, telling which overflowed, leaving out an overflow with no new water and no Expected, passing their figures on to the table, that the wet-day catch is no higher than it should be, and Spilled L are only tested, against the same model. |
 | **A command saves at most once,** by one atomic update, and writes no other file. | Refusals, crashes, disk failures and concurrent runs are tested, on a simulated machine. |
 
 Where the table says what a short period rules out or leads to, it leaves out one that only looks short, and completes a stretch of certain usual yield.
