@@ -57,4 +57,4 @@
 - In `totals --by-month`, a period's days run from the day after the earlier reading through the day of the later one. If they're in one month, it gets all of the new water. Otherwise each month's part goes by its days, rounded half up to a whole liter. A tank's first reading goes to the month of its date.
 - If those rounded parts don't add up to the period's water, its latest months make up the difference, but none goes beyond the whole liters on either side of its exact share. So 101 L over two equal halves gives 51 and 50, and 100.25 L gives 50 and 50.25.
 - A net, even a retired one, has a row for each month that holds its first reading or one of its periods' days, even with 0 liters. The earliest month comes first, with its nets in the order of `totals` and then its Total. A month with no nets is left out. With no readings, `totals --by-month` gives the round's answer.
-- A monthly row, or a Total, ends in "or more" if any reading that went into it gave only a minimum. That marks every month of the reading's period, even one whose part is 0.
+- A monthly row, or a Total, ends in "or more" if any reading that went into it gave only a minimum. That marks every month of the reading's period, even one whose part is 0. As in `totals`, whether a tank was full goes by the size that it had when the reading was added.
