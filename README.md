@@ -125,26 +125,32 @@ Comparison has other limits:
 - Very erratic nets can get a false case. With tanks read together, simulated nets had none when their daily catch strayed by up to 20%, and one in nine years each at 40%.
 
 ## What's proved, and what's tested
-The proofs cover runs that don't crash. `stet prove --list-claims` lists the claims.
+A *fault* here is a shortfall that the program has found in one net, and a case is made of one or more faults. A period is *graded* if `show` calls it short, a little low or usual. `stet prove --list-claims` lists the claims.
 
-| Proved | Where the proof stops |
+These gaps apply throughout:
+- **Each command works everything out afresh, and the proofs don't compare one run with the next.** New readings, or retiring or relearning other nets, can make early fog count as a dry start. That can erase a case, and lower what's expected of a net that's still torn. REVIEWS.md has examples.
+- **A tear that the program hasn't found isn't a fault.** It can miss one that comes before the net is learned, or that most of its neighbors share. That net is then learned from, and used to judge others, as if it were sound.
+- **A tank counts as full if it's marked so, or by the size on record when the reading was added.** So add a tank's old readings before you load its new size. Otherwise an overflow can pass for the whole catch, lose its "or more" and open a case.
+- Reading the sheets, saving and loading the history, `forget` and printing the reports are only tested.
+- The proofs cover runs that don't crash. Numbers that grow too large, and events that are taken out of date order, are checked for as the program runs.
+
+| Proved | Only tested |
 |-|-|
-| **Each liter counts once.** A tank has at most one reading a day. Adding readings puts each in its net's tank, adds no others, and loses only those that `--replace` corrects. Adding them again changes nothing, and a sheet of nets changes no reading. A tank's total is exactly the water that was taken out, went missing or is still there. Each reading but the first is judged once, by those same liters. | Reading the sheets and printing the totals are only tested. |
-| **A net's months add up to exactly its total.** Each part of a period is less than a liter from its exact share by days, is never negative, and is rounded half up whenever those roundings add up. Neither form of `totals` saves anything. | Counting a period's days in each month, putting each part in its month's row, "or more", the Total rows and the order are only tested, against a slow model. That the order of the sheets doesn't matter is only tested too. |
-| **A sheet of nets keeps what it has no column for:** each known net's pipe, whether it's retired, its repairs and its relearning. | Finding which columns a sheet has, taking in their cells, and leaving alone the nets that it doesn't name are only tested. |
-| **No weather opens a fault on sound nets.** If all nets catch fog in fixed proportions and the readings are right, none gets a fault, whatever the fog, the reading days and the tank sizes. A period for which the neighbors predict under a liter a day isn't graded, and can't open a fault. A shortfall is only certain if the net was due at least a third of its ordinary catch, and after the first, no one period raises that limit past what was the ordinary catch. | Nets that catch unevenly, as in a trickle, are only tested. So is the rest of working out the ordinary catch. |
-| **An overflow never counts against a net.** A period that ends with a full tank or a fallen level is never short or low, teaches no ratio, and never lowers what counts as fog. | That it can't make a dry start is only tested. |
-| **A fault never lowers what's expected.** A usual ratio never falls unless one of its two nets is relearned. It's learned only from fog that comes after both nets' dry starts, that both have been read for, and that's outside their faults and their certain shortfalls, even those that show later. A certain shortfall is a reading that's found certainly short, alone or together with earlier ones, and the run of short readings that led up to it. | A period that only looked short can be learned from, once later readings outweigh it, and so can periods from before a run that help to make it certain. So can a fault that's never noticed, such as brief stoppages between a neighbor's readings, and that can give the neighbor a false case. New neighbors can lower the median of what's expected, and that they don't while the net is under 85% is only tested. That relearning takes effect on the right day is only tested. |
-| **A dry start takes lasting fog.** A day is only found dry if some net caught under a quarter of what it later reached at three readings that cover twelve days. | Working out those daily catches is only tested. That dry starts are found, that most nets have to agree, the four-week window, and that a freak period erases no case are too. |
-| **One short reading never opens a fault.** Each fault has three short readings over at least a week, and a certain shortfall in that time. | One wrong number can make several periods look short. That it rarely opens a fault is only tested. |
-| **A shortfall that persists does.** A net has a fault once every period that could be graded has been short for three readings and four weeks, and the latest makes that certain. One week will do if two are certain by themselves. It only waits if two periods of the last four weeks had more fog than any before, and not once 28 days have passed since the reading at which it first got that far. | That a real tear's periods are found short and certain is only tested, on generated tears, weather and reading days. So is waiting when it should. |
-| **Restored means 85%.** It takes two usual readings after the repair, and a stretch between it and the net's next repair in which the net certainly had its usual yield. If the readings are right, it then really caught 85% of its learned share of what at least one neighbor with no fault caught. Short of relearning, closing a fault takes the same, from after it opened. | That the learned share is the true one, that the nearest neighbors' median decides, that a good repair is confirmed, that a late lucky stretch isn't enough, and the other results of a repair are only tested. |
-| **Each fault is in exactly one case.** Faults on one pipe that dropped together share a case. A case suspects a pipe just if it has several faults, and then they're all on that pipe, and each dropped together with another. | That each open case gets onto the round, with what figures and in what order, is only tested. |
-| **No net is passed over in silence.** One that couldn't be graded at either of its last two readings has a notice for the round. | Which notice it gets, and printing it, are only tested. |
-| **A tank that's emptied by each due day doesn't overflow,** if no day brings more than its wet-day catch, unless one day could fill it from the level that it was left at. The extra visits leave no tank past its due day, except that one which is overdue waits for the day after the latest reading. | Which nets get a row, the rows' order, and that no visit is needless are only tested, against a slow model. |
-| **The plan counts an overflow for at least half as much again as it showed,** and no period for less than its catch or its Expected. Of the periods that it goes by, the wet-day catch is no lower than the latest, and at most two are above it. `plan` saves nothing, so none of its estimates enters the totals. | Choosing the periods, telling which overflowed, leaving out an overflow with no new water and no Expected, passing their figures on to the table, that the wet-day catch is no higher than it should be, and Spilled L are only tested, against the same model. |
-| **A command saves at most once,** by one atomic update, and writes no other file. | Refusals, crashes, disk failures and concurrent runs are tested, on a simulated machine. |
+| **Each liter counts once.** A tank has at most one reading a day. Adding readings puts each in its net's tank, adds no others, and loses only those that `--replace` corrects. Adding them again changes nothing, and a sheet of nets changes no reading. A tank's total is exactly the water that its readings show was taken out, went missing or is still there. Each reading but the first is judged once, by those same liters. | The Total row. |
+| **A net's months add up to exactly its total.** Each part of a period is less than a liter from its exact share by days, is never negative, and is rounded half up whenever those roundings add up. Neither form of `totals` saves anything. | Counting a period's days in each month, and putting each part in the right row. "Or more", the Total rows and the order of rows. That sheets of readings can come in any order. |
+| **A sheet of nets keeps what it has no column for:** each known net's pipe, whether it's retired, its repairs and its relearning. | Leaving alone the nets that it doesn't name. |
+| **No weather opens a fault on a sound hillside.** If all nets catch fog in fixed proportions and the readings are right, none gets a fault, whatever the fog, the reading days and the tank sizes. | Hillsides where some nets are torn, or catch unevenly, as in a trickle. |
+| **Too little fog can't open a fault.** A period isn't graded if the neighbors predict under a liter a day. A shortfall is only certain if they predict at least a third of the net's ordinary catch. No one period after the first can make an ordinary day's catch count as too little fog. | The rest of working out the ordinary catch. |
+| **An overflow never counts against a net.** A period that ends with a full tank or a fallen level is never short or low, teaches no ratio, and never lowers what counts as fog. | That it can't make a dry start. |
+| **A fault never lowers a usual ratio.** As a run goes through the history, a net's usual ratio to a neighbor never falls, unless one of them is relearned. It's learned only from foggy time that both were read for, after their dry starts. Nothing is learned from either net's faults, its certainly short readings, or the run of short readings that led up to one. Other readings that looked short can be learned from. | Working out Expected from those ratios. A new neighbor can lower Expected, and it's only tested that none does while the net is under 85%. That relearning takes effect on the right day. |
+| **A dry start takes lasting fog.** A day only counts toward one if at least one net caught under a quarter of what it later reached at three readings that cover twelve days. | Working out those daily catches, the four-week window, and that dry starts are found. That a freak period erases no case. That most nets have to agree, though one that's retired or relearned later can't disagree. |
+| **One short reading never opens a fault.** Each fault has three short readings over at least a week, and a certain shortfall in that time. | That one wrong number rarely opens a fault. It can, by making several periods look short. |
+| **A shortfall that persists opens a fault.** It's enough that all graded periods have been short for three readings and four weeks, and that the latest makes the shortfall certain. One week will do if two are certain by themselves. The fault can be up to 28 days late, and then comes at the next such reading, but only if two periods of the last four weeks had more fog than any before. | That a real tear's periods are found short and certain. That a fault waits when it should. |
+| **Restored means 85%.** It takes two usual readings after the repair, and a stretch before the net's next repair in which its usual yield is certain. If the readings are right, the net then really caught 85% of its learned share of what at least one neighbor caught. That neighbor had no fault, but may have had a tear that wasn't found. Closing a fault takes the same, unless the net is relearned. | That the learned share is near the true one, and that the nearest neighbors' median decides. That a good repair is confirmed, and a late lucky stretch isn't enough. The other results of a repair. |
+| **Each fault is in exactly one case.** Faults on one pipe that dropped together share a case. A case suspects a pipe exactly when it has several faults. They're then all on that pipe, and each dropped together with another. | That each open case gets onto the round, with what figures and in what order. |
+| **A net that can't be graded gets a notice,** if neither of its last two readings could be. | Which notice it gets, and that the round lists it unless the net is retired. |
+| **A tank that's emptied by each due day doesn't overflow,** if no day brings more than its wet-day catch, unless one day could fill it from the level that it was left at. The extra visits leave no tank past its due day, except that an overdue one waits until the day after the latest reading. | Which nets get a row, the rows' order, and that no visit is needless. |
+| **The plan counts an overflow for at least half as much again as it showed,** and no period for less than its catch or its Expected. Of the periods that it goes by, the wet-day catch is no lower than the latest, and at most two are above it. `plan` saves nothing, so none of its estimates enters the totals. | Choosing the periods, telling which overflowed, and leaving out an overflow with no new water and no Expected. Passing their figures on to the table, that the wet-day catch isn't too high, and Spilled L. |
+| **A command saves at most once,** by one atomic update, and writes no other file. | Refusals, crashes, disk failures and concurrent runs, on a simulated machine. |
 
-Where the table says what a short period rules out or leads to, it leaves out one that only looks short, and completes a stretch of certain usual yield.
-
-The wording of the reports is only tested. Arithmetic overflow is checked at run time, and so is that the replay takes each net's readings and relearning in order of date.
+Where reading days differ, a period can look short and yet complete a stretch in which the net certainly had its usual yield. Such a period doesn't count toward a shortfall that persists, and it can close a fault.
