@@ -904,3 +904,60 @@ test "the months add up to the total, where rounding alone wouldn't" with scenar
       """
   })
 }
+
+// Starts with the nets in these rows of net,x,y,tank,pipe.
+fn with_nets(rows: [Text], scene: fn()) {
+  scenarios.run(main, autostart: false, () => {
+    write_file("nets.csv", "net,x,y,tank,pipe\n" + rows.join("\n"))
+    _ = output_of("nets nets.csv")
+    scene()
+  })
+}
+
+// Rows for nets that stand 10 m apart, from `x` on.
+fn in_a_row(names: Str, x: Int = 0, tank: Int = 2000, pipe: Str = "") -> List<Text> {
+  words = names.words().list()
+  List.filled_by(words.size, at => "{words[at]},{x + 10 * at},0,{tank},{pipe}")
+}
+
+// Rows in which each of these nets shows the same, every third day between two dates of 2026.
+fn showing(names: Str, liters: Int, from: Str, to: Str) -> Text {
+  first = Date.parse("2026-{from}") else panic("it's a date")
+  last = Date.parse("2026-{to}") else panic("it's a date")
+  var rows = ""
+  for day in first.day_number()..=last.day_number() by 3 {
+    for name in names.words() { rows.add("{Date.from_day_number(day)},{name},{liters},,\n") }
+  }
+
+  rows
+}
+
+fn add_rows(rows: [Text]) {
+  write_file("rows.csv", header + rows.join(""))
+  _ = output_of("add rows.csv")
+}
+
+test "putting up eight nets beside a torn one leaves it on the round" with scenarios {
+  new_nets = "N1 N2 N3 N4 N5 N6 N7 N8"
+  old_rows = in_a_row("A") + in_a_row("B", 100) + in_a_row("C", 200)
+  with_nets(old_rows + in_a_row(new_nets, 10), () => {
+    torn_a: List<Text> = [
+      "1. Check the mesh and gutter of A: about 60 L lost per foggy day",
+      "   A is at 40% of usual since 2026-05-31",
+    ]
+
+    add_rows([
+      showing("A", 300, "05-01", "05-31"),
+      showing("A", 120, "06-03", "07-30"),
+      showing("B C", 300, "05-01", "07-30"),
+      showing(new_nets, 0, "07-30", "07-30"),
+    ])
+    expect round_lines() == torn_a + ["Still learning: N1, N2, N3, N4, N5, N6, N7, N8"]
+
+    add_rows([
+      showing("A", 120, "08-02", "08-29"),
+      showing("B C {new_nets}", 300, "08-02", "08-29"),
+    ])
+    expect round_lines() == torn_a
+  })
+}
