@@ -1,5 +1,6 @@
 import time
 import ./hillside { Hillside, Schedule }
+import ./history { Meters, Name }
 import ./tank
 
 // Has a net's name once for each fault that it has had.
@@ -514,4 +515,62 @@ test "after a tenfold first period, nets are only watched once they're relearned
   expect of(known)[0].checks.all(checked => checked.verdict is :learning)
   for edit net in known.nets { net.relearn_dates.push(time.Date.from_day_number(3)) }
   expect faulty_nets(known) == "A"
+}
+
+type Pipe = north | south | separate
+type SeasonDay = Int where 0 <= it <= 120
+
+data Newcomer { x: u8, pipe: Pipe, days_late: Percent, percent: u8 }
+
+// Four nets, which stand 100 m apart, are joined by twelve more from day `last_alone` on.
+test "however many nets go up, and wherever, they change no verdict on the time before them" (
+  schedule: Schedule,
+  seed: u8,
+  monthly_loss: [[Percent; 5]; 4],
+  dry_days: Percent,
+  relearned: (SeasonDay, SeasonDay)?,
+  days_together: SeasonDay,
+  newcomers: [Newcomer; 12],
+) {
+  last_alone = 140 - days_together
+  pipes = [Pipe.north, :north, :separate, :separate] + newcomers.map(new => new.pipe)
+  site = Hillside {
+    pipes: pipes.map(pipe => if pipe is :separate { none } else { Name.of(pipe.name) }),
+    schedule,
+    seed,
+    days: 149,
+    noise: 10,
+  }
+
+  var grown = site.history((net, day) => {
+    if net >= 4 { return newcomers[net - 4].percent }
+    (100 - monthly_loss[net][day / 30]) / if day < dry_days { 10 } else { 1 }
+  })
+
+  for id, edit net in grown.nets[..4] { net.setup.x = Meters(100 * id) }
+  if relearned is some((first, second)) {
+    grown.relearn("A", time.Date.from_day_number(first))
+    grown.relearn("C", time.Date.from_day_number(second))
+  }
+
+  for at, new in newcomers {
+    grown.nets[4 + at].setup.x = Meters(Int(new.x))
+    hillside.put_up(edit grown, 4 + at, last_alone + new.days_late / 10)
+  }
+
+  later = of(grown)
+  for id, followed in of(History { nets: copy grown.nets[..4] }) {
+    expect findings_until(later[id], last_alone) == findings_until(followed, last_alone)
+  }
+}
+
+// The verdicts and faults up to this day. Whether a period is thin is no verdict, and in a dry
+// start it goes by the fog that comes later.
+fn findings_until(followed: Track, day: Day) -> (List<Check>, List<(Day, Day)>) {
+  checks = followed.checks.filter(checked => checked.span.end <= day)
+  faults = followed.faults.filter(fault => fault.opened <= day)
+  (
+    checks.map(checked => Check { ..checked, is_thin: false }),
+    faults.map(fault => (fault.since, fault.opened)),
+  )
 }
