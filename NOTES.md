@@ -15,6 +15,7 @@
 9. Nothing is learned from a certain shortfall.
 10. If no day brings more than its wet-day catch, a tank that's emptied by each due day never overflows, unless one day could fill it, counting what was left in it.
 11. Neither form of `totals` saves anything, and the monthly figures don't depend on the order in which sheets were added.
+12. Nets that go up later change no earlier verdict, however many they are and wherever they stand.
 
 ## Other rules
 - A net is on at most one shared pipe, and two nets that drop together are enough to suspect it.

@@ -87,7 +87,7 @@ Both are CSV, with commas, or with semicolons and decimal commas. Columns called
 - **Readings:** `date` (2026-08-30), `net`, and the `liters` found in the tank. Optionally `left`, the liters that stayed in it (otherwise it was emptied), and `overflow` (yes or no). Sheets may overlap, and come in any order.
 
 ## How it decides
-A net's usual ratio to each neighbor is learned from foggy periods in which both look sound. Each reading is then set beside the median of what up to five near neighbors predict, from other pipes where possible. Under 70% is short, and 85% or more is usual.
+A net's usual ratio to each neighbor is learned from foggy periods in which both look sound. Each reading is then set beside the median of what up to five near neighbors predict, from other pipes where possible. Under 70% is short, and 85% or more is usual. Nets that go up later change no verdict on the time before their first readings.
 
 Nobody knows on which days between two readings the fog came, so those percentages are estimates. A case opens after three short readings over at least a week, and only if the net is also short against the water that its neighbors *certainly* caught in that time. It closes, and a repair is called restored, after two usual readings, and only if the net caught at least 85% of its usual share of all that its neighbors *can* have caught in that time.
 

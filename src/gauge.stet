@@ -52,8 +52,9 @@ pub fn Gauge.span(self, first: Size, last: Size) -> Span {
   Span { start: @marks[first].day, end: @marks[last].day }
 }
 
-pub fn Gauge.is_read_until(self, day: Day) -> Bool {
-  @marks.last() is some(mark) and mark.day >= day
+// Whether the 24 hours up to this day are in one of its periods.
+pub fn Gauge.covers(self, day: Day) -> Bool {
+  @marks.first() is some(first) and @marks.last() is some(last) and first.day < day <= last.day
 }
 
 spec fn is_between(from: Mark, to: Mark, caught: Catch) -> Bool {

@@ -502,7 +502,9 @@ fn learn_from(edit watches: List<Watch>, period: Period, at: Size) -> Bool {
   pairing.lesson_start = start
   if shortest is :ready(sample) { pairing.learn(sample) }
   proof fair_lessons_add_up(old watches, watches)
-  shortest is not :useless and watches[other].gauge.is_read_until(period.end)
+
+  // A neighbor that isn't up yet, or is no longer read, mustn't take the place of one that is.
+  shortest is not :useless and watches[other].gauge.covers(period.end)
 }
 
 // The first lessons set a usual ratio by themselves, so they're held to a higher standard. Lessons
