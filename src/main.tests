@@ -961,3 +961,20 @@ test "putting up eight nets beside a torn one leaves it on the round" with scena
     expect round_lines() == torn_a
   })
 }
+
+test "full tanks next door don't hide a tear" with scenarios {
+  with_nets(in_a_row("A B C") + in_a_row("D E F", 30, tank: 400), () => {
+    add_rows([
+      showing("A B C D E F", 300, "05-01", "05-31"),
+      showing("A", 800, "06-03", "06-30"),
+      showing("A", 320, "07-03", "08-29"),
+      showing("B C", 800, "06-03", "08-29"),
+      showing("D E F", 400, "06-03", "08-29"),
+    ])
+    expect round_lines() == [
+      "1. Check the mesh and gutter of A: about 160 L lost per foggy day",
+      "   A is at 40% of usual since 2026-06-30",
+      "Overflowed, so empty more often: D every day, E every day, F every day",
+    ]
+  })
+}
