@@ -2,6 +2,7 @@ import time
 import ./hillside { Hillside, Schedule }
 import ./history { Meters, Name }
 import ./tank
+import ./units { Volume }
 
 // Has a net's name once for each fault that it has had.
 fn faulty_nets(known: History) -> Text {
@@ -269,6 +270,32 @@ test "a torn net is found when all its neighbors overflow" {
   })
 
   expect faulty_nets(known) == "A"
+}
+
+type SmallTank = Volume where 1 <= it <= 100
+
+// From day 100 on, some of A's five neighbors have tanks that are full at every reading.
+test "however many of its neighbors overflow, the rest find a tear no later than by themselves" (
+  schedule: Schedule,
+  tear_day: TearDay,
+  percent: TornPercent,
+  small_tanks: [SmallTank; 4],
+  exact: AnyNet,
+  also_exact: AnyNet,
+) {
+  site = Hillside { pipes: List.filled_by(6, _ => none), schedule, days: 200, is_steady: true }
+  var spilling = site.history((net, day) => if net == 0 and day > tear_day { percent } else { 100 })
+  var without = copy spilling
+  full = [1, 2, 3, 4, 5].filter(net => net != max(exact, 1) and net != also_exact)
+  for at, net in full {
+    hillside.use_small_tank(edit spilling, net, small_tanks[at], 100, 200)
+    without.nets[net].tank = tank.Tank()
+  }
+
+  expect of(without)[0].faults is [alone]
+    and of(spilling)[0].faults is [fault]
+    and fault.opened <= alone.opened
+    and fault.ending is none
 }
 
 test "larger tanks don't turn the time of the overflowing ones into a dry start" {

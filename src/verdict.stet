@@ -179,6 +179,21 @@ pub proof fn weather_never_convicts(own: Catch, opinions: [Catch], dry_limit: Li
   claim not is_surely_short(own, consensus(opinions), dry_limit)
 }
 
+// A shortfall that the other neighbors make certain stays so, whatever the full tanks show.
+pub proof fn overflows_hide_no_shortfall(own: Catch, opinions: [Catch], dry_limit: Liters) {
+  spec rest = opinions.filter(opinion => opinion.most is not none)
+
+  require rest.size > 0
+
+  claim if is_surely_short(own, consensus(rest), dry_limit) {
+    is_surely_short(own, consensus(opinions), dry_limit)
+  }
+
+  claim if judge(own, consensus(rest), dry_limit) is :short {
+    judge(own, consensus(opinions), dry_limit) is :short
+  }
+}
+
 // `truth` is what the net really caught, and `due` is its usual yield for the fog that really came.
 // `gauge.range_holds_the_truth` is why the ranges hold them, and `survey.usual_yield_is_real` says
 // the same of the replay's own checks.
