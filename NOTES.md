@@ -5,7 +5,7 @@
 
 ## Rules that must always hold
 1. A dry spell over the whole hillside never opens a case, whichever days the tanks are read on, and even when the history begins with it. Once later readings show a dry start, it sets nothing that's expected of any net.
-2. An overflowing tank only tells us the least that its net caught, so it never counts against that net, and is never taken for all that it caught.
+2. An overflowing tank only tells us the least that its net caught, so it never counts against that net, and is never taken for all that it caught. Among the neighbors that judge a net, those that overflowed may show more fog than the rest, but never hide a shortfall that the rest make certain.
 3. A faulty period never lowers what we expect of a net. A usual yield that was learned in real fog never falls, short of `relearn`, and one freak wet period erases no case.
 4. Each recorded liter enters the totals once, even if a sheet is added twice or water is left in the tank. No estimate enters them. A net's months add up to exactly its total.
 5. One bad reading never opens a case, and a shortfall that persists in fog does.

@@ -99,7 +99,7 @@ Nobody knows on which days between two readings the fog came, so those percentag
 | each after 2 to 6 days, by chance | 30 | 25 | 18 | 30 |
 | weekly, each on its own day | 70 | 27 | 37 | 79 |
 
-Overflows slow all of this down, and learning most of all.
+Overflows slow all of this down, and learning most of all. Among the neighbors that judge a net, those that overflowed may show more fog than the rest, but never hide a shortfall that the rest make certain. If they all overflowed, the net is only short if it's short of the median of what their tanks held. Otherwise the round says that it has no neighbor to compare with.
 
 **A repair can't always be told.** It takes a stretch of fog, of up to about 180 days, in which at least one neighbor never overflows, and which is long enough to outweigh the mismatched days at its ends. In steady fog, with no reading day in common, that's six readings for a full repair, and more for one near 85%. Water that the net's own tank spills doesn't count. Until there's such a stretch, the case stays open and the repair is waiting, or goes back on the round if the estimate is under 85%. To settle it, read the net and its neighbors together three times, before the tanks fill.
 
@@ -142,6 +142,7 @@ These gaps apply throughout:
 | **No weather opens a fault on a sound hillside.** If all nets catch fog in fixed proportions and the readings are right, none gets a fault, whatever the fog, the reading days and the tank sizes. | Hillsides where some nets are torn, or catch unevenly, as in a trickle. |
 | **Too little fog can't open a fault.** A period isn't graded if the neighbors predict under a liter a day. A shortfall is only certain if they predict at least a third of the net's ordinary catch. No one period after the first can make an ordinary day's catch count as too little fog. | The rest of working out the ordinary catch. |
 | **An overflow never counts against a net.** A period that ends with a full tank or a fallen level is never short or low, teaches no ratio, and never lowers what counts as fog. | That it can't make a dry start. |
+| **A neighbor's overflow hides no certain shortfall.** Of the neighbors that judge a stretch of time, if those that didn't overflow make the net short, or certainly short, so do all of them together. | Choosing those neighbors, and that the fault then opens no later than without the full tanks. |
 | **A fault never lowers a usual ratio.** As a run goes through the history, a net's usual ratio to a neighbor never falls, unless one of them is relearned. It's learned only from foggy time that both were read for, after their dry starts. Nothing is learned from either net's faults, its certainly short readings, or the run of short readings that led up to one. Other readings that looked short can be learned from. | Working out Expected from those ratios. A new neighbor can lower Expected, and it's only tested that none does while the net is under 85%. That relearning takes effect on the right day. |
 | **A dry start takes lasting fog.** A day only counts toward one if at least one net caught under a quarter of what it later reached at three readings that cover twelve days. | Working out those daily catches, the four-week window, and that dry starts are found. That a freak period erases no case. That most nets have to agree, though one that's retired or relearned later can't disagree. |
 | **One short reading never opens a fault.** Each fault has three short readings over at least a week, and a certain shortfall in that time. | That one wrong number rarely opens a fault. It can, by making several periods look short. |

@@ -105,11 +105,11 @@ pub fn consensus(opinions: [Catch]) -> Catch {
   exact = opinions.filter(opinion => opinion.most is not none)
   if exact.is_empty() { return Catch { least, likely, most: none } }
 
-  // Neighbors that overflowed can raise the estimate, but not lower it. If they raise it past all
-  // that the others allow, the upper end is unknown.
+  // Neighbors that overflowed can raise what's certain and what's likely, but lower neither. If
+  // they raise the estimate past all that the others allow, the upper end is unknown.
   most = median(exact.filter_map(opinion => opinion.most))
   Catch {
-    least,
+    least: max(least, median(exact.map(opinion => opinion.least))),
     likely: max(likely, median(exact.map(opinion => opinion.likely))),
     most: if likely <= most { most } else { none },
   }
@@ -192,6 +192,8 @@ pub proof fn overflows_hide_no_shortfall(own: Catch, opinions: [Catch], dry_limi
   claim if judge(own, consensus(rest), dry_limit) is :short {
     judge(own, consensus(opinions), dry_limit) is :short
   }
+
+  prove rest.filter(opinion => opinion.most is not none) == rest
 }
 
 // `truth` is what the net really caught, and `due` is its usual yield for the fog that really came.

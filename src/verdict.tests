@@ -20,7 +20,7 @@ test "an overflow is evidence in one direction only" {
 
 test "neighbors outvote an odd one, and full tanks don't lower the estimate" {
   expect consensus([exactly(100), exactly(each(0, 900)), exactly(100)]) == exactly(100)
-  expect consensus([at_least(30), at_least(30), exactly(100)]).likely == 100
+  expect consensus([at_least(30), at_least(30), exactly(100)]) == exactly(100)
   expect consensus([at_least(90), at_least(90), exactly(20)]) == at_least(90)
   expect consensus([at_least(80), at_least(100)]) == at_least(90)
 }
