@@ -978,3 +978,31 @@ test "full tanks next door don't hide a tear" with scenarios {
     ]
   })
 }
+
+test "a full repair is restored, though the other pipe once ran low" with scenarios {
+  alto = "alto1 alto2 alto3 alto4"
+  bajo = "bajo1 bajo2 bajo3 bajo4"
+  with_nets(in_a_row(alto, pipe: "alto") + in_a_row(bajo, 40, pipe: "bajo"), () => {
+    add_rows([
+      showing("alto1", 300, "05-01", "09-28"),
+      showing("alto1", 120, "10-01", "10-28"),
+      showing("alto1", 300, "10-31", "11-27"),
+      showing("alto2 alto3 alto4", 300, "05-01", "11-27"),
+      showing(bajo, 300, "05-01", "05-31"),
+      showing(bajo, 225, "06-03", "08-29"),
+      showing(bajo, 300, "09-01", "11-27"),
+    ])
+    _ = output_of("repair bajo 2026-08-29")
+    _ = output_of("repair alto1 2026-10-28")
+    expect round_lines() == ["Nothing to inspect."]
+    expect output_of("repairs") == """
+      Date        Repaired  Net    Result                      Note
+      2026-08-29  bajo      bajo1  restored, at 100% of usual
+      2026-08-29  bajo      bajo2  restored, at 100% of usual
+      2026-08-29  bajo      bajo3  restored, at 100% of usual
+      2026-08-29  bajo      bajo4  restored, at 100% of usual
+      2026-10-28  alto1     alto1  restored, at 100% of usual
+
+      """
+  })
+}
