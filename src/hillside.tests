@@ -80,6 +80,15 @@ pub fn use_small_tank(edit known: History, net: NetId, capacity: Volume, from: I
   }
 }
 
+// The net's readings from day `from` to day `to` show this percentage of what they did.
+pub fn scale_readings(edit known: History, net: NetId, percent: Int, from: Int, to: Int) {
+  for reading in known.nets[net].tank.readings.filter(made => from <= made.day() <= to) {
+    found = (reading.found * percent).div(100, :floor)
+    _ = known.nets[net].tank.forget(reading.date)
+    _ = known.nets[net].tank.record(Reading { ..reading, found })
+  }
+}
+
 // The net has no readings before this day.
 pub fn put_up(edit known: History, net: NetId, day: Int) {
   for earlier in 0..day {

@@ -390,6 +390,62 @@ test "a neighbor's fault doesn't raise what's expected, between its readings eit
   expect faulty_nets(known) == "B"
 }
 
+// The most by which what's expected of the net at a reading is above what it caught.
+fn overrating(followed: Track) -> Liters {
+  followed.checks.map(checked => (checked.expected else 0) - checked.caught).max() else 0
+}
+
+type UnderUsual = Int where 0 <= it < 85
+
+// From day 90, the nets on the south pipe run low for some of six months. The north ones are sound.
+// A spell takes whole periods, since one that's 85% or more in all counts as usual.
+test "no spell under 85% raises what's expected of a sound net, even of one that starts out in it" (
+  schedule: Schedule,
+  seed: u8,
+  months: [LowPercent?; 6],
+  last_net: UnderUsual?,
+  start: Start,
+) {
+  pipes: List<Name?> = ["north", "north", "north", "south", "south", "south"]
+  site = Hillside { pipes, schedule, seed, days: 360, is_steady: schedule is not :together }
+  var known = site.history((_, _) => 100)
+  for month, low in months {
+    percent = low else continue
+    for at, share in [percent, percent, last_net else 100] {
+      hillside.scale_readings(edit known, 3 + at, share, 90 + 30 * month, 119 + 30 * month)
+    }
+  }
+
+  match start {
+    :original => {}
+    :put_up(day) => hillside.put_up(edit known, 0, 90 + day)
+    :relearned(day) => known.relearn("A", time.Date.from_day_number(90 + day))
+  }
+
+  for followed in of(known)[..3] {
+    expect overrating(followed) < 1
+    expect followed.checks.last_items(5).any(checked => checked.verdict is :usual)
+  }
+}
+
+// B is at 75% while C, the only net that judges it, overflows. Later A is judged by B alone.
+test "nor does one that no neighbor could show" {
+  site = Hillside { pipes: ["main", "main", none], days: 240, is_steady: true }
+  var known = site.history((net, day) => if net == 1 and 30 < day <= 180 { 75 } else { 100 })
+  hillside.use_small_tank(edit known, 2, 150, 31, 180)
+  hillside.leave_unread(edit known, 2, 181, 999)
+  expect overrating(of(known)[0]) < 1
+}
+
+test "nor one at 80% in which the odd reading looks usual" {
+  site = Hillside { pipes: [none, none], days: 400, is_steady: true }
+  known = site.history((net, day) => {
+    if net == 0 or not (15 < day <= 360) { 100 } else if (day - 1) % 12 < 9 { 78 } else { 86 }
+  })
+
+  expect overrating(of(known)[0]) < 1
+}
+
 // B is torn from day 7 to day 80, and nobody reads it until day 66.
 test "nor does a fault that begins while the neighbor goes unread" {
   site = Hillside { pipes: [none, none], schedule_from: 150, is_steady: true }
