@@ -16,6 +16,7 @@
 10. If no day brings more than its wet-day catch, a tank that's emptied by each due day never overflows, unless one day could fill it, counting what was left in it.
 11. Neither form of `totals` saves anything, and the monthly figures don't depend on the order in which sheets were added.
 12. Nets that go up later change no earlier verdict, however many they are and wherever they stand.
+13. Weeks in which a neighbor stays under 85% of its usual, even with no case, never raise what's expected of a sound net. README.md says what can hide such a spell.
 
 ## Other rules
 - A net is on at most one shared pipe, and two nets that drop together are enough to suspect it.
@@ -35,6 +36,8 @@
 - A usual reading that certainly isn't short ends a run of short readings, and `show` gives it no `?`. So does a usual yield over a week or more since the last short reading. That's less than it takes to close a case.
 - A net isn't used to judge others while it has an open case, or a run of short readings that's certain by itself. Its readings from a case or any certain shortfall aren't used later to confirm another's recovery.
 - Nothing is learned from a time when a net can't judge others, from a reading that `show` gives as short with no `?`, or from the run that led up to one. Other short readings, and the days since its latest reading, wait until later readings clear them.
+- A net learns nothing from a neighbor that averaged under 85% over the four graded weeks up to one of its readings in that time. Those weeks begin no earlier than the neighbor's recovery or `relearn`.
+- Nor does it learn from a time in which the neighbor was under 85% in all, or in its last period, except that its second to fourth lessons are kept, and count for no more than the highest before. Once it has a usual ratio, it also skips any time in which the neighbor showed "only a minimum is known" or "no neighbor to compare with".
 - No lessons are taken back, even if they came before a shortfall that later becomes certain. So a net that's read daily, and stops for four days midway between its only neighbor's readings every twelve, can give that neighbor a false case.
 - A net doesn't start learning from a new neighbor while its others put it under 85%, for certain or over four weeks. A reading that stands out as high goes into one of its first lessons at most.
 - A case that's waiting for new fog doesn't open in clear weather, even after the 28 days. The round lists the net as short meanwhile. If its run of short readings ends, the next one has a wait of its own.

@@ -87,7 +87,7 @@ Both are CSV, with commas, or with semicolons and decimal commas. Columns called
 - **Readings:** `date` (2026-08-30), `net`, and the `liters` found in the tank. Optionally `left`, the liters that stayed in it (otherwise it was emptied), and `overflow` (yes or no). Sheets may overlap, and come in any order.
 
 ## How it decides
-A net's usual ratio to each neighbor is learned from foggy periods in which both look sound. Each reading is then set beside the median of what up to five near neighbors predict, from other pipes where possible. Under 70% is short, and 85% or more is usual. Nets that go up later change no verdict on the time before their first readings.
+A net's usual ratio to each neighbor is learned from foggy periods in which both look sound, and not while the neighbor is under 85% of its usual, even if it has no case. Each reading is then set beside the median of what up to five near neighbors predict, from other pipes where possible. Under 70% is short, and 85% or more is usual. Nets that go up later change no verdict on the time before their first readings.
 
 Nobody knows on which days between two readings the fog came, so those percentages are estimates. A case opens after three short readings over at least a week, and only if the net is also short against the water that its neighbors *certainly* caught in that time. It closes, and a repair is called restored, after two usual readings, and only if the net caught at least 85% of its usual share of all that its neighbors *can* have caught in that time.
 
@@ -116,6 +116,7 @@ The rule knows only proportions, and that's its limit:
 Comparison has other limits:
 - If most of a net's neighbors fail along with it, as when the whole site is on one pipe, that looks like clear weather. So does a pipe that breaks before its nets have learned from any others. If the neighbors fail later, a faulty net looks recovered, and its repair restored.
 - If all the nets that one learned from are retired or relearned, its case can't close. Two that were both short when their last neighbor went stay unjudged. `relearn` them once they're sound.
+- A neighbor's low spell only raises what's expected of a sound net if it doesn't show as one. Erratic readings or mismatched days can hide it, since a usual yield is learned a little under an erratic net's average. So can neighbors that drop along with it, and a neighbor at 85% or more isn't low at all. A net that's first learned during the spell is the most exposed. After ten simulated months of a pipe at 80%, with readings off by up to 10%, a sound net showed about 99% of usual, or 90% if it went up in that time. At worst it's about as low as its neighbors were. `relearn` it once they're sound.
 - With only one or two neighbors, one that has just failed makes a net look better than it is, until its own shortfall is certain. One that starts to catch far more can give it a false case, unless that one is relearned.
 - If a history's first period has over three times the usual fog, what follows looks like a dry season, and no net is learned or judged. After 28 days the round lists them as "Catching too little to learn", each with a date. If the fog and the net are as usual, `relearn` it from that date. In a real dry season, wait. A first period with an extra zero does the same to one net, until it's corrected.
 - A net that's torn from the start is taken to be a small one. Relearn it once it's mended, since `repair` doesn't, and on a small site its neighbors would get cases.
@@ -143,7 +144,7 @@ These gaps apply throughout:
 | **Too little fog can't open a fault.** A period isn't graded if the neighbors predict under a liter a day. A shortfall is only certain if they predict at least a third of the net's ordinary catch. No one period after the first can make an ordinary day's catch count as too little fog. | The rest of working out the ordinary catch. |
 | **An overflow never counts against a net.** A period that ends with a full tank or a fallen level is never short or low, teaches no ratio, and never lowers what counts as fog. | That it can't make a dry start. |
 | **A neighbor's overflow hides no certain shortfall.** Of the neighbors that judge a stretch of time, if those that didn't overflow make the net short, or certainly short, so do all of them together. | Choosing those neighbors, and that the fault then opens no later than without the full tanks. |
-| **A fault never lowers a usual ratio.** As a run goes through the history, a net's usual ratio to a neighbor never falls, unless one of them is relearned. It's learned only from foggy time that both were read for, after their dry starts. Nothing is learned from either net's faults, its certainly short readings, or the run of short readings that led up to one. Other readings that looked short can be learned from. | Working out Expected from those ratios. A new neighbor can lower Expected, and it's only tested that none does while the net is under 85%. That relearning takes effect on the right day. |
+| **A fault never lowers a usual ratio.** As a run goes through the history, a net's usual ratio to a neighbor never falls, unless one of them is relearned. It's learned only from foggy time that both were read for, after their dry starts. Nothing is learned from either net's faults, its certainly short readings, or the run of short readings that led up to one. Other readings that looked short can be learned from. | Working out Expected from those ratios. A new neighbor can lower Expected, and it's only tested that none does while the net is under 85%. That a neighbor's spell under 85% doesn't raise it. That nets which go up later change no earlier verdict. That relearning takes effect on the right day. |
 | **A dry start takes lasting fog.** A day only counts toward one if at least one net caught under a quarter of what it later reached at three readings that cover twelve days. | Working out those daily catches, the four-week window, and that dry starts are found. That a freak period erases no case. That most nets have to agree, though one that's retired or relearned later can't disagree. |
 | **One short reading never opens a fault.** Each fault has three short readings over at least a week, and a certain shortfall in that time. | That one wrong number rarely opens a fault. It can, by making several periods look short. |
 | **A shortfall that persists opens a fault.** It's enough that all graded periods have been short for three readings and four weeks, and that the latest makes the shortfall certain. One week will do if two are certain by themselves. The fault can be up to 28 days late, and then comes at the next such reading, but only if two periods of the last four weeks had more fog than any before. | That a real tear's periods are found short and certain. That a fault waits when it should. |

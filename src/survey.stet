@@ -187,8 +187,14 @@ type Pairing {
 // A lesson's ratio, and the time that it was measured over.
 type Sample { span: Span, ratio: Ratio }
 
-fn Pairing.learn(edit self, sample: Sample) {
-  @baseline.learn(sample.ratio)
+// A doubtful lesson counts for no more than the highest before it.
+fn Pairing.learn(edit self, sample: Sample, is_doubtful: Bool) {
+  if is_doubtful and @baseline.lessons.last() is some(highest) and highest < sample.ratio {
+    @baseline.learn(highest)
+  } else {
+    @baseline.learn(sample.ratio)
+  }
+
   @learned_until = sample.span.end
   @samples = proof_only(@samples + [sample])
 }
@@ -494,17 +500,33 @@ fn learn_from(edit watches: List<Watch>, period: Period, at: Size) -> Bool {
     start += 1
   }
 
+  if shortest is :ready(sample)
+      and watches[period.net].pairings[at].is_misled_by(watches[other].track, sample.span) {
+    shortest = :useless
+  }
+
   if shortest is :ready(sample) and is_poor_start(watches, period.net, at, sample) {
     shortest = :spoiled
   }
 
+  is_doubtful = shortest is :ready(sample) and watches[other].track.looked_low(sample.span)
   edit pairing = watches[period.net].pairings[at]
   pairing.lesson_start = start
-  if shortest is :ready(sample) { pairing.learn(sample) }
+  if shortest is :ready(sample) { pairing.learn(sample, is_doubtful) }
   proof fair_lessons_add_up(old watches, watches)
 
   // A neighbor that isn't up yet, or is no longer read, mustn't take the place of one that is.
   shortest is not :useless and watches[other].gauge.covers(period.end)
+}
+
+// Beside a neighbor that runs low, a net looks larger than it is, and a usual ratio never falls.
+fn Pairing.is_misled_by(self, teacher: Track, span: Span) -> Bool {
+  if @baseline.usual is not none {
+    return teacher.looked_low(span) or teacher.went_ungraded(span) or teacher.stayed_low(span)
+  }
+
+  // First lessons can be scarce, so a doubtful one is kept if there's an earlier one to limit it.
+  (@baseline.lessons.is_empty() and teacher.looked_low(span)) or teacher.stayed_low(span)
 }
 
 // The first lessons set a usual ratio by themselves, so they're held to a higher standard. Lessons

@@ -9,6 +9,9 @@ import ./verdict { Verdict }
 // How long a fault can be held back, in case new fog shows that the net had a dry start.
 const max_wait_days = 28
 
+// How long a net has to average under its usual yield for that to be more than chance.
+const low_spell_days = 28
+
 // `since` is when the net was first back to its usual yield, and `on` is when that was established.
 pub type Ending = recovered(since: Day, on: Day) | relearned(on: Day)
 
@@ -219,6 +222,42 @@ pub fn Track.was_sound(self, span: Span) -> Bool {
   }
 
   span.end <= @settled_until() and @is_reliable_since(span.start)
+}
+
+// The checks of the periods that share a day with this time.
+fn Track.checks_in(self, span: Span) -> [Check] {
+  until = @checks[..@checks.partition_point(check => check.span.start < span.end)]
+  until[until.partition_point(check => check.span.end <= span.start)..]
+}
+
+// The checks since the net was last relearned, or got over a fault.
+fn Track.checks_since_fresh_start(self) -> [Check] {
+  life = @checks[@first_check..]
+  some(:recovered(day, _)) = @faults.last()?.ending else return life
+  life[life.partition_point(check => check.span.start < day)..]
+}
+
+// Whether the net averaged under its usual yield over four graded weeks, up to some reading in this
+// time. That shows a low spell through mismatched days, and through the odd usual reading.
+pub fn Track.stayed_low(self, span: Span) -> Bool {
+  fresh = @checks_since_fresh_start()
+  @checks_in(span).any(latest => {
+    until = fresh[..fresh.partition_point(check => check.span.end <= latest.span.end)]
+    recent = Tally.of_latest(until, low_spell_days)
+    recent.days >= low_spell_days and recent.grade() is not :usual
+  })
+}
+
+// Whether it was under its usual yield in this time, or in the last period of it. That may be the
+// start of a low spell, or only come from mismatched days.
+pub fn Track.looked_low(self, span: Span) -> Bool {
+  checks = @checks_in(span)
+  Tally.of(checks).grade() is not :usual or checks.last()?.verdict is some(:short | :below)
+}
+
+// Whether it had a usual yield, but nothing to show how it did in some of this time.
+pub fn Track.went_ungraded(self, span: Span) -> Bool {
+  @checks_in(span).any(check => check.verdict is :minimum | :no_neighbor)
 }
 
 // A streak only looks for a recovery while there's a fault.
