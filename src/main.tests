@@ -1006,3 +1006,57 @@ test "a full repair is restored, though the other pipe once ran low" with scenar
       """
   })
 }
+
+test "relearning two sound nets in thicker fog leaves a torn one on the round" with scenarios {
+  with_nets(in_a_row("A B C D E"), () => {
+    add_rows([
+      showing("A B D E", 300, "05-01", "06-30"),
+      showing("C", 300, "05-01", "05-31"),
+      showing("C", 120, "06-03", "06-30"),
+      showing("A B", 1230, "07-03", "07-30"),
+      showing("C", 468, "07-03", "07-30"),
+      showing("D E", 1170, "07-03", "07-30"),
+    ])
+
+    before = round_lines()
+    expect before[1] == "   C is at 39% of usual since 2026-05-31"
+    for net in ["D", "E"] { _ = output_of("relearn {net} 2026-07-30") }
+    expect round_lines() == before
+
+    add_rows([
+      showing("A B", 1230, "08-02", "08-29"),
+      showing("C", 468, "08-02", "08-29"),
+      showing("D E", 1170, "08-02", "08-29"),
+    ])
+    expect round_lines() == [
+      "1. Check the mesh and gutter of C: about 254 L lost per foggy day",
+      "   C is at 38% of usual since 2026-05-31",
+    ]
+  })
+}
+
+test "retiring three nets erases neither a closed case nor its repair's result" with scenarios {
+  with_nets(in_a_row("A B C D"), () => {
+    add_rows([
+      showing("A C", 300, "05-01", "08-29"),
+      showing("B", 300, "05-01", "05-31"),
+      showing("B", 120, "06-03", "06-30"),
+      showing("B", 300, "07-03", "08-29"),
+      showing("D", 60, "05-01", "07-30"),
+      showing("D", 300, "08-02", "08-29"),
+    ])
+    _ = output_of("repair B 2026-06-30")
+    write_file(
+      "nets.csv",
+      "net,x,y,tank,retired\nA,0,0,2000,yes\nB,10,0,2000,yes\nC,20,0,2000,yes\n",
+    )
+    expect output_of("nets nets.csv") == "Watching 1 net.\n"
+    expect output_of("cases") == """
+      Suspect    Net  Since       Opened      Yield  Lost L  State
+      mesh of B  B    2026-05-31  2026-06-09    40%    1800  recovered 2026-07-06
+
+      """
+    expect output_of("repairs").lines()[1..]
+      == ["2026-06-30  B         B    restored, at 100% of usual"]
+  })
+}
