@@ -657,3 +657,60 @@ fn findings_until(followed: Track, day: Day) -> (List<Check>, List<(Day, Day)>) 
     faults.map(fault => (fault.since, fault.opened)),
   )
 }
+
+type Exit = stays | retired | relearned
+
+fn leave(edit known: History, net: NetId, exit: Exit, day: Day) {
+  match exit {
+    :stays => {}
+    :retired => {
+      known.nets[net].setup.is_retired = true
+      hillside.leave_unread(edit known, net, day + 1, Int.max_value())
+    }
+    :relearned => known.nets[net].relearn_dates.push(time.Date.from_day_number(day))
+  }
+}
+
+// How many times its earlier catch a net has in the later fog. Over four would be a dry start.
+table Rise   | percent: Int {
+  just_under | 390
+  just_over  | 410
+  no_change  | 100
+  sixfold    | 600
+}
+
+// A tears on day 75. The fog thickens on day 100, and nets leave from six weeks later on.
+test "nets that were read in the later fog change no earlier verdict by leaving" (
+  schedule: Schedule,
+  seed: u8,
+  rises: [Rise; 6],
+  exits: [(Exit, Percent); 6],
+) {
+  site = Hillside { schedule, seed, days: 270, is_steady: true }
+  all_stay = site.history((net, day) => {
+    fog = if day > 100 { rises[net].percent } else { 100 }
+    if net == 0 and day > 75 { fog * 2 / 5 } else { fog }
+  })
+
+  var known = copy all_stay
+  for net, (exit, days) in exits { leave(edit known, net, exit, 142 + days) }
+  tracks = of(known)
+  for net, followed in of(all_stay) {
+    expect findings_until(tracks[net], 100) == findings_until(followed, 100)
+  }
+}
+
+// A stays, and the others may leave in the dry start, as the fog comes in or after that.
+test "whenever nets leave, a dry start gives none a fault" (
+  schedule: Schedule,
+  seed: u8,
+  monthly_trickle: [[Trickle; 6]; 3],
+  exits: [(Exit, Percent); 5],
+) {
+  var known = Hillside { schedule, seed, days: 200 }.history((net, day) => {
+    if day < 90 { monthly_trickle[day / 30][net] } else { real_fog }
+  })
+
+  for at, (exit, days) in exits { leave(edit known, at + 1, exit, 70 + days / 2) }
+  expect faulty_nets(known) == ""
+}
