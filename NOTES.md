@@ -31,7 +31,8 @@
 - A net that would be "Still learning" is listed as "Catching too little to learn" once all of its latest periods, over 28 days or more, caught under a third of its ordinary catch. The date is when that run began. A period that gives only a minimum ends the run, and so does `relearn`. A net with no ordinary catch has none.
 - Other periods of a dry start show as "still learning", and a repair in it can't be judged. Afterwards, a net's ordinary catch starts from its first lasting fog.
 - A reading that gives only a minimum can count against a dry start, but not toward it. A dry start goes on through days that no net can tell about.
-- Fog after a `relearn` says nothing about that net's earlier readings. Those readings, and a retired net's, can count toward a dry start but not against it.
+- Fog after a `relearn` says nothing about that net's earlier readings. Those readings, and a retired net's, can count toward a dry start. They only count against it if the net was read in the later fog, before it was retired or relearned.
+- The later fog is the earliest lasting fog that shows another net's day to have been dry, and reaches a quarter of that net's best. Any such net will do, unless its readings end over four weeks before another's. A net was read in that fog if it had three readings over twelve days after the fog's first period, and was still read once the fog had lasted. One reading is enough if it shows for certain that the net didn't rise over fourfold in one of the periods that made the fog last.
 - To open a case, a shortfall has to be certain over two separate spans, or else over one, and have lasted four weeks. That's an exception to rule 5: with one or two neighbors and mismatched days, about one tenfold reading in 100 gives a neighbor a case, which closes by itself.
 - A usual reading that certainly isn't short ends a run of short readings, and `show` gives it no `?`. So does a usual yield over a week or more since the last short reading. That's less than it takes to close a case.
 - A net isn't used to judge others while it has an open case, or a run of short readings that's certain by itself. Its readings from a case or any certain shortfall aren't used later to confirm another's recovery.

@@ -112,6 +112,7 @@ The rule knows only proportions, and that's its limit:
 - In rising fog, a real case can be four weeks late. And if the fog rises too slowly to show a dry start in that time, a sound net that had more than its share of the trickle gets a case, which can cost a needless visit. The case is withdrawn if the dry start shows later.
 - A start that reaches a quarter of the later fog counts as fog. If it gives a net a false case, `relearn` the net.
 - If lasting fog ever brings more than four times the catch of the first period and of all lasting fog since, that whole time can count as dry. Its cases go, and a net that's still torn is taken to be a small one.
+- A net that was read in the later fog keeps its say against a dry start, even if it's retired or relearned afterwards. One that missed that fog has none, so the nets that are left decide, and if most of them later catch over four times as much, earlier cases can go. It has also missed it if a fog over four times thicker again comes after it has gone. With tanks read together, one reading in the fog is enough, but on mismatched days it can take five weeks.
 
 Comparison has other limits:
 - If most of a net's neighbors fail along with it, as when the whole site is on one pipe, that looks like clear weather. So does a pipe that breaks before its nets have learned from any others. If the neighbors fail later, a faulty net looks recovered, and its repair restored.
@@ -129,7 +130,7 @@ Comparison has other limits:
 A *fault* here is a shortfall that the program has found in one net, and a case is made of one or more faults. A period is *graded* if `show` calls it short, a little low or usual. `stet prove --list-claims` lists the claims.
 
 These gaps apply throughout:
-- **Each command works everything out afresh, and the proofs don't compare one run with the next.** New readings, or retiring or relearning other nets, can make early fog count as a dry start. That can erase a case, and lower what's expected of a net that's still torn. REVIEWS.md has examples.
+- **Each command works everything out afresh, and the proofs don't compare one run with the next.** New readings, or retiring or relearning nets that missed the later fog, can make early fog count as a dry start. That can erase a case, and lower what's expected of a net that's still torn.
 - **A tear that the program hasn't found isn't a fault.** It can miss one that comes before the net is learned, or that most of its neighbors share. That net is then learned from, and used to judge others, as if it were sound.
 - **A tank counts as full if it's marked so, or by the size on record when the reading was added.** So add a tank's old readings before you load its new size. Otherwise an overflow can pass for the whole catch, lose its "or more" and open a case.
 - Reading the sheets, saving and loading the history, `forget` and printing the reports are only tested.
@@ -145,7 +146,7 @@ These gaps apply throughout:
 | **An overflow never counts against a net.** A period that ends with a full tank or a fallen level is never short or low, teaches no ratio, and never lowers what counts as fog. | That it can't make a dry start. |
 | **A neighbor's overflow hides no certain shortfall.** Of the neighbors that judge a stretch of time, if those that didn't overflow make the net short, or certainly short, so do all of them together. | Choosing those neighbors, and that the fault then opens no later than without the full tanks. |
 | **A fault never lowers a usual ratio.** As a run goes through the history, a net's usual ratio to a neighbor never falls, unless one of them is relearned. It's learned only from foggy time that both were read for, after their dry starts. Nothing is learned from either net's faults, its certainly short readings, or the run of short readings that led up to one. Other readings that looked short can be learned from. | Working out Expected from those ratios. A new neighbor can lower Expected, and it's only tested that none does while the net is under 85%. That a neighbor's spell under 85% doesn't raise it. That nets which go up later change no earlier verdict. That relearning takes effect on the right day. |
-| **A dry start takes lasting fog.** A day only counts toward one if at least one net caught under a quarter of what it later reached at three readings that cover twelve days. | Working out those daily catches, the four-week window, and that dry starts are found. That a freak period erases no case. That most nets have to agree, though one that's retired or relearned later can't disagree. |
+| **A dry start takes lasting fog.** A day only counts toward one if at least one net caught under a quarter of what it later reached at three readings that cover twelve days. | Working out those daily catches, the four-week window, and that dry starts are found. That a freak period erases no case. That most nets have to agree, and that one which is retired or relearned keeps its say if it was read in the later fog. |
 | **One short reading never opens a fault.** Each fault has three short readings over at least a week, and a certain shortfall in that time. | That one wrong number rarely opens a fault. It can, by making several periods look short. |
 | **A shortfall that persists opens a fault.** It's enough that all graded periods have been short for three readings and four weeks, and that the latest makes the shortfall certain. One week will do if two are certain by themselves. The fault can be up to 28 days late, and then comes at the next such reading, but only if two periods of the last four weeks had more fog than any before. | That a real tear's periods are found short and certain. That a fault waits when it should. |
 | **Restored means 85%.** It takes two usual readings after the repair, and a stretch before the net's next repair in which its usual yield is certain. If the readings are right, the net then really caught 85% of its learned share of what at least one neighbor caught. That neighbor had no fault, but may have had a tear that wasn't found. Closing a fault takes the same, unless the net is relearned. | That the learned share is near the true one, and that the nearest neighbors' median decides. That a good repair is confirmed, and a late lucky stretch isn't enough. The other results of a repair. |

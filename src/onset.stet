@@ -19,6 +19,10 @@ const window_days = 28
 
 fn is_trickle(daily: Liters, fog: Liters) -> Bool { daily * fog_factor < fog }
 
+fn could_last(readings: Int, days: Int) -> Bool {
+  readings >= lasting_readings and days >= lasting_days
+}
+
 // `best_fog` is the highest daily catch that the net had in lasting fog, from this period on.
 type Period { span: Span, daily: Liters, is_minimum: Bool, best_fog: Liters = 0 } where daily >= 0
 
@@ -54,7 +58,7 @@ fn lasting_fog(periods: [Period]) -> Liters {
     prove wet_days(period.daily.units, window[..at + 1]) == covered
     prove wet_count(period.daily.units, window) >= at + 1
     prove wet_days(period.daily.units, window) >= covered
-    if at + 1 >= lasting_readings and covered >= lasting_days { return period.daily }
+    if could_last(at + 1, covered) { return period.daily }
   }
 
   0
@@ -102,10 +106,11 @@ pub fn Weather.new(nets: [Net]) -> Weather {
   // No day is taken for dry unless lasting fog showed it.
   claim every day, votes in result.dry_votes { votes <= 0 or has_trickle_on(day, nets) }
 
-  var dry_votes = Map<Day, Int>()
+  var dry_votes = Map<Day, Int>(), lives = List<Life>()
   for net in nets {
     for life, periods in lives_of(net) {
-      // A net that's gone may have missed the fog, so it can't deny that a day was dry.
+      // A net that's gone may have missed the fog, so whether it can deny a dry day is left for
+      // later.
       is_gone = net.setup.is_retired or life < net.relearn_dates.size
       for period in periods {
         // A tank that spilled or leaked can show fog, but not the lack of it.
@@ -117,10 +122,90 @@ pub fn Weather.new(nets: [Net]) -> Weather {
           dry_votes.get_or_insert(day, 0) += vote
         }
       }
+
+      lives.push(Life { periods, gauge: Gauge(net.tank), is_gone })
     }
   }
 
+  for day, edit votes in dry_votes {
+    if votes > 0 { votes -= denials_of_the_gone(lives, day) }
+  }
+
   Weather { dry_votes }
+}
+
+// One of a net's lives. It's gone if the net has since been retired or relearned.
+type Life { periods: List<Period>, gauge: Gauge, is_gone: Bool }
+
+// Its periods from the one that has the 24 hours after this day, if it was being read then.
+fn Life.from(self, day: Day) -> [Period]? {
+  rest = @periods[@periods.partition_point(period => period.span.end <= day)..]
+  if rest.first() is some(period) and period.span.start <= day { rest } else { none }
+}
+
+// How many nets that are gone didn't find this day dry, though they were read in the later fog of
+// one that did.
+fn denials_of_the_gone(lives: [Life], day: Day) -> Size {
+  if not lives.any(life => life.doubts(day)) { return 0 }
+
+  // One that left long before the others may have taken a trickle for that fog.
+  last = lives.filter_map(life => last_read(try life.dry_from(day))).max() else return 0
+  fogs = lives.filter_map(life => {
+    periods = try life.dry_from(day)
+    if last - last_read(periods) > window_days { none } else { later_fog(periods) }
+  })
+
+  lives.count(life => life.doubts(day) and fogs.any(fog => life.saw_no_rise(day, fog)))
+}
+
+fn last_read(periods: [Period]) -> Day { periods[periods.size - 1].span.end }
+
+// The same as `from`, if it found this day dry.
+fn Life.dry_from(self, day: Day) -> [Period]? {
+  periods = try @from(day)
+  if periods[0].is_dry() and not periods[0].is_minimum { periods } else { none }
+}
+
+fn Life.doubts(self, day: Day) -> Bool {
+  @is_gone and @from(day) is some(periods) and not periods[0].is_dry()
+}
+
+// Whether this daily catch shows the period to have been dry, and isn't just a larger trickle.
+fn Period.is_shown_dry_by(self, fog: Liters) -> Bool {
+  is_trickle(@daily, fog) and not is_trickle(fog, @best_fog)
+}
+
+// The wet periods of the earliest lasting fog that shows the first of these to have been dry.
+fn later_fog(periods: [Period]) -> List<Span> {
+  dry = periods[0]
+  var wet = List<Span>()
+  for at, period in periods {
+    if not dry.is_shown_dry_by(period.daily) { continue }
+    if wet.is_empty() and not dry.is_shown_dry_by(lasting_fog(periods[at..])) { continue }
+    wet.push(period.span)
+    if could_last(wet.size, wet.sum(span => span.days())) { return wet }
+  }
+
+  panic("a dry period has lasting fog after it")
+}
+
+// Whether this fog had its chance to show the net's own catch on this day to be a trickle.
+fn Life.saw_no_rise(self, day: Day, fog: [Span]) -> Bool {
+  periods = @from(day) else panic("the net was being read")
+  until = last_read(periods)
+
+  // It was read until the fog had lasted, and often enough to have lasting fog of its own.
+  in_fog = periods[periods.partition_point(period => period.span.start < fog[0].end)..]
+  if until >= fog[fog.size - 1].end and in_fog.first() is some(first) {
+    if could_last(in_fog.size, until - first.span.start) { return true }
+  }
+
+  // Otherwise it has to be certain, or a net that left as the fog came in would deny any dry start.
+  fog.any(wet => {
+    wet.end <= until
+      and @gauge.during(wet)?.most is some(most)
+      and not is_trickle(periods[0].daily, wet.per_day(most))
+  })
 }
 
 // Nothing is learned about a net until this day, and then its climate starts as this one.

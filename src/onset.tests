@@ -40,8 +40,7 @@ test "most nets have to show the dry start" {
   steady = net_of([8, 8, 8, 8, 8])
   expect dry_until([risen, steady]) is none
   expect dry_until([steady, risen, risen]) == 8
-  expect dry_until([risen, Net { ..steady, setup: Setup { ..steady.setup, is_retired: true } }])
-    == 8
+  expect dry_until([risen, gone(steady)]) is none
 }
 
 test "a net that's rebuilt larger and relearned doesn't show one" {
@@ -67,9 +66,46 @@ test "a reading on the day of a relearn belongs to the net's earlier life" {
   expect dry_until([net]) == 4
 }
 
-test "readings from before a relearn don't count against a dry start" {
+test "a net that's relearned before the fog comes has no say against a dry start" {
   relearned = Net { ..net_of([8, 8, 400, 400, 400]), relearn_dates: [Date.from_day_number(8)] }
   expect dry_until([net_of([8, 8, 400, 400, 400]), relearned]) == 8
+}
+
+// The net is retired, or else relearned, at its last reading.
+fn gone(net: Net) -> Net {
+  if each(false, true) {
+    return Net { ..net, setup: Setup { ..net.setup, is_retired: true } }
+  }
+
+  Net { ..net, relearn_dates: [net.tank.readings[net.tank.readings.size - 1].date] }
+}
+
+test "a net that's gone keeps its say if it was read in the later fog, even once" {
+  risen = net_of([8, 8, 33, 33, 33, 33, 33, 40, 40, 40])
+  expect dry_until([risen, gone(net_of([8, 8, 32]))]) is none
+  expect dry_until([risen, gone(net_of([8, 8, 33, 32]))]) is none
+  expect dry_until([risen, gone(net_of([8, 8]))]) == 8
+}
+
+test "it has none if it left before its own rise could last" {
+  expect dry_until([net_of([8, 8, 400, 400, 400]), gone(net_of([8, 8, 400, 400]))]) == 8
+  expect dry_until([net_of([8, 400, 8, 8, 400, 8, 400]), gone(net_of([8, 400, 8, 8, 400]))]) == 4
+  sparse = net_of([24, 1200, 1200], days_each: 12)
+  expect dry_until([net_of(List.filled(3, Volume(8)) + List.filled(6, Volume(400))), gone(sparse)])
+    == 12
+}
+
+test "nor if it only saw a freak period, or a trickle beside the fog that it missed" {
+  steady = gone(net_of(List.filled(8, Volume(8))))
+  expect dry_until([net_of([8, 400, 8, 8, 8, 8, 8, 8, 8, 400, 400, 400]), steady]) == 4
+  expect dry_until([net_of([8, 8, 40, 40, 40, 40, 40, 40, 161, 161, 161]), steady]) == 32
+  expect dry_until([net_of([8, 8, 40, 40, 40, 40, 40, 40, 160, 160, 160]), steady]) is none
+}
+
+test "nor if it only saw what another that left early took for fog" {
+  risen = net_of(List.filled(15, Volume(8)) + [400, 400, 400])
+  steady = gone(net_of([8, 8, 8, 8]))
+  expect dry_until([risen, gone(net_of([0, 8, 8, 8])), steady, steady]) == 60
 }
 
 test "in steady fog, no tanks that overflow make a dry start" (kept: [Volume?; 8]) {
