@@ -1060,3 +1060,50 @@ test "retiring three nets erases neither a closed case nor its repair's result" 
       == ["2026-06-30  B         B    restored, at 100% of usual"]
   })
 }
+
+const relearn_b =
+  "Can't be judged since the repair. If the net and its neighbors are sound, relearn: B 2026-06-30"
+
+test "when a net that was poor from the start is mended, the round says to relearn it"
+    with scenarios {
+  with_nets(in_a_row("A B C"), () => {
+    add_rows([
+      showing("A C", 300, "05-01", "08-02"),
+      showing("B", 120, "05-01", "06-30"),
+      showing("B", 300, "07-03", "08-02"),
+    ])
+    _ = output_of("repair B 2026-06-30")
+    expect round_lines() == [
+      "1. Check the mesh and gutter of A: about 150 L lost per foggy day",
+      "   A is at 41% of usual since 2026-06-30",
+      "2. Check the mesh and gutter of C: about 150 L lost per foggy day",
+      "   C is at 41% of usual since 2026-06-30",
+      "Repaired, and waiting for readings: B",
+      relearn_b,
+    ]
+
+    _ = output_of("relearn B 2026-06-30")
+    expect round_lines() == ["Nothing to inspect."]
+  })
+}
+
+test "so it does when a net is mended just as all its neighbors are relearned" with scenarios {
+  with_nets(in_a_row("A B C D"), () => {
+    add_rows([
+      showing("A C D", 300, "05-01", "08-29"),
+      showing("B", 300, "05-01", "05-31"),
+      showing("B", 120, "06-03", "06-30"),
+      showing("B", 300, "07-03", "08-29"),
+    ])
+    for net in ["A", "C", "D"] { _ = output_of("relearn {net} 2026-06-30") }
+    _ = output_of("repair B 2026-06-30")
+    expect round_lines() == [
+      "1. Check the mesh and gutter of B: about 60 L lost per foggy day",
+      "   B is at 40% of usual since 2026-05-31",
+      relearn_b,
+    ]
+
+    _ = output_of("relearn B 2026-06-30")
+    expect round_lines() == ["Nothing to inspect."]
+  })
+}
