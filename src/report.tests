@@ -153,6 +153,35 @@ test "a net that has caught too little to learn for four weeks is named, with th
   }
 }
 
+const relearn_heading =
+  "Can't be judged since the repair. If the net and its neighbors are sound, relearn: "
+
+type PoorPercent = Int where 10 <= it <= 50
+
+// B is mended on day 150, and all nets are sound from then on. Either it was poor from the start,
+// or it tore on day 100 and the others are relearned.
+test "doing what the round says after a repair leaves no sound net on it" (
+  schedule: Schedule,
+  seed: u8,
+  percent: PoorPercent,
+  has_torn: Bool,
+) {
+  site = Hillside { pipes: [none, none, none], schedule, seed, days: 330, is_steady: true }
+  var known = site.history((net, day) => {
+    if net == 1 and day <= 150 and (day > 100 or not has_torn) { percent } else { 100 }
+  })
+
+  mended = Date.from_day_number(150)
+  known.add_repair("B", mended, "")
+  if has_torn {
+    for name in ["A", "C"] { known.relearn(name, mended) }
+  }
+
+  text = round(known, survey.of(known), 5)
+  if text.ends_with("{relearn_heading}B {mended}\n") { known.relearn("B", mended) }
+  expect inspection.stops(known, survey.of(known)).is_empty()
+}
+
 // A slow model of `plan`, from the ticket's words. Amounts are in hundredths of a liter.
 data ModelRow { net: Net, wet: Int, lasts: Int, due: Int, overflows: Int, spilled: Int }
 
