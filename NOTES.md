@@ -1,7 +1,7 @@
 # Notes
 
 ## Open questions about the spec
-- **Should a period's monthly parts add up to its water?** Rounding each half up, as the ticket says, can count a liter twice or lose one: 101 L over two equal halves gives 51 and 51, and 100.25 L gives 50 and 50. That breaks rule 4, so for just those periods the parts are adjusted, as under "Other rules". If the plain rounding is wanted, rule 4 needs an exception, and the months won't add up to `totals`.
+- **Should "Can't be judged since the repair" cover two more ways to the same false cases?** A net that was poor from the start can give its neighbors lasting cases once it's mended, and yet not meet the ticket's rule. If the repair falls between two of its readings, it may have no judged period that starts after it. And on mismatched days, the repair is often "restored, at 250%" or the like before the neighbors' shortfall is certain. The rule is kept as written, so both stay under "No neighbor to compare with". Counting the period of the repair, and a result of "restored", would cover them.
 
 ## Rules that must always hold
 1. A dry spell over the whole hillside never opens a case, whichever days the tanks are read on, and even when the history begins with it. Once later readings show a dry start, it sets nothing that's expected of any net.
@@ -45,6 +45,7 @@
 - Nets on one pipe dropped together if each began to fall short before the other's case opened. They always share a case, so a drop that fits two cases joins them, and a case can list a net twice. When only one of them is still short, the round suspects its mesh.
 - A repair is judged by the periods that start on or after its date, and end by the net's next repair. Until then the net is off the round. A case closes when the yield returns, with or without a repair.
 - Once three readings over two weeks put a repair under 85%, it's only restored if all of its readings together reach 85%. A later tear or `relearn` doesn't undo "partly restored". Two usual readings still close its case.
+- For "Can't be judged since the repair", a repair of the net's pipe counts as its own. The judged periods are those graded short, a little low or usual that start on or after the repair's date, and there has to be at least one.
 - The round's percentage is over the judged periods since the fault began, or since its failed repair. Its daily loss is over the fewest latest of those that cover 28 days, or all if they cover less. Their percentage is added, as "lately", if it's ten points or more from the other, with both rounded down.
 - A corrected reading replaces all of the old one, so `left` and `overflow` have to be given again.
 - Recording a repair again changes only its note, and only if one is given.

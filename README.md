@@ -103,6 +103,12 @@ Overflows slow all of this down, and learning most of all. Among the neighbors t
 
 **A repair can't always be told.** It takes a stretch of fog, of up to about 180 days, in which at least one neighbor never overflows, and which is long enough to outweigh the mismatched days at its ends. In steady fog, with no reading day in common, that's six readings for a full repair, and more for one near 85%. Water that the net's own tank spills doesn't count. Until there's such a stretch, the case stays open and the repair is waiting, or goes back on the round if the estimate is under 85%. To settle it, read the net and its neighbors together three times, before the tanks fill.
 
+**Some repairs can't be settled by readings alone.** A net that was poor from the start makes its neighbors look torn once it's mended. And one that's mended just as all its neighbors are relearned has no usual yield to get back to. The cases stay, and the round ends with the net and the date of its latest repair:
+
+    Can't be judged since the repair. If the net and its neighbors are sound, relearn: B 2026-06-30
+
+Check them, and then run `relearn B 2026-06-30`. A net goes on that line if its repair's result is waiting or unknown, and either it has an open case and would be "Still learning", or it would have "No neighbor to compare with" and its judged periods since the repair caught at least 150% of their Expected in all.
+
 **A dry start teaches nothing.** A history begins dry for as long as most nets catch under a quarter, per day, of the best *lasting* fog that they have later. Lasting fog is a daily catch that a net reaches at three or more readings that cover at least twelve days, within four weeks, not counting periods of under a liter a day. So one freak wet period isn't enough. Nets are learned from the day that the dry start ends, and so is one that's put up or relearned in a later dry spell.
 
 While that's undecided, a new case waits until the new fog is four weeks old. That happens if two of its readings had more fog than any before, and over four times the average so far. Further records renew the wait, but only up to 28 days from the reading at which the case would otherwise have opened. It opens at the first certainly short reading once the wait is over.
@@ -120,7 +126,7 @@ Comparison has other limits:
 - A neighbor's low spell only raises what's expected of a sound net if it doesn't show as one. Erratic readings or mismatched days can hide it, since a usual yield is learned a little under an erratic net's average. So can neighbors that drop along with it, and a neighbor at 85% or more isn't low at all. A net that's first learned during the spell is the most exposed. After ten simulated months of a pipe at 80%, with readings off by up to 10%, a sound net showed about 99% of usual, or 90% if it went up in that time. At worst it's about as low as its neighbors were. `relearn` it once they're sound.
 - With only one or two neighbors, one that has just failed makes a net look better than it is, until its own shortfall is certain. One that starts to catch far more can give it a false case, unless that one is relearned.
 - If a history's first period has over three times the usual fog, what follows looks like a dry season, and no net is learned or judged. After 28 days the round lists them as "Catching too little to learn", each with a date. If the fog and the net are as usual, `relearn` it from that date. In a real dry season, wait. A first period with an extra zero does the same to one net, until it's corrected.
-- A net that's torn from the start is taken to be a small one. Relearn it once it's mended, since `repair` doesn't, and on a small site its neighbors would get cases.
+- A net that's torn from the start is taken to be a small one. Relearn it once it's mended, since `repair` doesn't, and on a small site its neighbors would get cases. The round may not say so if the repair fell between two of its readings, or if it was called restored first, as is common on mismatched days.
 - A usual yield that's learned from mismatched reading days can be off by about a tenth, and repairs are held to the one that was learned. Of simulated repairs to 78%, up to two in 100 passed for that reason.
 - A net whose catch strays by up to 20% a day can pass by luck in its first readings after a repair. With tanks read together, one repair to 75% in nine did, and one to 80% in three.
 - A tank that always overflows is never learned.

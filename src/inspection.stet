@@ -96,7 +96,10 @@ const overdue_days = 14
 // from a freak one. Only someone who has seen the fog can tell which.
 const thin_days = 28
 
-// Why a net that has no case may still not be known to be fine.
+// A net that yields this much after a repair was probably learned while it was poor.
+const outgrown_percent = 150
+
+// Why a net may not be known to be fine. The round lists these in this order.
 pub table Notice | heading: Str {
   overdue        | "Not read in the last two weeks"
   overflowed     | "Overflowed, so empty more often"
@@ -106,14 +109,33 @@ pub table Notice | heading: Str {
   no_neighbor    | "No neighbor to compare with"
   thin           | "Catching too little to learn. If the fog and net are as usual, relearn"
   learning       | "Still learning"
+  unsettled      | "Can't be judged since the repair. If the net and its neighbors are sound, relearn"
 }
 
-pub fn notice(net: Net, followed: Track, latest_day: Day) -> Notice? {
+pub fn notice(known: History, id: NetId, followed: Track, latest_day: Day) -> Notice? {
   // The round is only silent about a net that could be graded at one of its last two readings.
   claim if result is none {
     followed.checks.last_items(2).any(check => check.verdict.is_measured)
   }
 
+  found = try notice_from_readings(known.nets[id], followed, latest_day)
+  if is_unsettled(known, id, followed, found) { :unsettled } else { found }
+}
+
+// Whether more readings are unlikely to judge the net's latest repair. Either it has a case and no
+// usual yield to get back to, or it catches so much more that its neighbors look faulty.
+fn is_unsettled(known: History, id: NetId, followed: Track, found: Notice) -> Bool {
+  if found is not :learning and found is not :no_neighbor { return false }
+  tried = known.repairs_of(id)
+  latest = tried.last() else return false
+  if repairs.outcome(known, latest, id, followed) is not :waiting | :no_baseline { return false }
+  if found is :learning { return followed.is_faulty() }
+
+  since = Tally.of(followed.checks.filter(check => check.span.start >= latest.day()))
+  since.checks > 0 and since.caught * 100 >= since.expected * outgrown_percent
+}
+
+fn notice_from_readings(net: Net, followed: Track, latest_day: Day) -> Notice? {
   reading = net.tank.readings.last() else return :overdue
   if latest_day - reading.day() > overdue_days { return :overdue }
   if reading.is_full() { return :overflowed }

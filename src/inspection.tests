@@ -1,5 +1,7 @@
 import ./hillside { Hillside }
+import ./streak { Check }
 import ./survey
+import ./units { Span }
 
 test "stops are ranked by their loss, and walked by distance" {
   site = Hillside { pipes: [none, none, none, none, none, none, none, none] }
@@ -23,7 +25,7 @@ test "a repair from before a fault says nothing about it" {
 test "a net is overdue after two weeks" {
   known = Hillside {}.history((_, _) => 100)
   days = each(14, 15)
-  found = notice(known.nets[0], survey.of(known)[0], 150 + days)
+  found = notice(known, 0, survey.of(known)[0], 150 + days)
   expect (found is some(:overdue)) == (days == 15)
 }
 
@@ -49,4 +51,44 @@ test "the round counts every day since a failed repair" (first: ShortPercent, th
   // A sound net would catch 80 liters a day.
   tally = job_after_repair(first, then).tally
   expect (tally.days, tally.caught.units) == (150, 80 * (30 * first + 120 * then))
+}
+
+// A net with no neighbor any more, that was due 100 liters at each of these weekly readings.
+fn notice_after(catches: [Liters], repair_days: [Day]) -> Notice? {
+  var known = Hillside { pipes: [none], days: 30 }.history((_, _) => 100), followed = Track()
+  for day in repair_days { known.add_repair("A", Date.from_day_number(day), "") }
+  for week in 0..catches.size + 2 {
+    span = Span { start: 7 * week, end: 7 * week + 7 }
+    followed.add(match catches.get(week) {
+      some(caught) => Check { span, caught, expected: 100, verdict: :usual }
+      none => Check { span, caught: 900, verdict: :no_neighbor }
+    })
+  }
+
+  notice(known, 0, followed, 30)
+}
+
+test "a net with no neighbor is to be relearned if it made 150% since its latest repair" {
+  expect notice_after([100, 120, 180], [7]) == :unsettled
+  expect notice_after([100, 120, 179.99], [7]) == :no_neighbor
+  expect notice_after([100, 120, 180], [0, 1]) == :unsettled
+  expect notice_after([300, 140, 140], [0, 7]) == :no_neighbor
+  expect notice_after([200, 200], [14]) == :no_neighbor
+  expect notice_after([200, 200], []) == :no_neighbor
+}
+
+// A tears on day 60, and its neighbors are relearned on day 120.
+test "one that's still learning is only if it has a case, and a repair with no result" {
+  repair_day: Day? = each(none, 90, 120)
+  var known = Hillside { pipes: [none, none, none] }.history((net, day) => {
+    if net == 0 and day > 60 { 40 } else { 100 }
+  })
+
+  for name in ["B", "C"] { known.relearn(name, Date.from_day_number(120)) }
+  if repair_day is some(day) { known.add_repair("A", Date.from_day_number(day), "") }
+  expect notice(known, 0, survey.of(known)[0], 150)
+    == if repair_day == 120 { :unsettled } else { :learning }
+
+  known.relearn("A", Date.from_day_number(147))
+  expect notice(known, 0, survey.of(known)[0], 150) == :learning
 }

@@ -192,18 +192,24 @@ pub fn round(known: History, tracks: [Track], max_stops: Size) -> Text {
 
   for notice in Notice.all {
     text.add(net_list(notice.heading, known, id => {
-      if inspection.notice(known.nets[id], tracks[id], latest_day) != notice { return none }
-      notice_entry(notice, known.nets[id], tracks[id])
+      if inspection.notice(known, id, tracks[id], latest_day) != notice { return none }
+      notice_entry(notice, known, id, tracks[id])
     }))
   }
 
   text
 }
 
-fn notice_entry(notice: Notice, net: Net, followed: Track) -> Text {
+fn notice_entry(notice: Notice, known: History, id: NetId, followed: Track) -> Text {
+  net = known.nets[id]
   name = net.setup.name
   if notice is :overflowed and plan.row_for(net, followed) is some(row) {
     return if row.lasts == 1 { "{name} every day" } else { "{name} every {row.lasts} days" }
+  }
+
+  if notice is :unsettled {
+    repaired = known.repairs_of(id).last()?.date else panic("that notice takes a repair")
+    return "{name} {repaired}"
   }
 
   if notice is not :thin { return name }

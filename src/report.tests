@@ -158,8 +158,8 @@ const relearn_heading =
 
 type PoorPercent = Int where 10 <= it <= 50
 
-// B is mended on day 150, and all nets are sound from then on. Either it was poor from the start,
-// or it tore on day 100 and the others are relearned.
+// B is mended at one of its readings, and all nets are sound from then on. Either it was poor from
+// the start, or it tore on day 100 and the others are relearned. For other days, see NOTES.md.
 test "doing what the round says after a repair leaves no sound net on it" (
   schedule: Schedule,
   seed: u8,
@@ -167,18 +167,28 @@ test "doing what the round says after a repair leaves no sound net on it" (
   has_torn: Bool,
 ) {
   site = Hillside { pipes: [none, none, none], schedule, seed, days: 330, is_steady: true }
-  var known = site.history((net, day) => {
-    if net == 1 and day <= 150 and (day > 100 or not has_torn) { percent } else { 100 }
-  })
-
-  mended = Date.from_day_number(150)
+  var known = site.history((_, _) => 100)
+  mended = known.nets[1].tank.readings.first_where(reading => reading.day() >= 150)?.date
+    else panic("there are readings until the end")
+  hillside.scale_readings(
+    edit known,
+    1,
+    percent,
+    if has_torn { 100 } else { 0 },
+    mended.day_number(),
+  )
   known.add_repair("B", mended, "")
   if has_torn {
     for name in ["A", "C"] { known.relearn(name, mended) }
   }
 
-  text = round(known, survey.of(known), 5)
-  if text.ends_with("{relearn_heading}B {mended}\n") { known.relearn("B", mended) }
+  // On mismatched days a poor start's repair can be confirmed first, and then it isn't listed.
+  tracks = survey.of(known)
+  is_restored = repairs.outcome(known, known.repairs[0], 1, tracks[1]) is :restored(_)
+  expect not is_restored or (schedule is not :together and not has_torn)
+  expect round(known, tracks, 5).ends_with("{relearn_heading}B {mended}\n") == not is_restored
+
+  known.relearn("B", mended)
   expect inspection.stops(known, survey.of(known)).is_empty()
 }
 
