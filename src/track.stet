@@ -224,10 +224,16 @@ pub fn Track.was_sound(self, span: Span) -> Bool {
   span.end <= @settled_until() and @is_reliable_since(span.start)
 }
 
+// How many of these checks began before this day. It's usually recent, so this looks from the end.
+fn count_begun(checks: [Check], day: Day) -> Size {
+  if checks.find_last_where(check => check.span.start < day) is some(at) { at + 1 } else { 0 }
+}
+
 // The checks of the periods that share a day with this time.
 fn Track.checks_in(self, span: Span) -> [Check] {
-  until = @checks[..@checks.partition_point(check => check.span.start < span.end)]
-  until[until.partition_point(check => check.span.end <= span.start)..]
+  until = @checks[..count_begun(@checks, span.end)]
+  before = until.find_last_where(check => check.span.end <= span.start) else return until
+  until[before + 1..]
 }
 
 // The checks since the net was last relearned, or got over a fault.
@@ -242,8 +248,7 @@ fn Track.checks_since_fresh_start(self) -> [Check] {
 pub fn Track.stayed_low(self, span: Span) -> Bool {
   fresh = @checks_since_fresh_start()
   @checks_in(span).any(latest => {
-    until = fresh[..fresh.partition_point(check => check.span.end <= latest.span.end)]
-    recent = Tally.of_latest(until, low_spell_days)
+    recent = Tally.of_latest(fresh[..count_begun(fresh, latest.span.end)], low_spell_days)
     recent.days >= low_spell_days and recent.grade() is not :usual
   })
 }
