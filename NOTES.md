@@ -1,8 +1,5 @@
 # Notes
 
-## Open questions about the spec
-- **Should "Can't be judged since the repair" cover two more ways to the same false cases?** A net that was poor from the start can give its neighbors lasting cases once it's mended, and yet not meet the ticket's rule. If the repair falls between two of its readings, it may have no judged period that starts after it. And on mismatched days, the repair is often "restored, at 250%" or the like before the neighbors' shortfall is certain. The rule is kept as written, so both stay under "No neighbor to compare with". Counting the period of the repair, and a result of "restored", would cover them.
-
 ## Rules that must always hold
 1. A dry spell over the whole hillside never opens a case, whichever days the tanks are read on, and even when the history begins with it. Once later readings show a dry start, it sets nothing that's expected of any net.
 2. An overflowing tank only tells us the least that its net caught, so it never counts against that net, and is never taken for all that it caught. Among the neighbors that judge a net, those that overflowed may show more fog than the rest, but never hide a shortfall that the rest make certain.
