@@ -1,4 +1,6 @@
 // Judges what a net caught against what its neighbors say that it should have.
+part proofs/verdict
+
 import ./gauge { Catch }
 import ./units { Liters, Span }
 
@@ -167,44 +169,4 @@ pub fn is_surely_usual(own: Catch, expected: Catch) -> Bool {
   claim if reaches and (expected.most else 0) >= 0 { result }
 
   expected.most is some(most) and grade(own.least, most) is :usual
-}
-
-// The requirement is what `baseline.sound_net_is_barely_overrated` shows of each neighbor.
-// `survey.of` claims the same of the whole replay.
-pub proof fn weather_never_convicts(own: Catch, opinions: [Catch], dry_limit: Liters, truth: Size) {
-  require opinions.size > 0
-  require every opinion in opinions { opinion.least.units * 3 <= truth * 4 }
-  require if own.most is some(most) { truth <= most.units }
-
-  claim not is_surely_short(own, consensus(opinions), dry_limit)
-}
-
-// A shortfall that the other neighbors make certain stays so, whatever the full tanks show.
-pub proof fn overflows_hide_no_shortfall(own: Catch, opinions: [Catch], dry_limit: Liters) {
-  spec rest = opinions.filter(opinion => opinion.most is not none)
-
-  require rest.size > 0
-
-  claim if is_surely_short(own, consensus(rest), dry_limit) {
-    is_surely_short(own, consensus(opinions), dry_limit)
-  }
-
-  claim if judge(own, consensus(rest), dry_limit) is :short {
-    judge(own, consensus(opinions), dry_limit) is :short
-  }
-
-  prove rest.filter(opinion => opinion.most is not none) == rest
-}
-
-// `truth` is what the net really caught, and `due` is its usual yield for the fog that really came.
-// `gauge.range_holds_the_truth` is why the ranges hold them, and `survey.usual_yield_is_real` says
-// the same of the replay's own checks.
-pub proof fn reading_days_never_acquit(own: Catch, opinions: [Catch], truth: Size, due: Size) {
-  require opinions.size > 0 and own.least.units <= truth
-  require every opinion in opinions {
-    if opinion.most is some(most) { due <= most.units }
-  }
-
-  claim if is_surely_usual(own, consensus(opinions)) { truth * 100 >= due * 85 }
-  claim if is_surely_sound(own, consensus(opinions)) { truth * 100 >= due * 70 }
 }
