@@ -93,7 +93,7 @@ fn learn_from(edit watches: List<Watch>, period: Period, at: Size) -> Bool {
   }
 
   if shortest is :ready(sample)
-      and watches[period.net].pairings[at].is_misled_by(watches[other].track, sample.span) {
+      and watches[period.net].pairings[at].is_misled_by(watches[other], sample.span) {
     shortest = :useless
   }
 
@@ -101,7 +101,7 @@ fn learn_from(edit watches: List<Watch>, period: Period, at: Size) -> Bool {
     shortest = :spoiled
   }
 
-  is_doubtful = shortest is :ready(sample) and watches[other].track.looked_low(sample.span)
+  is_doubtful = shortest is :ready(sample) and watches[other].looked_low(sample.span)
   edit pairing = watches[period.net].pairings[at]
   pairing.lesson_start = start
   if shortest is :ready(sample) { pairing.learn(sample, is_doubtful) }
@@ -112,7 +112,7 @@ fn learn_from(edit watches: List<Watch>, period: Period, at: Size) -> Bool {
 }
 
 // Beside a neighbor that runs low, a net looks larger than it is, and a usual ratio never falls.
-fn Pairing.is_misled_by(self, teacher: Track, span: Span) -> Bool {
+fn Pairing.is_misled_by(self, teacher: Watch, span: Span) -> Bool {
   if @baseline.usual is not none {
     return teacher.looked_low(span) or teacher.went_ungraded(span) or teacher.stayed_low(span)
   }
@@ -129,7 +129,7 @@ fn is_poor_start(watches: [Watch], net: NetId, at: Size, sample: Sample) -> Bool
   if pairing.baseline.usual is not none { return false }
 
   // A new neighbor would take a net that the others know to be low for a small one.
-  if is_low(watches, watch, sample.span) { return true }
+  if watch.is_known_low(watches, sample.span) { return true }
 
   // Lessons overlap where reading days differ, so one wrong number could be behind all of them.
   shared_until = pairing.learned_until else return false
@@ -137,21 +137,6 @@ fn is_poor_start(watches: [Watch], net: NetId, at: Size, sample: Sample) -> Bool
     sample.span.start <= checked.span.start < shared_until
       and watch.stands_out(checked, watches[pairing.other], sample)
   })
-}
-
-// Whether the net was under its usual yield: certainly, or else on average for four weeks.
-fn is_low(watches: [Watch], watch: Watch, span: Span) -> Bool {
-  expected = expected_of(watches, watch, span) else return false
-  if verdict.grade(watch.caught(span).likely, expected.least) is not :usual { return true }
-
-  var recent = Tally {}
-  for checked in reverse watch.track.checks {
-    if checked.verdict is :learning { break }
-    recent.add(checked)
-    if recent.days >= 28 { return recent.grade() is not :usual }
-  }
-
-  false
 }
 
 // Whether this one period raises a lesson's ratio by more than a quarter.

@@ -1,5 +1,5 @@
 // Goes through the history day by day, judging each reading and then learning from it.
-part judging, learning, proofs/replay_rules, proofs/survey, proofs/weather
+part judging, learning, low_spells, proofs/replay_rules, proofs/survey, proofs/weather
 
 import ./baseline { Baseline, Ratio, million }
 import ./gauge { Catch, Gauge }

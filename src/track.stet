@@ -9,9 +9,6 @@ import ./verdict { Verdict }
 // How long a fault can be held back, in case new fog shows that the net had a dry start.
 const max_wait_days = 28
 
-// How long a net has to average under its usual yield for that to be more than chance.
-const low_spell_days = 28
-
 // `since` is when the net was first back to its usual yield, and `on` is when that was established.
 pub type Ending = recovered(since: Day, on: Day) | relearned(on: Day)
 
@@ -33,7 +30,8 @@ pub type Track {
   streak: Streak = Streak { trend: :shortfall },
   last_doubted: Day? = none,
   last_unreliable: Day? = none,
-  first_check: Size = 0,  // The first since the net was last relearned.
+  first_check: Size = 0,    // The first since the net was last relearned.
+  first_learned: Size = 0,  // The first since it was last still learning.
 
   // Each certainly short period, with the run of short readings that led up to it.
   sure_shortfalls: ProofOnly<List<Span>> = proof_only([]),
@@ -134,46 +132,15 @@ pub fn Track.was_sound(self, span: Span) -> Bool {
   span.end <= @settled_until() and @is_reliable_since(span.start)
 }
 
-// How many of these checks began before this day. It's usually recent, so this looks from the end.
-fn count_begun(checks: [Check], day: Day) -> Size {
-  if checks.find_last_where(check => check.span.start < day) is some(at) { at + 1 } else { 0 }
-}
-
-// The checks of the periods that share a day with this time.
-fn Track.checks_in(self, span: Span) -> [Check] {
-  until = @checks[..count_begun(@checks, span.end)]
-  before = until.find_last_where(check => check.span.end <= span.start) else return until
-  until[before + 1..]
-}
-
 // The checks since the net was last relearned, or got over a fault.
-fn Track.checks_since_fresh_start(self) -> [Check] {
+pub fn Track.checks_since_fresh_start(self) -> [Check] {
   life = @checks[@first_check..]
   some(:recovered(day, _)) = @faults.last()?.ending else return life
   life[life.partition_point(check => check.span.start < day)..]
 }
 
-// Whether the net averaged under its usual yield over four graded weeks, up to some reading in this
-// time. That shows a low spell through mismatched days, and through the odd usual reading.
-pub fn Track.stayed_low(self, span: Span) -> Bool {
-  fresh = @checks_since_fresh_start()
-  @checks_in(span).any(latest => {
-    recent = Tally.of_latest(fresh[..count_begun(fresh, latest.span.end)], low_spell_days)
-    recent.days >= low_spell_days and recent.grade() is not :usual
-  })
-}
-
-// Whether it was under its usual yield in this time, or in the last period of it. That may be the
-// start of a low spell, or only come from mismatched days.
-pub fn Track.looked_low(self, span: Span) -> Bool {
-  checks = @checks_in(span)
-  Tally.of(checks).grade() is not :usual or checks.last()?.verdict is some(:short | :below)
-}
-
-// Whether it had a usual yield, but nothing to show how it did in some of this time.
-pub fn Track.went_ungraded(self, span: Span) -> Bool {
-  @checks_in(span).any(check => check.verdict is :minimum | :no_neighbor)
-}
+// The checks after the latest at which the net was still learning.
+pub fn Track.checks_since_learning(self) -> [Check] { @checks[@first_learned..] }
 
 // A streak only looks for a recovery while there's a fault.
 fn is_doubted(latest: Streak) -> Bool { latest.trend is :recovery or latest.run is not none }
@@ -246,6 +213,7 @@ pub fn Track.add(edit self, check: Check) {
 
   @sure_shortfalls = proof_only(@sure_shortfalls + made_certain(@streak.run, check))
   @checks.push(check)
+  if check.verdict is :learning { @first_learned = @checks.size }
   if @streak.add(check) is some(run) {
     match @streak.trend {
       :shortfall => {
