@@ -78,8 +78,8 @@ pub fn Gauge.during(self, span: Span) -> Catch? {
   before = @marks.partition_point(mark => mark.day <= span.start) - 1
   after = @marks.partition_point(mark => mark.day < span.end)
   if before < 0 or after == @marks.size { return none }
-  first = @marks.partition_point(mark => mark.day < span.start)
-  last = @marks.partition_point(mark => mark.day <= span.end) - 1
+  first = if @marks[before].day == span.start { before } else { before + 1 }
+  last = if @marks[after].day == span.end { after } else { after - 1 }
 
   is_exact = @marks[before].minimums == @marks[after].minimums
   Catch {
