@@ -50,6 +50,11 @@ spec fn is_fair(sample: Sample, watch: Watch, teacher: Watch) -> Bool {
     and teacher.was_typical(sample.span)
 }
 
+// Whether a lesson over this time has nothing more to wait for.
+spec fn Watch.is_ready_for(self, teacher: Watch, span: Span) -> Bool {
+  @awaits_match(teacher, span) returns _ and not @awaits_match(teacher, span)
+}
+
 // Neither tank overflowed, and the neighbor can have caught at most a third more than is supposed.
 spec fn measures(sample: Sample, own: Gauge, neighbor: Gauge) -> Bool {
   opaque
