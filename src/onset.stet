@@ -4,7 +4,6 @@ part proofs/onset
 
 import ./gauge { Gauge }
 import ./history { Net }
-import ./streak { Check }
 import ./units { Day, Liters, Span }
 import ./verdict { Climate, least_daily_fog }
 
@@ -17,7 +16,7 @@ const lasting_readings = 3
 const lasting_days = 12
 const window_days = 28
 
-fn is_trickle(daily: Liters, fog: Liters) -> Bool { daily * fog_factor < fog }
+pub fn is_trickle(daily: Liters, fog: Liters) -> Bool { daily * fog_factor < fog }
 
 fn could_last(readings: Int, days: Int) -> Bool {
   readings >= lasting_readings and days >= lasting_days
@@ -243,78 +242,4 @@ pub fn Weather.dry_start(self, net: Net, life: Size) -> DryStart? {
   }
 
   DryStart { until, climate: Climate() }
-}
-
-// A period that can't be new fog, since it began over four weeks ago or wasn't judged.
-spec fn is_past(check: Check, today: Int) -> Bool {
-  check.verdict is :learning or today - check.span.start > 28
-}
-
-// The fog of a period, in hundredths of a liter a day.
-spec fn daily_fog(check: Check) -> Int {
-  (check.expected else check.caught).units.floor_div(check.span.end - check.span.start)
-}
-
-// Whether two periods of the last four weeks had more fog than any before.
-pub spec fn has_record_fog(checks: [Check], today: Int) -> Bool {
-  checks.count(check => is_record(check, checks, today)) >= 2
-}
-
-spec fn is_record(check: Check, checks: [Check], today: Int) -> Bool {
-  today - check.span.start <= 28
-    and every past in checks {
-      if is_past(past, today) { daily_fog(past) < daily_fog(check) }
-    }
-    and any past in checks {
-      is_past(past, today) and daily_fog(past) * 4 < daily_fog(check)
-    }
-}
-
-// Whether a shortfall came with fog that may yet show all before it to have been a dry start. A
-// shortfall can be established sooner than lasting fog, so it waits while that fog is under four
-// weeks old. `checks` are all of the net's since it was put up or relearned.
-pub fn may_be_first_fog(checks: [Check], shortfall: Span) -> Bool {
-  // The wait is over once four weeks pass without two records, and steady fog has none.
-  claim if result { has_record_fog(checks, shortfall.end) }
-
-  var wettest: Liters = 0, liters: Liters = 0, days = 0
-  spec var driest = 0
-  for at, check in checks {
-    invariant every past in checks[..at] {
-      if is_past(past, shortfall.end) { daily_fog(past) <= wettest.units }
-    }
-
-    invariant days >= 0 and driest * days <= liters.units
-    invariant days == 0
-      or any past in checks { is_past(past, shortfall.end) and daily_fog(past) == driest }
-
-    if check.verdict is :learning or shortfall.end - check.span.start > window_days {
-      due = check.expected else check.caught
-      spec driest = if days == 0 { daily_fog(check) } else { min(driest, daily_fog(check)) }
-      wettest = max(wettest, check.span.per_day(due))
-      liters += due
-      days += check.span.days()
-    }
-  }
-
-  if days == 0 { return false }
-  average = liters.div(days, :floor)
-  prove driest <= average.units
-  prove every check in checks {
-    if daily_fog(check) > wettest.units and daily_fog(check) > 4 * average.units {
-      is_record(check, checks, shortfall.end)
-    }
-  }
-
-  var records = 0
-  for at, check in checks {
-    invariant records <= checks[..at].count(done => is_record(done, checks, shortfall.end))
-
-    if check.span.start < shortfall.start { continue }
-    daily = check.span.per_day(check.expected else continue)
-    prove daily.units == daily_fog(check)
-    if daily > wettest and is_trickle(average, daily) { records += 1 }
-  }
-
-  records > 1
 }

@@ -1,7 +1,7 @@
 // Follows one net's verdicts, and opens and closes its faults.
 part proofs/track
 
-import ./onset
+import ./first_fog
 import ./streak { Check, Run, Streak, Tally }
 import ./units { Day, Span }
 import ./verdict { Verdict }
@@ -176,7 +176,7 @@ pub fn Track.add(edit self, check: Check) {
   // A shortfall that persists has a fault, unless it's waiting for new fog.
   claim every from in @first_check..@checks.size {
     if persists(@checks, from) {
-      @is_faulty() or onset.has_record_fog(@checks[@first_check..], check.span.end)
+      @is_faulty() or first_fog.has_record_fog(@checks[@first_check..], check.span.end)
     }
   }
 
@@ -220,7 +220,7 @@ pub fn Track.add(edit self, check: Check) {
         shortfall = Span { start: run.since, end: check.span.end }
         waiting_since = run.waiting_since else shortfall.end
         may_wait = shortfall.end - waiting_since < max_wait_days
-        if may_wait and onset.may_be_first_fog(@checks[@first_check..], shortfall) {
+        if may_wait and first_fog.may_be_first_fog(@checks[@first_check..], shortfall) {
           @streak.run = Run { ..run, waiting_since }
         } else {
           @faults.push(Fault { since: run.since, opened: check.span.end })
