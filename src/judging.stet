@@ -6,7 +6,7 @@ const max_witnesses = 5
 // How far back to look for readings that make a verdict sure.
 const look_back_days = 180
 
-fn check(watches: [Watch], period: Period) -> Check {
+fn check(watches: [Watch], period: PeriodId) -> Check {
   claim period.net < watches.size and is_check_of(watches[period.net].gauge, period.reading, result)
   claim is_founded(watches, watches[period.net], result)
 
@@ -91,7 +91,7 @@ fn expected_of(watches: [Watch], watch: Watch, span: Span, is_strict: Bool = fal
 }
 
 // The longer a span is, the less it matters that its ends fall between the neighbors' readings.
-fn find_sure_since(watches: [Watch], period: Period, judged: Verdict) -> Day? {
+fn find_sure_since(watches: [Watch], period: PeriodId, judged: Verdict) -> Day? {
   claim if judged is :short and result is some(start) {
     end = watches[period.net].gauge.marks[period.reading].day
     start < end and is_convicted(watches, watches[period.net], Span { start, end })
@@ -125,7 +125,7 @@ fn find_sure_since(watches: [Watch], period: Period, judged: Verdict) -> Day? {
   none
 }
 
-fn find_usual_since(watches: [Watch], period: Period, judged: Verdict) -> Day? {
+fn find_usual_since(watches: [Watch], period: PeriodId, judged: Verdict) -> Day? {
   claim if result is some(start) {
     end = watches[period.net].gauge.marks[period.reading].day
     start < end and reaches(85, watches, watches[period.net], Span { start, end }, is_strict: true)

@@ -39,7 +39,7 @@ fn Pairing.forget(edit self) {
   @samples = proof_only([])
 }
 
-fn learn(edit watches: List<Watch>, period: Period) {
+fn learn(edit watches: List<Watch>, period: PeriodId) {
   // Nothing is learned from a day until all of its readings, and all earlier ones, are judged.
   proved require is_period_of(watches, period) and is_judged_until(watches, period.end)
 
@@ -63,7 +63,7 @@ fn learn(edit watches: List<Watch>, period: Period) {
 // A lesson starts at each of the net's readings, and lasts until the neighbor's readings match it.
 // Of those that end together, only the shortest is looked at. Returns whether the neighbor counts
 // toward `max_teachers`.
-fn learn_from(edit watches: List<Watch>, period: Period, at: Size) -> Bool {
+fn learn_from(edit watches: List<Watch>, period: PeriodId, at: Size) -> Bool {
   proved require is_fairly_learned(watches)
 
   claim has_only_learned(old watches, watches) and is_fairly_learned(watches)

@@ -23,17 +23,18 @@ fn could_last(readings: Int, days: Int) -> Bool {
 }
 
 // `best_fog` is the highest daily catch that the net had in lasting fog, from this period on.
-type Period { span: Span, daily: Liters, is_minimum: Bool, best_fog: Liters = 0 } where daily >= 0
+type FogPeriod { span: Span, daily: Liters, is_minimum: Bool, best_fog: Liters = 0 }
+  where daily >= 0
 
-fn Period.is_dry(self) -> Bool { is_trickle(@daily, @best_fog) }
+fn FogPeriod.is_dry(self) -> Bool { is_trickle(@daily, @best_fog) }
 
 // The highest daily catch that lasted, in the first four weeks of these periods. Those with no
 // water are passed over, as they are in a run of short readings.
-fn lasting_fog(periods: [Period]) -> Liters {
+fn lasting_fog(periods: [FogPeriod]) -> Liters {
   // One wet period is never lasting fog, however long it is, and nor are two.
   claim result == 0 or is_lasting(result.units, periods)
 
-  var window = List<Period>(), days = 0
+  var window = List<FogPeriod>(), days = 0
   for at, period in periods {
     invariant every fog: Int {
       wet_count(fog, window) <= wet_count(fog, periods[..at])
@@ -64,17 +65,17 @@ fn lasting_fog(periods: [Period]) -> Liters {
 }
 
 // A relearned net may have changed in size, so it has a list of periods for each of its lives.
-fn lives_of(net: Net) -> List<List<Period>> {
+fn lives_of(net: Net) -> List<List<FogPeriod>> {
   claim every periods in result { looks_ahead_to_lasting_fog(periods) }
 
   source = Gauge(net.tank)
-  var lives = List.filled(net.relearn_dates.size + 1, List<Period>())
+  var lives = List.filled(net.relearn_dates.size + 1, List<FogPeriod>())
   for at in 1..source.marks.size {
     span = source.span(at - 1, at)
     daily = span.per_day(source.marks[at].liters - source.marks[at - 1].liters)
     life = net.relearn_dates.count(date => date.day_number() < span.end)
     is_minimum = source.marks[at].minimums > source.marks[at - 1].minimums
-    lives[life].push(Period { span, daily, is_minimum })
+    lives[life].push(FogPeriod { span, daily, is_minimum })
   }
 
   for edit periods in lives { look_ahead(edit periods) }
@@ -82,7 +83,7 @@ fn lives_of(net: Net) -> List<List<Period>> {
 }
 
 // Sets each period's `best_fog`.
-fn look_ahead(edit periods: List<Period>) {
+fn look_ahead(edit periods: List<FogPeriod>) {
   claim looks_ahead_to_lasting_fog(periods)
 
   var best: Liters = 0
@@ -134,10 +135,10 @@ pub fn Weather.new(nets: [Net]) -> Weather {
 }
 
 // One of a net's lives. It's gone if the net has since been retired or relearned.
-type Life { periods: List<Period>, gauge: Gauge, is_gone: Bool }
+type Life { periods: List<FogPeriod>, gauge: Gauge, is_gone: Bool }
 
 // Its periods from the one that has the 24 hours after this day, if it was being read then.
-fn Life.from(self, day: Day) -> [Period]? {
+fn Life.from(self, day: Day) -> [FogPeriod]? {
   rest = @periods[@periods.partition_point(period => period.span.end <= day)..]
   if rest.first() is some(period) and period.span.start <= day { rest } else { none }
 }
@@ -157,10 +158,10 @@ fn denials_of_the_gone(lives: [Life], day: Day) -> Size {
   lives.count(life => life.doubts(day) and fogs.any(fog => life.saw_no_rise(day, fog)))
 }
 
-fn last_read(periods: [Period]) -> Day { periods[periods.size - 1].span.end }
+fn last_read(periods: [FogPeriod]) -> Day { periods[periods.size - 1].span.end }
 
 // The same as `from`, if it found this day dry.
-fn Life.dry_from(self, day: Day) -> [Period]? {
+fn Life.dry_from(self, day: Day) -> [FogPeriod]? {
   periods = try @from(day)
   if periods[0].is_dry() and not periods[0].is_minimum { periods } else { none }
 }
@@ -170,12 +171,12 @@ fn Life.doubts(self, day: Day) -> Bool {
 }
 
 // Whether this daily catch shows the period to have been dry, and isn't just a larger trickle.
-fn Period.is_shown_dry_by(self, fog: Liters) -> Bool {
+fn FogPeriod.is_shown_dry_by(self, fog: Liters) -> Bool {
   is_trickle(@daily, fog) and not is_trickle(fog, @best_fog)
 }
 
 // The wet periods of the earliest lasting fog that shows the first of these to have been dry.
-fn later_fog(periods: [Period]) -> List<Span> {
+fn later_fog(periods: [FogPeriod]) -> List<Span> {
   dry = periods[0]
   var wet = List<Span>()
   for at, period in periods {

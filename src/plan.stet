@@ -18,16 +18,16 @@ pub type Days = Int where 1 <= it <= max_days
 pub type Rate = Int where it >= 0
 
 // A check's `is_minimum` doesn't tell an overflow from a fallen level.
-data Period { check: Check, overflowed: Bool }
+data TankPeriod { check: Check, overflowed: Bool }
 
 // The periods of the net's last year of readings, leaving out any from before it was relearned.
-fn recent_periods(net: Net, followed: Track) -> List<Period> {
+fn recent_periods(net: Net, followed: Track) -> List<TankPeriod> {
   latest = followed.checks.last() else return []
-  var periods = List<Period>()
+  var periods = List<TankPeriod>()
   for at, check in followed.checks {
     if latest.span.end - check.span.end > look_back_days { continue }
     if net.relearn_dates.any(date => check.span.start < date.day_number()) { continue }
-    periods.push(Period { check, overflowed: net.tank.readings[at + 1].is_full() })
+    periods.push(TankPeriod { check, overflowed: net.tank.readings[at + 1].is_full() })
   }
 
   periods
@@ -35,12 +35,12 @@ fn recent_periods(net: Net, followed: Track) -> List<Period> {
 
 // Whether it says anything about the net's catch. A tank that was left full has no room to show
 // any.
-fn Period.is_telling(self) -> Bool {
+fn TankPeriod.is_telling(self) -> Bool {
   not @overflowed or @check.caught > 0 or @check.expected is not none
 }
 
 // An overflow counts for half as much again. A torn net counts for what it will catch once mended.
-fn Period.rate(self) -> Rate {
+fn TankPeriod.rate(self) -> Rate {
   spec covered = 100 * result * @check.span.days()
   claim covered >= @check.caught.units
   claim if @overflowed { 2 * covered >= 3 * @check.caught.units }
@@ -76,7 +76,7 @@ fn days_of_room(capacity: Capacity, level: Volume, wet_day: Rate) -> Days {
 }
 
 // What an overflow fell short of its expected catch, unless a tear could explain that.
-fn Period.spilled(self, faults: [Fault]) -> Liters {
+fn TankPeriod.spilled(self, faults: [Fault]) -> Liters {
   if not @overflowed or faults.any(fault => fault.overlaps(@check.span)) { return 0 }
   if @check.expected is some(expected) { max(expected - @check.caught, 0) } else { 0 }
 }

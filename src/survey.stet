@@ -87,7 +87,7 @@ fn replay(known: History, weather: Weather) -> List<Watch> {
 }
 
 // A day's readings are all judged before any takes effect, so their order doesn't matter.
-fn judge(edit watches: List<Watch>, periods: [Period]) {
+fn judge(edit watches: List<Watch>, periods: [PeriodId]) {
   proved require is_fairly_learned(watches)
 
   claim carries_on(old watches, watches) and is_fairly_learned(watches)
@@ -242,18 +242,18 @@ fn Watch.caught(self, span: Span) -> Catch {
 }
 
 // The period that ends with one of a net's readings. Its first reading ends none.
-type Period { net: NetId, reading: Size, end: Day }
+type PeriodId { net: NetId, reading: Size, end: Day }
 
-fn all_periods(watches: [Watch]) -> List<Period> {
+fn all_periods(watches: [Watch]) -> List<PeriodId> {
   claim lists_all(result, watches) and is_in_order(result)
   claim every period in result { is_period_of(watches, period) }
 
-  var periods = List<Period>()
+  var periods = List<PeriodId>()
   for net, watch in watches {
     for reading in 1..watch.gauge.marks.size {
       invariant lists_all(periods, watches[..net])
 
-      periods.push(Period { net, reading, end: watch.gauge.marks[reading].day })
+      periods.push(PeriodId { net, reading, end: watch.gauge.marks[reading].day })
     }
   }
 

@@ -3,28 +3,28 @@ part of onset
 
 // How many periods reached this daily catch, in hundredths of a liter, and how many days they
 // cover.
-spec fn wet_count(fog: Int, periods: [Period]) -> Int {
+spec fn wet_count(fog: Int, periods: [FogPeriod]) -> Int {
   periods.count(period => period.daily.units >= fog)
 }
 
-spec fn wet_days(fog: Int, periods: [Period]) -> Int {
+spec fn wet_days(fog: Int, periods: [FogPeriod]) -> Int {
   periods.sum(period => {
     if period.daily.units >= fog { period.span.end - period.span.start } else { 0 }
   })
 }
 
-spec fn is_lasting(fog: Int, periods: [Period]) -> Bool {
+spec fn is_lasting(fog: Int, periods: [FogPeriod]) -> Bool {
   wet_count(fog, periods) >= 3 and wet_days(fog, periods) >= 12
 }
 
-spec fn looks_ahead_to_lasting_fog(periods: [Period]) -> Bool {
+spec fn looks_ahead_to_lasting_fog(periods: [FogPeriod]) -> Bool {
   every at, period in periods {
     period.best_fog == 0 or is_lasting(period.best_fog.units, periods[at..])
   }
 }
 
 // Whether a net caught less on this day than a quarter of some lasting fog that it had later.
-spec fn is_trickle_on(day: Int, periods: [Period]) -> Bool {
+spec fn is_trickle_on(day: Int, periods: [FogPeriod]) -> Bool {
   any at, period in periods {
     period.span.start <= day < period.span.end
       and not period.is_minimum

@@ -5,7 +5,7 @@ spec fn are_watches_of(nets: [Net], watches: [Watch]) -> Bool {
   watches.size == nets.size and every id, watch in watches { watch.gauge.source == nets[id].tank }
 }
 
-spec fn is_judged(watches: [Watch], period: Period) -> Bool {
+spec fn is_judged(watches: [Watch], period: PeriodId) -> Bool {
   period.net < watches.size and watches[period.net].track.checks.size >= period.reading
 }
 
@@ -21,17 +21,17 @@ spec fn is_check_of(own: Gauge, reading: Int, checked: Check) -> Bool {
   1 <= reading < readings.size and describes(checked, readings[reading - 1], readings[reading])
 }
 
-spec fn lists(periods: [Period], net: Int, reading: Int) -> Bool {
+spec fn lists(periods: [PeriodId], net: Int, reading: Int) -> Bool {
   any period in periods { period.net == net and period.reading == reading }
 }
 
-spec fn lists_all(periods: [Period], watches: [Watch]) -> Bool {
+spec fn lists_all(periods: [PeriodId], watches: [Watch]) -> Bool {
   every net, watch in watches {
     every reading in 1..watch.gauge.marks.size { lists(periods, net, reading) }
   }
 }
 
-spec fn is_period_of(watches: [Watch], period: Period) -> Bool {
+spec fn is_period_of(watches: [Watch], period: PeriodId) -> Bool {
   watches.get(period.net) is some(watch)
     and watch.gauge.marks.get(period.reading)?.day == period.end
 }
@@ -45,19 +45,19 @@ spec fn is_judged_until(watches: [Watch], day: Int) -> Bool {
   every watch in watches { watch.is_judged_until(day) }
 }
 
-spec fn is_in_order(periods: [Period]) -> Bool {
+spec fn is_in_order(periods: [PeriodId]) -> Bool {
   every late in 0..periods.size {
     every early in 0..late { periods[early].end <= periods[late].end }
   }
 }
 
-spec fn comes_before(early: [Period], late: [Period]) -> Bool {
+spec fn comes_before(early: [PeriodId], late: [PeriodId]) -> Bool {
   every a in early {
     every b in late { a.end < b.end }
   }
 }
 
-proof fn days_are_in_order(periods: [Period]) {
+proof fn days_are_in_order(periods: [PeriodId]) {
   require is_in_order(periods)
   decreases periods.size
 
@@ -77,7 +77,7 @@ proof fn days_are_in_order(periods: [Period]) {
   prove comes_before(days[0], rest)
 }
 
-proof fn no_period_is_dropped(periods: [Period]) {
+proof fn no_period_is_dropped(periods: [PeriodId]) {
   decreases periods.size
 
   spec days = periods.chunks_by(period => period.end)
@@ -88,13 +88,13 @@ proof fn no_period_is_dropped(periods: [Period]) {
   if periods.size > 0 { no_period_is_dropped(periods[days[0].size..]) }
 }
 
-spec fn are_judged(watches: [Watch], days: [[Period]]) -> Bool {
+spec fn are_judged(watches: [Watch], days: [[PeriodId]]) -> Bool {
   every periods in days {
     every period in periods { is_judged(watches, period) }
   }
 }
 
-proof fn listed_are_judged(first: [Watch], now: [Watch], all: [Period], until: Int) {
+proof fn listed_are_judged(first: [Watch], now: [Watch], all: [PeriodId], until: Int) {
   require lists_all(all, first) and carries_on(first, now)
   require every period in all {
     is_period_of(first, period) and (period.end > until or is_judged(now, period))
@@ -103,7 +103,13 @@ proof fn listed_are_judged(first: [Watch], now: [Watch], all: [Period], until: I
   claim is_judged_until(now, until)
 }
 
-proof fn day_is_complete(first: [Watch], now: [Watch], all: [Period], day: Int, period: Period) {
+proof fn day_is_complete(
+  first: [Watch],
+  now: [Watch],
+  all: [PeriodId],
+  day: Int,
+  period: PeriodId,
+) {
   spec days = all.chunks_by(listed => listed.end)
 
   require lists_all(all, first) and is_in_order(all) and carries_on(first, now)
