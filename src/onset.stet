@@ -3,7 +3,7 @@
 part proofs/onset
 
 import ./gauge { Gauge }
-import ./history { Net }
+import ./history { Net, NetId }
 import ./units { Day, Liters, Span }
 import ./verdict { Climate, least_daily_fog }
 
@@ -14,7 +14,13 @@ const fog_factor = 4
 // Lasting fog is more than one freak period: three readings that cover twelve days, in four weeks.
 const lasting_readings = 3
 const lasting_days = 12
-const window_days = 28
+const lasting_window_days = 28
+
+// After a dry start, a net's ordinary catch begins as if it had had this many days of lasting fog.
+const first_climate_days = 28
+
+// A net whose readings end this long before another's may have left before the real fog came.
+const left_early_days = 28
 
 pub fn is_trickle(daily: Liters, fog: Liters) -> Bool { daily * fog_factor < fog }
 
@@ -41,7 +47,7 @@ fn lasting_fog(periods: [FogPeriod]) -> Liters {
         and wet_days(fog, window) <= wet_days(fog, periods[..at])
     }
 
-    if days >= window_days and window.size >= lasting_readings { break }
+    if days >= lasting_window_days and window.size >= lasting_readings { break }
     if period.daily < least_daily_fog { continue }
     window.push(period)
     days += period.span.days()
@@ -64,21 +70,28 @@ fn lasting_fog(periods: [FogPeriod]) -> Liters {
   0
 }
 
-// A relearned net may have changed in size, so it has a list of periods for each of its lives.
-fn lives_of(net: Net) -> List<List<FogPeriod>> {
-  claim every periods in result { looks_ahead_to_lasting_fog(periods) }
+// A relearned net may have changed in size, so it begins a new life. A life is gone if the net has
+// since been retired or relearned.
+type Life { periods: List<FogPeriod>, gauge: Gauge, is_gone: Bool }
+
+fn lives_of(net: Net) -> List<Life> {
+  claim every life in result { looks_ahead_to_lasting_fog(life.periods) }
 
   source = Gauge(net.tank)
-  var lives = List.filled(net.relearn_dates.size + 1, List<FogPeriod>())
+  relearns = net.relearn_dates.size
+  var lives = List.filled_by(relearns + 1, at => {
+    Life { periods: [], gauge: source, is_gone: net.setup.is_retired or at < relearns }
+  })
+
   for at in 1..source.marks.size {
     span = source.span(at - 1, at)
     daily = span.per_day(source.marks[at].liters - source.marks[at - 1].liters)
     life = net.relearn_dates.count(date => date.day_number() < span.end)
     is_minimum = source.marks[at].minimums > source.marks[at - 1].minimums
-    lives[life].push(FogPeriod { span, daily, is_minimum })
+    lives[life].periods.push(FogPeriod { span, daily, is_minimum })
   }
 
-  for edit periods in lives { look_ahead(edit periods) }
+  for edit life in lives { look_ahead(edit life.periods) }
   lives
 }
 
@@ -98,76 +111,103 @@ fn look_ahead(edit periods: List<FogPeriod>) {
   }
 }
 
-// For each day, how many more nets found the next 24 hours dry than didn't. A day is left out if
-// none could tell.
-pub type Weather { dry_votes: Map<Day, Int> }
+// `is_dry` says of each day whether the 24 hours after it were dry. A day is left out if no net
+// could tell.
+pub type Weather { lives: List<List<Life>>, is_dry: Map<Day, Bool> }
 
 pub fn Weather.new(nets: [Net]) -> Weather {
   // No day is taken for dry unless lasting fog showed it.
-  claim every day, votes in result.dry_votes { votes <= 0 or has_trickle_on(day, nets) }
+  claim every day, is_dry in result.is_dry {
+    if is_dry { has_trickle_on(day, nets) }
+  }
 
-  var dry_votes = Map<Day, Int>(), lives = List<Life>()
+  // Each net's dry starts are found from its own readings.
+  claim result.lives == nets.map(net => lives_of(net))
+
+  lives = nets.map(net => lives_of(net))
+  var is_dry = Map<Day, Bool>()
+  for span in spans_between_readings(nets) {
+    invariant every day, was_dry in is_dry {
+      if was_dry { has_trickle_on(day, nets) }
+    }
+
+    voters = voters_on(span, lives)
+    if voters.is_empty() { continue }
+    outcome = is_voted_dry(voters)
+    for day in span.start..span.end { is_dry[day] = outcome }
+  }
+
+  Weather { lives, is_dry }
+}
+
+// No tank was read inside any of these, so one vote does for all of its days.
+fn spans_between_readings(nets: [Net]) -> List<Span> {
+  var reading_days = Set<Day>()
   for net in nets {
-    for life, periods in lives_of(net) {
-      // A net that's gone may have missed the fog, so whether it can deny a dry day is left for
-      // later.
-      is_gone = net.setup.is_retired or life < net.relearn_dates.size
-      for period in periods {
-        // A tank that spilled or leaked can show fog, but not the lack of it.
-        if period.is_minimum and period.is_dry() { continue }
-        vote = if period.is_dry() { 1 } else if is_gone { 0 } else { -1 }
-        for day in period.span.start..period.span.end {
-          prove vote <= 0 or is_trickle_on(day, periods)
-          prove vote <= 0 or has_trickle_on(day, nets)
-          dry_votes.get_or_insert(day, 0) += vote
-        }
-      }
+    reading_days.extend(net.tank.readings.map(reading => reading.day()))
+  }
 
-      lives.push(Life { periods, gauge: Gauge(net.tank), is_gone })
+  days = reading_days.keys().sorted()
+  List.filled_by(max(days.size - 1, 0), at => Span { start: days[at], end: days[at + 1] })
+}
+
+// A life that can tell whether some time was dry, with its periods from that time on.
+type Voter { life: read Life, periods: [FogPeriod] } where periods.size > 0
+
+fn voters_on(span: Span, lives: [List<Life>]) -> List<Voter> {
+  claim every voter in result {
+    voter.can_tell(span) and any of_net in lives { of_net.has(voter.life) }
+  }
+
+  var voters = List<Voter>()
+  for of_net in lives {
+    for life in of_net {
+      if life.voter_on(span) is some(voter) { voters.push(voter) }
     }
   }
 
-  for day, edit votes in dry_votes {
-    if votes > 0 { votes -= denials_of_the_gone(lives, day) }
-  }
-
-  Weather { dry_votes }
+  voters
 }
 
-// One of a net's lives. It's gone if the net has since been retired or relearned.
-type Life { periods: List<FogPeriod>, gauge: Gauge, is_gone: Bool }
+fn Life.voter_on(self, span: Span) -> Voter? {
+  claim if result is some(voter) { voter.life == self and voter.can_tell(span) }
 
-// Its periods from the one that has the 24 hours after this day, if it was being read then.
-fn Life.from(self, day: Day) -> [FogPeriod]? {
-  rest = @periods[@periods.partition_point(period => period.span.end <= day)..]
-  if rest.first() is some(period) and period.span.start <= day { rest } else { none }
+  periods = @periods[@periods.partition_point(period => period.span.end < span.end)..]
+  current = try periods.first()
+  if span.start < current.span.start { return none }
+
+  // A tank that spilled or leaked can show fog, but not the lack of it.
+  if current.is_minimum and current.is_dry() { none } else { Voter { life: self, periods } }
 }
 
-// How many nets that are gone didn't find this day dry, though they were read in the later fog of
-// one that did.
-fn denials_of_the_gone(lives: [Life], day: Day) -> Size {
-  if not lives.any(life => life.doubts(day)) { return 0 }
+fn Voter.found_dry(self) -> Bool { @periods[0].is_dry() }
 
-  // One that left long before the others may have taken a trickle for that fog.
-  last = lives.filter_map(life => last_read(try life.dry_from(day))).max() else return 0
-  fogs = lives.filter_map(life => {
-    periods = try life.dry_from(day)
-    if last - last_read(periods) > window_days { none } else { later_fog(periods) }
+fn Voter.last_read(self) -> Day { @periods[@periods.size - 1].span.end }
+
+// A time is dry if more nets found it so than didn't. But it takes later fog to find that, so one
+// that's gone only counts against it if it was read in that fog.
+fn is_voted_dry(voters: [Voter]) -> Bool {
+  claim if result { voters.any(voter => voter.found_dry()) }
+
+  dry = voters.filter(voter => voter.found_dry())
+  against = voters.filter(voter => not voter.found_dry())
+
+  // Finding the later fog is slow, so that's skipped if those that are gone can't tip the vote.
+  if dry.size <= against.count(voter => not voter.life.is_gone) { return false }
+  if dry.size > against.size { return true }
+
+  fogs = later_fogs(dry)
+  dry.size > against.count(voter => {
+    not voter.life.is_gone or fogs.any(fog => voter.was_read_in(fog))
   })
-
-  lives.count(life => life.doubts(day) and fogs.any(fog => life.saw_no_rise(day, fog)))
 }
 
-fn last_read(periods: [FogPeriod]) -> Day { periods[periods.size - 1].span.end }
-
-// The same as `from`, if it found this day dry.
-fn Life.dry_from(self, day: Day) -> [FogPeriod]? {
-  periods = try @from(day)
-  if periods[0].is_dry() and not periods[0].is_minimum { periods } else { none }
-}
-
-fn Life.doubts(self, day: Day) -> Bool {
-  @is_gone and @from(day) is some(periods) and not periods[0].is_dry()
+// The fog that showed each of these nets a dry time. One that left long before the others is passed
+// over, since it may have taken a trickle for fog.
+fn later_fogs(dry: [Voter]) -> List<List<Span>> {
+  last = dry.map(voter => voter.last_read()).max() else return []
+  stayed = dry.filter(voter => last - voter.last_read() <= left_early_days)
+  stayed.map(voter => later_fog(voter.periods))
 }
 
 // Whether this daily catch shows the period to have been dry, and isn't just a larger trickle.
@@ -189,22 +229,22 @@ fn later_fog(periods: [FogPeriod]) -> List<Span> {
   panic("a dry period has lasting fog after it")
 }
 
-// Whether this fog had its chance to show the net's own catch on this day to be a trickle.
-fn Life.saw_no_rise(self, day: Day, fog: [Span]) -> Bool {
-  periods = @from(day) else panic("the net was being read")
-  until = last_read(periods)
+// Whether it was read enough in this fog for a rise of its own to have shown.
+fn Voter.was_read_in(self, fog: [Span]) -> Bool {
+  until = @last_read()
 
   // It was read until the fog had lasted, and often enough to have lasting fog of its own.
-  in_fog = periods[periods.partition_point(period => period.span.start < fog[0].end)..]
+  in_fog = @periods[@periods.partition_point(period => period.span.start < fog[0].end)..]
   if until >= fog[fog.size - 1].end and in_fog.first() is some(first) {
     if could_last(in_fog.size, until - first.span.start) { return true }
   }
 
-  // Otherwise it has to be certain, or a net that left as the fog came in would deny any dry start.
+  // Otherwise it has to be certain that it didn't rise, or a net that left as the fog came in would
+  // deny any dry start.
   fog.any(wet => {
     wet.end <= until
-      and @gauge.during(wet)?.most is some(most)
-      and not is_trickle(periods[0].daily, wet.per_day(most))
+      and @life.gauge.during(wet)?.most is some(most)
+      and not is_trickle(@periods[0].daily, wet.per_day(most))
   })
 }
 
@@ -212,22 +252,22 @@ fn Life.saw_no_rise(self, day: Day, fog: [Span]) -> Bool {
 pub data DryStart { until: Day, climate: Climate }
 
 // The dry start of a net that has been relearned `life` times, if it had one.
-pub fn Weather.dry_start(self, net: Net, life: Size) -> DryStart? {
+pub fn Weather.dry_start(self, net: NetId, life: Size) -> DryStart? {
   // It ends with the last day of a spell that the nets found dry.
   claim if result is some(dry) { @is_dry_on(dry.until - 1) and not @is_dry_on(dry.until) }
 
-  periods = lives_of(net)[life]
+  periods = @lives[net][life].periods
 
   // By the last day of the net's first period, those that went up with it are being read too.
   start = (try periods.first()).span.end - 1
   var until = start
-  last = try @dry_votes.keys().max()
+  last = try @is_dry.keys().max()
   for day in start..last + 1 {
     invariant until == start or @is_dry_on(until - 1)
     invariant until == day or not @is_dry_on(until)
 
-    votes = @dry_votes.get(day) else continue
-    if votes <= 0 { break }
+    is_dry = @is_dry.get(day) else continue
+    if not is_dry { break }
     until = day + 1
   }
 
@@ -238,7 +278,7 @@ pub fn Weather.dry_start(self, net: Net, life: Size) -> DryStart? {
     if period.span.end <= until or period.is_dry() { continue }
     fog = lasting_fog(periods[at..])
     if not is_trickle(fog, period.best_fog) {
-      return DryStart { until, climate: Climate.of(fog, window_days) }
+      return DryStart { until, climate: Climate.of(fog, first_climate_days) }
     }
   }
 

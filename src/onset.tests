@@ -16,7 +16,7 @@ fn net_of(catches: [Volume], days_each: Int = 4) -> Net {
 }
 
 // When the first net's dry start ends.
-fn dry_until(nets: [Net]) -> Day? { Weather(nets).dry_start(nets[0], 0)?.until }
+fn dry_until(nets: [Net]) -> Day? { Weather(nets).dry_start(0, 0)?.until }
 
 test "a dry start lasts until a reading reaches a quarter of later fog" {
   expect dry_until([net_of([8, 99, 400, 400, 400])]) == 8

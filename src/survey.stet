@@ -111,7 +111,7 @@ fn dry_start_of(known: History, id: NetId, life: Size, weather: Weather) -> DryS
 
   claim ends_dry_start(result?.until, known.nets, id, weather)
 
-  weather.dry_start(known.nets[id], life)
+  weather.dry_start(id, life)
 }
 
 type Restart { net: NetId, day: Day, dry_start: DryStart? }

@@ -33,12 +33,22 @@ spec fn is_trickle_on(day: Int, periods: [FogPeriod]) -> Bool {
   }
 }
 
+// Whether one of its periods takes in all of this time, and isn't dry just by giving a minimum.
+spec fn Voter.can_tell(self, span: Span) -> Bool {
+  any period in @life.periods {
+    period == @periods[0]
+      and period.span.start <= span.start
+      and span.end <= period.span.end
+      and not (period.is_minimum and period.daily.units * 4 < period.best_fog.units)
+  }
+}
+
 spec fn has_trickle_on(day: Int, nets: [Net]) -> Bool {
   any net in nets {
-    lives_of(net) returns _ and any periods in lives_of(net) { is_trickle_on(day, periods) }
+    lives_of(net) returns _ and any life in lives_of(net) { is_trickle_on(day, life.periods) }
   }
 }
 
 spec fn Weather.is_dry_on(self, day: Int) -> Bool {
-  any voted, votes in @dry_votes { voted == day and votes > 0 }
+  any voted, is_dry in @is_dry { voted == day and is_dry }
 }

@@ -85,7 +85,7 @@ spec fn ends_dry_start(until: Day?, nets: [Net], id: Int, weather: Weather) -> B
   opaque
 
   nets.get(id) is some(net)
-    and any life in 0..net.relearn_dates.size + 1 { until == weather.dry_start(net, life)?.until }
+    and any life in 0..net.relearn_dates.size + 1 { until == weather.dry_start(id, life)?.until }
 }
 
 spec fn Watch.has_fog(self, span: Span) -> Bool {
