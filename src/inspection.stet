@@ -3,7 +3,7 @@ import time { Date }
 import ./cases { Case, Member, Suspect }
 import ./history { History, Net, NetId }
 import ./neighbors
-import ./repairs
+import ./repairs { Attempt }
 import ./streak { Tally }
 import ./track { Track }
 import ./units { Day, Liters }
@@ -64,11 +64,11 @@ fn job_for(known: History, member: Member, followed: Track) -> Job? {
     }
   }
 
-  tried = known.repairs_of(member.net).filter(repair => repair.day() >= member.fault.since)
-  latest = tried.last() else return Job(member, followed)
-  match repairs.outcome(known, latest, member.net, followed) {
+  latest = repairs.latest(known, member.net, followed) else return Job(member, followed)
+  if latest.repair.day() < member.fault.since { return Job(member, followed) }
+  match latest.outcome {
     :waiting => none
-    :not_restored(_) | :partly_restored(_) => Job(member, followed, latest.date)
+    :not_restored(_) | :partly_restored(_) => Job(member, followed, latest.repair.date)
     :restored(_) | :superseded | :no_baseline => Job(member, followed)
   }
 }
@@ -100,57 +100,69 @@ const thin_days = 28
 const outgrown_percent = 150
 
 // Why a net may not be known to be fine. The round lists these in this order.
-pub table Notice | heading: Str {
-  overdue        | "Not read in the last two weeks"
-  overflowed     | "Overflowed, so empty more often"
-  short          | "Short, but not yet for long enough to open a case"
-  fell           | "Less water than was left, so check the tank and net"
-  dry            | "Too little fog to judge"
-  no_neighbor    | "No neighbor to compare with"
-  thin           | "Catching too little to learn. If the fog and net are as usual, relearn"
-  learning       | "Still learning"
-  unsettled      | "Can't be judged since the repair. If the net and its neighbors are sound, relearn"
+pub table Concern | heading: Str {
+  overdue         | "Not read in the last two weeks"
+  overflowed      | "Overflowed, so empty more often"
+  short           | "Short, but not yet for long enough to open a case"
+  fell            | "Less water than was left, so check the tank and net"
+  dry             | "Too little fog to judge"
+  no_neighbor     | "No neighbor to compare with"
+  thin            | "Catching too little to learn. If the fog and net are as usual, relearn"
+  learning        | "Still learning"
+  unsettled       | "Can't be judged since the repair. If the net and its neighbors are sound, relearn"
 }
 
-pub fn notice(known: History, id: NetId, followed: Track, latest_day: Day) -> Notice? {
+// The thin and the unsettled come with the day to relearn the net from.
+pub data Notice { concern: Concern, relearn_from: Day? = none }
+
+// `repaired` is the net's latest repair, and `latest_day` is that of the hillside's latest reading.
+pub fn notice(net: Net, followed: Track, repaired: Attempt?, latest_day: Day) -> Notice? {
   // The round is only silent about a net that could be graded at one of its last two readings.
   claim if result is none {
     followed.checks.last_items(2).any(check => check.verdict.is_measured)
   }
 
-  found = try notice_from_readings(known.nets[id], followed, latest_day)
-  if is_unsettled(known, id, followed, found) { :unsettled } else { found }
-}
+  reading = net.tank.readings.last() else return Notice { concern: :overdue }
+  if latest_day - reading.day() > overdue_days { return Notice { concern: :overdue } }
+  if reading.is_full() { return Notice { concern: :overflowed } }
+  if not followed.is_reliable() and not followed.is_faulty() { return Notice { concern: :short } }
 
-// Whether more readings are unlikely to judge the net's latest repair. Either it has a case and no
-// usual yield to get back to, or it catches so much more that its neighbors look faulty.
-fn is_unsettled(known: History, id: NetId, followed: Track, found: Notice) -> Bool {
-  if found is not :learning and found is not :no_neighbor { return false }
-  tried = known.repairs_of(id)
-  latest = tried.last() else return false
-  if repairs.outcome(known, latest, id, followed) is not :waiting | :no_baseline { return false }
-  if found is :learning { return followed.is_faulty() }
-
-  since = Tally.of(followed.checks.filter(check => check.span.start >= latest.day()))
-  since.checks > 0 and since.caught * 100 >= since.expected * outgrown_percent
-}
-
-fn notice_from_readings(net: Net, followed: Track, latest_day: Day) -> Notice? {
-  reading = net.tank.readings.last() else return :overdue
-  if latest_day - reading.day() > overdue_days { return :overdue }
-  if reading.is_full() { return :overflowed }
-  if not followed.is_reliable() and not followed.is_faulty() { return :short }
-
-  latest = followed.checks.last() else return :learning
-  if latest.is_minimum { return :fell }
+  latest = followed.checks.last() else return Notice { concern: :learning }
+  if latest.is_minimum { return Notice { concern: :fell } }
 
   // It's normal for one reading to be ahead of the neighbors', so then the one before it speaks.
   told = if latest.verdict is :no_neighbor { followed.checks.last_items(2)[0] } else { latest }
+
+  // More readings are unlikely to judge a repair if the net has a case and no usual yield to get
+  // back to, or if it now catches so much more that its neighbors look faulty.
   match told.verdict {
-    :learning if followed.thin_spell() is some(spell) and spell.days() >= thin_days => :thin
-    :learning => :learning
-    :dry => :dry
-    :no_neighbor | :minimum => :no_neighbor
+    :learning if followed.thin_spell() is some(spell) and spell.days() >= thin_days => Notice {
+      concern: :thin,
+      relearn_from: spell.start,
+    }
+    :learning if unjudged_since(repaired) is some(day) and followed.is_faulty() => Notice {
+      concern: :unsettled,
+      relearn_from: day,
+    }
+    :learning => Notice { concern: :learning }
+    :no_neighbor | :minimum
+      if unjudged_since(repaired) is some(day) and has_outgrown(followed, day) => Notice {
+        concern: :unsettled,
+        relearn_from: day,
+      }
+    :no_neighbor | :minimum => Notice { concern: :no_neighbor }
+    :dry => Notice { concern: :dry }
     :short | :below | :usual => none
   }
+}
+
+// The day of the repair, if it has no result.
+fn unjudged_since(repaired: Attempt?) -> Day? {
+  attempt = try repaired
+  if attempt.outcome is :waiting | :no_baseline { attempt.repair.day() } else { none }
+}
+
+fn has_outgrown(followed: Track, since: Day) -> Bool {
+  tally = Tally.of(followed.checks.filter(check => check.span.start >= since))
+  tally.checks > 0 and tally.caught * 100 >= tally.expected * outgrown_percent
 }

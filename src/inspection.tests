@@ -22,10 +22,15 @@ test "a repair from before a fault says nothing about it" {
   expect stops(known, survey.of(known)).map(stop => stop.jobs[0].failed_repair) == [none]
 }
 
+// What the round would be concerned about in net A, on this day.
+fn concern_on(day: Day, known: History, followed: Track) -> Concern? {
+  notice(known.nets[0], followed, repairs.latest(known, 0, followed), day)?.concern
+}
+
 test "a net is overdue after two weeks" {
   known = Hillside {}.history((_, _) => 100)
   days = each(14, 15)
-  found = notice(known, 0, survey.of(known)[0], 150 + days)
+  found = concern_on(150 + days, known, survey.of(known)[0])
   expect (found is some(:overdue)) == (days == 15)
 }
 
@@ -54,7 +59,7 @@ test "the round counts every day since a failed repair" (first: ShortPercent, th
 }
 
 // A net with no neighbor any more, that was due 100 liters at each of these weekly readings.
-fn notice_after(catches: [Liters], repair_days: [Day]) -> Notice? {
+fn concern_after(catches: [Liters], repair_days: [Day]) -> Concern? {
   var known = Hillside { pipes: [none], days: 30 }.history((_, _) => 100), followed = Track()
   for day in repair_days { known.add_repair("A", Date.from_day_number(day), "") }
   for week in 0..catches.size + 2 {
@@ -65,16 +70,16 @@ fn notice_after(catches: [Liters], repair_days: [Day]) -> Notice? {
     })
   }
 
-  notice(known, 0, followed, 30)
+  concern_on(30, known, followed)
 }
 
 test "a net with no neighbor is to be relearned if it made 150% since its latest repair" {
-  expect notice_after([100, 120, 180], [7]) == :unsettled
-  expect notice_after([100, 120, 179.99], [7]) == :no_neighbor
-  expect notice_after([100, 120, 180], [0, 1]) == :unsettled
-  expect notice_after([300, 140, 140], [0, 7]) == :no_neighbor
-  expect notice_after([200, 200], [14]) == :no_neighbor
-  expect notice_after([200, 200], []) == :no_neighbor
+  expect concern_after([100, 120, 180], [7]) == :unsettled
+  expect concern_after([100, 120, 179.99], [7]) == :no_neighbor
+  expect concern_after([100, 120, 180], [0, 1]) == :unsettled
+  expect concern_after([300, 140, 140], [0, 7]) == :no_neighbor
+  expect concern_after([200, 200], [14]) == :no_neighbor
+  expect concern_after([200, 200], []) == :no_neighbor
 }
 
 // A tears on day 60, and its neighbors are relearned on day 120.
@@ -86,9 +91,9 @@ test "one that's still learning is only if it has a case, and a repair with no r
 
   for name in ["B", "C"] { known.relearn(name, Date.from_day_number(120)) }
   if repair_day is some(day) { known.add_repair("A", Date.from_day_number(day), "") }
-  expect notice(known, 0, survey.of(known)[0], 150)
+  expect concern_on(150, known, survey.of(known)[0])
     == if repair_day == 120 { :unsettled } else { :learning }
 
   known.relearn("A", Date.from_day_number(147))
-  expect notice(known, 0, survey.of(known)[0], 150) == :learning
+  expect concern_on(150, known, survey.of(known)[0]) == :learning
 }

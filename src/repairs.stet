@@ -40,10 +40,14 @@ pub fn outcome(known: History, repair: Repair, net: NetId, followed: Track) -> O
   if found is :waiting and next is not none { :superseded } else { found }
 }
 
-// Whether the net's latest repair has yet to be judged.
-pub fn is_waiting(known: History, net: NetId, followed: Track) -> Bool {
+// A repair, and what came of it for one net.
+pub data Attempt { repair: Repair, outcome: Outcome }
+
+// The net's latest repair, which may be one of its pipe.
+pub fn latest(known: History, net: NetId, followed: Track) -> Attempt? {
   tried = known.repairs_of(net)
-  tried.last() is some(latest) and outcome(known, latest, net, followed) is :waiting
+  repair = try tried.last()
+  Attempt { repair, outcome: outcome(known, repair, net, followed) }
 }
 
 // The first trend to be established decides, so a later tear doesn't count against the repair.

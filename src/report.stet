@@ -2,8 +2,8 @@
 import time { Date, YearMonth }
 import unicode
 import ./cases { Suspect }
-import ./history { Added, History, Net, NetId }
-import ./inspection { Job, Notice, Stop }
+import ./history { Added, History, Net }
+import ./inspection { Concern, Job, Notice, Stop }
 import ./monthly
 import ./plan { Row }
 import ./repairs { Outcome }
@@ -186,35 +186,32 @@ pub fn round(known: History, tracks: [Track], max_stops: Size) -> Text {
     text.add("Left for a later round: {(stops.size - max_stops).with_noun("smaller case")}\n")
   }
 
-  text.add(net_list("Repaired, and waiting for readings", known, id => {
-    if repairs.is_waiting(known, id, tracks[id]) { known.nets[id].setup.name } else { none }
-  }))
+  text + notice_lines(known, tracks, latest_day)
+}
 
-  for notice in Notice.all {
-    text.add(net_list(notice.heading, known, id => {
-      if inspection.notice(known, id, tracks[id], latest_day) != notice { return none }
-      notice_entry(notice, known, id, tracks[id])
-    }))
+// The lines that end the round. They leave out retired nets.
+fn notice_lines(known: History, tracks: [Track], latest_day: Day) -> Text {
+  var waiting = List<Text>(), entries = Concern.all.map(_ => List<Text>())
+  for id, net in known.nets {
+    if net.setup.is_retired { continue }
+    repaired = repairs.latest(known, id, tracks[id])
+    if repaired?.outcome is some(:waiting) { waiting.push(net.setup.name) }
+    notice = inspection.notice(net, tracks[id], repaired, latest_day) else continue
+    entries[Int(notice.concern)].push(notice_entry(notice, net, tracks[id]))
   }
 
+  var text = list_line("Repaired, and waiting for readings", waiting)
+  for concern in Concern.all { text.add(list_line(concern.heading, entries[Int(concern)])) }
   text
 }
 
-fn notice_entry(notice: Notice, known: History, id: NetId, followed: Track) -> Text {
-  net = known.nets[id]
+fn notice_entry(notice: Notice, net: Net, followed: Track) -> Text {
   name = net.setup.name
-  if notice is :overflowed and plan.row_for(net, followed) is some(row) {
+  if notice.concern is :overflowed and plan.row_for(net, followed) is some(row) {
     return if row.lasts == 1 { "{name} every day" } else { "{name} every {row.lasts} days" }
   }
 
-  if notice is :unsettled {
-    repaired = known.repairs_of(id).last()?.date else panic("that notice takes a repair")
-    return "{name} {repaired}"
-  }
-
-  if notice is not :thin { return name }
-  spell = followed.thin_spell() else panic("that notice takes a thin spell")
-  "{name} {date(spell.start)}"
+  if notice.relearn_from is some(day) { "{name} {date(day)}" } else { name }
 }
 
 fn stop_text(known: History, stop: Stop) -> Text {
@@ -244,16 +241,6 @@ fn job_state(job: Job) -> Text {
   }
 
   if (lately - overall).abs() < notable_change { state } else { "{state}, and lately at {lately}%" }
-}
-
-// A line that lists the nets that are in use and have an entry, or nothing if there are none.
-fn net_list(heading: Str, known: History, entry_of: fn(NetId) -> Text?) -> Text {
-  var entries = List<Text>()
-  for id, net in known.nets {
-    if not net.setup.is_retired and entry_of(id) is some(entry) { entries.push(entry) }
-  }
-
-  list_line(heading, entries)
 }
 
 fn list_line(heading: Str, entries: [Text]) -> Text {

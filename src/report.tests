@@ -50,7 +50,8 @@ test "no untidy history stops the replay or a report" (
     // Each open fault is on the round once, unless the net is retired or its repair is waiting.
     listed = jobs.count(job => job.net == id)
     is_open = followed.is_faulty() and not known.nets[id].setup.is_retired
-    expect listed == Int(is_open) or (listed == 0 and repairs.is_waiting(known, id, followed))
+    is_waiting = repairs.latest(known, id, followed)?.outcome is some(:waiting)
+    expect listed == Int(is_open) or (listed == 0 and is_waiting)
     expect periods(followed).lines().size == max(known.nets[id].tank.readings.size, 1)
   }
 }
