@@ -95,3 +95,26 @@ pub fn put_up(edit known: History, net: NetId, day: Int) {
     _ = known.nets[net].tank.forget(Date.from_day_number(earlier))
   }
 }
+
+pub fn relearn(edit known: History, net: NetId, day: Int) {
+  _ = known.nets[net].relearn_dates.push_unique(Date.from_day_number(day))
+}
+
+// What can happen to a net on some day. A test draws just the kinds that it's about.
+pub type Change =
+  | put_up
+  | relearned
+  | retired     // It's still read, and the day makes no difference.
+  | taken_down  // It's retired, and isn't read after that day.
+
+pub fn change(edit known: History, net: NetId, kind: Change, day: Int) {
+  match kind {
+    :put_up => put_up(edit known, net, day)
+    :relearned => relearn(edit known, net, day)
+    :retired => known.nets[net].setup.is_retired = true
+    :taken_down => {
+      known.nets[net].setup.is_retired = true
+      leave_unread(edit known, net, day + 1, Int.max_value())
+    }
+  }
+}

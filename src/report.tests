@@ -1,20 +1,22 @@
-import ./hillside { Hillside, Schedule }
+import ./hillside { Change, Hillside, Schedule }
 import ./history { Entry, NetSheet, Setup }
 import ./survey
 import ./tank { Reading }
 
 type AnyNet = Int where 0 <= it < 6
 
+// These two changes leave the net's readings as they are.
+type Decision = Change where it is :relearned | :retired
+
 type Mishap =
-  | relearned(AnyNet, day: u8)
+  | changed(AnyNet, Decision, day: u8)
   | repaired(AnyNet, day: u8)
   | unread(AnyNet, from: u8, days: u8)
   | misread(AnyNet, day: u8, liters: u8, is_emptied: Bool, overflowed: Bool)
-  | retired(AnyNet)
 
 fn suffer(edit known: History, mishap: Mishap) {
   match mishap {
-    :relearned(net, day) => known.relearn(known.nets[net].setup.name, Date.from_day_number(day))
+    :changed(net, kind, day) => hillside.change(edit known, net, kind, day)
     :repaired(net, day) =>
       known.add_repair(known.nets[net].setup.name, Date.from_day_number(day), "")
     :unread(net, from, days) => for day in Int(from)..Int(from) + days {
@@ -26,7 +28,6 @@ fn suffer(edit known: History, mishap: Mishap) {
       reading = Reading { date: Date.from_day_number(day), found, left, overflowed, capacity: 900 }
       _ = known.add([Entry { net, reading }], replace: true)
     }
-    :retired(net) => known.nets[net].setup.is_retired = true
   }
 }
 

@@ -1,5 +1,5 @@
 import time
-import ./hillside { Hillside, Schedule }
+import ./hillside { Change, Hillside, Schedule }
 import ./history { Meters, Name }
 import ./tank
 import ./units { Volume }
@@ -87,15 +87,8 @@ test "nets that start out in a later dry spell aren't learned from it" {
     if day < 80 or day > 200 { real_fog } else if net == 0 { 60 } else { 30 }
   })
 
-  is_new = each(false, true)
-  for edit net in known.nets[..2] {
-    if is_new {
-      for day in 0..100 { _ = net.tank.forget(time.Date.from_day_number(day)) }
-    } else {
-      net.relearn_dates.push(time.Date.from_day_number(100))
-    }
-  }
-
+  start = each(Change.put_up, :relearned)
+  for net in 0..2 { hillside.change(edit known, net, start, 100) }
   expect faulty_nets(known) == ""
 }
 
@@ -109,12 +102,12 @@ test "nor do they get a case while it lasts" {
   expect faulty_nets(known) == ""
 }
 
-type Start = original | put_up(DryDays) | relearned(DryDays)
+type Start = Change where it is :put_up | :relearned
 
 test "no trickle gives a case to nets that start out beside two that have known fog" (
   schedule: Schedule,
   seed: u8,
-  starts: [Start; 4],
+  starts: [(Start, DryDays)?; 4],
   monthly_trickle: [[Trickle; 6]; 8],
 ) {
   var known = Hillside { schedule, seed, days: 359 }.history((net, day) => {
@@ -122,11 +115,7 @@ test "no trickle gives a case to nets that start out beside two that have known 
   })
 
   for net, start in starts {
-    match start {
-      :original => {}
-      :put_up(day) => hillside.put_up(edit known, net, 120 + day)
-      :relearned(day) => known.nets[net].relearn_dates.push(time.Date.from_day_number(120 + day))
-    }
+    if start is some((kind, days)) { hillside.change(edit known, net, kind, 120 + days) }
   }
 
   expect faulty_nets(known) == ""
@@ -425,7 +414,7 @@ test "no spell under 85% raises what's expected of a sound net, even of one that
   seed: u8,
   months: [LowPercent?; 6],
   last_net: UnderUsual?,
-  start: Start,
+  start: (Start, DryDays)?,
 ) {
   pipes: List<Name?> = ["north", "north", "north", "south", "south", "south"]
   site = Hillside { pipes, schedule, seed, days: 360, is_steady: schedule is not :together }
@@ -437,12 +426,7 @@ test "no spell under 85% raises what's expected of a sound net, even of one that
     }
   }
 
-  match start {
-    :original => {}
-    :put_up(day) => hillside.put_up(edit known, 0, 90 + day)
-    :relearned(day) => known.relearn("A", time.Date.from_day_number(90 + day))
-  }
-
+  if start is some((kind, days)) { hillside.change(edit known, 0, kind, 90 + days) }
   for followed in of(known)[..3] {
     expect overrating(followed) < 1
     expect followed.checks.last_items(5).any(checked => checked.verdict is :usual)
@@ -546,7 +530,7 @@ test "a net that's rebuilt smaller or larger is relearned, and then watched agai
     if net != 0 or day <= 100 { 100 } else if day <= 260 { size } else { size / 3 }
   })
 
-  known.relearn("A", time.Date.from_day_number(100))
+  hillside.relearn(edit known, 0, 100)
   expect faulty_nets(known) == "A"
   expect of(known)[0].faults[0].opened > 260
 }
@@ -604,7 +588,7 @@ test "one good neighbor is enough, behind any useless ones" (seed: u8, nearer: [
 
 test "a reading on the day of a relearn is judged by what was learned before" {
   var known = Hillside {}.history((_, _) => 100)
-  known.relearn("A", time.Date.from_day_number(90))
+  hillside.relearn(edit known, 0, 90)
   expect of(known)[0].checks[29..31]
       .map(checked => (checked.span.end, checked.verdict is :learning))
     == [(90, false), (93, true)]
@@ -617,7 +601,7 @@ test "after a tenfold first period, nets are only watched once they're relearned
   })
 
   expect of(known)[0].checks.all(checked => checked.verdict is :learning)
-  for edit net in known.nets { net.relearn_dates.push(time.Date.from_day_number(3)) }
+  for net in 0..known.nets.size { hillside.relearn(edit known, net, 3) }
   expect faulty_nets(known) == "A"
 }
 
@@ -653,8 +637,8 @@ test "however many nets go up, and wherever, they change no verdict on the time 
 
   for id, edit net in grown.nets[..4] { net.setup.x = Meters(100 * id) }
   if relearned is some((first, second)) {
-    grown.relearn("A", time.Date.from_day_number(first))
-    grown.relearn("C", time.Date.from_day_number(second))
+    hillside.relearn(edit grown, 0, first)
+    hillside.relearn(edit grown, 2, second)
   }
 
   for at, new in newcomers {
@@ -679,18 +663,7 @@ fn findings_until(followed: Track, day: Day) -> (List<Check>, List<(Day, Day)>) 
   )
 }
 
-type Exit = stays | retired | relearned
-
-fn leave(edit known: History, net: NetId, exit: Exit, day: Day) {
-  match exit {
-    :stays => {}
-    :retired => {
-      known.nets[net].setup.is_retired = true
-      hillside.leave_unread(edit known, net, day + 1, Int.max_value())
-    }
-    :relearned => known.nets[net].relearn_dates.push(time.Date.from_day_number(day))
-  }
-}
+type Exit = Change where it is :relearned | :taken_down
 
 // How many times its earlier catch a net has in the later fog. Over four would be a dry start.
 table Rise   | percent: Int {
@@ -705,7 +678,7 @@ test "nets that were read in the later fog change no earlier verdict by leaving"
   schedule: Schedule,
   seed: u8,
   rises: [Rise; 6],
-  exits: [(Exit, Percent); 6],
+  exits: [(Exit, Percent)?; 6],
 ) {
   site = Hillside { schedule, seed, days: 270, is_steady: true }
   all_stay = site.history((net, day) => {
@@ -714,7 +687,10 @@ test "nets that were read in the later fog change no earlier verdict by leaving"
   })
 
   var known = copy all_stay
-  for net, (exit, days) in exits { leave(edit known, net, exit, 142 + days) }
+  for net, exit in exits {
+    if exit is some((kind, days)) { hillside.change(edit known, net, kind, 142 + days) }
+  }
+
   tracks = of(known)
   for net, followed in of(all_stay) {
     expect findings_until(tracks[net], 100) == findings_until(followed, 100)
@@ -726,12 +702,15 @@ test "whenever nets leave, a dry start gives none a fault" (
   schedule: Schedule,
   seed: u8,
   monthly_trickle: [[Trickle; 6]; 3],
-  exits: [(Exit, Percent); 5],
+  exits: [(Exit, Percent)?; 5],
 ) {
   var known = Hillside { schedule, seed, days: 200 }.history((net, day) => {
     if day < 90 { monthly_trickle[day / 30][net] } else { real_fog }
   })
 
-  for at, (exit, days) in exits { leave(edit known, at + 1, exit, 70 + days / 2) }
+  for at, exit in exits {
+    if exit is some((kind, days)) { hillside.change(edit known, at + 1, kind, 70 + days / 2) }
+  }
+
   expect faulty_nets(known) == ""
 }
