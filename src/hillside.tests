@@ -5,6 +5,13 @@ import ./history { Entry, History, Meters, Name, NetId, NetSheet, Setup }
 import ./tank { Reading }
 import ./units { Liters, Volume }
 
+// One of the six nets that a hillside has by default.
+pub type AnyNet = Int where 0 <= it < 6
+
+// Percentages of a net's usual yield.
+pub type ShortPercent = Int where 0 <= it < 70
+pub type UnderUsual = Int where 0 <= it < 85
+
 pub type Schedule =
   | together   // All nets are read every third day.
   | in_turns   // Each net is read weekly, on a day of its own.

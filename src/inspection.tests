@@ -1,4 +1,4 @@
-import ./hillside { Hillside }
+import ./hillside { Hillside, ShortPercent }
 import ./streak { Check }
 import ./survey
 import ./units { Span }
@@ -49,8 +49,6 @@ test "a net that gives out after a failed repair isn't still said to be at 60%" 
   tally = job_after_repair(60, 0).tally
   expect tally.caught.units * 100 / tally.expected.units == 12
 }
-
-type ShortPercent = Int where 0 <= it < 70
 
 test "the round counts every day since a failed repair" (first: ShortPercent, then: ShortPercent) {
   // A sound net would catch 80 liters a day.

@@ -1,5 +1,5 @@
 import time { Date }
-import ./hillside { Hillside, Schedule }
+import ./hillside { Hillside, Schedule, UnderUsual }
 import ./survey
 import ./units { Day, Span, Volume }
 import ./verdict
@@ -100,12 +100,10 @@ test "nor does a tear after a dip that took the average under 70%" {
   expect first_outcome(known) is :not_restored(tally) and tally.days >= 189
 }
 
-type PoorPercent = Int where 0 <= it < 85
-
 test "no reading days make a net that's under 85% restored or recovered" (
   schedule: Schedule,
   seed: u8,
-  percent: PoorPercent,
+  percent: UnderUsual,
   has_small_tanks: Bool,
 ) {
   site = Hillside { schedule, seed, capacity: if has_small_tanks { 600 } else { 100_000 } }

@@ -1,9 +1,7 @@
-import ./hillside { Change, Hillside, Schedule }
+import ./hillside { AnyNet, Change, Hillside, Schedule, ShortPercent }
 import ./history { Entry, NetSheet, Setup }
 import ./survey
 import ./tank { Reading }
-
-type AnyNet = Int where 0 <= it < 6
 
 // These two changes leave the net's readings as they are.
 type Decision = Change where it is :relearned | :retired
@@ -56,8 +54,6 @@ test "no untidy history stops the replay or a report" (
     expect periods(followed).lines().size == max(known.nets[id].tank.readings.size, 1)
   }
 }
-
-type ShortPercent = Int where 0 <= it < 70
 
 // The round's two lines for A, which is due 80 liters on a foggy day and is read every third day.
 // It tears on day 30, and then yields these percentages. A period with none has no fog.
@@ -158,14 +154,14 @@ test "a net that has caught too little to learn for four weeks is named, with th
 const relearn_heading =
   "Can't be judged since the repair. If the net and its neighbors are sound, relearn: "
 
-type PoorPercent = Int where 10 <= it <= 50
+type TenthToHalf = Int where 10 <= it <= 50
 
 // B is mended at one of its readings, and all nets are sound from then on. Either it was poor from
 // the start, or it tore on day 100 and the others are relearned. For other days, see NOTES.md.
 test "doing what the round says after a repair leaves no sound net on it" (
   schedule: Schedule,
   seed: u8,
-  percent: PoorPercent,
+  percent: TenthToHalf,
   has_torn: Bool,
 ) {
   site = Hillside { pipes: [none, none, none], schedule, seed, days: 330, is_steady: true }

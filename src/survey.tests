@@ -1,5 +1,5 @@
 import time
-import ./hillside { Change, Hillside, Schedule }
+import ./hillside { AnyNet, Change, Hillside, Schedule, ShortPercent, UnderUsual }
 import ./history { Meters, Name }
 import ./tank
 import ./units { Volume }
@@ -175,9 +175,7 @@ test "a torn net is found, and its neighbors aren't blamed" {
   expect opened.count(day => day > 135) <= Int(schedule is :irregular)
 }
 
-type AnyNet = Int where 0 <= it < 6
 type TearDay = Int where 100 <= it <= 130
-type ShortPercent = Int where 0 <= it < 70
 type Month = clear | thin | thick
 
 // After a hundred days of ordinary fog, each month has its own weather. The fog is back by day 220.
@@ -405,8 +403,6 @@ fn overrating(followed: Track) -> Liters {
   followed.checks.map(checked => (checked.expected else 0) - checked.caught).max() else 0
 }
 
-type UnderUsual = Int where 0 <= it < 85
-
 // From day 90, the nets on the south pipe run low for some of six months. The north ones are sound.
 // A spell takes whole periods, since one that's 85% or more in all counts as usual.
 test "no spell under 85% raises what's expected of a sound net, even of one that starts out in it" (
@@ -459,37 +455,29 @@ test "nor does a fault that begins while the neighbor goes unread" {
   expect faulty_nets(known) == "B"
 }
 
-// The first net's tank is found empty once, as if someone had drawn its water.
-fn with_one_empty_tank(schedule: Schedule, seed: u8) -> History {
-  var known = Hillside { schedule, seed }.history((_, _) => 100)
-  real = known.nets[0].tank.readings.first_where(reading => reading.day() > 110)
-    else panic("there are readings until the end")
-  _ = known.add([history.Entry { net: 0, reading: tank.Reading { ..real, found: 0 } }], true)
-  known
-}
-
-test "one bad reading doesn't open a fault" {
-  expect faulty_nets(with_one_empty_tank(each(Schedule.all), u8(each(0..256)))) == ""
-}
-
-// The net's first reading after this day is written down this many times too high.
-fn with_one_high_reading(site: Hillside, net: NetId, day: Int, times: Int) -> History {
+// The net's first reading after this day is written down as this many times what it was.
+fn with_one_wrong_reading(site: Hillside, net: NetId, day: Int, times: Int) -> History {
   var known = site.history((_, _) => 100)
   real = known.nets[net].tank.readings.first_where(reading => reading.day() > day)
     else panic("there are readings until the end")
-  reading = tank.Reading { ..real, found: real.found * times }
-  _ = known.add([history.Entry { net, reading }], replace: true)
+  hillside.scale_readings(edit known, net, 100 * times, real.day(), real.day())
   known
+}
+
+// A's tank is found empty once, as if someone had drawn its water.
+test "one bad reading doesn't open a fault" {
+  site = Hillside { schedule: each(Schedule.all), seed: u8(each(0..256)) }
+  expect faulty_nets(with_one_wrong_reading(site, 0, 110, times: 0)) == ""
 }
 
 test "nor does one that's too high, while the net is being learned" {
   site = Hillside { schedule: :in_turns, days: 250, is_steady: true }
-  expect faulty_nets(with_one_high_reading(site, 0, 15, 4)) == ""
+  expect faulty_nets(with_one_wrong_reading(site, 0, 15, 4)) == ""
 }
 
 test "nor an extra zero in a thin week, which hardly stands out" {
   site = Hillside { schedule: :in_turns, seed: 31, days: 200 }
-  expect faulty_nets(with_one_high_reading(site, 0, 35, 10)) == ""
+  expect faulty_nets(with_one_wrong_reading(site, 0, 35, 10)) == ""
 }
 
 type EarlyWeek = Int where 1 <= it <= 8
@@ -500,7 +488,7 @@ test "an extra zero in the first weeks gives its net no fault, and no net a last
   week: EarlyWeek,
 ) {
   for schedule in Schedule.all {
-    tracks = of(with_one_high_reading(Hillside { schedule, seed, days: 200 }, net, 7 * week, 10))
+    tracks = of(with_one_wrong_reading(Hillside { schedule, seed, days: 200 }, net, 7 * week, 10))
     expect tracks[net].faults.is_empty() and not tracks.any(followed => followed.is_faulty())
   }
 }
@@ -508,7 +496,7 @@ test "an extra zero in the first weeks gives its net no fault, and no net a last
 // A has only just been learned, and looks short by chance before and after. See NOTES.md.
 test "with bad luck in the reading days, it can give a neighbor a fault that passes" {
   site = Hillside { schedule: :irregular, seed: 55, days: 200 }
-  expect of(with_one_high_reading(site, 5, 56, 10))[0].faults.map(fault => fault.ending)
+  expect of(with_one_wrong_reading(site, 5, 56, 10))[0].faults.map(fault => fault.ending)
     is [some(:recovered(_, _))]
 }
 
@@ -520,7 +508,7 @@ test "otherwise it opens none, even where there are too few neighbors to outvote
     days: 200,
   }
 
-  expect faulty_nets(with_one_high_reading(site, 0, 120, 10)) == ""
+  expect faulty_nets(with_one_wrong_reading(site, 0, 120, 10)) == ""
 }
 
 test "a net that's rebuilt smaller or larger is relearned, and then watched again" {
