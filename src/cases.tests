@@ -17,11 +17,11 @@ test "connected nets that drop together point to their pipe" {
   expect suspects([(0, 100), (1, 100), (each(1, 2), 100)]) == [:pipe("north")]
 }
 
-test "connected nets that drop weeks apart don't" {
+test "connected nets that drop weeks apart get a case each" {
   expect suspects([(0, 100), (1, 150)]) == [:mesh("A"), :mesh("B")]
 }
 
-test "nor do nets that drop together on different pipes" {
+test "nets that drop together on different pipes get a case each" {
   found = suspects([(0, 100), (3, 100)])
   expect found.size == 2 and found.has(:mesh("A")) and found.has(:mesh("D"))
 }

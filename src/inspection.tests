@@ -81,7 +81,7 @@ test "a net with no neighbor is to be relearned if it made 150% since its latest
 }
 
 // A tears on day 60, and its neighbors are relearned on day 120.
-test "one that's still learning is only if it has a case, and a repair with no result" {
+test "a net that's still learning is to be relearned only if it has a case and an unjudged repair" {
   repair_day: Day? = each(none, 90, 120)
   var known = Hillside { pipes: [none, none, none] }.history((net, day) => {
     if net == 0 and day > 60 { 40 } else { 100 }

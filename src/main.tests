@@ -484,7 +484,8 @@ test "rising fog holds back a case for only four weeks" with scenarios {
   })
 }
 
-// The cost of that limit. The nets are sound and equal, but A catches more of a trickle.
+// This is the cost of waiting only four weeks for new fog. The nets are sound and equal, but A
+// catches more of a trickle.
 test "slowly rising fog can give a sound net a case, until it shows the dry start" with scenarios {
   with_site(() => {
     var rows = List.filled(7, [80, 40, 40]) + List.filled(45, [0; 3])
@@ -561,7 +562,8 @@ test "stoppages that are only certain over several readings teach nothing" with 
   })
 }
 
-test "nor do those that are only certain along with the days before them" with scenarios {
+test "stoppages that are only certain along with the days before them teach nothing"
+    with scenarios {
   scenarios.run(main, autostart: false, () => {
     offset = each(0..12)
     b = List.filled_by(204, day => {
@@ -1087,7 +1089,8 @@ test "when a net that was poor from the start is mended, the round says to relea
   })
 }
 
-test "so it does when a net is mended just as all its neighbors are relearned" with scenarios {
+test "the round says to relearn a net that's mended just as its neighbors are relearned"
+    with scenarios {
   with_nets(in_a_row("A B C D"), () => {
     add_rows([
       showing("A C D", 300, "05-01", "08-29"),

@@ -43,7 +43,7 @@ test "most nets have to show the dry start" {
   expect dry_until([risen, gone(steady)]) is none
 }
 
-test "a net that's rebuilt larger and relearned doesn't show one" {
+test "a net that's rebuilt larger and relearned shows no dry start" {
   rebuilt = Net { ..net_of([8, 8, 400, 400, 400]), relearn_dates: [Date.from_day_number(8)] }
   expect dry_until([rebuilt]) is none
 }
@@ -87,7 +87,7 @@ test "a net that's gone keeps its say if it was read in the later fog, even once
   expect dry_until([risen, gone(net_of([8, 8]))]) == 8
 }
 
-test "it has none if it left before its own rise could last" {
+test "a net that's gone has no say if it left before its own rise could last" {
   expect dry_until([net_of([8, 8, 400, 400, 400]), gone(net_of([8, 8, 400, 400]))]) == 8
   expect dry_until([net_of([8, 400, 8, 8, 400, 8, 400]), gone(net_of([8, 400, 8, 8, 400]))]) == 4
   sparse = net_of([24, 1200, 1200], days_each: 12)
@@ -95,14 +95,14 @@ test "it has none if it left before its own rise could last" {
     == 12
 }
 
-test "nor if it only saw a freak period, or a trickle beside the fog that it missed" {
+test "a net that's gone has no say if it only saw a freak, or a trickle beside later fog" {
   steady = gone(net_of(List.filled(8, Volume(8))))
   expect dry_until([net_of([8, 400, 8, 8, 8, 8, 8, 8, 8, 400, 400, 400]), steady]) == 4
   expect dry_until([net_of([8, 8, 40, 40, 40, 40, 40, 40, 161, 161, 161]), steady]) == 32
   expect dry_until([net_of([8, 8, 40, 40, 40, 40, 40, 40, 160, 160, 160]), steady]) is none
 }
 
-test "nor if it only saw what another that left early took for fog" {
+test "a net that's gone has no say if it only saw what another that left early took for fog" {
   risen = net_of(List.filled(15, Volume(8)) + [400, 400, 400])
   steady = gone(net_of([8, 8, 8, 8]))
   expect dry_until([risen, gone(net_of([0, 8, 8, 8])), steady, steady]) == 60

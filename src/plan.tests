@@ -103,7 +103,7 @@ test "an overflow with no new water isn't the latest period" {
   expect first_row(known).map(row => (row.wet_day, row.overflows)) == (375, 2)
 }
 
-test "nor is it one of the three that it takes to pass over the highest" {
+test "an overflow with no new water isn't one of the three periods that pass over the highest" {
   var known = lone_net([(4, 1000), (4, 1000), (4, 40)])
   read_tank(edit known, 4, 1000, left: 1000)
   expect first_row(known).map(row => (row.wet_day, row.overflows)) == (375, 2)

@@ -95,7 +95,7 @@ test "nothing in the last three weeks overrules half a year of partial yield" (
     and tally.days >= 189
 }
 
-test "nor does a tear after a dip that took the average under 70%" {
+test "a late tear doesn't overrule half a year that a dip took under 70%" {
   known = steady_repair(day => if day <= 279 { 71 } else { [10, 100, 0][(day - 280) / 7] })
   expect first_outcome(known) is :not_restored(tally) and tally.days >= 189
 }

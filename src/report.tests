@@ -157,7 +157,7 @@ const relearn_heading =
 type TenthToHalf = Int where 10 <= it <= 50
 
 // B is mended at one of its readings, and all nets are sound from then on. Either it was poor from
-// the start, or it tore on day 100 and the others are relearned. For other days, see NOTES.md.
+// the start, or it tore on day 100 and the others are relearned. For other days, see README.md.
 test "doing what the round says after a repair leaves no sound net on it" (
   schedule: Schedule,
   seed: u8,
@@ -190,7 +190,8 @@ test "doing what the round says after a repair leaves no sound net on it" (
   expect inspection.stops(known, survey.of(known)).is_empty()
 }
 
-// A slow model of `plan`, from the ticket's words. Amounts are in hundredths of a liter.
+// A slow model of `plan`, from the words of README.md and NOTES.md. Amounts are in hundredths of a
+// liter.
 data ModelRow { net: Net, wet: Int, lasts: Int, due: Int, overflows: Int, spilled: Int }
 
 fn model_days(net: Net, level: Int, wet: Int) -> Int {
@@ -312,7 +313,7 @@ test "the plan agrees with a slow model, on any untidy history" (
     == model_plan(known, tracks, latest, latest + ahead)
 }
 
-// A slow model of `totals --by-month`, from the words of the ticket and NOTES.md. This gives each
+// A slow model of `totals --by-month`, from the words of README.md and NOTES.md. This gives each
 // month's part of a reading, in hundredths of a liter.
 fn model_parts(readings: [Reading], at: Size) -> Map<Text, Int> {
   end = readings[at].day()

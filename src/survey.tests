@@ -28,7 +28,7 @@ test "no weather, reading days or tank size opens a fault on sound nets" (
   expect faulty_nets(site.history((_, day) => weekly_fog[day / 7])) == ""
 }
 
-test "nor does a dry spell in which some nets still catch a little" {
+test "a dry spell in which some nets still catch a little opens no fault" {
   site = Hillside { schedule: each(Schedule.all), seed: each(1, 2, 3), noise: 15, days: 300 }
   known = site.history((net, day) => if day < 100 { 100 } else if net == 0 { 0 } else { 12 })
   expect faulty_nets(known) == ""
@@ -93,7 +93,7 @@ test "nets that start out in a later dry spell aren't learned from it" {
 }
 
 // E and F are put up on day 102, and the dry spell that began on day 90 isn't over.
-test "nor do they get a case while it lasts" {
+test "nets that are put up in a later dry spell get no case while it lasts" {
   var known = Hillside { days: 220, is_steady: true }.history((net, day) => {
     if day <= 90 { 100 } else if net == 5 and day > 150 { 2 } else { 5 }
   })
@@ -368,7 +368,7 @@ test "new neighbors don't lower what's expected of a worn net" {
 
 type LowPercent = Int where 60 <= it < 85
 
-test "whenever they're put up, a net that's below its usual yield is still due all of it" (
+test "whenever neighbors are put up, a net that's below its usual yield is still due all of it" (
   seed: u8,
   percent: LowPercent,
   put_up_after: [u8; 4],
@@ -430,7 +430,7 @@ test "no spell under 85% raises what's expected of a sound net, even of one that
 }
 
 // B is at 75% while C, the only net that judges it, overflows. Later A is judged by B alone.
-test "nor does one that no neighbor could show" {
+test "a low spell that no neighbor could show doesn't raise what's expected of a sound net" {
   site = Hillside { pipes: ["main", "main", none], days: 240, is_steady: true }
   var known = site.history((net, day) => if net == 1 and 30 < day <= 180 { 75 } else { 100 })
   hillside.use_small_tank(edit known, 2, 150, 31, 180)
@@ -438,7 +438,7 @@ test "nor does one that no neighbor could show" {
   expect overrating(of(known)[0]) < 1
 }
 
-test "nor one at 80% in which the odd reading looks usual" {
+test "a spell at 80% in which the odd reading looks usual doesn't raise what's expected" {
   site = Hillside { pipes: [none, none], days: 400, is_steady: true }
   known = site.history((net, day) => {
     if net == 0 or not (15 < day <= 360) { 100 } else if (day - 1) % 12 < 9 { 78 } else { 86 }
@@ -448,7 +448,7 @@ test "nor one at 80% in which the odd reading looks usual" {
 }
 
 // B is torn from day 7 to day 80, and nobody reads it until day 66.
-test "nor does a fault that begins while the neighbor goes unread" {
+test "a tear that begins while a neighbor goes unread gives the sound net no fault" {
   site = Hillside { pipes: [none, none], schedule_from: 150, is_steady: true }
   var known = site.history((net, day) => if net == 1 and 6 < day <= 80 { 40 } else { 100 })
   hillside.leave_unread(edit known, 1, 7, 66)
@@ -470,12 +470,12 @@ test "one bad reading doesn't open a fault" {
   expect faulty_nets(with_one_wrong_reading(site, 0, 110, times: 0)) == ""
 }
 
-test "nor does one that's too high, while the net is being learned" {
+test "one reading that's too high, while the net is being learned, opens no fault" {
   site = Hillside { schedule: :in_turns, days: 250, is_steady: true }
   expect faulty_nets(with_one_wrong_reading(site, 0, 15, 4)) == ""
 }
 
-test "nor an extra zero in a thin week, which hardly stands out" {
+test "an extra zero in a thin week, which hardly stands out, opens no fault" {
   site = Hillside { schedule: :in_turns, seed: 31, days: 200 }
   expect faulty_nets(with_one_wrong_reading(site, 0, 35, 10)) == ""
 }
@@ -494,13 +494,13 @@ test "an extra zero in the first weeks gives its net no fault, and no net a last
 }
 
 // A has only just been learned, and looks short by chance before and after. See NOTES.md.
-test "with bad luck in the reading days, it can give a neighbor a fault that passes" {
+test "with bad luck in the reading days, an extra zero can give a neighbor a fault that passes" {
   site = Hillside { schedule: :irregular, seed: 55, days: 200 }
   expect of(with_one_wrong_reading(site, 5, 56, 10))[0].faults.map(fault => fault.ending)
     is [some(:recovered(_, _))]
 }
 
-test "otherwise it opens none, even where there are too few neighbors to outvote it" {
+test "an extra zero on a learned site opens no fault, even with too few neighbors to outvote it" {
   site = Hillside {
     pipes: [none, none, none],
     schedule: :in_turns,
@@ -553,7 +553,7 @@ test "neighbors that are never read don't keep a net from being learned" {
   expect faulty_nets(known) == "A"
 }
 
-test "nor do eight that always overflow" {
+test "eight neighbors that always overflow don't keep a net from being learned" {
   site = Hillside { pipes: List.filled_by(11, _ => none), is_steady: true }
   var known = site.history((net, day) => if net == 0 and day > 100 { 50 } else { 100 })
   for net in 1..=8 { hillside.use_small_tank(edit known, net, 10, 0, 150) }

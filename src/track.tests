@@ -47,7 +47,7 @@ test "a shortfall in far more fog than ever before waits four weeks, and no long
   expect track.faults == [Fault { since: 28, opened: 63 }]
 }
 
-test "one freak wet period doesn't make it wait" {
+test "one freak wet period doesn't make a fault wait" {
   var track = track_of([100, 100, 100, 100, 40, 40])
   track.add_weeks([400], 1000)
   expect track.is_faulty()
@@ -75,7 +75,7 @@ test "a shortfall that passes while it waits doesn't shorten the next one's wait
   expect track.faults == [Fault { since: 448, opened: 497 }]
 }
 
-test "record fog only makes it wait if it's over four times the average" {
+test "record fog only makes a fault wait if it's over four times the average" {
   fog = Liters(each(280, 287))
   var track = Track()
   track.add_weeks([70, 70, 70, 70], 70)
