@@ -2,6 +2,7 @@
 import server/scenarios {
   CommandResult, check_all_or_nothing, check_concurrent, read_file, run_command, write_file,
 }
+import ./units { Day }
 
 const header = "date,net,liters,left,overflow\n"
 
@@ -24,6 +25,33 @@ fn output_of(command: Str) -> Text {
 
 fn refusal(reason: Str) -> CommandResult {
   CommandResult { exit_code: 1, stderr: "fogwatch: {reason}\n" }
+}
+
+fn on(date: Str) -> Day { Date.parse(date)?.day_number() else panic("it's a date") }
+
+// Rows for visits that are `gap` days apart. Each visit has what the named nets showed.
+fn visits<n>(names: Str, first: Day, gap: Int, found: [[Int; n]]) -> Text {
+  nets = names.words().list()
+  var rows = ""
+  for at, visit in found {
+    date = Date.from_day_number(first + gap * at)
+    for net, liters in visit { rows.add("{date},{nets[net]},{liters},,\n") }
+  }
+
+  rows
+}
+
+// Rows in which each of these nets shows the same, every third day between two dates of 2026.
+fn showing(names: Str, liters: Int, from: Str, to: Str) -> Text {
+  first = on("2026-{from}")
+  found = List.filled((on("2026-{to}") - first) / 3 + 1, [liters; 1])
+  names.words().map(name => visits(name, first, 3, found)).join("")
+}
+
+// Adds these rows as one sheet, and returns what that prints.
+fn add_rows(rows: [Text]) -> Text {
+  write_file("rows.csv", header + rows.join(""))
+  output_of("add rows.csv")
 }
 
 test "overlapping sheets enter the totals once" with scenarios {
@@ -88,15 +116,7 @@ test "whatever fails, a sheet is added whole or not at all" with scenarios {
 
 // Each week is what A, B and C caught by a Monday, counting from week 0 on 2020-06-01.
 fn add_weeks(first_week: Int, weeks: [[Int; 3]]) -> Text {
-  var sheet = copy header
-  for at, liters in weeks {
-    date = Date { year: 2020, month: 6, day: 1 }.plus_days(7 * (first_week + at))
-      else panic("the date is in range")
-    sheet.add("{date},A,{liters[0]},,\n{date},B,{liters[1]},,\n{date},C,{liters[2]},,\n")
-  }
-
-  write_file("weeks.csv", sheet)
-  output_of("add weeks.csv")
+  add_rows([visits("A B C", on("2020-06-01") + 7 * first_week, 7, weeks)])
 }
 
 const sound = [400, 200, 300]
@@ -290,19 +310,6 @@ test "relearning closes a case, but doesn't pass for a repair" with scenarios {
   })
 }
 
-// Each row is what A, B and so on found, four days apart, from `first_day` days after 2026-03-01.
-fn add_every_fourth_day<n>(first_day: Int, rows: [[Int; n]]) -> Text {
-  var sheet = copy header
-  for at, row in rows {
-    date = Date { year: 2026, month: 3, day: 1 }.plus_days(first_day + 4 * at)
-      else panic("the date is in range")
-    for net, liters in row { sheet.add("{date},{"ABCDEF"[net..net + 1]},{liters},,\n") }
-  }
-
-  write_file("days.csv", sheet)
-  output_of("add days.csv")
-}
-
 // Starts with four equal nets, whose history begins in the dry season. B has since torn.
 fn with_tear_after_dry_start(scene: fn()) {
   scenarios.run(main, autostart: false, () => {
@@ -310,14 +317,16 @@ fn with_tear_after_dry_start(scene: fn()) {
     expect output_of("nets nets.csv") == "Watching 4 nets.\n"
 
     start = List.filled(1, [0; 4]) + List.filled(6, [16, 8, 8, 8]) + List.filled(12, [400; 4])
-    expect add_every_fourth_day(0, start) == """
+    expect add_rows([visits("A B C D", on("2026-03-01"), 4, start)]) == """
       Added 76 readings.
 
       Inspection round, from readings up to 2026-05-12
       Nothing to inspect.
 
       """
-    expect add_every_fourth_day(76, List.filled(4, [400, 160, 400, 400])) == """
+
+    tear = List.filled(4, [400, 160, 400, 400])
+    expect add_rows([visits("A B C D", on("2026-05-16"), 4, tear)]) == """
       Added 16 readings.
 
       Inspection round, from readings up to 2026-05-28
@@ -340,10 +349,8 @@ test "a net that's read more often than the others gets no case from the first f
   with_site(() => {
     _ = add_weeks(0, List.filled(7, [28, 14, 14]))
     for week in 7..14 {
-      thursday = Date { year: 2020, month: 6, day: 1 }.plus_days(7 * week - 4)
-        else panic("the date is in range")
-      write_file("thursday.csv", header + "{thursday},A,150,,\n")
-      expect output_of("add thursday.csv").contains("Nothing to inspect.")
+      thursday = on("2020-06-01") + 7 * week - 4
+      expect add_rows([visits("A", thursday, 7, [[150]])]).contains("Nothing to inspect.")
       expect add_weeks(week, [[200, 350, 350]]).contains("Nothing to inspect.")
     }
 
@@ -376,7 +383,9 @@ test "a poor repair isn't restored by reading days, nor by a freak wet period" w
       Repaired, and waiting for readings: B
 
       """
-    expect add_every_fourth_day(98, List.filled(3, [400, 300, 400, 400])) == """
+
+    poor = List.filled(3, [400, 300, 400, 400])
+    expect add_rows([visits("A B C D", on("2026-06-07"), 4, poor)]) == """
       Added 12 readings.
 
       Inspection round, from readings up to 2026-06-15
@@ -389,7 +398,7 @@ test "a poor repair isn't restored by reading days, nor by a freak wet period" w
       2026-05-28  B         B    partly restored, at 75% of usual
 
       """
-    expect add_every_fourth_day(110, [[4000, 3000, 4000, 4000]]) == """
+    expect add_rows([visits("A B C D", on("2026-06-19"), 4, [[4000, 3000, 4000, 4000]])]) == """
       Added 4 readings.
 
       Inspection round, from readings up to 2026-06-19
@@ -425,7 +434,8 @@ fn with_larger_tanks(scene: fn()) {
       + List.filled(8, [400; 6])
       + List.filled(28, [400, 400, 260, 400, 400, 400])
       + List.filled(7, [240, 240, 0, 400, 400, 400])
-    expect add_every_fourth_day(31, season).starts_with("Added 264 readings.\n")
+    expect add_rows([visits("A B C D E F", on("2026-04-01"), 4, season)])
+      .starts_with("Added 264 readings.\n")
     scene()
   })
 }
@@ -464,7 +474,8 @@ fn with_rising_fog(scene: fn()) {
 
     var year = List.filled(1, [0; 4]) + List.filled(8, [400; 4]) + List.filled(45, [0; 4])
     for fog in 410..=510 by 10 { year.push([fog, fog / 5, fog, fog]) }
-    expect add_every_fourth_day(-151, year).starts_with("Added 260 readings.\n")
+    expect add_rows([visits("A B C D", on("2025-10-01"), 4, year)])
+      .starts_with("Added 260 readings.\n")
     scene()
   })
 }
@@ -490,19 +501,18 @@ test "slowly rising fog can give a sound net a case, until it shows the dry star
   with_site(() => {
     var rows = List.filled(7, [80, 40, 40]) + List.filled(45, [0; 3])
     for fog in 100..=160 by 5 { rows.push([fog; 3]) }
-    _ = add_every_fourth_day(-151, rows)
+    _ = add_rows([visits("A B C", on("2025-10-01"), 4, rows)])
     expect output_of("cases").lines()[1..]
       == ["mesh of A  A    2026-04-23  2026-06-02    50%    1690  open"]
 
-    _ = add_every_fourth_day(-151 + 4 * rows.size, [[165; 3], [170; 3], [175; 3]])
+    _ = add_rows([visits("A B C", on("2026-06-18"), 4, [[165; 3], [170; 3], [175; 3]])])
     expect output_of("cases") == "No case has been opened.\n"
   })
 }
 
 test "after one wet first period, the round says which nets to relearn" with scenarios {
   with_rising_fog(() => {
-    rows = ["A", "B", "C", "D"].map(net => "2025-10-05,{net},1600,,\n")
-    write_file("wet.csv", header + rows.join(""))
+    write_file("wet.csv", header + visits("A B C D", on("2025-10-05"), 4, [[1600; 4]]))
     expect output_of("add --replace wet.csv") == """
       Added 0 readings, corrected 4.
 
@@ -537,15 +547,12 @@ fn add_stoppages(gap: Int, a: [Int], b: [Int]) -> Text {
   write_file("nets.csv", "net,x,y,tank\nA,0,0,2500\nB,20,0,2500\n")
   expect output_of("nets nets.csv") == "Watching 2 nets.\n"
 
-  var sheet = header + "2026-06-01,A,0,,\n2026-06-01,B,0,,\n"
-  for day in 1..=b.size {
-    date = Date { year: 2026, month: 6, day: 1 }.plus_days(day) else panic("the date is in range")
-    if day % gap == 0 { sheet.add("{date},A,{a[day / gap - 1]},,\n") }
-    sheet.add("{date},B,{b[day - 1]},,\n")
-  }
-
-  write_file("dips.csv", sheet)
-  output_of("add dips.csv")
+  start = on("2026-06-01")
+  add_rows([
+    visits("A B", start, 1, [[0, 0]]),
+    visits("A", start + gap, gap, a.map(liters => [liters; 1])),
+    visits("B", start + 1, 1, b.map(liters => [liters; 1])),
+  ])
 }
 
 test "stoppages that are only certain over several readings teach nothing" with scenarios {
@@ -574,18 +581,6 @@ test "stoppages that are only certain along with the days before them teach noth
   })
 }
 
-// Each period is what the nets from A on had in their tanks, every fourth day from `first_day`.
-fn plan_sheet(first_day: Int, periods: [List<Int>]) -> Text {
-  var sheet = copy header
-  for at, found in periods {
-    date = Date { year: 2026, month: 6, day: 1 }.plus_days(first_day + 4 * at)
-      else panic("the date is in range")
-    for net, liters in found { sheet.add("{date},{"ABCDEF"[net..net + 1]},{liters},,\n") }
-  }
-
-  sheet
-}
-
 // C tears on 2026-06-25, and the tanks of A, B and C overflow. F is retired, and G is new.
 fn with_small_tanks(scene: fn()) {
   scenarios.run(main, autostart: false, () => {
@@ -604,25 +599,25 @@ fn with_small_tanks(scene: fn()) {
     )
     expect output_of("nets nets.csv") == "Watching 6 nets.\n"
 
-    var season: List<List<Int>> = [[0, 0, 0, 0, 0, 0]]
+    var season = List.filled(1, [0; 6])
     season.grow_by(5, [400, 600, 400, 200, 400, 400])
     season.push([500, 750, 500, 250, 500, 500])
     season.grow_by(3, [400, 600, 200, 200, 400, 400])
     season.push([1000, 900, 600, 600, 1200, 1200])
     season.push([400, 600, 200, 200, 400, 400])
     season.push([800, 900, 400, 400, 800, 800])
-    sheet = plan_sheet(0, season).replace("07-19,A,800,,", "07-19,A,800,250,")
-    write_file("season.csv", sheet + "2026-07-19,G,0,,\n")
-    expect output_of("add season.csv") == """
-      Added 79 readings.
+    rows = visits("A B C D E F", on("2026-06-01"), 4, season)
+    expect add_rows([rows.replace("07-19,A,800,,", "07-19,A,800,250,"), "2026-07-19,G,0,,\n"])
+      == """
+        Added 79 readings.
 
-      Inspection round, from readings up to 2026-07-19
-      1. Check the mesh and gutter of C: about 60 L lost per foggy day
-         C is at 50% of usual since 2026-06-25
-      Overflowed, so empty more often: B every 2 days
-      Still learning: G
+        Inspection round, from readings up to 2026-07-19
+        1. Check the mesh and gutter of C: about 60 L lost per foggy day
+           C is at 50% of usual since 2026-06-25
+        Overflowed, so empty more often: B every 2 days
+        Still learning: G
 
-      """
+        """
     scene()
   })
 }
@@ -699,8 +694,8 @@ test "the next reading is 1 to 28 days after the latest" with scenarios {
 
 test "the plan follows a dry spell, a relearned net and a larger tank" with scenarios {
   with_small_tanks(() => {
-    write_file("dry.csv", plan_sheet(52, [[258, 12, 8, 4], [8, 12, 8, 4], [8, 12, 8, 4]]))
-    expect output_of("add dry.csv") == """
+    dry_spell = [[258, 12, 8, 4], [8, 12, 8, 4], [8, 12, 8, 4]]
+    expect add_rows([visits("A B C D", on("2026-07-23"), 4, dry_spell)]) == """
       Added 12 readings.
 
       Inspection round, from readings up to 2026-07-31
@@ -922,23 +917,6 @@ fn in_a_row(names: Str, x: Int = 0, tank: Int = 2000, pipe: Str = "") -> List<Te
   List.filled_by(words.size, at => "{words[at]},{x + 10 * at},0,{tank},{pipe}")
 }
 
-// Rows in which each of these nets shows the same, every third day between two dates of 2026.
-fn showing(names: Str, liters: Int, from: Str, to: Str) -> Text {
-  first = Date.parse("2026-{from}") else panic("it's a date")
-  last = Date.parse("2026-{to}") else panic("it's a date")
-  var rows = ""
-  for day in first.day_number()..=last.day_number() by 3 {
-    for name in names.words() { rows.add("{Date.from_day_number(day)},{name},{liters},,\n") }
-  }
-
-  rows
-}
-
-fn add_rows(rows: [Text]) {
-  write_file("rows.csv", header + rows.join(""))
-  _ = output_of("add rows.csv")
-}
-
 test "putting up eight nets beside a torn one leaves it on the round" with scenarios {
   new_nets = "N1 N2 N3 N4 N5 N6 N7 N8"
   old_rows = in_a_row("A") + in_a_row("B", 100) + in_a_row("C", 200)
@@ -948,7 +926,7 @@ test "putting up eight nets beside a torn one leaves it on the round" with scena
       "   A is at 40% of usual since 2026-05-31",
     ]
 
-    add_rows([
+    _ = add_rows([
       showing("A", 300, "05-01", "05-31"),
       showing("A", 120, "06-03", "07-30"),
       showing("B C", 300, "05-01", "07-30"),
@@ -956,7 +934,7 @@ test "putting up eight nets beside a torn one leaves it on the round" with scena
     ])
     expect round_lines() == torn_a + ["Still learning: N1, N2, N3, N4, N5, N6, N7, N8"]
 
-    add_rows([
+    _ = add_rows([
       showing("A", 120, "08-02", "08-29"),
       showing("B C {new_nets}", 300, "08-02", "08-29"),
     ])
@@ -966,7 +944,7 @@ test "putting up eight nets beside a torn one leaves it on the round" with scena
 
 test "full tanks next door don't hide a tear" with scenarios {
   with_nets(in_a_row("A B C") + in_a_row("D E F", 30, tank: 400), () => {
-    add_rows([
+    _ = add_rows([
       showing("A B C D E F", 300, "05-01", "05-31"),
       showing("A", 800, "06-03", "06-30"),
       showing("A", 320, "07-03", "08-29"),
@@ -985,7 +963,7 @@ test "a full repair is restored, though the other pipe once ran low" with scenar
   alto = "alto1 alto2 alto3 alto4"
   bajo = "bajo1 bajo2 bajo3 bajo4"
   with_nets(in_a_row(alto, pipe: "alto") + in_a_row(bajo, 40, pipe: "bajo"), () => {
-    add_rows([
+    _ = add_rows([
       showing("alto1", 300, "05-01", "09-28"),
       showing("alto1", 120, "10-01", "10-28"),
       showing("alto1", 300, "10-31", "11-27"),
@@ -1011,7 +989,7 @@ test "a full repair is restored, though the other pipe once ran low" with scenar
 
 test "relearning two sound nets in thicker fog leaves a torn one on the round" with scenarios {
   with_nets(in_a_row("A B C D E"), () => {
-    add_rows([
+    _ = add_rows([
       showing("A B D E", 300, "05-01", "06-30"),
       showing("C", 300, "05-01", "05-31"),
       showing("C", 120, "06-03", "06-30"),
@@ -1025,7 +1003,7 @@ test "relearning two sound nets in thicker fog leaves a torn one on the round" w
     for net in ["D", "E"] { _ = output_of("relearn {net} 2026-07-30") }
     expect round_lines() == before
 
-    add_rows([
+    _ = add_rows([
       showing("A B", 1230, "08-02", "08-29"),
       showing("C", 468, "08-02", "08-29"),
       showing("D E", 1170, "08-02", "08-29"),
@@ -1039,7 +1017,7 @@ test "relearning two sound nets in thicker fog leaves a torn one on the round" w
 
 test "retiring three nets erases neither a closed case nor its repair's result" with scenarios {
   with_nets(in_a_row("A B C D"), () => {
-    add_rows([
+    _ = add_rows([
       showing("A C", 300, "05-01", "08-29"),
       showing("B", 300, "05-01", "05-31"),
       showing("B", 120, "06-03", "06-30"),
@@ -1069,7 +1047,7 @@ const relearn_b =
 test "when a net that was poor from the start is mended, the round says to relearn it"
     with scenarios {
   with_nets(in_a_row("A B C"), () => {
-    add_rows([
+    _ = add_rows([
       showing("A C", 300, "05-01", "08-02"),
       showing("B", 120, "05-01", "06-30"),
       showing("B", 300, "07-03", "08-02"),
@@ -1092,7 +1070,7 @@ test "when a net that was poor from the start is mended, the round says to relea
 test "the round says to relearn a net that's mended just as its neighbors are relearned"
     with scenarios {
   with_nets(in_a_row("A B C D"), () => {
-    add_rows([
+    _ = add_rows([
       showing("A C D", 300, "05-01", "08-29"),
       showing("B", 300, "05-01", "05-31"),
       showing("B", 120, "06-03", "06-30"),
