@@ -6,13 +6,33 @@ import ./units { Day }
 
 const header = "date,net,liters,left,overflow\n"
 
+// Starts with the nets in these rows of net,x,y,tank,pipe,retired. They have no readings.
+fn with_nets(rows: [Text], scene: fn()) {
+  scenarios.run(main, autostart: false, () => {
+    write_file("nets.csv", "net,x,y,tank,pipe,retired\n" + rows.join("\n"))
+    in_use = rows.count(row => not row.ends_with(",yes"))
+    expect output_of("nets nets.csv") == "Watching {in_use} nets.\n"
+    scene()
+  })
+}
+
+// Rows for nets that stand in a line, from `x` on.
+fn in_a_row(
+  names: Str,
+  x: Int = 0,
+  apart: Int = 10,
+  tank: Int = 2000,
+  pipe: Str = "",
+) -> List<Text> {
+  words = names.words().list()
+  List.filled_by(words.size, at => "{words[at]},{x + apart * at},0,{tank},{pipe},")
+}
+
 // Starts with three nets that have no readings.
 fn with_site(scene: fn()) {
-  scenarios.run(main, autostart: false, () => {
-    write_file("nets.csv", "net,x,y,tank,pipe\nA,0,0,500,north\nB,10,0,500,north\nC,20,0,500,\n")
+  with_nets(in_a_row("A B", tank: 500, pipe: "north") + in_a_row("C", 20, tank: 500), () => {
     write_file("one.csv", header + "2020-06-01,A,100,40,\n2020-06-01,B,500,,\n")
     write_file("two.csv", header + "2020-06-01,A,100,40,\n2020-06-04,A,90.5,,\n")
-    expect output_of("nets nets.csv") == "Watching 3 nets.\n"
     scene()
   })
 }
@@ -312,10 +332,7 @@ test "relearning closes a case, but doesn't pass for a repair" with scenarios {
 
 // Starts with four equal nets, whose history begins in the dry season. B has since torn.
 fn with_tear_after_dry_start(scene: fn()) {
-  scenarios.run(main, autostart: false, () => {
-    write_file("nets.csv", "net,x,y,tank\nA,0,0,5000\nB,20,0,5000\nC,40,0,5000\nD,60,0,5000\n")
-    expect output_of("nets nets.csv") == "Watching 4 nets.\n"
-
+  with_nets(in_a_row("A B C D", apart: 20, tank: 5000), () => {
     start = List.filled(1, [0; 4]) + List.filled(6, [16, 8, 8, 8]) + List.filled(12, [400; 4])
     expect add_rows([visits("A B C D", on("2026-03-01"), 4, start)]) == """
       Added 76 readings.
@@ -412,21 +429,9 @@ test "a poor repair isn't restored by reading days, nor by a freak wet period" w
 // A and B share a pipe, and G is retired. Those three get larger tanks. C is then at 65% for
 // months, and in the last four weeks it catches nothing, while the pipe leaks.
 fn with_larger_tanks(scene: fn()) {
-  scenarios.run(main, autostart: false, () => {
-    write_file(
-      "nets.csv",
-      """
-        net,x,y,tank,pipe,retired
-        A,0,0,1000,alto,
-        B,20,0,1000,alto,
-        C,40,0,1000,,
-        D,60,0,1000,,
-        E,80,0,1000,,
-        F,100,0,1000,,
-        G,120,0,1000,,yes
-        """,
-    )
-    expect output_of("nets nets.csv") == "Watching 6 nets.\n"
+  on_pipe = in_a_row("A B", apart: 20, tank: 1000, pipe: "alto")
+  others = in_a_row("C D E F", 40, apart: 20, tank: 1000) + ["G,120,0,1000,,yes"]
+  with_nets(on_pipe + others, () => {
     write_file("tanks.csv", "net,x,y,tank\nA,0,0,2500\nB,20,0,2500\nG,120,0,2500\n")
     expect output_of("nets tanks.csv") == "Watching 6 nets.\n"
 
@@ -468,10 +473,7 @@ test "a net that has lately given out is the costliest case" with scenarios {
 
 // A month of fog is followed by six with none. Then the fog rises steadily, with B at 20%.
 fn with_rising_fog(scene: fn()) {
-  scenarios.run(main, autostart: false, () => {
-    write_file("nets.csv", "net,x,y,tank\nA,0,0,2500\nB,20,0,2500\nC,40,0,2500\nD,60,0,2500\n")
-    expect output_of("nets nets.csv") == "Watching 4 nets.\n"
-
+  with_nets(in_a_row("A B C D", apart: 20, tank: 2500), () => {
     var year = List.filled(1, [0; 4]) + List.filled(8, [400; 4]) + List.filled(45, [0; 4])
     for fog in 410..=510 by 10 { year.push([fog, fog / 5, fog, fog]) }
     expect add_rows([visits("A B C D", on("2025-10-01"), 4, year)])
@@ -542,11 +544,8 @@ test "only a net that's under a third of an ordinary catch is told to relearn" w
   })
 }
 
-// Two equal nets in steady fog. A is read every `gap` days, and B daily, from 2026-06-01.
+// In steady fog, A is read every `gap` days, and B daily, from 2026-06-01.
 fn add_stoppages(gap: Int, a: [Int], b: [Int]) -> Text {
-  write_file("nets.csv", "net,x,y,tank\nA,0,0,2500\nB,20,0,2500\n")
-  expect output_of("nets nets.csv") == "Watching 2 nets.\n"
-
   start = on("2026-06-01")
   add_rows([
     visits("A B", start, 1, [[0, 0]]),
@@ -556,7 +555,7 @@ fn add_stoppages(gap: Int, a: [Int], b: [Int]) -> Text {
 }
 
 test "stoppages that are only certain over several readings teach nothing" with scenarios {
-  scenarios.run(main, autostart: false, () => {
+  with_nets(in_a_row("A B", apart: 20, tank: 2500), () => {
     a = List.filled(30, 400) + List.filled(4, 360)
     b = List.filled_by(136, day => if 20 <= day < 116 and (day - 20) % 8 < 5 { 0 } else { 100 })
     expect add_stoppages(4, a, b) == """
@@ -571,7 +570,7 @@ test "stoppages that are only certain over several readings teach nothing" with 
 
 test "stoppages that are only certain along with the days before them teach nothing"
     with scenarios {
-  scenarios.run(main, autostart: false, () => {
+  with_nets(in_a_row("A B", apart: 20, tank: 2500), () => {
     offset = each(0..12)
     b = List.filled_by(204, day => {
       if 48 <= day < 156 and (day + offset) % 12 < 5 { 0 } else { 100 }
@@ -583,22 +582,17 @@ test "stoppages that are only certain along with the days before them teach noth
 
 // C tears on 2026-06-25, and the tanks of A, B and C overflow. F is retired, and G is new.
 fn with_small_tanks(scene: fn()) {
-  scenarios.run(main, autostart: false, () => {
-    write_file(
-      "nets.csv",
-      """
-        net,x,y,tank,retired
-        A,0,0,1000,
-        B,20,0,900,
-        C,40,0,600,
-        D,60,0,2500,
-        E,80,0,2500,
-        F,100,0,2500,yes
-        G,120,0,500,
-        """,
-    )
-    expect output_of("nets nets.csv") == "Watching 6 nets.\n"
+  nets: List<Text> = [
+    "A,0,0,1000,,",
+    "B,20,0,900,,",
+    "C,40,0,600,,",
+    "D,60,0,2500,,",
+    "E,80,0,2500,,",
+    "F,100,0,2500,,yes",
+    "G,120,0,500,,",
+  ]
 
+  with_nets(nets, () => {
     var season = List.filled(1, [0; 6])
     season.grow_by(5, [400, 600, 400, 200, 400, 400])
     season.push([500, 750, 500, 250, 500, 500])
@@ -768,14 +762,10 @@ const spring_sheet = """
 
 // Starts with five nets that have no readings. C is retired.
 fn with_monthly_site(scene: fn()) {
-  scenarios.run(main, autostart: false, () => {
-    write_file(
-      "nets.csv",
-      "net,x,y,tank,retired\nA,0,0,1000,\nB,20,0,600,\nC,40,0,1000,yes\nD,60,0,500,\nE,80,0,500,\n",
-    )
+  nets: List<Text> = ["A,0,0,1000,,", "B,20,0,600,,", "C,40,0,1000,,yes"]
+  with_nets(nets + in_a_row("D E", 60, apart: 20, tank: 500), () => {
     write_file("autumn.csv", autumn_sheet)
     write_file("spring.csv", spring_sheet)
-    expect output_of("nets nets.csv") == "Watching 4 nets.\n"
     scene()
   })
 }
@@ -900,21 +890,6 @@ test "the months add up to the total, where rounding alone wouldn't" with scenar
 
       """
   })
-}
-
-// Starts with the nets in these rows of net,x,y,tank,pipe.
-fn with_nets(rows: [Text], scene: fn()) {
-  scenarios.run(main, autostart: false, () => {
-    write_file("nets.csv", "net,x,y,tank,pipe\n" + rows.join("\n"))
-    _ = output_of("nets nets.csv")
-    scene()
-  })
-}
-
-// Rows for nets that stand 10 m apart, from `x` on.
-fn in_a_row(names: Str, x: Int = 0, tank: Int = 2000, pipe: Str = "") -> List<Text> {
-  words = names.words().list()
-  List.filled_by(words.size, at => "{words[at]},{x + 10 * at},0,{tank},{pipe}")
 }
 
 test "putting up eight nets beside a torn one leaves it on the round" with scenarios {
