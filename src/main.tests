@@ -4,9 +4,11 @@ import ./units { Day }
 
 pub const header = "date,net,liters,left,overflow\n"
 
+pub fn with_no_history(scene: fn()) { scenarios.run(main, autostart: false, () => scene()) }
+
 // Starts with the nets in these rows of net,x,y,tank,pipe,retired. They have no readings.
 pub fn with_nets(rows: [Text], scene: fn()) {
-  scenarios.run(main, autostart: false, () => {
+  with_no_history(() => {
     write_file("nets.csv", "net,x,y,tank,pipe,retired\n" + rows.join("\n"))
     in_use = rows.count(row => not row.ends_with(",yes"))
     expect output_of("nets nets.csv") == "Watching {in_use} nets.\n"

@@ -3,7 +3,7 @@ import server/scenarios {
   check_all_or_nothing, check_concurrent, read_file, run_command, write_file,
 }
 import /src/main { header, output_of, refusal }
-import ./sites { with_site }
+import ./sites { with_loma, with_site }
 
 test "overlapping sheets enter the totals once" with scenarios {
   with_site(() => {
@@ -53,4 +53,14 @@ test "two volunteers can add sheets at once" with scenarios {
 
 test "whatever fails, a sheet is added whole or not at all" with scenarios {
   with_site(() => check_all_or_nothing("add one.csv", reads: ["totals"]))
+}
+
+test "a sheet with an unknown net is refused, and the net is named" with scenarios {
+  with_loma(() => {
+    before = read_file("loma.json")
+    write_file("late.csv", "date,net,liters\n2026-06-18,A,160\n2026-06-18,Zorro,400\n")
+    expect run_command("--history loma.json add late.csv")
+      == refusal("late.csv: line 3: there's no net called Zorro")
+    expect read_file("loma.json") == before
+  })
 }

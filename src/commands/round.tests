@@ -4,8 +4,8 @@ import /src/main {
   add_rows, header, in_a_row, on, output_of, round_lines, showing, visits, with_nets,
 }
 import ./sites {
-  add_weeks, blocked, dry, sound, torn, with_larger_tanks, with_learned_site, with_rising_fog,
-  with_site,
+  add_weeks, blocked, dry, sound, torn, with_larger_tanks, with_learned_site, with_loma,
+  with_rising_fog, with_site,
 }
 
 test "the round follows a pipe case until its last net is mended" with scenarios {
@@ -223,5 +223,17 @@ test "full tanks next door don't hide a tear" with scenarios {
       "   A is at 40% of usual since 2026-06-30",
       "Overflowed, so empty more often: D every day, E every day, F every day",
     ]
+  })
+}
+
+test "a round of one stop has the costliest case, and counts the rest" with scenarios {
+  with_loma(() => {
+    expect output_of("--history loma.json round --stops 1") == """
+      Inspection round, from readings up to 2026-06-14
+      1. Check the mesh and gutter of A: about 60 L lost per foggy day
+         A is at 40% of usual since 2026-05-29
+      Left for a later round: 1 smaller case
+
+      """
   })
 }

@@ -1,6 +1,6 @@
 // Hillsides that the tests of several commands start from.
 import server/scenarios { write_file }
-import /src/main { add_rows, header, in_a_row, on, output_of, visits, with_nets }
+import /src/main { add_rows, header, in_a_row, on, output_of, visits, with_nets, with_no_history }
 
 // Starts with three nets that have no readings.
 pub fn with_site(scene: fn()) {
@@ -120,6 +120,40 @@ pub fn with_monthly_site(scene: fn()) {
   with_nets(nets + in_a_row("D E", 60, apart: 20, tank: 500), () => {
     write_file("autumn.csv", autumn_sheet)
     write_file("spring.csv", spring_sheet)
+    scene()
+  })
+}
+
+// Starts with five nets in loma.json, from sheets with semicolons and decimal commas. A and B have
+// torn, and A's tank has spilled once.
+pub fn with_loma(scene: fn()) {
+  with_no_history(() => {
+    write_file(
+      "nets.csv",
+      "net;x;y;tank\nA;0,5;0;1000\nB;10,5;0;1000\nC;20,5;0;1000\nD;30,5;0;1000\nE;40,5;0;1000\n",
+    )
+    expect output_of("--history loma.json nets nets.csv") == "Watching 5 nets.\n"
+
+    var season = List.filled(1, [0; 5]) + List.filled(5, [400; 5])
+    season.push([320, 400, 400, 400, 400])
+    season.push([20; 5])
+    season.grow_by(4, [160, 240, 400, 400, 400])
+    rows = visits("A B C D E", on("2026-05-01"), 4, season)
+      .replace(",", ";")
+      .replace("\n", ";\n")
+      .replace("05-21;A;400", "05-21;A;400,5")
+      .replace("06-06;A;160;;;", "06-06;A;300;sí;;tank tilted, spilling")
+    write_file("season.csv", "date;net;liters;overflow;volunteer;note\n" + rows)
+    expect output_of("--history loma.json add season.csv") == """
+      Added 60 readings.
+
+      Inspection round, from readings up to 2026-06-14
+      1. Check the mesh and gutter of A: about 60 L lost per foggy day
+         A is at 40% of usual since 2026-05-29
+      2. Check the mesh and gutter of B: about 40 L lost per foggy day
+         B is at 60% of usual since 2026-05-29
+
+      """
     scene()
   })
 }
