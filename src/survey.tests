@@ -493,7 +493,7 @@ test "an extra zero in the first weeks gives its net no fault, and no net a last
   }
 }
 
-// A has only just been learned, and looks short by chance before and after. See NOTES.md.
+// A has only just been learned, and looks short by chance before and after. See README.md.
 test "with bad luck in the reading days, an extra zero can give a neighbor a fault that passes" {
   site = Hillside { schedule: :irregular, seed: 55, days: 200 }
   expect of(with_one_wrong_reading(site, 5, 56, 10))[0].faults.map(fault => fault.ending)

@@ -1,29 +1,28 @@
 #!/bin/sh
-# Follows README.md's example with the built program, $PROGRAM. It runs in an empty folder.
+# Runs README.md's example with the built program, $PROGRAM. It runs in an empty folder.
 set -e
-example="$(dirname "$0")/../example"
+project="$(dirname "$0")/.."
+example="$project/example"
+
+fogwatch() { "$PROGRAM" "$@"; }
 
 expect_text() {
   grep -qF -- "$1" out || { echo "expected '$1', but got: $(cat out)"; exit 1; }
 }
 
-"$PROGRAM" nets "$example/nets.csv" > out
-"$PROGRAM" add "$example/before.csv" > out
-expect_text '1. Check pipe bajo'
-expect_text '2. Check the mesh and gutter of Cruz'
-
-"$PROGRAM" repair bajo 2026-08-30 --note "cleared algae" > out
-"$PROGRAM" repair Cruz 2026-08-30 > out
-"$PROGRAM" add "$example/before.csv" "$example/after.csv" > out
-expect_text '1. Check the mesh and gutter of Cruz'
-
-"$PROGRAM" repairs > out
-expect_text 'Bajo1  restored'
+# Each command in a console block has to print just what's shown below it.
+cp -R "$example" .
+awk '/^```/ { is_shown = ($0 == "```console"); next } is_shown' "$project/README.md" > shown
+sed -n 's/^\$ //p' shown | while read -r command; do
+  echo "\$ $command"
+  eval "$command"
+done > out
+diff shown out
 expect_text 'Cruz   not restored'
 
-"$PROGRAM" plan 2026-09-25 > out
-expect_text 'Cruz      750      188      3  2026-09-21          4        416'
-expect_text 'Empty on 2026-09-24: Alto2, Alto3, Cruz'
+# Sheets that were added before change nothing.
+"$PROGRAM" add "$example/before.csv" "$example/after.csv" > out
+expect_text '1. Check the mesh and gutter of Cruz'
 
 # Every tank in the example is emptied when it's read, so the total is the sum of the sheets.
 liters=$(awk -F, 'FNR > 1 { sum += $3 } END { print sum }' "$example/before.csv" "$example/after.csv")
