@@ -197,9 +197,7 @@ pub fn Track.add(edit self, check: Check) {
         and day >= since)
   }
 
-  prove every fault in @faults { is_borne_out(fault, @checks + [check]) } by {
-    stays_borne_out(fault, @checks, check)
-  }
+  prove every fault in @faults { is_borne_out(fault, @checks + [check]) }
 
   proof {
     if @streak.run is some(run) {

@@ -151,12 +151,6 @@ proof fn next_check_extends(checks: [Check], check: Check, from: Int) {
   claim extends(checks, check, from)
 }
 
-proof fn stays_borne_out(fault: Fault, checks: [Check], check: Check) {
-  require is_borne_out(fault, checks)
-
-  claim is_borne_out(fault, checks + [check])
-}
-
 proof fn next_check_counts(judged: Verdict, checks: [Check], check: Check, since: Int) {
   require since <= checked_until(checks) <= check.span.start
 
