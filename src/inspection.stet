@@ -112,7 +112,7 @@ pub table Concern | heading: Str {
   unsettled       | "Can't be judged since the repair. If the net and its neighbors are sound, relearn"
 }
 
-// The thin and the unsettled come with the day to relearn the net from.
+// A notice that says to relearn the net has the day to do that from.
 pub data Notice { concern: Concern, relearn_from: Day? = none }
 
 // `repaired` is the net's latest repair, and `latest_day` is that of the hillside's latest reading.
@@ -133,24 +133,27 @@ pub fn notice(net: Net, followed: Track, repaired: Attempt?, latest_day: Day) ->
   // It's normal for one reading to be ahead of the neighbors', so then the one before it speaks.
   told = if latest.verdict is :no_neighbor { followed.checks.last_items(2)[0] } else { latest }
 
-  // More readings are unlikely to judge a repair if the net has a case and no usual yield to get
-  // back to, or if it now catches so much more that its neighbors look faulty.
   match told.verdict {
-    :learning if followed.thin_spell() is some(spell) and spell.days() >= thin_days => Notice {
-      concern: :thin,
-      relearn_from: spell.start,
-    }
-    :learning if unjudged_since(repaired) is some(day) and followed.is_faulty() => Notice {
-      concern: :unsettled,
-      relearn_from: day,
-    }
-    :learning => Notice { concern: :learning }
-    :no_neighbor | :minimum
-      if unjudged_since(repaired) is some(day) and has_outgrown(followed, day) => Notice {
-        concern: :unsettled,
-        relearn_from: day,
+    :learning => {
+      if followed.thin_spell() is some(spell) and spell.days() >= thin_days {
+        return Notice { concern: :thin, relearn_from: spell.start }
       }
-    :no_neighbor | :minimum => Notice { concern: :no_neighbor }
+
+      // It has a case, and no usual yield for its repair to get back to.
+      if unjudged_since(repaired) is some(day) and followed.is_faulty() {
+        return Notice { concern: :unsettled, relearn_from: day }
+      }
+
+      Notice { concern: :learning }
+    }
+    :no_neighbor | :minimum => {
+      // It catches so much more since its repair that its neighbors look faulty.
+      if unjudged_since(repaired) is some(day) and has_outgrown(followed, day) {
+        return Notice { concern: :unsettled, relearn_from: day }
+      }
+
+      Notice { concern: :no_neighbor }
+    }
     :dry => Notice { concern: :dry }
     :short | :below | :usual => none
   }
