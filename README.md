@@ -164,7 +164,7 @@ A *fault* is a shortfall that the program has found in one net, and a case has o
 - **A sheet of nets changes no reading, and keeps what it has no column for.** Leaving alone the nets that it doesn't name is only tested.
 - **No weather opens a fault on a sound hillside,** where all nets catch fog in fixed proportions and the readings are right. That holds for any reading days and tank sizes. Hillsides where some nets are torn, or catch unevenly, are only tested.
 - **Too little fog can't open a fault.** The neighbors have to predict at least a liter a day, and a third of the net's ordinary catch in fog. Working out that catch is only tested.
-- **An overflow never makes a net short or low, and teaches no ratio.** Nor does a neighbor's overflow hide a shortfall that the other judging neighbors make certain. Choosing those neighbors is only tested, and so is that an overflow makes no dry start.
+- **A period that ends with a full tank is never short or low, and teaches no ratio.** A neighbor's overflow hides no shortfall that the other judging neighbors make certain. Choosing those neighbors is only tested, and so is that an overflow makes no dry start.
 - **A usual ratio never falls during a run,** unless one of its nets is relearned. Nothing is learned from a dry start, a fault or a certain shortfall. Working out Expected from the ratios is only tested, and a new neighbor can lower it. It's also only tested that a low neighbor doesn't raise it, and that later nets change no earlier verdict.
 - **A dry start takes lasting fog.** Some net has to have caught under a quarter of what it later reached at three readings over twelve days. Working out those catches, that most nets have to agree, and that dry starts are found are only tested.
 - **One short reading never opens a fault.** It takes three over at least a week, and a certain shortfall. One wrong number can make several periods look short, and it's only tested that this rarely opens one.
